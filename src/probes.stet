@@ -1,0 +1,85 @@
+// The probes' readings, and the file that they come from: a time column, and a column for each
+// depth.
+import ./sheet { Sheet }
+
+// Percentage points of water by volume.
+pub type Points = Decimal(2)
+pub type Moisture = Points where 0 <= it <= 100
+
+// Centimeters below the surface.
+pub type Depth = u16 where it >= 1
+
+pub data Reading { at: Moment, moisture: Moisture }
+
+// The readings are in time order, and no two have the same time.
+pub data Probe { depth: Depth, readings: List<Reading> }
+
+// Returns the probes from the shallowest to the deepest.
+pub fn parse(text: Str) -> List<Probe> {
+  claim if succeeds {
+    every i in 1..result.size { result[i - 1].depth <= result[i].depth }
+  }
+
+  var file = Sheet(text)
+  file.require_column("time")
+  headings = file.headings().filter(heading => heading != "time")
+  var probes = empty_probes(file, headings)
+  while file.next_row() {
+    at = file.time_in("time")
+    for column, heading in headings {
+      if moisture_in(file, heading) is some(moisture) {
+        probes[column].readings.push(Reading { at, moisture })
+      }
+    }
+  }
+
+  if probes.all(probe => probe.readings.is_empty()) { fail file.mistake("there are no readings") }
+  for edit probe in probes { probe.readings = in_time_order(probe.readings) }
+  probes.sort_by(probe => probe.depth)
+  probes
+}
+
+fn empty_probes(file: Sheet, headings: [Text]) -> List<Probe> {
+  var probes = List<Probe>()
+  for heading in headings {
+    depth = parse_depth(heading)
+      else fail file.mistake("the heading '{heading}' isn't a depth such as 30 or 30cm")
+    if probes.any(probe => probe.depth == depth) {
+      fail file.mistake("two columns are at {depth} cm")
+    }
+
+    probes.push(Probe { depth, readings: [] })
+  }
+
+  probes
+}
+
+fn parse_depth(heading: Str) -> Depth? { Depth.of(try heading.trim_suffix("cm").trim().to_int()) }
+
+// Returns none where the logger missed a reading.
+fn moisture_in(file: Sheet, heading: Str) -> Moisture? {
+  cell = file.cell(heading)
+  if cell.lower_ascii() is "" | "na" | "nan" { return none }
+  parse_moisture(cell) else fail file.mistake("'{cell}' isn't a moisture from 0 to 100 percent")
+}
+
+fn parse_moisture(cell: Str) -> Moisture? {
+  Moisture.of(try Points.from_float(try cell.to_float(), :half_even))
+}
+
+// Readings with the same time are averaged. They come from downloads that overlap, and from the
+// hour that's repeated when the clocks go back.
+fn in_time_order(readings: [Reading]) -> List<Reading> {
+  ordered = readings.sorted_by(reading => reading.at)
+  ordered.chunks_by(reading => reading.at).map(same_time => average(same_time))
+}
+
+// Returns the mean moisture, at the mean time.
+pub fn average(readings: [Reading]) -> Reading {
+  require not readings.is_empty()
+
+  first = readings[0].at
+  offset = readings.sum(reading => (reading.at - first).ms()) / readings.size
+  total = Points.units(readings.sum(reading => reading.moisture.units))
+  Reading { at: first + Duration.from_ms(offset), moisture: total.div(readings.size, :half_even) }
+}

@@ -1,0 +1,36 @@
+import ./sheet { Mistake }
+
+fn moistures(text: Str) -> Text {
+  parse(text).map(probe => "{probe.depth}: {probe.readings.map(one => one.moisture)}").join("; ")
+}
+
+test "columns are put in depth order, and rows in time order" {
+  expect moistures("100 cm, Time ,20cm\n3,2026-07-01 06:10,4\n1,2026-07-01 06:00,2\n")
+    == "20: [2.00, 4.00]; 100: [1.00, 3.00]"
+}
+
+test "missed readings and empty rows are left out" {
+  expect moistures("time,10,20,30,40\r\n2026-07-01 06:00,,NA,NaN,21.456\r\n,,,,\r\n")
+    == "10: []; 20: []; 30: []; 40: [21.46]"
+}
+
+test "readings at the same time are averaged" {
+  expect moistures("time,10\n2026-10-25 02:30,20\n2026-10-25 02:30,21\n") == "10: [20.50]"
+}
+
+test "a moisture that's out of range is refused, with its line" {
+  cell = each("-9999", "100.01", "wet", "inf", "1e300")
+  expect parse("time,10\n2026-07-01 06:00,100\n2026-07-01 06:10,{cell}\n") fails Mistake {
+    line: 3,
+    ..,
+  }
+}
+
+test "a header that can't be used is refused" {
+  header = each("when,10,20", "time,10,battery", "time,10,10cm", "time,0,10", "time,10,10")
+  expect parse("{header}\n2026-07-01 06:00,20,20\n") fails Mistake { line: 1, .. }
+}
+
+test "a file with no readings is refused" {
+  expect parse(each("", "time,10\n", "time\n2026-07-01 06:00\n")) fails Mistake { .. }
+}
