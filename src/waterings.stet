@@ -1,0 +1,57 @@
+// The manager's log of waterings and rain. The code calls both a watering.
+import time
+import ./sheet { Sheet }
+
+pub type Kind = watering | rain
+pub type Millimeters = F64 where 0 <= it < F64.infinity()
+
+pub data Watering { kind: Kind, start: Moment, end: Moment, amount: Millimeters? = none }
+  where start <= end
+
+// Returns the log's entries in order of their starts.
+pub fn parse(text: Str) -> List<Watering> {
+  var file = Sheet(text), log = List<Watering>()
+  file.require_column("start")
+  file.require_column("kind")
+  while file.next_row() {
+    entry = entry_in(file)
+
+    // A rain gauge logs its dry days too, and those can't explain a rise.
+    if entry.amount != 0.0 { log.push(entry) }
+  }
+
+  log.sorted_by(entry => entry.start)
+}
+
+fn entry_in(file: Sheet) -> Watering {
+  kind = Kind.from_name(file.cell("kind").lower_ascii())
+    else fail file.mistake("the kind '{file.cell("kind")}' isn't watering or rain")
+  (start, implied_end) = period_in(file, "start")
+  end = if file.cell("end").is_empty() { implied_end } else { period_in(file, "end").1 }
+  if end < start { fail file.mistake("this {kind.name} ends before it starts") }
+  Watering { kind, start, end, amount: amount_in(file) }
+}
+
+// Returns the first and last moments that a cell names. A date by itself is the whole day.
+fn period_in(file: Sheet, heading: Str) -> (Moment, Moment) {
+  if time.Date.parse(file.cell(heading)) is some(date) {
+    return (date.start_of_day(), date.start_of_day() + 24h - 1s)
+  }
+
+  at = file.time_in(heading)
+  (at, at)
+}
+
+fn amount_in(file: Sheet) -> Millimeters? {
+  cell = file.cell("mm")
+  if cell.is_empty() { return none }
+  if cell.to_float() is some(number) and Millimeters.of(number) is some(amount) { return amount }
+  fail file.mistake("'{cell}' isn't an amount in millimeters")
+}
+
+pub fn Watering.amount_text(self) -> Text? { @amount.map(amount => "{amount} mm") }
+
+pub fn Watering.description(self) -> Text {
+  size = @amount_text().map(amount => " of {amount}") else ""
+  "{sheet.time_text(@start)} {@kind.name}{size}"
+}
