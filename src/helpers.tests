@@ -1,7 +1,34 @@
 // Short ways for tests to write their inputs.
+import ./probes { Depth, Moisture, Points, Probe, Reading }
 import ./sheet
 
 // Counts from midnight at the start of 1 July 2026.
 pub fn hour(count: Int) -> Moment {
   (sheet.parse_time("2026-07-01 00:00") else panic("that's a time")) + 1h * count
+}
+
+pub fn percent(value: F64) -> Moisture {
+  Points.from_float(value, :half_even) else panic("a test's moisture is finite")
+}
+
+// A probe that's read every 10 minutes, along straight lines between these hours and moistures.
+pub fn probe_through(corners: [(Int, F64)], depth: Depth = 30) -> Probe {
+  var readings: List<Reading> = [
+    Reading { at: hour(corners[0].0), moisture: percent(corners[0].1) },
+  ]
+  for index in 1..corners.size {
+    ((start, from), (end, to)) = (corners[index - 1], corners[index])
+    steps = (end - start) * 6
+    for step in 1..=steps {
+      moisture = percent(from + (to - from) * F64(step) / F64(steps))
+      readings.push(Reading { at: hour(start) + 10m * step, moisture })
+    }
+  }
+
+  Probe { depth, readings }
+}
+
+// Drops the readings that are strictly between two hours.
+pub fn with_gap(probe: Probe, from: Int, to: Int) -> Probe {
+  Probe { ..probe, readings: probe.readings.filter(one => not (hour(from) < one.at < hour(to))) }
 }

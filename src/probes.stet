@@ -83,3 +83,39 @@ pub fn average(readings: [Reading]) -> Reading {
   total = Points.units(readings.sum(reading => reading.moisture.units))
   Reading { at: first + Duration.from_ms(offset), moisture: total.div(readings.size, :half_even) }
 }
+
+// Readings that are further apart than this have a gap in the record between them.
+pub const longest_interval = 90m
+
+// Splits the readings at each gap.
+pub fn stretches(readings: [Reading]) -> List<[Reading]> {
+  var found = List<[Reading]>(), first = 0
+  for end in 1..=readings.size {
+    if end == readings.size or readings[end].at - readings[end - 1].at > longest_interval {
+      found.push(readings[first..end])
+      first = end
+    }
+  }
+
+  found
+}
+
+// Replaces each reading with the median of the nearest three. That removes a glitch of one reading,
+// and leaves a real step where it was.
+pub fn Probe.without_spikes(self) -> Probe {
+  var readings = List<Reading>()
+  for stretch in stretches(@readings) {
+    for index, reading in stretch {
+      readings.push(Reading { ..reading, moisture: median_near(stretch, index) })
+    }
+  }
+
+  Probe { depth: @depth, readings }
+}
+
+fn median_near(stretch: [Reading], index: Int) -> Moisture {
+  if stretch.size < 3 { return stretch[index].moisture }
+  three = stretch[(index - 1).clamp(0, stretch.size - 3)..]
+  (a, b, c) = (three[0].moisture, three[1].moisture, three[2].moisture)
+  max(min(a, b), min(max(a, b), c))
+}

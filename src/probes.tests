@@ -1,3 +1,4 @@
+import ./helpers { probe_through, with_gap }
 import ./sheet { Mistake }
 
 fn moistures(text: Str) -> Text {
@@ -33,4 +34,21 @@ test "a header that can't be used is refused" {
 
 test "a file with no readings is refused" {
   expect parse(each("", "time,10\n", "time\n2026-07-01 06:00\n")) fails Mistake { .. }
+}
+
+test "a spike or a dropout is removed, even at either end" {
+  flat = probe_through([(0, 20.0), (1, 20.0)])
+  var glitched = copy flat
+  glitched.readings[each(0..7)].moisture = if each(true, false) { 60 } else { 0 }
+  expect glitched.without_spikes() == flat
+}
+
+test "a real climb is left as it was" {
+  probe = probe_through([(0, 20.0), (1, 20.0), (2, 30.0), (3, 30.0)])
+  expect probe.without_spikes() == probe
+}
+
+test "a gap splits the record" {
+  probe = with_gap(probe_through([(0, 20.0), (5, 20.0)]), 1, 3)
+  expect stretches(probe.readings).map(stretch => stretch.size) == [7, 13]
 }

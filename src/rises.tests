@@ -1,0 +1,62 @@
+import ./helpers { hour, probe_through, with_gap }
+import ./probes { Moisture }
+
+fn rises_through(corners: [(Int, F64)]) -> List<Rise> { find(probe_through(corners), 1) }
+
+test "a rise runs from the foot of the climb to its top" {
+  expect rises_through([(0, 21.0), (6, 20.0), (7, 26.0), (20, 23.0)]) == [
+    Rise {
+      depth: 30,
+      before: hour(6),
+      arrival: Reading { at: hour(6) + 10m, moisture: 21 },
+      peak: hour(7),
+      gain: 6,
+    },
+  ]
+}
+
+test "a gain has to reach the threshold, and within a day" {
+  expect rises_through([(0, 20.0), (1, 21.0), (9, 21.0)]).size == 1
+  expect rises_through([(0, 20.0), (1, 20.99), (9, 20.99)]).is_empty()
+  expect rises_through([(0, 20.0), (240, 25.0)]).is_empty()
+}
+
+test "a slow climb over days is one rise" {
+  expect rises_through([(0, 20.0), (10, 20.0), (82, 24.0)]).map(rise => rise.gain) == [4]
+}
+
+test "a fall or a long pause separates two rises" {
+  expect rises_through([(0, 20.0), (1, 25.0), (2, 24.0), (3, 28.0)]).size == 2
+  expect rises_through([(0, 20.0), (1, 25.0), (5, 25.0), (6, 28.0)]).size == 2
+  expect rises_through([(0, 20.0), (1, 25.0), (2, 25.0), (3, 28.0)]).size == 1
+}
+
+test "a wobble beforehand doesn't make the arrival early" {
+  found = rises_through([(0, 20.0), (8, 20.4), (12, 20.3), (16, 22.0)])
+  expect found.map(rise => rise.before) == [hour(12)]
+}
+
+test "a rise is found across a gap of hours, but not one of days" {
+  probe = probe_through([(0, 20.0), (30, 20.0), (31, 26.0), (70, 26.0)])
+  found = find(with_gap(probe, 28, 34), 1)
+  expect found.map(rise => (rise.before, rise.arrival.at)) == [(hour(28), hour(34))]
+  expect find(with_gap(probe, 10, 60), 1).is_empty()
+}
+
+test "on any trace, rises are in order and don't overlap" (
+  steps: List<(u8, Moisture)>,
+  threshold: Threshold,
+) {
+  var probe = Probe { depth: 30, readings: [] }, at = hour(0)
+  for (minutes, moisture) in steps {
+    at += 1m * (1 + Int(minutes))
+    probe.readings.push(Reading { at, moisture })
+  }
+
+  var previous_peak = hour(0)
+  for rise in find(probe, threshold) {
+    expect previous_peak <= rise.before < rise.arrival.at <= rise.peak
+    expect rise.gain >= threshold
+    previous_peak = rise.peak
+  }
+}
