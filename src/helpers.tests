@@ -1,6 +1,8 @@
 // Short ways for tests to write their inputs.
 import ./probes { Depth, Moisture, Points, Probe, Reading }
+import ./rises { Rise }
 import ./sheet
+import ./waterings { Watering }
 
 // Counts from midnight at the start of 1 July 2026.
 pub fn hour(count: Int) -> Moment {
@@ -31,4 +33,15 @@ pub fn probe_through(corners: [(Int, F64)], depth: Depth = 30) -> Probe {
 // Drops the readings that are strictly between two hours.
 pub fn with_gap(probe: Probe, from: Int, to: Int) -> Probe {
   Probe { ..probe, readings: probe.readings.filter(one => not (hour(from) < one.at < hour(to))) }
+}
+
+// A watering that runs for an hour.
+pub fn watering_at(start: Int) -> Watering {
+  Watering { kind: :watering, start: hour(start), end: hour(start + 1) }
+}
+
+// A rise that peaks after an hour.
+pub fn rise_at(depth: Depth, start: Int) -> Rise {
+  at = hour(start)
+  Rise { depth, before: at - 10m, arrival: Reading { at, moisture: 21 }, peak: at + 1h, gain: 5 }
 }

@@ -119,3 +119,15 @@ fn median_near(stretch: [Reading], index: Int) -> Moisture {
   (a, b, c) = (three[0].moisture, three[1].moisture, three[2].moisture)
   max(min(a, b), min(max(a, b), c))
 }
+
+// Returns true if the record has no gap between the two times.
+pub fn Probe.was_recording(self, from: Moment, until: Moment) -> Bool {
+  var covered = from
+  for reading in @readings[@readings.partition_point(earlier => earlier.at < from)..] {
+    if reading.at - covered > longest_interval { return false }
+    if reading.at >= until { return true }
+    covered = reading.at
+  }
+
+  false
+}

@@ -1,0 +1,114 @@
+// Follows each watering down from one probe to the next, by crediting it with the rises that it
+// explains.
+import ./probes { Depth, Probe }
+import ./rises { Rise }
+import ./waterings { Watering }
+
+// Logs are kept by hand, and a slow arrival is hard to time, so an effect may seem this early.
+const slack = 1h
+
+// A wetting front: one watering, and the rises that are credited to it, shallowest first.
+pub data Front { watering: Watering, rises: List<Rise> }
+
+pub data Tracing { fronts: List<Front>, unexplained: List<Rise> }
+
+// Where a front was seen, and when water was arriving there. The surface has a depth of 0.
+data Sighting { depth: Int, from: Moment, until: Moment }
+
+// `rises` go from the shallowest probe to the deepest, and in time order for each.
+pub fn follow(log: [Watering], rises: [Rise], stack: [Probe]) -> Tracing {
+  // Each rise is credited to one watering or is unexplained: never both, twice or neither.
+  claim every rise: Rise {
+    credits(result.fronts, rise) + copies(result.unexplained, rise) == copies(rises, rise)
+  }
+
+  // Only logged waterings get credit.
+  claim result.fronts.size == log.size
+  claim every index, front in result.fronts { identical(front.watering, log[index]) }
+
+  // No watering is credited with a rise that came more than an hour before it.
+  claim every front in result.fronts {
+    every rise in front.rises { front.watering.start <= rise.arrival.at + 1h }
+  }
+
+  var fronts = log.map(watering => Front { watering, rises: [] }), unexplained = List<Rise>()
+  for rise in rises {
+    if likeliest_cause(fronts, rise, stack) is some(index) {
+      fronts[index].rises.push(rise)
+    } else {
+      unexplained.push(rise)
+    }
+  }
+
+  Tracing { fronts, unexplained }
+}
+
+pub spec fn copies(rises: [Rise], rise: Rise) -> Int { rises.count(other => other == rise) }
+
+pub spec fn credits(fronts: [Front], rise: Rise) -> Int {
+  fronts.sum(front => copies(front.rises, rise))
+}
+
+fn likeliest_cause(fronts: [Front], rise: Rise, stack: [Probe]) -> Size? {
+  claim if result is some(index) {
+    index < fronts.size and fronts[index].watering.start <= rise.arrival.at + slack
+  }
+
+  var best: Size? = none
+  for index, front in fronts {
+    if not front.could_explain(rise, stack) { continue }
+    if best is some(rival) and fronts[rival].rank(rise) >= front.rank(rise) { continue }
+    best = index
+  }
+
+  best
+}
+
+// The front that was seen nearest above ranks highest. Next comes one that needs no slack, and then
+// the most recent.
+fn Front.rank(self, rise: Rise) -> (Int, Bool, Moment) {
+  source = @sighting_above(rise)
+  (source.depth, source.from <= rise.arrival.at, source.from)
+}
+
+fn Front.could_explain(self, rise: Rise, stack: [Probe]) -> Bool {
+  if @watering.start > rise.arrival.at + slack { return false }
+  source = @sighting_above(rise)
+  source.could_reach(rise, stack) and not @is_spent(source, rise.depth)
+}
+
+// Once a front has peaked at a probe, it only explains another rise there if water was still
+// arriving above. So a day's rain may come in showers, but a watering can't cover for a later leak.
+fn Front.is_spent(self, source: Sighting, depth: Depth) -> Bool {
+  @rises.any(earlier => earlier.depth == depth and earlier.peak >= source.until)
+}
+
+// Returns the rise that this one follows from, or none if its water came straight from the surface.
+pub fn Front.rise_above(self, rise: Rise) -> Rise? {
+  @rises.last_where(upper => upper.depth < rise.depth and upper.before <= rise.arrival.at + slack)
+}
+
+fn Front.sighting_above(self, rise: Rise) -> Sighting {
+  match @rise_above(rise) {
+    some(upper) => Sighting { depth: upper.depth, from: upper.before, until: upper.peak }
+    none => Sighting { depth: 0, from: @watering.start, until: @watering.end }
+  }
+}
+
+fn Sighting.could_reach(self, rise: Rise, stack: [Probe]) -> Bool {
+  delay = rise.before - @until
+  if delay > @longest_delay(rise.depth) { return false }
+
+  // Water can slip past one working probe down a crack, but then it travels quickly.
+  silent_probes = stack.count(probe => {
+    @depth < probe.depth < rise.depth and probe.was_recording(@from, rise.arrival.at)
+  })
+
+  silent_probes == 0 or (silent_probes == 1 and delay <= 12h)
+}
+
+// Water slows down once it's no longer being poured on.
+fn Sighting.longest_delay(self, depth: Depth) -> Duration {
+  per_centimeter = if @depth == 0 { 20m } else { 1h }
+  min(4h + per_centimeter * (Int(depth) - @depth), 72h)
+}

@@ -1,0 +1,61 @@
+import ./helpers { hour, probe_through, rise_at, watering_at, with_gap }
+
+fn working_probes() -> List<Probe> {
+  depths: List<Depth> = [10, 30, 60, 90]
+  depths.map(depth => probe_through([(0, 20.0), (100, 20.0)], depth))
+}
+
+// Lists the depths that each watering is credited with, and then those of the unexplained rises.
+fn credited(log: [Watering], rises: [Rise], stack: [Probe] = working_probes()) -> Text {
+  tracing = follow(log, rises, stack)
+  depths = tracing.fronts.map(front => front.rises.map(rise => rise.depth))
+  "{depths} {tracing.unexplained.map(rise => rise.depth)}"
+}
+
+test "a watering is followed from probe to probe" {
+  found = [rise_at(10, 6), rise_at(30, 9), rise_at(60, 30), rise_at(90, 60)]
+  expect credited([watering_at(5)], found) == "[[10, 30, 60, 90]] []"
+  expect credited([], found) == "[] [10, 30, 60, 90]"
+}
+
+test "a rise that's too early or too late is unexplained" {
+  log = [watering_at(10)]
+  expect credited(log, [rise_at(10, each(9, 18))]) == "[[10]] []"
+  expect credited(log, [rise_at(10, each(8, 19))]) == "[[]] [10]"
+  expect credited(log, [rise_at(10, 10), rise_at(30, 35)]) == "[[10, 30]] []"
+  expect credited(log, [rise_at(10, 10), rise_at(30, 36)]) == "[[10]] [30]"
+}
+
+test "of several waterings, the latest that had started gets the credit" {
+  log = [watering_at(3), watering_at(5), watering_at(7)]
+  expect credited(log, [rise_at(10, 6)]) == "[[], [10], []] []"
+}
+
+test "a watering that's logged twice is credited once" {
+  expect credited([watering_at(5), watering_at(5)], [rise_at(10, 6), rise_at(30, 7)])
+    == "[[10, 30], []] []"
+}
+
+test "a light watering isn't blamed for an earlier one's slow arrival" {
+  found = [rise_at(10, 1), rise_at(10, 31), rise_at(30, 4), rise_at(60, 14), rise_at(90, 36)]
+  expect credited([watering_at(0), watering_at(30)], found) == "[[10, 30, 60, 90], [10]] []"
+}
+
+test "a long rain explains two showers, but a short watering doesn't" {
+  found = [rise_at(10, 1), rise_at(10, 7)]
+  expect credited([Watering { kind: :rain, start: hour(0), end: hour(9) }], found)
+    == "[[10, 10]] []"
+  expect credited([watering_at(0)], found) == "[[10]] [10]"
+}
+
+test "water passes one silent probe if it's quick, and never two" {
+  log = [watering_at(0)]
+  expect credited(log, [rise_at(10, 1), rise_at(60, 5)]) == "[[10, 60]] []"
+  expect credited(log, [rise_at(10, 1), rise_at(60, 20)]) == "[[10]] [60]"
+  expect credited(log, [rise_at(10, 1), rise_at(90, 5)]) == "[[10]] [90]"
+}
+
+test "probes that weren't recording don't break the chain" {
+  stack = working_probes().map(probe => with_gap(probe, 3, 18))
+  expect credited([watering_at(0)], [rise_at(10, 1), rise_at(90, 20)], stack) == "[[10, 90]] []"
+}
