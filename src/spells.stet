@@ -1,0 +1,84 @@
+// Measures the drying spells between a probe's rises. Vines don't drink in the dark, so a fall by
+// night is drainage.
+import time
+import ./probes { Moisture, Points, Probe, Reading }
+import ./rises { Rise }
+import ./waterings { Watering }
+
+// From 22:00 to 05:00.
+const nightfall = 22
+const daybreak = 5
+const night_length = 7h
+const shortest_night = 3h
+
+pub data Night {
+  // Consecutive nights have consecutive numbers.
+  number: Int,
+  mean: Reading,
+  last: Moisture,
+  // Both are scaled to a whole night. `doubt` is the largest fall that noise could explain.
+  fall: Points,
+  doubt: Points,
+}
+
+pub fn Night.is_draining(self) -> Bool { @fall >= 0.35 and @fall > @doubt }
+
+// A probe may creep up a little in the dark, as water evens out around the roots.
+pub fn Night.is_still(self) -> Bool { -0.35 < @fall <= 0.15 }
+
+pub data Spell { nights: List<Night> }
+
+pub fn between(rises: [Rise], probe: Probe, log: [Watering]) -> List<Spell> {
+  var found = List<Spell>(), rest = probe.readings[..]
+  for rise in rises {
+    found.push(measure(rest[..rest.partition_point(reading => reading.at <= rise.before)], log))
+    rest = rest[rest.partition_point(reading => reading.at < rise.peak)..]
+  }
+
+  found.push(measure(rest, log))
+  found
+}
+
+fn measure(readings: [Reading], log: [Watering]) -> Spell {
+  dark = readings.filter(reading => not (daybreak <= time.time_of_day(reading.at).hour < nightfall))
+  var nights = List<Night>()
+  for night in dark.chunks_by(reading => night_number(reading.at)) {
+    (from, until) = (night[0].at, night[night.size - 1].at)
+    is_recorded = until - from >= shortest_night and probes.stretches(night).size == 1
+    if is_recorded and not was_watered(log, from, until) { nights.push(measure_night(night)) }
+  }
+
+  Spell { nights }
+}
+
+fn night_number(at: Moment) -> Int { (at + 12h).seconds().floor_div(24h.seconds()) }
+
+// Even water that's too little to make a rise can hide a fall.
+fn was_watered(log: [Watering], from: Moment, until: Moment) -> Bool {
+  log.any(watering => watering.start <= until and from <= watering.end)
+}
+
+// Fits a line to the readings by least squares.
+fn measure_night(readings: [Reading]) -> Night {
+  mean = probes.average(readings)
+  offsets = readings.map(reading => {
+    nights = (reading.at - mean.at).float_seconds() / night_length.float_seconds()
+    (nights, F64(reading.moisture - mean.moisture))
+  })
+
+  spread = offsets.sum(((x, _)) => x * x)
+  slope = offsets.sum(((x, y)) => x * y) / spread
+  variance = offsets.sum(((x, y)) => (y - slope * x).powi(2)) / F64(readings.size - 2)
+  Night {
+    number: night_number(mean.at),
+    mean,
+    last: readings[readings.size - 1].moisture,
+    fall: points(-slope),
+    // Removing spikes hides about a third of the noise, so six standard errors are really four.
+    doubt: points(6.0 * (variance / spread).sqrt()),
+  }
+}
+
+fn points(value: F64) -> Points {
+  Points.from_float(value, :half_even) else panic("a fit to hours of readings is finite")
+}

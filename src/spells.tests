@@ -1,0 +1,22 @@
+import ./helpers { probe_through, watering_at, with_gap }
+
+fn falls(probe: Probe, log: [Watering] = []) -> Text {
+  found = between(rises.find(probe, 1), probe, log)
+  "{found.map(spell => spell.nights.map(night => night.fall))}"
+}
+
+test "a night's fall leaves out what happens by day" {
+  probe = probe_through([(12, 33.0), (22, 31.0), (29, 30.3), (46, 28.0), (53, 28.0)])
+  expect falls(probe) == "[[0.70, 0.00]]"
+}
+
+test "a rise starts a new spell, and the rest of its night is scaled up" {
+  probe = probe_through([(0, 20.0), (24, 20.0), (25, 30.0), (29, 28.0)])
+  expect falls(probe) == "[[0.00], [3.50]]"
+}
+
+test "a night with a gap or a watering in it isn't measured" {
+  probe = probe_through([(20, 30.0), (30, 29.0)])
+  expect falls(with_gap(probe, 24, 26)) == "[[]]"
+  expect falls(probe, [watering_at(25)]) == "[[]]"
+}
