@@ -1,12 +1,43 @@
 // Reads a probe's levels from its drying spells.
-import ./probes { Moisture, Reading }
-import ./spells { Night, Spell }
+import ./probes { Moisture, Points, Reading }
+import ./spells { Day, Night, Spell }
+
+// Uptake that's slower than this, in points a day, is too faint to see it slow down.
+const least_pace: Points = 0.2
+
+// A slowdown this close to the full level is the weather's doing.
+const narrowest_range: Points = 2
+
+const slow_days_needed = 3
 
 // The evidence is each place where the record revealed the level.
 pub data Level { moisture: Moisture, evidence: List<Reading> }
 
-pub fn full(spells: [Spell]) -> Level? {
-  // There's no full level unless the soil drained on one night and was still on a later one.
+pub data Levels { full: Level?, thirsty: Level? }
+
+pub fn estimate(spells: [Spell], has_roots: Bool) -> Levels {
+  claim if result.full is not none {
+    any spell in spells { drains_and_stops(spell.nights) }
+  }
+
+  claim if result.thirsty is not none {
+    has_roots and any spell in spells { slows_down(spell.days) }
+  }
+
+  claim if result.full is some(upper) and result.thirsty is some(lower) {
+    lower.moisture < upper.moisture
+  }
+
+  full = full_level(spells)
+  thirsty = if has_roots { thirsty_level(spells) } else { none }
+  if full is some(upper) and thirsty is some(lower) {
+    if upper.moisture - lower.moisture < narrowest_range { return Levels { full, thirsty: none } }
+  }
+
+  Levels { full, thirsty }
+}
+
+fn full_level(spells: [Spell]) -> Level? {
   claim if result is not none {
     any spell in spells { drains_and_stops(spell.nights) }
   }
@@ -18,6 +49,7 @@ pub fn full(spells: [Spell]) -> Level? {
   Level { moisture: try wetness.get(wetness.size * 3 / 4), evidence }
 }
 
+// The soil drained on the first night, and was still on a later one.
 pub spec fn drains_and_stops(nights: [Night]) -> Bool {
   any later in 1..nights.size { nights[0].fall >= 0.35 and nights[later].fall <= 0.15 }
 }
@@ -36,4 +68,86 @@ fn drainage_stop(nights: [Night]) -> Reading? {
   if still.number - first.number != index { return none }
   moisture = (nights[index - 1].last + still.mean.moisture).div(2, :half_even)
   Reading { at: still.mean.at - 12h, moisture }
+}
+
+// Where uptake slowed, and its pace before that.
+data Slowdown { reading: Reading, pace: Points }
+
+fn thirsty_level(spells: [Spell]) -> Level? {
+  claim if result is not none {
+    any spell in spells { slows_down(spell.days) }
+  }
+
+  evidence = spells.filter_map(spell => {
+    slowdown = try slowdown_in(spell.days)
+    if slowdown.is_contradicted(spells) { none } else { slowdown.reading }
+  })
+
+  wetness = evidence.map(reading => reading.moisture).sorted()
+  Level { moisture: try wetness.get(wetness.size / 2), evidence }
+}
+
+// The vines drank on one day, and at most 60% as much on a later one.
+pub spec fn slows_down(days: [Day]) -> Bool {
+  any later in 0..days.size {
+    any earlier in 0..later {
+      days[earlier].uptake >= 0.2 and days[later].uptake * 10 <= days[earlier].uptake * 6
+    }
+  }
+}
+
+fn is_brisk(day: Day, pace: Points) -> Bool { day.uptake * 10 >= pace * 8 }
+fn is_slow(day: Day, pace: Points) -> Bool { day.uptake * 10 <= pace * 6 }
+
+// Finds the end of the last brisk day, if a run of slow days came after it.
+fn slowdown_in(days: [Day]) -> Slowdown? {
+  claim if result is not none { slows_down(days) }
+
+  pace = days[try pace_setter(days)].uptake
+  last_brisk = try days.find_last_where(day => is_brisk(day, pace))
+  if not has_slow_run(days[last_brisk + 1..], pace) { return none }
+  (brisk, next) = (days[last_brisk], days[last_brisk + 1])
+
+  // With more than two days missing, there's no telling where in between it slowed.
+  if next.noon - brisk.noon > 84h { return none }
+  at = brisk.noon + (next.noon - brisk.noon) / 2
+  Slowdown { reading: Reading { at, moisture: (brisk.end + next.start).div(2, :half_even) }, pace }
+}
+
+// Returns the day with the highest uptake that a day within two of it matches or beats, so that one
+// scorching day can't make the rest look slow.
+fn pace_setter(days: [Day]) -> Size? {
+  claim if result is some(index) { index < days.size and days[index].uptake >= least_pace }
+
+  var best: Size? = none
+  for index, day in days {
+    if day.uptake < max(least_pace, day.doubt) { continue }
+    nearby = days[max(index - 2, 0)..min(index + 3, days.size)]
+    if nearby.count(other => other.uptake >= day.uptake) < 2 { continue }
+    if best is some(rival) and days[rival].uptake >= day.uptake { continue }
+    best = index
+  }
+
+  best
+}
+
+fn has_slow_run(days: [Day], pace: Points) -> Bool {
+  claim if result {
+    any day in days { day.uptake * 10 <= pace * 6 }
+  }
+
+  var run = 0
+  for day in days {
+    run = if is_slow(day, pace) { run + 1 } else { 0 }
+    if run == slow_days_needed { return true }
+  }
+
+  false
+}
+
+// If the vines ever drank briskly from clearly drier soil, this was dull weather and not thirst.
+fn Slowdown.is_contradicted(self, spells: [Spell]) -> Bool {
+  spells.any(spell => {
+    spell.days.any(day => day.start <= @reading.moisture - 1 and is_brisk(day, @pace))
+  })
 }

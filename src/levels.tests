@@ -15,7 +15,8 @@ fn drying(falls: [(F64, F64)]) -> Probe {
 }
 
 fn spells_of(probe: Probe) -> List<Spell> { spells.between(rises.find(probe, 1), probe, []) }
-fn full_of(probe: Probe) -> Moisture? { full(spells_of(probe))?.moisture }
+fn full_of(probe: Probe) -> Moisture? { estimate(spells_of(probe), true).full?.moisture }
+fn thirsty_of(probe: Probe) -> Moisture? { estimate(spells_of(probe), true).thirsty?.moisture }
 
 test "the full level is where overnight drainage stops" {
   expect full_of(drying([(2.0, 2.0), (0.3, 0.6), (0.0, 0.6), (0.0, 0.6)])) == 30.4
@@ -33,7 +34,50 @@ test "a stop that's hidden in a gap gives no full level" {
 
 test "a light watering that settles lower doesn't drag the full level down" {
   probe = drying([(2.0, 0.0), (0.0, 9.0), (0.0, -3.0), (1.0, 0.0), (0.0, 1.0)])
-  level = full(spells_of(probe)) else panic("it drained twice")
+  level = full_level(spells_of(probe)) else panic("it drained twice")
   expect level.evidence.map(stop => stop.moisture) == [33.02, 26.01]
   expect level.moisture == 33.02
+}
+
+// A probe that's still by night, and falls by these amounts by day.
+fn drinking(uptakes: [F64]) -> Probe { drying(uptakes.map(uptake => (0.0, uptake)) + [(0.0, 0.0)]) }
+
+const running_dry: List<F64> = [1.0, 1.0, 1.0, 1.0, 0.7, 0.5, 0.35, 0.25]
+
+test "the thirsty level is where daytime uptake slows" {
+  expect thirsty_of(drinking(running_dry)) == 31
+}
+
+test "there's no thirsty level below the roots" {
+  expect estimate(spells_of(drinking(running_dry)), has_roots: false).thirsty is none
+}
+
+test "steady uptake gives no thirsty level, even after one scorching day" {
+  expect thirsty_of(drinking([1.0; 9])) is none
+  expect thirsty_of(drinking([1.0, 2.5, 1.0, 1.0, 1.0, 1.0])) is none
+}
+
+test "dull days aren't taken for thirst" {
+  // They're too few, or uptake recovers, or it's brisk in drier soil after the next watering.
+  expect thirsty_of(drinking([1.0, 1.0, 1.0, 0.3, 0.3])) is none
+  expect thirsty_of(drinking([1.0, 1.0, 1.0, 0.3, 0.3, 0.3, 1.0])) is none
+  expect thirsty_of(drinking([2.0, 2.0, 0.3, 0.3, 0.3, -3.0, 2.0, 2.0, 2.0])) is none
+}
+
+test "drainage that tails off isn't taken for thirst" {
+  nightly = [1.0, 0.6, 0.34, 0.3, 0.25, 0.15, 0.1, 0.05, 0.02, 0.01]
+  expect thirsty_of(drying(nightly.map(fall => (fall, fall * 17.0 / 7.0)))) is none
+}
+
+test "a slowdown that's hidden in a gap gives no thirsty level" {
+  probe = drinking([1.0, 1.0, 1.0, 1.0, 1.0, 1.0, 0.5, 0.4, 0.3, 0.2, 0.1])
+  expect thirsty_of(probe) == 29
+  expect thirsty_of(with_gap(probe, 108, 180)) is none
+}
+
+test "a slowdown in soil that's nearly full isn't thirst" {
+  probe =
+    drying([(2.0, 0.0), (0.0, 0.5), (0.0, 0.5), (0.0, 0.1), (0.0, 0.1), (0.0, 0.1), (0.0, 0.1)])
+  expect full_of(probe) is not none
+  expect thirsty_of(probe) is none
 }

@@ -1,5 +1,5 @@
 // Measures the drying spells between a probe's rises. Vines don't drink in the dark, so a fall by
-// night is drainage.
+// night is drainage, and any faster fall by day is uptake.
 import time
 import ./probes { Moisture, Points, Probe, Reading }
 import ./rises { Rise }
@@ -26,7 +26,10 @@ pub fn Night.is_draining(self) -> Bool { @fall >= 0.35 and @fall > @doubt }
 // A probe may creep up a little in the dark, as water evens out around the roots.
 pub fn Night.is_still(self) -> Bool { -0.35 < @fall <= 0.15 }
 
-pub data Spell { nights: List<Night> }
+// A day's moistures are those of the nights on either side of it.
+pub data Day { noon: Moment, start: Moisture, end: Moisture, uptake: Points, doubt: Points }
+
+pub data Spell { nights: List<Night>, days: List<Day> }
 
 pub fn between(rises: [Rise], probe: Probe, log: [Watering]) -> List<Spell> {
   var found = List<Spell>(), rest = probe.readings[..]
@@ -48,7 +51,33 @@ fn measure(readings: [Reading], log: [Watering]) -> Spell {
     if is_recorded and not was_watered(log, from, until) { nights.push(measure_night(night)) }
   }
 
-  Spell { nights }
+  var days = List<Day>()
+  for index in 1..nights.size {
+    if day_between(nights[index - 1], nights[index], log) is some(day) { days.push(day) }
+  }
+
+  Spell { nights, days }
+}
+
+// Returns none if uptake can't be told apart from other comings and goings of water.
+fn day_between(before: Night, after: Night, log: [Watering]) -> Day? {
+  if after.number != before.number + 1 or before.is_draining() or after.is_draining() {
+    return none
+  }
+
+  if was_watered(log, before.mean.at, after.mean.at) { return none }
+
+  // Whatever still seeps away by night does so by day too.
+  elapsed = after.mean.at - before.mean.at
+  nightly_seepage = max(F64(before.fall + after.fall) / 2.0, 0.0)
+  seepage = points(nightly_seepage * elapsed.float_seconds() / night_length.float_seconds())
+  Day {
+    noon: before.mean.at + elapsed / 2,
+    start: before.mean.moisture,
+    end: after.mean.moisture,
+    uptake: before.mean.moisture - after.mean.moisture - seepage,
+    doubt: max(before.doubt, after.doubt),
+  }
 }
 
 fn night_number(at: Moment) -> Int { (at + 12h).seconds().floor_div(24h.seconds()) }
