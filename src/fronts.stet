@@ -10,6 +10,14 @@ const slack = 1h
 // A wetting front: one watering, and the rises that are credited to it, shallowest first.
 pub data Front { watering: Watering, rises: List<Rise> }
 
+// Returns the rise that shows that some of this water sank below the roots.
+pub fn Front.loss(self, roots: Depth) -> Rise? {
+  claim (result is not none) == any rise in @rises { rise.depth > roots }
+  claim if result is some(rise) { rise.depth > roots and @rises.has(rise) }
+
+  @rises.first_where(rise => probes.is_below_roots(rise.depth, roots))
+}
+
 pub data Tracing { fronts: List<Front>, unexplained: List<Rise> }
 
 // Where a front was seen, and when water was arriving there. The surface has a depth of 0.

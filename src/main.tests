@@ -11,25 +11,62 @@ const readings = """
   2026-07-01 10:00,27,28
   """
 
+const log = "start,end,kind,mm\n2026-07-01 06:15,2026-07-01 07:00,watering,20\n"
+
 fn with_tool(scene: fn()) {
-  scenarios.run(main, autostart: false, files: [("readings.csv", readings)], scene)
+  scenarios.run(
+    main,
+    autostart: false,
+    files: [("readings.csv", readings), ("log.csv", log)],
+    scene,
+  )
 }
 
 fn refusal(exit_code: u8, message: Str) -> CommandResult {
   CommandResult { exit_code, stderr: "soiltrace: {message}\n" }
 }
 
-test "the probes are listed" with scenarios {
+test "the summary follows a watering below the roots" with scenarios {
   with_tool(() => {
-    expect run_command("readings.csv").stdout == "20 cm: 6 readings\n90 cm: 6 readings\n"
+    expect run_command("readings.csv --log log.csv --roots 60").stdout == """
+      1 watering and 0 rains logged. 1 seen to sink below the roots. 0 unexplained rises.
+
+      20 cm: full not revealed, thirsty not revealed
+      90 cm: full not revealed, below the roots
+
+      2026-07-01 06:15 watering of 20 mm: 20 cm +45 min, 90 cm +3 h; water lost below the roots
+
+      """
+  })
+}
+
+test "with no log, every rise is unexplained" with scenarios {
+  with_tool(() => {
+    expect run_command("readings.csv --roots 100 --min-rise 2.5").stdout == """
+      0 waterings and 0 rains logged. No readings below the roots, so losses can't be seen. 1 unexplained rise.
+
+      20 cm: full not revealed, thirsty not revealed
+      90 cm: full not revealed, thirsty not revealed
+
+      2026-07-01 07:00 unexplained rise of 8.0 points at 20 cm
+
+      """
+  })
+}
+
+test "options that are missing or out of range are refused" with scenarios {
+  with_tool(() => {
+    for options in ["", "--roots 0", "--roots 60 --min-rise 0"] {
+      expect run_command("readings.csv {options}").exit_code == 2
+    }
   })
 }
 
 test "a file that's missing or wrong is named" with scenarios {
   with_tool(() => {
-    expect run_command("x") == refusal(2, "\"x\": no such file or folder")
+    expect run_command("x --roots 60") == refusal(2, "\"x\": no such file or folder")
     write_file("x", "time,10\nnoon,20\n")
-    expect run_command("x")
+    expect run_command("x --roots 60")
       == refusal(1, "x: line 2: 'noon' isn't a local time such as 2026-07-01 06:30")
   })
 }

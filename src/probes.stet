@@ -9,6 +9,8 @@ pub type Moisture = Points where 0 <= it <= 100
 // Centimeters below the surface.
 pub type Depth = u16 where it >= 1
 
+pub fn is_below_roots(depth: Depth, roots: Depth) -> Bool { depth > roots }
+
 pub data Reading { at: Moment, moisture: Moisture }
 
 // The readings are in time order, and no two have the same time.

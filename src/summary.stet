@@ -1,0 +1,68 @@
+// A survey in words.
+import ./fronts { Front }
+import ./levels { Level }
+import ./probes { Depth, Points }
+import ./rises { Rise }
+import ./sheet { time_text }
+import ./survey { Layer, Survey }
+
+pub fn text(survey: Survey) -> Text {
+  sections: List<List<Text>> = [
+    [headline(survey)],
+    survey.layers.map(layer => layer_line(layer, survey.roots)),
+    survey.fronts.map(front => front_line(front, survey.roots)),
+    survey.unexplained.sorted_by(rise => rise.arrival.at).map(rise => unexplained_line(rise)),
+  ]
+  sections.filter(lines => not lines.is_empty()).map(lines => lines.join("\n") + "\n").join("\n")
+}
+
+pub fn headline(survey: Survey) -> Text {
+  rains = survey.fronts.count(front => front.watering.kind == :rain)
+  waterings = (survey.fronts.size - rains).with_noun("watering", "waterings")
+  losses = if survey.can_see_losses() {
+    "{survey.fronts.count(front => front.loss(survey.roots) is not none)} seen to sink below the roots"
+  } else {
+    "No readings below the roots, so losses can't be seen"
+  }
+
+  unexplained = survey.unexplained.size.with_noun("unexplained rise", "unexplained rises")
+  "{waterings} and {rains.with_noun("rain", "rains")} logged. {losses}. {unexplained}."
+}
+
+fn layer_line(layer: Layer, roots: Depth) -> Text {
+  thirsty = if probes.is_below_roots(layer.probe.depth, roots) {
+    "below the roots"
+  } else {
+    level_text("thirsty", layer.levels.thirsty)
+  }
+
+  "{layer.probe.depth} cm: {level_text("full", layer.levels.full)}, {thirsty}"
+}
+
+pub fn level_text(name: Str, level: Level?) -> Text {
+  if level is some(known) { "{name} {tenths(known.moisture)}%" } else { "{name} not revealed" }
+}
+
+pub fn front_line(front: Front, roots: Depth) -> Text {
+  if front.rises.is_empty() { return "{front.watering.description()}: no rise credited" }
+  arrivals = front.rises.chunks_by(rise => rise.depth).map(same_probe => {
+    "{same_probe[0].depth} cm {delay_text(same_probe[0].arrival.at - front.watering.start)}"
+  })
+
+  verdict = if front.loss(roots) is none { "" } else { "; water lost below the roots" }
+  "{front.watering.description()}: {arrivals.join(", ")}{verdict}"
+}
+
+pub fn unexplained_line(rise: Rise) -> Text {
+  "{time_text(rise.arrival.at)} unexplained rise of {tenths(rise.gain)} points at {rise.depth} cm"
+}
+
+pub fn delay_text(delay: Duration) -> Text {
+  minutes = delay.seconds().abs() / 60
+  sign = if delay < 0s { "-" } else { "+" }
+  if minutes < 120 { "{sign}{minutes} min" } else { "{sign}{(minutes + 30) / 60} h" }
+}
+
+fn tenths(amount: Points) -> Text { F64(amount).to_fixed(1) }
+
+expect [0s - 10m, 119m, 150m].map(delay => delay_text(delay)) == ["-10 min", "+119 min", "+3 h"]

@@ -1,0 +1,42 @@
+// Everything that the record shows, ready to be drawn or listed.
+import ./fronts { Front }
+import ./levels { Levels }
+import ./probes { Depth, Probe }
+import ./rises { Rise, Threshold }
+import ./spells
+import ./waterings { Watering }
+
+pub data Layer { probe: Probe, levels: Levels }
+
+pub data Survey { roots: Depth, layers: List<Layer>, fronts: List<Front>, unexplained: List<Rise> }
+
+// The probes go from the shallowest to the deepest.
+pub fn Survey.new(
+  recorded: [Probe],
+  log: [Watering],
+  roots: Depth,
+  threshold: Threshold,
+) -> Survey {
+  stack = recorded.map(probe => probe.without_spikes())
+  var layers = List<Layer>(), all_rises = List<Rise>()
+  for probe in stack {
+    found = rises.find(probe, threshold)
+    has_roots = not probes.is_below_roots(probe.depth, roots)
+    layers.push(Layer {
+      probe,
+      levels: levels.estimate(spells.between(found, probe, log), has_roots),
+    })
+
+    all_rises.extend(found)
+  }
+
+  tracing = fronts.follow(log, all_rises, stack)
+  Survey { roots, layers, fronts: tracing.fronts, unexplained: tracing.unexplained }
+}
+
+// Without a working probe below the roots, finding no losses says nothing.
+pub fn Survey.can_see_losses(self) -> Bool {
+  @layers.any(layer => {
+    probes.is_below_roots(layer.probe.depth, @roots) and not layer.probe.readings.is_empty()
+  })
+}
