@@ -55,7 +55,7 @@ pub spec fn drains_and_stops(nights: [Night]) -> Bool {
 }
 
 // Drainage stopped at some time in the day before the first still night, while the vines were
-// drinking too. So this splits the difference between the two ends of that day.
+// drinking too. So this adds back half of a day's uptake, going by the day after.
 fn drainage_stop(nights: [Night]) -> Reading? {
   claim if result is not none { drains_and_stops(nights) }
 
@@ -66,8 +66,11 @@ fn drainage_stop(nights: [Night]) -> Reading? {
 
   // If a night is missing, drainage may have stopped long before, and much higher.
   if still.number - first.number != index { return none }
-  moisture = (nights[index - 1].last + still.mean.moisture).div(2, :half_even)
-  Reading { at: still.mean.at - 12h, moisture }
+  settled = still.mean.moisture
+  next = nights.first_where(night => night.number == still.number + 1) else return still.mean
+  uptake = min(settled - next.mean.moisture, nights[index - 1].last - settled)
+  if uptake <= 0 { return still.mean }
+  Reading { at: still.mean.at - 12h, moisture: settled + uptake.div(2, :down) }
 }
 
 // Where uptake slowed, and its pace before that.

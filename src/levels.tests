@@ -35,7 +35,7 @@ test "a stop that's hidden in a gap gives no full level" {
 test "a light watering that settles lower doesn't drag the full level down" {
   probe = drying([(2.0, 0.0), (0.0, 9.0), (0.0, -3.0), (1.0, 0.0), (0.0, 1.0)])
   level = full_level(spells_of(probe)) else panic("it drained twice")
-  expect level.evidence.map(stop => stop.moisture) == [33.02, 26.01]
+  expect level.evidence.map(stop => stop.moisture) == [33.02, 26]
   expect level.moisture == 33.02
 }
 

@@ -1,3 +1,4 @@
+import ./field
 import ./helpers { probe_through, watering_at }
 
 fn rising_at(start: Int, depth: Depth) -> Probe {
@@ -29,4 +30,35 @@ test "losses can't be seen without readings from below the roots" {
   expect not Survey([rising_at(6, 30), Probe { depth: 90, readings: [] }], [], 60, 1)
     .can_see_losses()
   expect Survey([rising_at(6, 90)], [], 60, 1).can_see_losses()
+}
+
+fn survey_of(stack: [Probe]) -> Survey { Survey(stack, field.log(), field.roots, 1) }
+
+test "a simulated season's waterings, losses and leak are found" {
+  survey = survey_of(field.record(each(0..10), noise: each(0.0, 0.04, 0.1)))
+  expect "{survey.fronts.map(front => front.rises.map(rise => rise.depth))}"
+    == "[[10, 30, 50, 70, 100], [], [10, 30], [10, 30, 50, 70, 100], [10, 30]]"
+  expect survey.fronts.map(front => front.loss(field.roots) is not none)
+    == [true, false, false, true, false]
+  expect survey.unexplained.size == 1
+  expect field.leak().start <= survey.unexplained[0].arrival.at <= field.leak().start + 1h
+}
+
+test "a simulated season's levels are close to the true ones" {
+  for layer in survey_of(field.record(each(0..10), noise: each(0.0, 0.04, 0.1))).layers {
+    depth = layer.probe.depth
+    full = layer.levels.full else panic("every depth drained")
+    expect (F64(full.moisture) - field.true_full(depth)).abs() <= 0.75
+
+    // Only the top three dry out far enough.
+    expect (layer.levels.thirsty is not none) == (depth <= 50)
+    if layer.levels.thirsty is some(thirsty) {
+      expect (F64(thirsty.moisture) - field.true_thirsty(depth)).abs() <= 1.5
+    }
+  }
+}
+
+test "dormant vines reveal no thirsty level, however noisy the probes" {
+  survey = survey_of(field.record(each(0..10), noise: each(0.0, 0.04, 0.1, 0.2), vigor: 0.0))
+  expect survey.layers.all(layer => layer.levels.thirsty is none)
 }
