@@ -2,7 +2,10 @@
 import cli
 import io
 import system
-import ./probes
+import time
+import ./chart
+import ./layout { Period }
+import ./probes { Probe }
 import ./rises
 import ./sheet { Mistake }
 import ./summary
@@ -15,10 +18,12 @@ data Options {
   log: cli.File?,  // a CSV file of waterings and rain, with the columns start, end, kind and mm
   roots: probes.Depth,  // how deep the roots go, in cm
   min_rise: rises.Threshold = 1,  // the least gain that counts as a rise, in percentage points
+  summary: Bool,  // write the findings in words, in place of the chart
+  out: cli.File?,  // save to this file, in place of printing
 }
 
 Options is cli.Cli {
-  readings as "READINGS", roots as "--roots CM", min_rise as "--min-rise POINTS"
+  readings as "READINGS", roots as "--roots CM", out as "-o --out", min_rise as "--min-rise POINTS"
 }
 
 data Failure { exit_code: u8, message: Text }
@@ -30,11 +35,36 @@ fn load<T: Owned>(file: cli.File, parse: fn(Str) -> List<T> fails Mistake) -> Li
   }
 }
 
+// Covers the whole days from the first reading to the last.
+fn period_of(stack: [Probe]) -> Period {
+  first =
+    stack.filter_map(probe => probe.readings.first()?.at).min() else panic("there are readings")
+  last = stack.filter_map(probe => probe.readings.last()?.at).max() else panic("there are readings")
+  Period { from: time.date(first).start_of_day(), until: time.date(last).start_of_day() + 24h }
+}
+
+fn would_overwrite_input(options: Options) -> Bool {
+  out = options.out else return false
+  io.is_same_file(out.path(), options.readings.path())
+    or (options.log is some(log) and io.is_same_file(out.path(), log.path()))
+}
+
 fn run(options: Options) {
+  overwrites = would_overwrite_input(options) catch e {
+    fail Failure { exit_code: 2, message: "{e}" }
+  }
+
+  if overwrites {
+    fail Failure { exit_code: 2, message: "--out is one of the inputs" }
+  }
+
   stack = load(options.readings, text => probes.parse(text))
   log = if options.log is some(file) { load(file, text => waterings.parse(text)) } else { [] }
   survey = Survey(stack, log, options.roots, options.min_rise)
-  io.write_stdout(summary.text(survey)) catch e { fail Failure { exit_code: 3, message: "{e}" } }
+  output = if options.summary { summary.text(survey) } else { chart.draw(survey, period_of(stack)) }
+  io.save_or_print(options.out?.path(), add => add(output)) catch e {
+    fail Failure { exit_code: 3, message: "{e}" }
+  }
 }
 
 fn main() -> u8 {

@@ -1,5 +1,5 @@
 // These tests run the real main on a simulated machine.
-import server/scenarios { CommandResult, run_command, write_file }
+import server/scenarios { CommandResult, check_all_or_nothing, read_file, run_command, write_file }
 
 const readings = """
   time,90cm,20cm
@@ -28,7 +28,7 @@ fn refusal(exit_code: u8, message: Str) -> CommandResult {
 
 test "the summary follows a watering below the roots" with scenarios {
   with_tool(() => {
-    expect run_command("readings.csv --log log.csv --roots 60").stdout == """
+    expect run_command("readings.csv --log log.csv --roots 60 --summary").stdout == """
       1 watering and 0 rains logged. 1 seen to sink below the roots. 0 unexplained rises.
 
       20 cm: full not revealed, thirsty not revealed
@@ -42,7 +42,7 @@ test "the summary follows a watering below the roots" with scenarios {
 
 test "with no log, every rise is unexplained" with scenarios {
   with_tool(() => {
-    expect run_command("readings.csv --roots 100 --min-rise 2.5").stdout == """
+    expect run_command("readings.csv --roots 100 --min-rise 2.5 --summary").stdout == """
       0 waterings and 0 rains logged. No readings below the roots, so losses can't be seen. 1 unexplained rise.
 
       20 cm: full not revealed, thirsty not revealed
@@ -68,5 +68,27 @@ test "a file that's missing or wrong is named" with scenarios {
     write_file("x", "time,10\nnoon,20\n")
     expect run_command("x --roots 60")
       == refusal(1, "x: line 2: 'noon' isn't a local time such as 2026-07-01 06:30")
+  })
+}
+
+test "the chart is printed, or saved" with scenarios {
+  with_tool(() => {
+    printed = run_command("readings.csv --log log.csv --roots 60").stdout
+    expect printed.starts_with("<svg ")
+    expect run_command("readings.csv --log log.csv --roots 60 -o chart.svg") == CommandResult {}
+    expect read_file("chart.svg") == printed
+  })
+}
+
+test "a chart is saved whole or not at all" with scenarios {
+  with_tool(() => check_all_or_nothing("readings.csv --roots 60 -o chart.svg"))
+}
+
+test "an input is never overwritten" with scenarios {
+  with_tool(() => {
+    for input in ["readings.csv", "./log.csv"] {
+      expect run_command("readings.csv --log log.csv --roots 60 -o {input}")
+        == refusal(2, "--out is one of the inputs")
+    }
   })
 }

@@ -1,0 +1,45 @@
+import ./field
+import ./helpers { hour, probe_through, with_gap }
+import ./probes { Probe }
+import ./waterings { Watering }
+
+fn chart_of(stack: [Probe], log: [Watering] = [], roots: Depth = field.roots) -> Text {
+  draw(Survey(stack, log, roots, 1), Period { from: hour(0), until: hour(24 * 40) })
+}
+
+// Returns the lines of the SVG that draw something of this class.
+fn shapes(picture: Str, class: Str) -> List<Text> {
+  picture.lines().filter(line => line.contains("class=\"{class}\"")).map(line => "{line}")
+}
+
+fn attribute(shape: Str, name: Str) -> Str {
+  (shape.cut_text(" {name}=\"").1 else panic("the attribute is missing")).cut('"').0
+}
+
+fn number(digits: Str) -> F64 { digits.to_float() else panic("that isn't a number") }
+
+fn heights(polyline: Str) -> List<F64> {
+  attribute(polyline, "points").words().map(pair => number(pair.cut(',').1 else ""))
+}
+
+test "each trace lies wholly above the next deeper one" {
+  picture = chart_of(field.record(0))
+  traces = shapes(picture, "trace").map(shape => heights(shape))
+  expect traces.size == 5
+  for index in 1..5 {
+    lowest = traces[index - 1].max_by(y => y) else panic("the trace is empty")
+    expect traces[index].all(y => y > lowest)
+  }
+
+  expect shapes(picture, "depth end")
+      .map(label => "{(label.cut('>').1 else "").cut(' ').0}")
+      .join(" ")
+    == "10 30 50 70 100"
+}
+
+test "a gap breaks the trace, and a dead probe keeps its lane" {
+  broken = with_gap(probe_through([(0, 20.0), (100, 20.0)]), 30, 60)
+  picture = chart_of([broken, Probe { depth: 60, readings: [] }])
+  expect shapes(picture, "trace").size == 2
+  expect picture.contains(">no readings<")
+}

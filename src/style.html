@@ -1,0 +1,17 @@
+<style>
+text { font: 12px Helvetica, Arial, sans-serif; fill: #4a4238 }
+polyline { fill: none; stroke-linejoin: round; stroke-linecap: round }
+.paper { fill: #fffdf8 }
+.heading { font: 26px Georgia, "Liberation Serif", serif; fill: #2e261d }
+.headline { font-size: 14px }
+.depth { font-size: 15px; font-weight: bold; fill: #2e261d }
+.small { font-size: 10px }
+.faint { fill: #7d7466 }
+.middle { text-anchor: middle }
+.end { text-anchor: end }
+.root-zone { fill: #faf5ea }
+.subsoil { fill: #ece9e4 }
+.rule { stroke: #cfc5b4 }
+.grid { stroke: #5c4a2e; stroke-opacity: 0.09 }
+.trace { stroke: #33291e; stroke-width: 1.4 }
+</style>

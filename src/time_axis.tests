@@ -1,0 +1,15 @@
+import ./helpers { hour }
+
+fn labels(days: Int) -> List<Text> {
+  ticks(Period { from: hour(0), until: hour(24 * days) }).map(tick => tick.label)
+}
+
+test "the ticks are hours, days or months, to suit the period" {
+  expect labels(1)[..2].join(", ") == "1 Jul, 03:00"
+  expect labels(40)[..2].join(", ") == "1 Jul, 5 Jul"
+  expect labels(365)[..2].join(", ") == "Jul 2026, Aug 2026"
+}
+
+test "there are never too few or too many" (days: u16) {
+  expect 6 <= labels(Int(days) + 1).size <= 16
+}
