@@ -4,12 +4,16 @@ import math { pi }
 import random
 import ./helpers { hour, percent }
 import ./probes { Depth, Probe, Reading }
+import ./sheet { time_text }
 import ./waterings { Kind, Watering }
 
 pub const roots: Depth = 80
 const depths: List<Depth> = [10, 30, 50, 70, 100]
 const steps_per_hour = 3
 const days = 40
+
+// The points that the vines take from each bucket on an average day.
+const root_shares = [1.1, 0.98, 0.86, 0.74, 0.62, 0.5, 0.24, 0.2, 0.0, 0.0]
 
 pub fn true_full(depth: Int) -> F64 { 27.0 + F64(depth) / 20.0 }
 pub fn true_thirsty(depth: Int) -> F64 { true_full(depth) - 7.0 }
@@ -23,20 +27,20 @@ pub fn log() -> List<Watering> {
   [
     water(:watering, 1, 4, 8, 42.0),
     water(:rain, 12, 15, 1, 0.5),
-    water(:watering, 19, 3, 8, 44.0),
-    water(:watering, 26, 18, 14, 76.0),
-    water(:rain, 35, 13, 5, 19.0),
+    water(:watering, 21, 3, 8, 40.0),
+    water(:watering, 28, 18, 14, 84.0),
+    water(:rain, 36, 13, 5, 17.0),
   ]
 }
 
 // Nobody logged this one.
-pub fn leak() -> Watering { water(:watering, 23, 10, 3, 7.0) }
+pub fn leak() -> Watering { water(:watering, 25, 10, 3, 7.0) }
 
 // `noise` is the probes' standard error, in points. With a `vigor` of 0 the vines are dormant.
 pub fn record(seed: Int, noise: F64 = 0.04, vigor: F64 = 1.0) -> List<Probe> {
   inflows = log() + [leak()]
   var rng = random.new(seed), stack = depths.map(depth => Probe { depth, readings: [] })
-  var buckets = List.filled_by(10, index => true_full(depth_of(index)) - 2.5 * root_share(index))
+  var buckets = List.filled_by(10, index => true_full(depth_of(index)) - 2.5 * root_shares[index])
   for day in 0..days {
     demand = vigor * (0.9 + 0.2 * rng.float())
     for step in 0..24 * steps_per_hour {
@@ -54,10 +58,6 @@ pub fn record(seed: Int, noise: F64 = 0.04, vigor: F64 = 1.0) -> List<Probe> {
 
 fn depth_of(bucket: Int) -> Int { 10 * (bucket + 1) }
 
-fn root_share(bucket: Int) -> F64 {
-  if depth_of(bucket) > roots { 0.0 } else { 1.1 - 0.12 * F64(bucket) }
-}
-
 fn hourly_inflow(inflows: [Watering], at: Moment) -> F64 {
   inflow = inflows.first_where(one => one.start < at <= one.end) else return 0.0
   (inflow.amount else 0.0) * 3600.0 / (inflow.end - inflow.start).float_seconds()
@@ -73,9 +73,28 @@ fn advance(edit buckets: List<F64>, inflow: F64, demand: F64) {
   var flow = inflow
   for index, edit moisture in buckets {
     depth = depth_of(index)
-    drainage = 0.2 * max(moisture - true_full(depth), 0.0)
+    excess = max(moisture - true_full(depth), 0.0)
+    drainage = 0.12 * excess + 0.1 * excess * excess
     ease = (1.0 - (true_thirsty(depth) - moisture) / 3.0).clamp(0.0, 1.0)
-    moisture += (flow - drainage - demand * root_share(index) * ease) / F64(steps_per_hour)
+    moisture += (flow - drainage - demand * root_shares[index] * ease) / F64(steps_per_hour)
     flow = drainage
   }
+}
+
+fn readings_file(stack: [Probe]) -> Text {
+  var file = "time,{stack.map(probe => "{probe.depth}cm").join(",")}\n"
+  for row, reading in stack[0].readings {
+    cells = stack.map(probe => probe.readings[row].moisture.text())
+    file.add("{time_text(reading.at)},{cells.join(",")}\n")
+  }
+
+  file
+}
+
+const example_readings: [u8] = embed "../example/readings.csv"
+const example_log: [u8] = embed "../example/log.csv"
+
+test "the files in example/ are this vineyard's" {
+  expect example_readings.utf8_lossy() == readings_file(record(0))
+  expect waterings.parse(example_log.utf8_lossy()) == log()
 }
