@@ -22,7 +22,10 @@ pub fn draw(survey: Survey, period: Period) -> Text {
     ground(plan, survey.roots),
     time_axis.draw(plan),
   ]
-  for index, layer in survey.layers { parts.push(lanes.draw(layer, plan.lanes[index], period)) }
+  for index, layer in survey.layers {
+    parts.push(lanes.draw(layer, plan.lanes[index], period, survey.roots))
+  }
+
   svg.document(title, width, height, parts)
 }
 

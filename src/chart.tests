@@ -43,3 +43,23 @@ test "a gap breaks the trace, and a dead probe keeps its lane" {
   expect shapes(picture, "trace").size == 2
   expect picture.contains(">no readings<")
 }
+
+test "the range is shaded between the two levels, where both are known" {
+  picture = chart_of(field.record(0))
+  (full, thirsty) = (shapes(picture, "full level"), shapes(picture, "thirsty level"))
+  ranges = shapes(picture, "range")
+  expect (full.size, thirsty.size, ranges.size) == (5, 3, 3)
+  for index, range in ranges {
+    top = number(attribute(range, "y"))
+    expect top == heights(full[index])[0]
+    expect (top + number(attribute(range, "height")) - heights(thirsty[index])[0]).abs() < 0.15
+  }
+
+  expect picture.count(">thirsty not revealed<") == 1
+}
+
+test "levels that aren't revealed aren't drawn" {
+  picture = chart_of([probe_through([(0, 30.0), (900, 15.0)])])
+  expect shapes(picture, each("full level", "thirsty level", "range", "thirst")).is_empty()
+  expect picture.contains(">full not revealed<") and picture.contains(">thirsty not revealed<")
+}

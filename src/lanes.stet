@@ -1,13 +1,17 @@
 // Draws one probe's lane.
 import markup
 import ./layout { Lane, Period, left, right }
-import ./probes { Points, Reading }
+import ./levels { Level, Levels }
+import ./probes { Depth, Points, Reading }
+import ./sheet { time_text }
+import ./summary
 import ./survey { Layer }
 import ./svg { Point }
 
-pub fn draw(layer: Layer, lane: Lane, period: Period) -> Html {
+pub fn draw(layer: Layer, lane: Lane, period: Period, roots: Depth) -> Html {
   readings = period.visible(layer.probe.readings)
   Html.join([
+    shading(layer.levels, readings, lane, period),
     svg.line("rule", Point(left, lane.bottom), Point(right, lane.bottom)),
     svg.text("depth end", Point(left - 34.0, lane.center() + 5.0), "{lane.depth} cm"),
     if readings.is_empty() {
@@ -15,7 +19,71 @@ pub fn draw(layer: Layer, lane: Lane, period: Period) -> Html {
     } else {
       Html.join([moisture_axis(lane), curve(readings, lane, period)])
     },
+    both_levels(layer.levels, lane, period, roots),
   ])
+}
+
+// Shades the range between the levels, and any time that was spent below it.
+fn shading(known: Levels, readings: [Reading], lane: Lane, period: Period) -> Html {
+  thirsty = known.thirsty else return ""
+  floor = lane.y(thirsty.moisture)
+  var parts = List<Html>()
+  if known.full is some(full) {
+    parts.push(svg.rectangle("range", Point(left, lane.y(full.moisture)), Point(right, floor)))
+  }
+
+  for stretch in probes.stretches(readings) {
+    for run in outline(stretch, lane, period).chunks_by(point => point.y > floor) {
+      if run[0].y <= floor { continue }
+      var corners = copy run
+      corners.extend([Point(run[run.size - 1].x, floor), Point(run[0].x, floor)])
+      parts.push(svg.polyline("thirst", corners))
+    }
+  }
+
+  Html.join(parts)
+}
+
+// `label_offset` keeps the two labels apart when the levels are close.
+table Bound | sign: Str          | label_offset: F64 {
+  full      | "drainage stopped" | 0.0
+  thirsty   | "uptake slowed"    | 8.0
+}
+
+// A level that the record doesn't reveal gets a note in the margin, and no line.
+fn both_levels(known: Levels, lane: Lane, period: Period, roots: Depth) -> Html {
+  full = match known.full {
+    some(level) => level_line(:full, level, lane, period)
+    none => unrevealed(:full, lane.top + 14.0)
+  }
+
+  if probes.is_below_roots(lane.depth, roots) { return full }
+  thirsty = match known.thirsty {
+    some(level) => level_line(:thirsty, level, lane, period)
+    none => unrevealed(:thirsty, lane.bottom - 7.0)
+  }
+
+  Html.join([full, thirsty])
+}
+
+fn unrevealed(bound: Bound, y: F64) -> Html {
+  svg.text("faint aside", Point(right + 8.0, y), summary.level_text(bound.name, none))
+}
+
+fn level_line(bound: Bound, level: Level, lane: Lane, period: Period) -> Html {
+  end = Point(right, lane.y(level.moisture))
+  label = summary.level_text(bound.name, level)
+  var parts: List<Html> = [
+    svg.line("{bound.name} level", Point(left, end.y), end),
+    svg.text("{bound.name} label", end.moved(8.0, bound.label_offset), label),
+  ]
+  for reading in period.visible(level.evidence) {
+    ring =
+      svg.circle("{bound.name} ring", Point(period.x(reading.at), lane.y(reading.moisture)), 4.5)
+    parts.push(svg.with_tooltip("{bound.sign} around {time_text(reading.at)}", [ring]))
+  }
+
+  Html.join(parts)
 }
 
 fn moisture_axis(lane: Lane) -> Html {

@@ -14,4 +14,12 @@ polyline { fill: none; stroke-linejoin: round; stroke-linecap: round }
 .rule { stroke: #cfc5b4 }
 .grid { stroke: #5c4a2e; stroke-opacity: 0.09 }
 .trace { stroke: #33291e; stroke-width: 1.4 }
+.aside { font-style: italic }
+.range { fill: #8fbf6a; fill-opacity: 0.3 }
+.thirst { fill: #e8962e; fill-opacity: 0.45 }
+.full { color: #2f7444 }
+.thirsty { color: #a85a08 }
+.level { stroke: currentColor; stroke-dasharray: 5 4 }
+.label { fill: currentColor; font-weight: bold }
+.ring { stroke: currentColor; stroke-width: 1.5; fill: #fff; fill-opacity: 0.4 }
 </style>

@@ -36,3 +36,11 @@ pub fn rectangle(class: Str, top_left: Point, bottom_right: Point) -> Html {
 pub fn text(class: Str, at: Point, words: Str) -> Html {
   "<text class=\"{class}\" x=\"{px(at.x)}\" y=\"{px(at.y)}\">{words}</text>\n"
 }
+
+pub fn circle(class: Str, center: Point, radius: F64) -> Html {
+  "<circle class=\"{class}\" cx=\"{px(center.x)}\" cy=\"{px(center.y)}\" r=\"{px(radius)}\"/>\n"
+}
+
+pub fn with_tooltip(words: Str, parts: [Html]) -> Html {
+  "<g><title>{words}</title>\n{parts}</g>\n"
+}
