@@ -3,6 +3,7 @@ import markup
 import time
 import ./lanes
 import ./layout { Layout, Period, left, right, width }
+import ./marks
 import ./probes { Depth }
 import ./summary
 import ./survey { Survey }
@@ -26,6 +27,7 @@ pub fn draw(survey: Survey, period: Period) -> Text {
     parts.push(lanes.draw(layer, plan.lanes[index], period, survey.roots))
   }
 
+  parts.push(marks.draw(survey, plan))
   svg.document(title, width, height, parts)
 }
 

@@ -1,5 +1,5 @@
 import ./field
-import ./helpers { hour, probe_through, with_gap }
+import ./helpers { hour, probe_through, watering_at, with_gap }
 import ./probes { Probe }
 import ./waterings { Watering }
 
@@ -62,4 +62,27 @@ test "levels that aren't revealed aren't drawn" {
   picture = chart_of([probe_through([(0, 30.0), (900, 15.0)])])
   expect shapes(picture, each("full level", "thirsty level", "range", "thirst")).is_empty()
   expect picture.contains(">full not revealed<") and picture.contains(">thirsty not revealed<")
+}
+
+test "every arrival is linked, and every loss and unexplained rise is flagged" {
+  picture = chart_of(field.record(0), field.log())
+  expect shapes(picture, each("watering arrival", "watering link")).size == 12
+  expect shapes(picture, each("rain arrival", "rain link", "rain bar")).size == 2
+  expect shapes(picture, "lost flag").size == 2
+  expect shapes(picture, "unexplained flag").size == 1
+}
+
+test "each link starts where the one above it ended" {
+  links = shapes(chart_of(field.record(0), field.log()[..1]), "watering link")
+  ends = links.map(link => attribute(link, "points").words().map(pair => "{pair}"))
+  expect ends.size == 5
+  for index in 1..5 { expect ends[index][0] == ends[index - 1][1] }
+}
+
+test "a link that passes a silent probe is dotted" {
+  silent = probe_through([(0, 20.0), (50, 20.0)], 10)
+  deeper = probe_through([(0, 20.0), (6, 20.0), (7, 25.0), (50, 25.0)], 30)
+  picture = chart_of([silent, deeper], [watering_at(5)])
+  expect shapes(picture, "watering link dotted").size == 1
+  expect shapes(picture, "watering link").is_empty()
 }

@@ -22,4 +22,14 @@ polyline { fill: none; stroke-linejoin: round; stroke-linecap: round }
 .level { stroke: currentColor; stroke-dasharray: 5 4 }
 .label { fill: currentColor; font-weight: bold }
 .ring { stroke: currentColor; stroke-width: 1.5; fill: #fff; fill-opacity: 0.4 }
+.watering { color: #1763c6 }
+.rain { color: #0a8791 }
+.lost { color: #c62828 }
+.unexplained { color: #86399e }
+.bar, .flag { fill: currentColor }
+.link { stroke: currentColor; stroke-width: 2; stroke-opacity: 0.65 }
+.dotted { stroke-dasharray: 1 5 }
+.arrival { fill: currentColor; stroke: #fff }
+.delay { fill: currentColor; stroke: #fffdf8; stroke-width: 3; stroke-opacity: 0.7; stroke-linejoin: round; paint-order: stroke }
+.query { fill: #fff; font-weight: bold }
 </style>

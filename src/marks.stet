@@ -1,0 +1,119 @@
+// Draws what goes over the lanes: the log, the links between arrivals, and the flags.
+import markup
+import ./fronts { Front }
+import ./layout { Layout, left, right, surface }
+import ./probes { Depth }
+import ./rises { Rise }
+import ./summary
+import ./survey { Survey }
+import ./svg { Point }
+import ./waterings { Watering }
+
+// A front is labeled only if its neighbors are this many pixels away.
+const label_room = 48.0
+
+pub fn draw(survey: Survey, plan: Layout) -> Html {
+  largest = survey.fronts.filter_map(front => front.watering.amount).max_by(mm => mm) else 0.0
+  starts = survey.fronts.map(front => plan.period.x(front.watering.start))
+  var parts = List<Html>()
+  for index, front in survey.fronts {
+    neighbors = [index - 1, index + 1].filter_map(other => starts.get(other))
+    has_room = neighbors.all(x => (x - starts[index]).abs() >= label_room)
+    shapes = log_entry(front.watering, largest, plan, has_room)
+      + links(front, plan)
+      + loss(front, survey.roots, plan, has_room)
+      + arrivals(front, plan, has_room)
+    if not shapes.is_empty() {
+      parts.push(svg.with_tooltip(summary.front_line(front, survey.roots), shapes))
+    }
+  }
+
+  for rise in survey.unexplained {
+    if plan.period.has(rise.arrival.at) {
+      mark = unexplained_mark(place_of(rise, plan))
+      parts.push(svg.with_tooltip(summary.unexplained_line(rise), [mark]))
+    }
+  }
+
+  Html.join(parts)
+}
+
+fn place_of(rise: Rise, plan: Layout) -> Point {
+  lane = plan.lanes.first_where(one => one.depth == rise.depth) else panic("every probe has a lane")
+  Point(plan.period.x(rise.arrival.at), lane.y(rise.arrival.moisture))
+}
+
+// A bar that's as wide as the watering was long, and as tall as its amount.
+fn log_entry(watering: Watering, largest: F64, plan: Layout, has_room: Bool) -> List<Html> {
+  if watering.end < plan.period.from or watering.start > plan.period.until { return [] }
+  from = max(plan.period.x(watering.start), left) - 1.5
+  to = min(plan.period.x(watering.end), right) + 1.5
+  top = surface - (watering.amount.map(amount => max(42.0 * amount / largest, 2.0)) else 12.0)
+  kind = watering.kind.name
+  bar = svg.rectangle("{kind} bar", Point(from, top), Point(to, surface))
+  if not has_room { return [bar] }
+  label = watering.amount_text() else kind
+  [bar, svg.text("{kind} label middle", Point((from + to) / 2.0, top - 5.0), label)]
+}
+
+// A link is dotted where it passes a probe that didn't see the water.
+fn links(front: Front, plan: Layout) -> List<Html> {
+  inlet = Point(plan.period.x(front.watering.start), surface)
+  front.rises.filter_map(rise => {
+    above = front.rise_above(rise)
+    (from, to) = (above.map(upper => place_of(upper, plan)) else inlet, place_of(rise, plan))
+    if max(from.x, to.x) < left or min(from.x, to.x) > right { return none }
+    upper_depth = above.map(upper => Int(upper.depth)) else 0
+    skips = plan.lanes.any(lane => upper_depth < lane.depth < rise.depth)
+    class = "{front.watering.kind.name} {if skips { "link dotted" } else { "link" }}"
+    svg.line(class, cut_at_edge(from, to), cut_at_edge(to, from))
+  })
+}
+
+// Slides one end of a line toward the other, until it's within the period.
+fn cut_at_edge(end: Point, other: Point) -> Point {
+  x = end.x.clamp(left, right)
+  if x == end.x { return end }
+  Point(x, end.y + (other.y - end.y) * (x - end.x) / (other.x - end.x))
+}
+
+fn arrivals(front: Front, plan: Layout, has_room: Bool) -> List<Html> {
+  var shapes = List<Html>()
+  for same_probe in front.rises.chunks_by(rise => rise.depth) {
+    for index, rise in same_probe {
+      if not plan.period.has(rise.arrival.at) { continue }
+      at = place_of(rise, plan)
+      shapes.push(svg.circle("{front.watering.kind.name} arrival", at, 3.5))
+      if has_room and index == 0 and at.x - label_room >= left {
+        delay = summary.delay_text(rise.arrival.at - front.watering.start)
+        shapes.push(
+          svg.text("{front.watering.kind.name} delay small end", at.moved(-6.0, -6.0), delay)
+        )
+      }
+    }
+  }
+
+  shapes
+}
+
+fn loss(front: Front, roots: Depth, plan: Layout, has_room: Bool) -> List<Html> {
+  rise = front.loss(roots) else return []
+  if plan.period.has(rise.arrival.at) { [loss_flag(place_of(rise, plan), has_room)] } else { [] }
+}
+
+// An arrowhead that hangs below the point.
+pub fn loss_flag(at: Point, is_labeled: Bool) -> Html {
+  arrow = svg.polyline("lost flag", [at.moved(-7.0, 6.0), at.moved(7.0, 6.0), at.moved(0.0, 19.0)])
+  if not is_labeled { return arrow }
+  Html.join([arrow, svg.text("lost label", at.moved(9.0, 18.0), "lost")])
+}
+
+// A pin that stands on the point.
+pub fn unexplained_mark(at: Point) -> Html {
+  head = at.moved(-8.0, -17.0)
+  Html.join([
+    svg.line("unexplained link", at, head),
+    svg.circle("unexplained flag", head, 8.0),
+    svg.text("query middle", head.moved(0.0, 4.3), "?"),
+  ])
+}
