@@ -1,16 +1,15 @@
 // Puts the chart together, from back to front.
 import markup
 import time
+import ./ground
 import ./lanes
-import ./layout { Layout, Period, left, right, width }
+import ./layout { Layout, Period, left, margin, width }
+import ./legend
 import ./marks
-import ./probes { Depth }
 import ./summary
 import ./survey { Survey }
 import ./svg { Point }
 import ./time_axis
-
-const margin = 24.0
 
 pub fn draw(survey: Survey, period: Period) -> Text {
   plan = Layout(survey.layers, period)
@@ -20,7 +19,7 @@ pub fn draw(survey: Survey, period: Period) -> Text {
     svg.rectangle("paper", Point(0.0, 0.0), Point(width, height)),
     svg.text("heading", Point(margin, 44.0), title),
     svg.text("headline", Point(margin, 68.0), summary.headline(survey)),
-    ground(plan, survey.roots),
+    ground.draw(plan, survey.roots),
     time_axis.draw(plan),
   ]
   for index, layer in survey.layers {
@@ -28,12 +27,6 @@ pub fn draw(survey: Survey, period: Period) -> Text {
   }
 
   parts.push(marks.draw(survey, plan))
+  parts.push(legend.draw(Point(left, plan.bottom + 54.0)))
   svg.document(title, width, height, parts)
-}
-
-fn ground(plan: Layout, roots: Depth) -> Html {
-  Html.join(plan.lanes.map(lane => {
-    class = if probes.is_below_roots(lane.depth, roots) { "subsoil" } else { "root-zone" }
-    svg.rectangle(class, Point(left, lane.top), Point(right, lane.bottom))
-  }))
 }

@@ -1,10 +1,12 @@
 import ./field
 import ./helpers { hour, probe_through, watering_at, with_gap }
-import ./probes { Probe }
+import ./probes { Depth, Probe }
 import ./waterings { Watering }
 
+// Leaves out the key, which has one of every symbol.
 fn chart_of(stack: [Probe], log: [Watering] = [], roots: Depth = field.roots) -> Text {
-  draw(Survey(stack, log, roots, 1), Period { from: hour(0), until: hour(24 * 40) })
+  picture = draw(Survey(stack, log, roots, 1), Period { from: hour(0), until: hour(24 * 40) })
+  picture.cut_text("<title>Key<").0
 }
 
 // Returns the lines of the SVG that draw something of this class.
@@ -85,4 +87,21 @@ test "a link that passes a silent probe is dotted" {
   picture = chart_of([silent, deeper], [watering_at(5)])
   expect shapes(picture, "watering link dotted").size == 1
   expect shapes(picture, "watering link").is_empty()
+}
+
+test "the root line has just the probes below the roots under it" {
+  (roots, count) = each((5, 5), (70, 1), (80, 1), (100, 0))
+  picture = chart_of(field.record(0), roots: Depth(roots))
+  line = heights(shapes(picture, "wood dashed")[0])[0]
+  expect shapes(picture, "trace").count(shape => heights(shape)[0] > line) == count
+}
+
+test "every class has a style" {
+  survey = Survey(field.record(0), field.log(), field.roots, 1)
+  picture = draw(survey, Period { from: hour(0), until: hour(24 * each(5, 40)) })
+  for shape in picture.lines().filter(line => line.contains(" class=")) {
+    for class in attribute(shape, "class").words() {
+      expect picture.contains(".{class} ") or picture.contains(".{class},")
+    }
+  }
 }

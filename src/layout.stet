@@ -3,11 +3,11 @@ import ./probes { Depth, Moisture, Reading }
 import ./survey { Layer }
 
 pub const width = 1400.0
-pub const left = 150.0
+pub const margin = 24.0
+pub const left = 156.0
 pub const right = 1250.0
-pub const top = 96.0
 
-// The log's strip runs from `top` down to here, and the lanes hang below it.
+// The log's bars stand on this line, and the lanes hang below it.
 pub const surface = 160.0
 
 const lane_padding = 20.0

@@ -32,4 +32,12 @@ polyline { fill: none; stroke-linejoin: round; stroke-linecap: round }
 .arrival { fill: currentColor; stroke: #fff }
 .delay { fill: currentColor; stroke: #fffdf8; stroke-width: 3; stroke-opacity: 0.7; stroke-linejoin: round; paint-order: stroke }
 .query { fill: #fff; font-weight: bold }
+.wood { stroke: #7b5a38; stroke-width: 1.2 }
+.trunk { stroke-width: 5 }
+.root { stroke-width: 2.2 }
+.faded { stroke-opacity: 0.55 }
+.dashed { stroke-dasharray: 9 5 }
+.leaf { fill: #6da34d; fill-opacity: 0.8 }
+.grape { fill: #5b3566 }
+.key { fill: #5c5347 }
 </style>
