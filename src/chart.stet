@@ -3,14 +3,16 @@ import markup
 import time
 import ./ground
 import ./lanes
-import ./layout { Layout, Period, left, margin, width }
+import ./layout { Layout, left, margin, width }
 import ./legend
 import ./marks
+import ./periods { Period }
 import ./summary
 import ./survey { Survey }
 import ./svg { Point }
 import ./time_axis
 
+// The survey has already been narrowed to the period.
 pub fn draw(survey: Survey, period: Period) -> Text {
   plan = Layout(survey.layers, period)
   height = plan.bottom + 84.0
@@ -20,6 +22,7 @@ pub fn draw(survey: Survey, period: Period) -> Text {
     svg.text("heading", Point(margin, 44.0), title),
     svg.text("headline", Point(margin, 68.0), summary.headline(survey)),
     ground.draw(plan, survey.roots),
+    time_axis.nights(plan),
     time_axis.draw(plan),
   ]
   for index, layer in survey.layers {

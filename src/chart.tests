@@ -105,3 +105,19 @@ test "every class has a style" {
     }
   }
 }
+
+test "a close-up keeps the whole record's levels, and cuts links at its edges" {
+  var survey = Survey(field.record(0), field.log(), field.roots, 1)
+  day = each(28, 29)
+  period = Period { from: hour(24 * day), until: hour(24 * day + 24) }
+  survey.narrow_to(period)
+  picture = draw(survey, period)
+  expect picture.contains(">1 watering and 0 rains logged.") and picture.contains(" 0 unexplained")
+  expect shapes(picture, "thirsty level").size == 3
+  expect shapes(picture, "night").size == 2
+  for link in shapes(picture, "watering link") {
+    expect attribute(link, "points")
+      .words()
+      .all(pair => left <= number(pair.cut(',').0) <= layout.right)
+  }
+}

@@ -1,7 +1,8 @@
 // Draws one probe's lane.
 import markup
-import ./layout { Lane, Period, left, right }
+import ./layout { Lane, left, right, x_of }
 import ./levels { Level, Levels }
+import ./periods { Period }
 import ./probes { Depth, Points, Reading }
 import ./sheet { time_text }
 import ./summary
@@ -9,7 +10,7 @@ import ./survey { Layer }
 import ./svg { Point }
 
 pub fn draw(layer: Layer, lane: Lane, period: Period, roots: Depth) -> Html {
-  readings = period.visible(layer.probe.readings)
+  readings = layer.probe.readings[..]
   Html.join([
     shading(layer.levels, readings, lane, period),
     svg.line("rule", Point(left, lane.bottom), Point(right, lane.bottom)),
@@ -77,9 +78,12 @@ fn level_line(bound: Bound, level: Level, lane: Lane, period: Period) -> Html {
     svg.line("{bound.name} level", Point(left, end.y), end),
     svg.text("{bound.name} label", end.moved(8.0, bound.label_offset), label),
   ]
-  for reading in period.visible(level.evidence) {
-    ring =
-      svg.circle("{bound.name} ring", Point(period.x(reading.at), lane.y(reading.moisture)), 4.5)
+  for reading in level.evidence.filter(one => period.has(one.at)) {
+    ring = svg.circle(
+      "{bound.name} ring",
+      Point(x_of(reading.at, period), lane.y(reading.moisture)),
+      4.5,
+    )
     parts.push(svg.with_tooltip("{bound.sign} around {time_text(reading.at)}", [ring]))
   }
 
@@ -109,7 +113,7 @@ fn curve(readings: [Reading], lane: Lane, period: Period) -> Html {
 // Keeps the driest and the wettest reading in each column of pixels, so that a long record makes a
 // small file and loses no peak.
 fn outline(stretch: [Reading], lane: Lane, period: Period) -> List<Point> {
-  all = stretch.map(reading => Point(period.x(reading.at), lane.y(reading.moisture)))
+  all = stretch.map(reading => Point(x_of(reading.at, period), lane.y(reading.moisture)))
 
   // A line needs two points, even to show as a dot.
   var kept: List<Point> = [all[0]]

@@ -1,5 +1,6 @@
 // Where things go on the chart. Positions are in pixels.
-import ./probes { Depth, Moisture, Reading }
+import ./periods { Period }
+import ./probes { Depth, Moisture }
 import ./survey { Layer }
 
 pub const width = 1400.0
@@ -14,18 +15,9 @@ const lane_padding = 20.0
 const least_lane_height = 84.0
 const tallest_trace = 135.0
 
-// The time that the chart covers.
-pub data Period { from: Moment, until: Moment } where from < until
-
-pub fn Period.has(self, at: Moment) -> Bool { @from <= at <= @until }
-
-pub fn Period.x(self, at: Moment) -> F64 {
-  left + (right - left) * (at - @from).float_seconds() / (@until - @from).float_seconds()
-}
-
-pub fn Period.visible(self, readings: [Reading]) -> [Reading] {
-  first = readings.partition_point(reading => reading.at < @from)
-  readings[first..readings.partition_point(reading => reading.at <= @until)]
+pub fn x_of(at: Moment, period: Period) -> F64 {
+  share = (at - period.from).float_seconds() / (period.until - period.from).float_seconds()
+  left + (right - left) * share
 }
 
 // One probe's strip of the chart. `middle` is the moisture halfway up, and `scale` is in pixels for
@@ -39,7 +31,7 @@ pub data Layout { period: Period, lanes: List<Lane>, bottom: F64 }
 
 // All lanes share one scale, so that a deep probe's ripple can't look like a flood.
 pub fn Layout.new(layers: [Layer], period: Period) -> Layout {
-  ranges = layers.map(layer => moisture_range(layer, period))
+  ranges = layers.map(layer => moisture_range(layer))
   widest = ranges.map(((low, high)) => high - low).max_by(span => span) else 0.0
   scale = tallest_trace / max(widest, 8.0)
   var lanes = List<Lane>(), bottom = surface
@@ -60,8 +52,8 @@ pub fn Layout.new(layers: [Layer], period: Period) -> Layout {
   Layout { period, lanes, bottom }
 }
 
-fn moisture_range(layer: Layer, period: Period) -> (F64, F64) {
-  var shown = period.visible(layer.probe.readings).map(reading => reading.moisture)
+fn moisture_range(layer: Layer) -> (F64, F64) {
+  var shown = layer.probe.readings.map(reading => reading.moisture)
   if layer.levels.full is some(level) { shown.push(level.moisture) }
   if layer.levels.thirsty is some(level) { shown.push(level.moisture) }
   (some(low), some(high)) = (shown.min(), shown.max()) else return (0.0, 0.0)

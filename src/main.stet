@@ -4,8 +4,8 @@ import io
 import system
 import time
 import ./chart
-import ./layout { Period }
-import ./probes { Probe }
+import ./periods { Period }
+import ./probes
 import ./rises
 import ./sheet { Mistake }
 import ./summary
@@ -18,12 +18,19 @@ data Options {
   log: cli.File?,  // a CSV file of waterings and rain, with the columns start, end, kind and mm
   roots: probes.Depth,  // how deep the roots go, in cm
   min_rise: rises.Threshold = 1,  // the least gain that counts as a rise, in percentage points
+  from: time.Date?,  // the first day to show, such as 2026-07-01
+  to: time.Date?,  // the last day to show
   summary: Bool,  // write the findings in words, in place of the chart
   out: cli.File?,  // save to this file, in place of printing
 }
 
 Options is cli.Cli {
-  readings as "READINGS", roots as "--roots CM", out as "-o --out", min_rise as "--min-rise POINTS"
+  readings as "READINGS",
+  roots as "--roots CM",
+  from as "--from DATE",
+  to as "--to DATE",
+  out as "-o --out",
+  min_rise as "--min-rise POINTS"
 }
 
 data Failure { exit_code: u8, message: Text }
@@ -33,14 +40,6 @@ fn load<T: Owned>(file: cli.File, parse: fn(Str) -> List<T> fails Mistake) -> Li
   parse(text) catch e {
     fail Failure { exit_code: 1, message: "{file.text()}: line {e.line}: {e.message}" }
   }
-}
-
-// Covers the whole days from the first reading to the last.
-fn period_of(stack: [Probe]) -> Period {
-  first =
-    stack.filter_map(probe => probe.readings.first()?.at).min() else panic("there are readings")
-  last = stack.filter_map(probe => probe.readings.last()?.at).max() else panic("there are readings")
-  Period { from: time.date(first).start_of_day(), until: time.date(last).start_of_day() + 24h }
 }
 
 fn would_overwrite_input(options: Options) -> Bool {
@@ -60,8 +59,11 @@ fn run(options: Options) {
 
   stack = load(options.readings, text => probes.parse(text))
   log = if options.log is some(file) { load(file, text => waterings.parse(text)) } else { [] }
-  survey = Survey(stack, log, options.roots, options.min_rise)
-  output = if options.summary { summary.text(survey) } else { chart.draw(survey, period_of(stack)) }
+  period = Period.of_record(stack, options.from, options.to)
+    else fail Failure { exit_code: 2, message: "--from and --to leave none of the record to show" }
+  var survey = Survey(stack, log, options.roots, options.min_rise)
+  survey.narrow_to(period)
+  output = if options.summary { summary.text(survey) } else { chart.draw(survey, period) }
   io.save_or_print(options.out?.path(), add => add(output)) catch e {
     fail Failure { exit_code: 3, message: "{e}" }
   }

@@ -92,3 +92,15 @@ test "an input is never overwritten" with scenarios {
     }
   })
 }
+
+test "dates that leave nothing to show are refused" with scenarios {
+  with_tool(() => {
+    for dates in ["--from 2026-07-02", "--to 2026-06-30", "--from 2026-07-01 --to 2026-06-01"] {
+      expect run_command("readings.csv --roots 60 {dates}")
+        == refusal(2, "--from and --to leave none of the record to show")
+    }
+
+    expect run_command("readings.csv --roots 60 --from 0001-01-01 --to 9999-12-31")
+      == run_command("readings.csv --roots 60")
+  })
+}

@@ -1,7 +1,7 @@
 // Draws what goes over the lanes: the log, the links between arrivals, and the flags.
 import markup
 import ./fronts { Front }
-import ./layout { Layout, left, right, surface }
+import ./layout { Layout, left, right, surface, x_of }
 import ./probes { Depth }
 import ./rises { Rise }
 import ./summary
@@ -14,7 +14,7 @@ const label_room = 48.0
 
 pub fn draw(survey: Survey, plan: Layout) -> Html {
   largest = survey.fronts.filter_map(front => front.watering.amount).max_by(mm => mm) else 0.0
-  starts = survey.fronts.map(front => plan.period.x(front.watering.start))
+  starts = survey.fronts.map(front => x_of(front.watering.start, plan.period))
   var parts = List<Html>()
   for index, front in survey.fronts {
     neighbors = [index - 1, index + 1].filter_map(other => starts.get(other))
@@ -40,14 +40,14 @@ pub fn draw(survey: Survey, plan: Layout) -> Html {
 
 fn place_of(rise: Rise, plan: Layout) -> Point {
   lane = plan.lanes.first_where(one => one.depth == rise.depth) else panic("every probe has a lane")
-  Point(plan.period.x(rise.arrival.at), lane.y(rise.arrival.moisture))
+  Point(x_of(rise.arrival.at, plan.period), lane.y(rise.arrival.moisture))
 }
 
 // A bar that's as wide as the watering was long, and as tall as its amount.
 fn log_entry(watering: Watering, largest: F64, plan: Layout, has_room: Bool) -> List<Html> {
-  if watering.end < plan.period.from or watering.start > plan.period.until { return [] }
-  from = max(plan.period.x(watering.start), left) - 1.5
-  to = min(plan.period.x(watering.end), right) + 1.5
+  if not plan.period.overlaps(watering.start, watering.end) { return [] }
+  from = max(x_of(watering.start, plan.period), left) - 1.5
+  to = min(x_of(watering.end, plan.period), right) + 1.5
   top = surface - (watering.amount.map(amount => max(42.0 * amount / largest, 2.0)) else 12.0)
   kind = watering.kind.name
   bar = svg.rectangle("{kind} bar", Point(from, top), Point(to, surface))
@@ -58,7 +58,7 @@ fn log_entry(watering: Watering, largest: F64, plan: Layout, has_room: Bool) -> 
 
 // A link is dotted where it passes a probe that didn't see the water.
 fn links(front: Front, plan: Layout) -> List<Html> {
-  inlet = Point(plan.period.x(front.watering.start), surface)
+  inlet = Point(x_of(front.watering.start, plan.period), surface)
   front.rises.filter_map(rise => {
     above = front.rise_above(rise)
     (from, to) = (above.map(upper => place_of(upper, plan)) else inlet, place_of(rise, plan))

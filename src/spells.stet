@@ -6,8 +6,8 @@ import ./rises { Rise }
 import ./waterings { Watering }
 
 // From 22:00 to 05:00.
-const nightfall = 22
-const daybreak = 5
+pub const nightfall = 22
+pub const daybreak = 5
 const night_length = 7h
 const shortest_night = 3h
 

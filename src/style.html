@@ -11,6 +11,7 @@ polyline { fill: none; stroke-linejoin: round; stroke-linecap: round }
 .end { text-anchor: end }
 .root-zone { fill: #faf5ea }
 .subsoil { fill: #ece9e4 }
+.night { fill: #26345c; fill-opacity: 0.05 }
 .rule { stroke: #cfc5b4 }
 .grid { stroke: #5c4a2e; stroke-opacity: 0.09 }
 .trace { stroke: #33291e; stroke-width: 1.4 }

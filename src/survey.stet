@@ -1,6 +1,7 @@
 // Everything that the record shows, ready to be drawn or listed.
 import ./fronts { Front }
 import ./levels { Levels }
+import ./periods { Period }
 import ./probes { Depth, Probe }
 import ./rises { Rise, Threshold }
 import ./spells
@@ -32,6 +33,21 @@ pub fn Survey.new(
 
   tracing = fronts.follow(log, all_rises, stack)
   Survey { roots, layers, fronts: tracing.fronts, unexplained: tracing.unexplained }
+}
+
+// Keeps the period's readings, and the water that was on its way down then. The levels are still
+// those of the whole record.
+pub fn Survey.narrow_to(edit self, period: Period) {
+  for edit layer in @layers {
+    layer.probe.readings.retain(reading => period.has(reading.at))
+  }
+
+  @unexplained.retain(rise => period.has(rise.arrival.at))
+  @fronts.retain(front => {
+    start = front.watering.start
+    period.overlaps(start, front.watering.end)
+      or front.rises.any(rise => period.overlaps(min(start, rise.arrival.at), rise.arrival.at))
+  })
 }
 
 // Without a working probe below the roots, finding no losses says nothing.

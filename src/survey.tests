@@ -1,5 +1,5 @@
 import ./field
-import ./helpers { probe_through, watering_at }
+import ./helpers { hour, probe_through, watering_at }
 
 fn rising_at(start: Int, depth: Depth) -> Probe {
   probe_through([(0, 20.0), (start, 20.0), (start + 1, 25.0), (200, 25.0)], depth)
@@ -61,4 +61,10 @@ test "a simulated season's levels are close to the true ones" {
 test "dormant vines reveal no thirsty level, however noisy the probes" {
   survey = survey_of(field.record(each(0..10), noise: each(0.0, 0.04, 0.1, 0.2), vigor: 0.0))
   expect survey.layers.all(layer => layer.levels.thirsty is none)
+}
+
+test "losses can't be seen on days after the deep probe died" {
+  var survey = Survey([rising_at(6, 90)], [], 60, 1)
+  survey.narrow_to(Period { from: hour(240), until: hour(264) })
+  expect not survey.can_see_losses()
 }

@@ -1,7 +1,9 @@
-// Chooses and draws the dates along the bottom of the chart.
+// Chooses and draws the dates along the bottom of the chart, and shades the nights.
 import markup
 import time
-import ./layout { Layout, Period }
+import ./layout { Layout, surface, x_of }
+import ./periods { Period }
+import ./spells
 import ./svg { Point }
 
 const most_ticks = 16
@@ -10,10 +12,25 @@ data Tick { at: Moment, label: Text }
 
 pub fn draw(plan: Layout) -> Html {
   Html.join(ticks(plan.period).map(tick => {
-    foot = Point(plan.period.x(tick.at), plan.bottom + 5.0)
-    grid = svg.line("grid", Point(foot.x, layout.surface), foot)
+    foot = Point(x_of(tick.at, plan.period), plan.bottom + 5.0)
+    grid = svg.line("grid", Point(foot.x, surface), foot)
     Html.join([grid, svg.text("middle", foot.moved(0.0, 14.0), tick.label)])
   }))
+}
+
+// Over a longer period than three weeks, the stripes would only be clutter.
+pub fn nights(plan: Layout) -> Html {
+  period = plan.period
+  if period.until - period.from > 24h * 21 { return "" }
+  var stripes = List<Html>(), midnight = period.from
+  while midnight <= period.until {
+    dusk = x_of(max(midnight - 1h * (24 - spells.nightfall), period.from), period)
+    dawn = x_of(min(midnight + 1h * spells.daybreak, period.until), period)
+    stripes.push(svg.rectangle("night", Point(dusk, surface), Point(dawn, plan.bottom)))
+    midnight += 24h
+  }
+
+  svg.with_tooltip("Night", stripes)
 }
 
 fn ticks(period: Period) -> List<Tick> {
