@@ -7,6 +7,9 @@ pub type Threshold = Points where 0 < it <= 100
 // A gain that takes longer than this to reach the threshold is drift.
 const slowest_rise = 24h
 
+// A gain that reaches the threshold this quickly is fresh water.
+const steep_rise = 6h
+
 // A climb may pause for as long as it has lasted, within these limits, and still be one rise.
 const shortest_pause = 2h
 const longest_pause = 6h
@@ -26,6 +29,7 @@ pub fn find(probe: Probe, threshold: Threshold) -> List<Rise> {
 
   // `low` is the driest reading from `earliest` on. It's only searched for when it gets too old.
   var found = List<Rise>(), earliest = 0, low = 0, now = 0
+  var last_peak: Reading? = none
   while now < readings.size {
     while readings[now].at - readings[earliest].at > slowest_rise { earliest += 1 }
     if low < earliest { low = earliest + driest(readings[earliest..now + 1]) }
@@ -33,14 +37,22 @@ pub fn find(probe: Probe, threshold: Threshold) -> List<Rise> {
     if readings[now].moisture - readings[low].moisture >= threshold {
       foot = low + foot_of_climb(readings[low..now + 1], threshold)
       peak = now + top_of_climb(readings[now..], readings[foot].at, threshold)
-      found.push(Rise {
-        depth: probe.depth,
-        before: readings[foot].at,
-        arrival: readings[foot + 1],
-        peak: readings[peak].at,
-        gain: readings[peak].moisture - readings[low].moisture,
-      })
+      climb = readings[low..peak + 1]
+      if last_peak is some(previous) and creeps_on_from(previous, climb, threshold) {
+        edit rise = found[found.size - 1]
+        rise.peak = readings[peak].at
+        rise.gain += readings[peak].moisture - previous.moisture
+      } else {
+        found.push(Rise {
+          depth: probe.depth,
+          before: readings[foot].at,
+          arrival: readings[foot + 1],
+          peak: readings[peak].at,
+          gain: readings[peak].moisture - readings[low].moisture,
+        })
+      }
 
+      last_peak = readings[peak]
       earliest = peak
       now = peak
     }
@@ -49,6 +61,20 @@ pub fn find(probe: Probe, threshold: Threshold) -> List<Rise> {
   }
 
   found
+}
+
+// Noise and daytime uptake can interrupt the slow tail of a climb. What follows is the same rise if
+// it picks up soon, near where the last one left off, and is never steep.
+fn creeps_on_from(peak: Reading, climb: [Reading], threshold: Threshold) -> Bool {
+  if climb[0].at - peak.at > slowest_rise { return false }
+  if peak.moisture - climb[0].moisture >= threshold { return false }
+  var earlier = 0
+  for index, reading in climb {
+    while earlier < index - 1 and reading.at - climb[earlier].at > steep_rise { earlier += 1 }
+    if reading.moisture - climb[earlier].moisture >= threshold { return false }
+  }
+
+  true
 }
 
 fn driest(readings: [Reading]) -> Size {

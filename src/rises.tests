@@ -31,6 +31,11 @@ test "a fall or a long pause separates two rises" {
   expect rises_through([(0, 20.0), (1, 25.0), (2, 25.0), (3, 28.0)]).size == 1
 }
 
+test "a slow tail that stalls by day is still the same rise" {
+  found = rises_through([(0, 20.0), (10, 23.0), (20, 22.9), (34, 24.2), (50, 24.2)])
+  expect found.map(rise => (rise.peak, rise.gain)) == [(hour(34), 4.2)]
+}
+
 test "a wobble beforehand doesn't make the arrival early" {
   found = rises_through([(0, 20.0), (8, 20.4), (12, 20.3), (16, 22.0)])
   expect found.map(rise => rise.before) == [hour(12)]
