@@ -102,24 +102,31 @@ pub fn stretches(readings: [Reading]) -> List<[Reading]> {
   found
 }
 
-// Replaces each reading with the median of the nearest three. That removes a glitch of one reading,
-// and leaves a real step where it was.
+// Replaces each reading with the median of those around it. That removes a brief glitch, and leaves
+// a real step where it was.
 pub fn Probe.without_spikes(self) -> Probe {
   var readings = List<Reading>()
   for stretch in stretches(@readings) {
+    reach = longest_glitch(stretch)
+    width = 2 * reach + 1
     for index, reading in stretch {
-      readings.push(Reading { ..reading, moisture: median_near(stretch, index) })
+      first = (index - reach).clamp(0, stretch.size - width)
+      var nearby = stretch[first..first + width].map(other => other.moisture)
+      nearby.sort()
+      readings.push(Reading { ..reading, moisture: nearby[reach] })
     }
   }
 
   Probe { depth: @depth, readings }
 }
 
-fn median_near(stretch: [Reading], index: Int) -> Moisture {
-  if stretch.size < 3 { return stretch[index].moisture }
-  three = stretch[(index - 1).clamp(0, stretch.size - 3)..]
-  (a, b, c) = (three[0].moisture, three[1].moisture, three[2].moisture)
-  max(min(a, b), min(max(a, b), c))
+// Counts about 20 minutes' worth of readings: from one to four, if there are enough to outvote
+// them.
+fn longest_glitch(stretch: [Reading]) -> Int {
+  if stretch.size < 3 { return 0 }
+  interval = (stretch[stretch.size - 1].at - stretch[0].at) / (stretch.size - 1)
+  count = (20m + interval / 2).ms() / interval.ms()
+  min(count.clamp(1, 4), (stretch.size - 1) / 2)
 }
 
 // Returns true if the record has no gap between the two times.

@@ -43,6 +43,14 @@ test "a spike or a dropout is removed, even at either end" {
   expect glitched.without_spikes() == flat
 }
 
+test "a glitch may last 20 minutes, and no longer" {
+  flat = probe_through([(0, 20.0), (2, 20.0)])
+  var glitched = copy flat
+  count = each(2, 3)
+  for index in 0..count { glitched.readings[5 + index].moisture = 0 }
+  expect glitched.without_spikes() == if count == 2 { flat } else { glitched }
+}
+
 test "a real climb is left as it was" {
   probe = probe_through([(0, 20.0), (1, 20.0), (2, 30.0), (3, 30.0)])
   expect probe.without_spikes() == probe
