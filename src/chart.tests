@@ -121,3 +121,9 @@ test "a close-up keeps the whole record's levels, and cuts links at its edges" {
       .all(pair => left <= number(pair.cut(',').0) <= layout.right)
   }
 }
+
+test "of two entries close together, the larger is labeled" {
+  log = [Watering { ..watering_at(5), amount: 2.0 }, Watering { ..watering_at(9), amount: 30.0 }]
+  picture = chart_of([probe_through([(0, 20.0), (50, 20.0)])], log)
+  expect picture.contains(">30 mm<") and not picture.contains(">2 mm<")
+}

@@ -9,16 +9,14 @@ import ./survey { Survey }
 import ./svg { Point }
 import ./waterings { Watering }
 
-// A front is labeled only if its neighbors are this many pixels away.
+// The width of a label, in pixels.
 const label_room = 48.0
 
 pub fn draw(survey: Survey, plan: Layout) -> Html {
   largest = survey.fronts.filter_map(front => front.watering.amount).max_by(mm => mm) else 0.0
-  starts = survey.fronts.map(front => x_of(front.watering.start, plan.period))
   var parts = List<Html>()
   for index, front in survey.fronts {
-    neighbors = [index - 1, index + 1].filter_map(other => starts.get(other))
-    has_room = neighbors.all(x => (x - starts[index]).abs() >= label_room)
+    has_room = has_room_for_labels(survey.fronts, index, plan)
     shapes = log_entry(front.watering, largest, plan, has_room)
       + links(front, plan)
       + loss(front, survey.roots, plan, has_room)
@@ -37,6 +35,19 @@ pub fn draw(survey: Survey, plan: Layout) -> Html {
 
   Html.join(parts)
 }
+
+// Where fronts crowd together, only one that stands out from its neighbors is labeled.
+fn has_room_for_labels(fronts: [Front], index: Int, plan: Layout) -> Bool {
+  x = x_of(fronts[index].watering.start, plan.period)
+  for other, rival in fronts {
+    is_near = other != index and (x_of(rival.watering.start, plan.period) - x).abs() < label_room
+    if is_near and prominence(rival) >= prominence(fronts[index]) { return false }
+  }
+
+  true
+}
+
+fn prominence(front: Front) -> (F64, Int) { (front.watering.amount else 0.0, front.rises.size) }
 
 fn place_of(rise: Rise, plan: Layout) -> Point {
   lane = plan.lanes.first_where(one => one.depth == rise.depth) else panic("every probe has a lane")
