@@ -53,14 +53,15 @@ fn measure(readings: [Reading], log: [Watering]) -> Spell {
 
   var days = List<Day>()
   for index in 1..nights.size {
-    if day_between(nights[index - 1], nights[index], log) is some(day) { days.push(day) }
+    if day_before(nights, index, log) is some(day) { days.push(day) }
   }
 
   Spell { nights, days }
 }
 
 // Returns none if uptake can't be told apart from other comings and goings of water.
-fn day_between(before: Night, after: Night, log: [Watering]) -> Day? {
+fn day_before(nights: [Night], index: Int, log: [Watering]) -> Day? {
+  (before, after) = (nights[index - 1], nights[index])
   if after.number != before.number + 1 or before.is_draining() or after.is_draining() {
     return none
   }
@@ -69,7 +70,7 @@ fn day_between(before: Night, after: Night, log: [Watering]) -> Day? {
 
   // Whatever still seeps away by night does so by day too.
   elapsed = after.mean.at - before.mean.at
-  nightly_seepage = max(F64(before.fall + after.fall) / 2.0, 0.0)
+  nightly_seepage = max(usual_fall(nights, index), 0.0)
   seepage = points(nightly_seepage * elapsed.float_seconds() / night_length.float_seconds())
   Day {
     noon: before.mean.at + elapsed / 2,
@@ -78,6 +79,14 @@ fn day_between(before: Night, after: Night, log: [Watering]) -> Day? {
     uptake: before.mean.moisture - after.mean.moisture - seepage,
     doubt: max(before.doubt, after.doubt),
   }
+}
+
+// One night's fall is too noisy to scale up to a day, so this takes the median of as many as three
+// on each side. Having the same number on each side keeps it true to drainage that's tailing off.
+fn usual_fall(nights: [Night], index: Int) -> F64 {
+  reach = min(3, min(index, nights.size - index))
+  nearby = nights[index - reach..index + reach].map(night => night.fall).sorted()
+  F64(nearby[reach - 1] + nearby[reach]) / 2.0
 }
 
 fn night_number(at: Moment) -> Int { (at + 12h).seconds().floor_div(24h.seconds()) }

@@ -20,3 +20,14 @@ test "a night with a gap or a watering in it isn't measured" {
   expect falls(with_gap(probe, 24, 26)) == "[[]]"
   expect falls(probe, [watering_at(25)]) == "[[]]"
 }
+
+test "uptake leaves out steady seepage, and one odd night doesn't skew the days beside it" {
+  var corners = List<(Int, F64)>()
+  for night in 0..7 {
+    (level, half_fall) = (30.0 - F64(night), if night == 3 { 0.14 } else { 0.07 })
+    corners.extend([(24 * night + 22, level + half_fall), (24 * night + 29, level - half_fall)])
+  }
+
+  days = between([], probe_through(corners), [])[0].days
+  expect days.map(day => day.uptake) == List.filled(6, Points.units(52))
+}
