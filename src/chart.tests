@@ -1,6 +1,7 @@
 import ./field
 import ./helpers { hour, probe_through, watering_at, with_gap }
 import ./probes { Depth, Probe }
+import ./rises
 import ./waterings { Watering }
 
 // Leaves out the key, which has one of every symbol.
@@ -126,4 +127,57 @@ test "of two entries close together, the larger is labeled" {
   log = [Watering { ..watering_at(5), amount: 2.0 }, Watering { ..watering_at(9), amount: 30.0 }]
   picture = chart_of([probe_through([(0, 20.0), (50, 20.0)])], log)
   expect picture.contains(">30 mm<") and not picture.contains(">2 mm<")
+}
+
+type Hours = Int where 1 <= it <= 60
+type Percent = Int where 0 <= it <= 100
+
+// Two probes move steadily to these moistures. A watering may be logged at the start.
+data Leg { hours: Hours, upper: Percent, lower: Percent, is_watered: Bool, is_recorded: Bool }
+
+fn probe_along(legs: [Leg], depth: Depth, moisture: fn(Leg) -> Int) -> Probe {
+  var corners: List<(Int, F64)> = [(0, 20.0)], now = 0
+  for leg in legs {
+    now += leg.hours
+    corners.push((now, F64(moisture(leg))))
+  }
+
+  var probe = probe_through(corners, depth)
+  for index, leg in legs {
+    if not leg.is_recorded {
+      probe = with_gap(probe, corners[index].0, corners[index + 1].0)
+    }
+  }
+
+  probe
+}
+
+fn log_along(legs: [Leg]) -> List<Watering> {
+  var log = List<Watering>(), now = 0
+  for leg in legs {
+    if leg.is_watered { log.push(watering_at(now)) }
+    now += leg.hours
+  }
+
+  log
+}
+
+// This many fit in the 40 days that `chart_of` shows.
+type Legs = List<Leg> where it.size <= 15
+
+test "on any record, each rise is drawn once, as an arrival or as unexplained" (legs: Legs) {
+  stack = [probe_along(legs, 30, leg => leg.upper), probe_along(legs, 90, leg => leg.lower)]
+  picture = chart_of(stack, log_along(legs))
+  expect shapes(picture, "watering arrival").size + shapes(picture, "unexplained flag").size
+    == stack.sum(probe => rises.find(probe.without_spikes(), 1).size)
+  expect not picture.contains("NaN")
+}
+
+test "on any record, nothing is lost if the probe below the roots never moved" (legs: Legs) {
+  stack = [
+    probe_along(legs, 30, leg => leg.upper),
+    probe_along(legs, 80, leg => leg.lower),
+    probe_along(legs, 81, _ => 20),
+  ]
+  expect shapes(chart_of(stack, log_along(legs), roots: 80), "lost flag").is_empty()
 }

@@ -1,6 +1,12 @@
 #!/bin/sh
 set -e
-# Runs the built program, $PROGRAM, in an empty folder.
+# Runs the built program, $PROGRAM, on the example. It starts in an empty folder.
 
-printf 'time,10\n2026-07-01 06:00,20\n' > readings.csv
-"$PROGRAM" readings.csv --roots 60 | grep -q '10 cm'
+example=$(dirname "$0")/../example
+soiltrace() { "$PROGRAM" "$example/readings.csv" --log "$example/log.csv" --roots 80 "$@"; }
+
+soiltrace --summary > summary.txt
+grep -qx '3 waterings and 2 rains logged. 2 seen to sink below the roots. 1 unexplained rise.' summary.txt
+
+soiltrace -o chart.svg
+python3 -c 'import xml.dom.minidom as dom; dom.parse("chart.svg")'

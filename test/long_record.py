@@ -1,0 +1,34 @@
+#!/usr/bin/env python3
+"""Charts two years of five-minute readings from eight probes, with a watering every four days."""
+import datetime
+import os
+import subprocess
+
+DEPTHS = range(15, 135, 15)
+CYCLE_MINUTES = 4 * 24 * 60
+CYCLES = 183
+
+
+def clock(minute):
+    return f"{datetime.datetime(2025, 1, 1) + datetime.timedelta(minutes=minute):%Y-%m-%d %H:%M}"
+
+
+def moisture(minute, depth):
+    since_arrival = (minute - 360 - 10 * depth) % CYCLE_MINUTES
+    return f"{30 - 8 * since_arrival / CYCLE_MINUTES:.2f}"
+
+
+with open("readings.csv", "w") as file:
+    print("time", *DEPTHS, sep=",", file=file)
+    for minute in range(0, CYCLES * CYCLE_MINUTES, 5):
+        print(clock(minute), *(moisture(minute, depth) for depth in DEPTHS), sep=",", file=file)
+
+with open("log.csv", "w") as file:
+    print("start,kind", file=file)
+    for cycle in range(CYCLES):
+        print(f"{clock(cycle * CYCLE_MINUTES + 360)},watering", file=file)
+
+command = [os.environ["PROGRAM"], "readings.csv", "--log", "log.csv", "--roots", "100"]
+chart = subprocess.check_output(command, text=True, timeout=60)
+assert f"{CYCLES} seen to sink below the roots. 0 unexplained rises." in chart
+assert len(chart) < 1_000_000, len(chart)
