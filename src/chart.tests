@@ -181,3 +181,10 @@ test "on any record, nothing is lost if the probe below the roots never moved" (
   ]
   expect shapes(chart_of(stack, log_along(legs), roots: 80), "lost flag").is_empty()
 }
+
+test "a watering at the left edge is labeled, and its bar is finite however huge it was" {
+  probe = probe_through([(0, 20.0), (1, 25.0), (50, 25.0)])
+  picture = chart_of([probe], [Watering { ..watering_at(0), amount: 1.0e308 }])
+  expect shapes(picture, "watering delay small").size == 1
+  expect attribute(shapes(picture, "watering bar")[0], "height") == "42"
+}

@@ -59,7 +59,7 @@ fn log_entry(watering: Watering, largest: F64, plan: Layout, has_room: Bool) -> 
   if not plan.period.overlaps(watering.start, watering.end) { return [] }
   from = max(x_of(watering.start, plan.period), left) - 1.5
   to = min(x_of(watering.end, plan.period), right) + 1.5
-  top = surface - (watering.amount.map(amount => max(42.0 * amount / largest, 2.0)) else 12.0)
+  top = surface - (watering.amount.map(amount => max(amount / largest * 42.0, 2.0)) else 12.0)
   kind = watering.kind.name
   bar = svg.rectangle("{kind} bar", Point(from, top), Point(to, surface))
   if not has_room { return [bar] }
@@ -95,16 +95,19 @@ fn arrivals(front: Front, plan: Layout, has_room: Bool) -> List<Html> {
       if not plan.period.has(rise.arrival.at) { continue }
       at = place_of(rise, plan)
       shapes.push(svg.circle("{front.watering.kind.name} arrival", at, 3.5))
-      if has_room and index == 0 and at.x - label_room >= left {
-        delay = summary.delay_text(rise.arrival.at - front.watering.start)
-        shapes.push(
-          svg.text("{front.watering.kind.name} delay small end", at.moved(-6.0, -6.0), delay)
-        )
-      }
+      if has_room and index == 0 { shapes.push(delay_label(front.watering, rise, at)) }
     }
   }
 
   shapes
+}
+
+// The label goes to the left, away from the climb, unless the axis is there.
+fn delay_label(watering: Watering, rise: Rise, at: Point) -> Html {
+  class = "{watering.kind.name} delay small"
+  delay = summary.delay_text(rise.arrival.at - watering.start)
+  if at.x - label_room < left { return svg.text(class, at.moved(8.0, 3.0), delay) }
+  svg.text("{class} end", at.moved(-6.0, -6.0), delay)
 }
 
 fn loss(front: Front, roots: Depth, plan: Layout, has_room: Bool) -> List<Html> {
