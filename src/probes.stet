@@ -62,7 +62,11 @@ fn parse_depth(heading: Str) -> Depth? { Depth.of(try heading.trim_suffix("cm").
 fn moisture_in(file: Sheet, heading: Str) -> Moisture? {
   cell = file.cell(heading)
   if cell.lower_ascii() is "" | "na" | "nan" { return none }
-  parse_moisture(cell) else fail file.mistake("'{cell}' isn't a moisture from 0 to 100 percent")
+  moisture =
+    parse_moisture(cell) else fail file.mistake("'{cell}' isn't a moisture from 0 to 100 percent")
+
+  // Only an unplugged probe reads 0, and plugging it back in mustn't look like water.
+  if moisture == 0 { none } else { moisture }
 }
 
 fn parse_moisture(cell: Str) -> Moisture? {

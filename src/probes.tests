@@ -15,6 +15,10 @@ test "missed readings and empty rows are left out" {
     == "10: []; 20: []; 30: []; 40: [21.46]"
 }
 
+test "a reading of 0 is a missed one" {
+  expect moistures("time,10,20\n2026-07-01 06:00,0.0,0.01\n") == "10: []; 20: [0.01]"
+}
+
 test "readings at the same time are averaged" {
   expect moistures("time,10\n2026-10-25 02:30,20\n2026-10-25 02:30,21\n") == "10: [20.50]"
 }
