@@ -5,11 +5,39 @@
 - **Is a probe at exactly the root depth below the roots?** We say no.
 - **Is an unexplained rise below the roots lost water?** We say no, since it may be groundwater. It's marked as unexplained.
 - **Does each depth have its own levels?** We say yes, since soil changes with depth.
+- **How is thirst told from weather?** There's no weather input. Three dull days at the very driest end of a record look the same as thirst, and are read as thirst.
+- **What are the thresholds?** The spec gives none, so those under "Other rules" are ours.
 
 ## Rules that must always hold
 1. Each rise is credited to at most one logged watering or rain, and a rise that's credited to none is marked.
 2. A watering isn't credited with a rise that came before it, give or take an hour for the log's clock.
-3. Water is called lost only when a probe below the roots responded to it, and then it always is.
+3. Water is called lost only when a probe below the roots responded to it.
 4. A level that the record never reveals is left undrawn.
 5. The thirsty level is always below the full level.
 6. The traces are stacked in depth order, however the file's columns are arranged.
+
+## Other rules
+Files
+- Rows and columns may be in any order, and readings with the same time are averaged.
+- A moisture outside 0 to 100 is refused, and so is a readings column that isn't a depth. Extra columns in the log are ignored, and so is an entry of 0 mm.
+- More than 90 minutes between readings is a gap, and the trace breaks there.
+- A glitch of about 20 minutes (one to four readings) is removed before anything is measured or drawn. That also trims the tip of a sharp peak.
+
+Credit
+- A rise can span a gap of up to a day. Waterings that make one unbroken climb are one rise, so only one of them is credited.
+- Water may take 4 hours plus 20 minutes a centimeter from the end of a watering, or 4 hours plus an hour a centimeter from its peak at the probe above. It never takes more than 72 hours for one step.
+- Water may pass probes that weren't recording. It may pass one working probe that didn't rise, if it takes at most 12 hours. Such a link is dotted.
+- If several waterings could explain a rise, the one that was seen nearest above wins, then one that had already got there, and then the latest.
+- A watering explains a second rise at the same probe only if its water was still arriving above when the first one peaked.
+
+Levels
+- Night is 22:00 to 05:00. It's measured if at least 3 hours of it were recorded, with no gap and no logged water.
+- Drainage shows only if the first night after a rise, or of the record, falls by 0.35 points and by more than its noise. It has stopped on the first night that falls by at most 0.15, with no night missing before it. So soil that always finishes draining before dark reveals no full level.
+- Uptake has slowed after the last day at 80% of a drying spell's best pace, if three measured days in a row are later at 60% or less. That's discounted if the vines ever drank briskly from soil that was a point drier, or if it's less than 2 points below the full level.
+- Of several sightings, the full level is the upper quartile, and the thirsty level is the median.
+- A probe below the roots has no thirsty level. The range is shaded only where both levels are known.
+
+The chart
+- All lanes have the same scale.
+- `--from` and `--to` choose what's shown and counted. Levels and credit always come from the whole record.
+- If no probe below the roots has readings, the headline says that losses can't be seen.
