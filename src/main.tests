@@ -1,5 +1,6 @@
 // These tests run the real main on a simulated machine.
 import server/scenarios { CommandResult, check_all_or_nothing, read_file, run_command, write_file }
+import ./samples
 
 const readings = """
   time,90cm,20cm
@@ -102,5 +103,29 @@ test "dates that leave nothing to show are refused" with scenarios {
 
     expect run_command("readings.csv --roots 60 --from 0001-01-01 --to 9999-12-31")
       == run_command("readings.csv --roots 60")
+  })
+}
+
+fn expect_levels(file: Str, levels: Str) {
+  write_file("readings.csv", file)
+  headline = "0 waterings and 0 rains logged. No readings below the roots, so losses can't be seen."
+  expect run_command("readings.csv --roots 80 --summary")
+    == CommandResult { stdout: "{headline} 0 unexplained rises.\n\n50 cm: {levels}\n" }
+}
+
+test "probe noise isn't read as a thirsty level" with scenarios {
+  file = each(samples.steady_hourly(), samples.steady_faint(), samples.steady_fast())
+  with_tool(() => expect_levels(file, "full not revealed, thirsty not revealed"))
+}
+
+test "probe noise isn't read as a full level" with scenarios {
+  with_tool(() => expect_levels(samples.steady_short(), "full not revealed, thirsty not revealed"))
+}
+
+test "levels that stand clear of the noise are found" with scenarios {
+  with_tool(() => {
+    expect_levels(samples.clean(), "full 30.0%, thirsty 24.0%")
+    expect_levels(samples.faint_and_quiet(), "full not revealed, thirsty 27.0%")
+    expect_levels(samples.plain_and_noisy(), "full not revealed, thirsty 23.0%")
   })
 }

@@ -7,6 +7,11 @@ soiltrace() { "$PROGRAM" "$example/readings.csv" --log "$example/log.csv" --root
 
 soiltrace --summary > summary.txt
 grep -qx '3 waterings and 2 rains logged. 2 seen to sink below the roots. 1 unexplained rise.' summary.txt
+grep -qx '10 cm: full 27.1%, thirsty 20.9%' summary.txt
+grep -qx '30 cm: full 28.5%, thirsty 21.1%' summary.txt
+grep -qx '50 cm: full 29.7%, thirsty 21.9%' summary.txt
+grep -qx '70 cm: full 30.9%, thirsty not revealed' summary.txt
+grep -qx '100 cm: full 32.2%, below the roots' summary.txt
 
 soiltrace -o chart.svg
 python3 -c 'import xml.dom.minidom as dom; dom.parse("chart.svg")'
