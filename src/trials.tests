@@ -1,0 +1,106 @@
+// Surveys many noisy records of soil whose truth is known, and counts the levels that come out.
+// Noise can mimic anything once in a while, so these tests are about how often.
+import random
+import ./helpers { hour, percent }
+import ./levels { Level, Levels }
+import ./probes { Probe, Reading }
+import ./survey { Survey }
+
+// It starts at 40% at nightfall. The vines drink from 06:00 to 20:00, and drainage goes on all day.
+// Each list has an entry for each 24 hours: the points drunk, and those that drain in the night.
+data Soil { uptakes: List<F64>, drainage: List<F64> }
+
+// `noise` is a standard deviation, and `step` is what the logger rounds to. Both are in points.
+data Logger { minutes: Int, noise: F64, step: F64 = 0.01 }
+
+fn record(soil: Soil, logger: Logger, seed: Int) -> Probe {
+  var rng = random.new(seed), readings = List<Reading>(), at_dusk = 40.0
+  for day, uptake in soil.uptakes {
+    hourly_drainage = soil.drainage[day] / 7.0
+    for minute in 0..24 * 60 by logger.minutes {
+      hours = F64(minute) / 60.0
+      moisture = at_dusk - hourly_drainage * hours - uptake * ((hours - 8.0) / 14.0).clamp(0.0, 1.0)
+      logged = ((moisture + logger.noise * rng.normal()) / logger.step).round() * logger.step
+      readings.push(Reading { at: hour(22 + 24 * day) + 1m * minute, moisture: percent(logged) })
+    }
+
+    at_dusk -= hourly_drainage * 24.0 + uptake
+  }
+
+  Probe { depth: 50, readings }
+}
+
+const trials = 200
+
+fn survey_many(soil: Soil, logger: Logger) -> List<Levels> {
+  List.filled_by(trials, seed => Survey([record(soil, logger, seed)], [], 80, 1).layers[0].levels)
+}
+
+fn count_levels(found: [Levels]) -> Int {
+  found.count(levels => levels.full is not none or levels.thirsty is not none)
+}
+
+fn days_of(count: Size, amount: F64) -> List<F64> { List.filled(count, amount) }
+
+test "fewer than 1 in 100 records of steady uptake get a level" {
+  set_time_limit(120s)
+  soil = Soil { uptakes: days_of(21, each(0.15, 0.25, 0.4, 0.8)), drainage: days_of(21, 0.0) }
+  logger = Logger { minutes: each(15, 30, 60), noise: each(0.03, 0.1, 0.2) }
+  expect count_levels(survey_many(soil, logger)) * 100 < trials
+}
+
+test "nor do they when the logger rounds away most of its noise" {
+  set_time_limit(120s)
+  soil = Soil { uptakes: days_of(21, each(0.25, 0.35)), drainage: days_of(21, 0.0) }
+  logger = Logger { minutes: each(30, 60), noise: each(0.01, 0.03), step: 0.1 }
+  expect count_levels(survey_many(soil, logger)) * 100 < trials
+}
+
+test "nor do they when the soil drains at one pace and never stops" {
+  set_time_limit(120s)
+  soil = Soil { uptakes: days_of(14, 0.5), drainage: days_of(14, each(0.1, 0.3, 0.5)) }
+  logger = Logger { minutes: each(30, 60), noise: each(0.1, 0.2) }
+  expect count_levels(survey_many(soil, logger)) * 100 < trials
+}
+
+test "drainage that slows and never stops gets a full level in at most 3 in 100 noisy records" {
+  set_time_limit(120s)
+  soil = Soil { uptakes: days_of(10, 0.5), drainage: [2.0] + days_of(9, 0.4) }
+  found = survey_many(soil, Logger { minutes: each(30, 60), noise: each(0.1, 0.2) })
+  expect found.count(levels => levels.full is not none) * 100 <= 3 * trials
+}
+
+test "drainage that tails off is read as thirst in at most 1 in 100 noisy records" {
+  set_time_limit(120s)
+  drainage = List.filled_by(21, day => 0.3 * (0.75).powi(day))
+  soil = Soil { uptakes: days_of(21, each(0.2, 0.4, 0.8)), drainage }
+  found = survey_many(soil, Logger { minutes: each(30, 60), noise: each(0.1, 0.2) })
+  expect found.count(levels => levels.thirsty is not none) * 100 <= trials
+}
+
+fn is_near(level: Level?, truth: F64, within: F64) -> Bool {
+  level is some(known) and (F64(known.moisture) - truth).abs() <= within
+}
+
+// The next two tests hold the limits that README.md gives.
+test "a slowdown that's clear of the noise is found, within a day of where it happened" {
+  set_time_limit(120s)
+  (brisk, slow) = each((1.0, 0.2), (0.3, 0.1))
+  (minutes, times_the_noise) = each((60, 7.0), (30, 5.0), (15, 4.0))
+  soil = Soil { uptakes: days_of(7, brisk) + days_of(7, slow), drainage: days_of(14, 0.0) }
+  found = survey_many(soil, Logger { minutes, noise: (brisk - slow) / times_the_noise })
+  seen = found.filter(levels => levels.thirsty is not none)
+  expect seen.size * 100 >= trials * 90
+  misplaced = seen.count(levels => not is_near(levels.thirsty, 40.0 - 7.0 * brisk, 1.2 * brisk))
+  expect misplaced * 100 <= trials
+}
+
+test "drainage that's clear of the noise is found" {
+  set_time_limit(120s)
+  fall = each(0.5, 1.0)
+  (minutes, times_the_noise) = each((60, 12.0), (30, 7.0), (15, 5.0))
+  soil = Soil { uptakes: days_of(7, 0.5), drainage: [fall] + days_of(6, 0.0) }
+  found = survey_many(soil, Logger { minutes, noise: fall / times_the_noise })
+  drained_to = 40.0 - fall * 24.0 / 7.0
+  expect found.count(levels => is_near(levels.full, drained_to, 1.0)) * 100 >= trials * 90
+}
