@@ -66,11 +66,28 @@ fn drainage_stop(nights: [Night]) -> Reading? {
 
   // If a night is missing, drainage may have stopped long before, and much higher.
   if still.number - first.number != index { return none }
+  if not is_clear_stop(first, nights[index..]) { return none }
   settled = still.mean.moisture
   next = nights.first_where(night => night.number == still.number + 1) else return still.mean
   uptake = min(settled - next.mean.moisture, nights[index - 1].last - settled)
   if uptake <= 0 { return still.mean }
   Reading { at: still.mean.at - 12h, moisture: settled + uptake.div(2, :down) }
+}
+
+// Noise can make a still night seem to drain, or a draining one seem still. `rest` is the night
+// that seems still and those after it. Either that night alone or their mean has to rule out
+// drainage, and the first night has to stand clear of it.
+fn is_clear_stop(first: Night, rest: [Night]) -> Bool {
+  at_most = F64(rest[0].fall) + 4.0 * rest[0].error
+  mean_fall = mean(rest, night => F64(night.fall))
+  mean_error = mean(rest, night => night.error) / F64(rest.size).sqrt()
+  has_stopped = min(at_most, mean_fall + 2.0 * mean_error) < 0.35
+  seepage = max(min(at_most, mean_fall), 0.0)
+  has_stopped and F64(first.fall) - seepage > 4.0 * first.error
+}
+
+fn mean<T>(items: [T], value: fn(T) -> F64) -> F64 {
+  items.sum(item => value(item)) / F64(items.size)
 }
 
 // Where uptake slowed, and its pace before that.

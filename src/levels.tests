@@ -1,4 +1,5 @@
 import ./helpers { probe_through, with_gap }
+import ./noise { Noise }
 import ./probes { Probe }
 import ./rises
 
@@ -14,7 +15,10 @@ fn drying(falls: [(F64, F64)]) -> Probe {
   probe_through(corners)
 }
 
-fn spells_of(probe: Probe) -> List<Spell> { spells.between(rises.find(probe, 1), probe, []) }
+fn spells_of(probe: Probe) -> List<Spell> {
+  spells.between(rises.find(probe, 1), probe, Noise(probe), [])
+}
+
 fn full_of(probe: Probe) -> Moisture? { estimate(spells_of(probe), true).full?.moisture }
 fn thirsty_of(probe: Probe) -> Moisture? { estimate(spells_of(probe), true).thirsty?.moisture }
 

@@ -1,6 +1,7 @@
 // Measures the drying spells between a probe's rises. Vines don't drink in the dark, so a fall by
 // night is drainage, and any faster fall by day is uptake.
 import time
+import ./noise { Noise }
 import ./probes { Moisture, Points, Probe, Reading }
 import ./rises { Rise }
 import ./waterings { Watering }
@@ -16,9 +17,11 @@ pub data Night {
   number: Int,
   mean: Reading,
   last: Moisture,
-  // Both are scaled to a whole night. `doubt` is the largest fall that noise could explain.
+  // These are scaled to a whole night. `doubt` is the largest fall that the night's own unevenness
+  // could explain, and `error` is the standard error that the probe's noise gives the fall.
   fall: Points,
   doubt: Points,
+  error: F64,
 }
 
 pub fn Night.is_draining(self) -> Bool { @fall >= 0.35 and @fall > @doubt }
@@ -31,24 +34,27 @@ pub data Day { noon: Moment, start: Moisture, end: Moisture, uptake: Points, dou
 
 pub data Spell { nights: List<Night>, days: List<Day> }
 
-pub fn between(rises: [Rise], probe: Probe, log: [Watering]) -> List<Spell> {
+pub fn between(rises: [Rise], probe: Probe, noise: Noise, log: [Watering]) -> List<Spell> {
   var found = List<Spell>(), rest = probe.readings[..]
   for rise in rises {
-    found.push(measure(rest[..rest.partition_point(reading => reading.at <= rise.before)], log))
+    drying = rest[..rest.partition_point(reading => reading.at <= rise.before)]
+    found.push(measure(drying, noise, log))
     rest = rest[rest.partition_point(reading => reading.at < rise.peak)..]
   }
 
-  found.push(measure(rest, log))
+  found.push(measure(rest, noise, log))
   found
 }
 
-fn measure(readings: [Reading], log: [Watering]) -> Spell {
+fn measure(readings: [Reading], noise: Noise, log: [Watering]) -> Spell {
   dark = readings.filter(reading => not (daybreak <= time.time_of_day(reading.at).hour < nightfall))
   var nights = List<Night>()
   for night in dark.chunks_by(reading => night_number(reading.at)) {
     (from, until) = (night[0].at, night[night.size - 1].at)
     is_recorded = until - from >= shortest_night and probes.stretches(night).size == 1
-    if is_recorded and not was_watered(log, from, until) { nights.push(measure_night(night)) }
+    if is_recorded and not was_watered(log, from, until) {
+      nights.push(measure_night(night, noise))
+    }
   }
 
   var days = List<Day>()
@@ -97,7 +103,7 @@ fn was_watered(log: [Watering], from: Moment, until: Moment) -> Bool {
 }
 
 // Fits a line to the readings by least squares.
-fn measure_night(readings: [Reading]) -> Night {
+fn measure_night(readings: [Reading], noise: Noise) -> Night {
   mean = probes.average(readings)
   offsets = readings.map(reading => {
     nights = (reading.at - mean.at).float_seconds() / night_length.float_seconds()
@@ -112,8 +118,8 @@ fn measure_night(readings: [Reading]) -> Night {
     mean,
     last: readings[readings.size - 1].moisture,
     fall: points(-slope),
-    // Removing spikes hides about a third of the noise, so six standard errors are really four.
     doubt: points(6.0 * (variance / spread).sqrt()),
+    error: noise.around(mean.at) / spread.sqrt(),
   }
 }
 

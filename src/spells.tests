@@ -1,7 +1,7 @@
 import ./helpers { probe_through, watering_at, with_gap }
 
 fn falls(probe: Probe, log: [Watering] = []) -> Text {
-  found = between(rises.find(probe, 1), probe, log)
+  found = between(rises.find(probe, 1), probe, Noise(probe), log)
   "{found.map(spell => spell.nights.map(night => night.fall))}"
 }
 
@@ -28,6 +28,7 @@ test "uptake leaves out steady seepage, and one odd night doesn't skew the days 
     corners.extend([(24 * night + 22, level + half_fall), (24 * night + 29, level - half_fall)])
   }
 
-  days = between([], probe_through(corners), [])[0].days
+  probe = probe_through(corners)
+  days = between([], probe, Noise(probe), [])[0].days
   expect days.map(day => day.uptake) == List.filled(6, Points.units(52))
 }

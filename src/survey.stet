@@ -1,6 +1,7 @@
 // Everything that the record shows, ready to be drawn or listed.
 import ./fronts { Front }
 import ./levels { Levels }
+import ./noise { Noise }
 import ./periods { Period }
 import ./probes { Depth, Probe }
 import ./rises { Rise, Threshold }
@@ -20,14 +21,11 @@ pub fn Survey.new(
 ) -> Survey {
   stack = recorded.map(probe => probe.without_spikes())
   var layers = List<Layer>(), all_rises = List<Rise>()
-  for probe in stack {
+  for index, probe in stack {
     found = rises.find(probe, threshold)
     has_roots = not probes.is_below_roots(probe.depth, roots)
-    layers.push(Layer {
-      probe,
-      levels: levels.estimate(spells.between(found, probe, log), has_roots),
-    })
-
+    drying = spells.between(found, probe, Noise(recorded[index]), log)
+    layers.push(Layer { probe, levels: levels.estimate(drying, has_roots) })
     all_rises.extend(found)
   }
 
