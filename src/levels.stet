@@ -10,6 +10,9 @@ const narrowest_range: Points = 2
 
 const slow_days_needed = 3
 
+// Up to this many days before a slowdown are averaged, to see it through the noise.
+const longest_lead_up = 14
+
 // The evidence is each place where the record revealed the level.
 pub data Level { moisture: Moisture, evidence: List<Reading> }
 
@@ -119,19 +122,53 @@ pub spec fn slows_down(days: [Day]) -> Bool {
 fn is_brisk(day: Day, pace: Points) -> Bool { day.uptake * 10 >= pace * 8 }
 fn is_slow(day: Day, pace: Points) -> Bool { day.uptake * 10 <= pace * 6 }
 
+// Noise in the seepage can make a brisk day look slower, which would put the level too high. So a
+// day also counts if it keeps up with the best one when both get the benefit of the doubt.
+fn may_be_brisk(day: Day, best: Day) -> Bool {
+  is_brisk(day, best.uptake)
+    or uptake_bounds([day], 2.0).most > 0.85 * uptake_bounds([best], 2.0).most
+}
+
 // Finds the end of the last brisk day, if a run of slow days came after it.
 fn slowdown_in(days: [Day]) -> Slowdown? {
   claim if result is not none { slows_down(days) }
 
-  pace = days[try pace_setter(days)].uptake
-  last_brisk = try days.find_last_where(day => is_brisk(day, pace))
+  best = days[try pace_setter(days)]
+  pace = best.uptake
+  last_brisk = try days.find_last_where(day => may_be_brisk(day, best))
   if not has_slow_run(days[last_brisk + 1..], pace) { return none }
+  if not is_clear_slowdown(days[..last_brisk + 1], days[last_brisk + 1..]) { return none }
   (brisk, next) = (days[last_brisk], days[last_brisk + 1])
 
   // With more than two days missing, there's no telling where in between it slowed.
   if next.noon - brisk.noon > 84h { return none }
   at = brisk.noon + (next.noon - brisk.noon) / 2
   Slowdown { reading: Reading { at, moisture: (brisk.end + next.start).div(2, :half_even) }, pace }
+}
+
+// The vines drank more in the lead-up than afterward, by more than noise could account for. The
+// risk is that noise has hidden some drainage that was tailing off, and a knee speaks against that.
+fn is_clear_slowdown(before: [Day], after: [Day]) -> Bool {
+  for count in 1..=min(before.size, longest_lead_up) {
+    lead_up = before.last_items(count)
+    errors = if has_knee(lead_up, after) { 1.5 } else { 2.5 }
+    if uptake_bounds(lead_up, errors).least > uptake_bounds(after, errors).most { return true }
+  }
+
+  false
+}
+
+// The soil's daily loss held up through the lead-up, and then dropped. Drainage drops fastest at
+// first.
+fn has_knee(lead_up: [Day], after: [Day]) -> Bool {
+  half = lead_up.size / 2
+  if half < 2 { return false }
+  (early, late) = (mean_loss(lead_up.first_items(half)), mean_loss(lead_up.last_items(half)))
+  knee = (late - mean_loss(after.first_items(half))) - (early - late)
+
+  // A day's loss has about a fifth of its uptake's error. Weather alone makes small knees too.
+  error = mean(lead_up, day => day.error) / 5.0 * (6.0 / F64(half)).sqrt()
+  knee > max(3.0 * error, 0.2 * late)
 }
 
 // Returns the day with the highest uptake that a day within two of it matches or beats, so that one
@@ -171,3 +208,22 @@ fn Slowdown.is_contradicted(self, spells: [Spell]) -> Bool {
     spell.days.any(day => day.start <= @reading.moisture - 1 and is_brisk(day, @pace))
   })
 }
+
+// What the vines may really have drunk, in points a day.
+data Bounds { least: F64, most: F64 }
+
+// Allows this many standard errors either way of the days' mean uptake.
+fn uptake_bounds(days: [Day], errors: F64) -> Bounds {
+  require not days.is_empty()
+
+  uptake = mean(days, day => F64(day.uptake))
+
+  // A day's error is that of two nights, and each further day adds only one more.
+  margin = errors * mean(days, day => day.error) * (2.0 / F64(days.size + 1)).sqrt()
+
+  // However unsure the seepage is, the vines drank no more than the soil lost.
+  Bounds { least: uptake - margin, most: min(uptake + margin, mean_loss(days)) }
+}
+
+// The points that the soil lost in a day, to uptake and seepage together.
+fn mean_loss(days: [Day]) -> F64 { mean(days, day => F64(day.start - day.end)) }

@@ -29,8 +29,16 @@ pub fn Night.is_draining(self) -> Bool { @fall >= 0.35 and @fall > @doubt }
 // A probe may creep up a little in the dark, as water evens out around the roots.
 pub fn Night.is_still(self) -> Bool { -0.35 < @fall <= 0.15 }
 
-// A day's moistures are those of the nights on either side of it.
-pub data Day { noon: Moment, start: Moisture, end: Moisture, uptake: Points, doubt: Points }
+// A day's moistures are those of the nights on either side of it. `error` is the uptake's
+// standard error. Nearly all of that comes from scaling up the nights' seepage.
+pub data Day {
+  noon: Moment,
+  start: Moisture,
+  end: Moisture,
+  uptake: Points,
+  doubt: Points,
+  error: F64,
+}
 
 pub data Spell { nights: List<Night>, days: List<Day> }
 
@@ -78,12 +86,14 @@ fn day_before(nights: [Night], index: Int, log: [Watering]) -> Day? {
   elapsed = after.mean.at - before.mean.at
   nightly_seepage = max(usual_fall(nights, index), 0.0)
   seepage = points(nightly_seepage * elapsed.float_seconds() / night_length.float_seconds())
+  nightly_error = before.error.hypot(after.error) / 2.0
   Day {
     noon: before.mean.at + elapsed / 2,
     start: before.mean.moisture,
     end: after.mean.moisture,
     uptake: before.mean.moisture - after.mean.moisture - seepage,
     doubt: max(before.doubt, after.doubt),
+    error: nightly_error * elapsed.float_seconds() / night_length.float_seconds(),
   }
 }
 
