@@ -1,29 +1,28 @@
 # Notes
 
 ## Open questions about the spec
-- **What do the files look like?** The spec names no format. We read two CSV files, with moisture in percent by volume, depths in centimeters, and times on the vineyard's own clock. A time with a zone is refused, because day and night have to be local.
-- **Is a probe at exactly the root depth below the roots?** We say no.
-- **Is an unexplained rise below the roots lost water?** We say no, since it may be groundwater. It's marked as unexplained.
-- **Does each depth have its own levels?** We say yes, since soil changes with depth.
-- **How is thirst told from weather?** There's no weather input. Three dull days at the very driest end of a record look the same as thirst, and are read as thirst.
-- **What are the thresholds?** The spec gives none, so those under "Other rules" are ours.
+None.
 
 ## Rules that must always hold
 1. Each rise is credited to at most one logged watering or rain, and a rise that's credited to none is marked.
 2. A watering isn't credited with a rise that came before it, give or take an hour for the log's clock.
 3. Water is called lost only when a probe below the roots responded to it.
-4. A level that the record never reveals is left undrawn.
-5. The thirsty level is always below the full level.
-6. The traces are stacked in depth order, however the file's columns are arranged.
+4. A level that the record never reveals is left undrawn, and noise alone reveals nothing.
+5. A level that stands well clear of the noise is still drawn.
+6. The thirsty level is always below the full level.
+7. The traces are stacked in depth order, however the file's columns are arranged.
 
 ## Other rules
 Files
+- A time with a zone is refused, because day and night have to be local.
 - Rows and columns may be in any order, and readings with the same time are averaged.
 - A moisture outside 0 to 100 is refused, and so is a readings column that isn't a depth. Extra columns in the log are ignored, and so is an entry of 0 mm.
 - More than 90 minutes between readings is a gap, and the trace breaks there.
 - A glitch of about 20 minutes (one to four readings) is removed before anything is measured or drawn. That also trims the tip of a sharp peak.
 
 Credit
+- A probe at exactly the root depth isn't below the roots.
+- An unexplained rise below the roots isn't lost water, since it may be groundwater.
 - A rise can span a gap of up to a day. Waterings that make one unbroken climb are one rise, so only one of them is credited.
 - Water may take 4 hours plus 20 minutes a centimeter from the end of a watering, or 4 hours plus an hour a centimeter from its peak at the probe above. It never takes more than 72 hours for one step.
 - Water may pass probes that weren't recording. It may pass one working probe that didn't rise, if it takes at most 12 hours. Such a link is dotted.
@@ -32,8 +31,12 @@ Credit
 
 Levels
 - Night is 22:00 to 05:00. It's measured if at least 3 hours of it were recorded, with no gap and no logged water.
-- Drainage shows only if the first night after a rise, or of the record, falls by 0.35 points and by more than its noise. It has stopped on the first night that falls by at most 0.15, with no night missing before it. So soil that always finishes draining before dark reveals no full level.
+- A probe's noise is measured from its raw readings within a day of each night, leaving out glitches. It's never taken as less than the logger's rounding.
+- Drainage shows only if the first night after a rise, or of the record, falls by 0.35 points, by more than its own unevenness, and by four standard errors more than the nights once it has stopped. It has stopped on the first night that falls by at most 0.15, with no night missing before it. So soil that always finishes draining before dark reveals no full level.
+- A stop counts only if noise couldn't be hiding a fall of 0.35, going by that night alone or by its mean with the spell's later nights.
 - Uptake has slowed after the last day at 80% of a drying spell's best pace, if three measured days in a row are later at 60% or less. That's discounted if the vines ever drank briskly from soil that was a point drier, or if it's less than 2 points below the full level.
+- A slowdown counts only if the mean uptake of up to 14 days before it is above that of the days after it, allowing 2.5 standard errors on each. It's 1.5 if the total daily loss held up and then dropped, which tailing drainage doesn't do.
+- A day that only noise may have put under 80% of the pace comes before the slowdown, so doubt moves the thirsty level lower.
 - Of several sightings, the full level is the upper quartile, and the thirsty level is the median.
 - A probe below the roots has no thirsty level. The range is shaded only where both levels are known.
 
