@@ -125,6 +125,8 @@ fn is_slow(day: Day, pace: Points) -> Bool { day.uptake * 10 <= pace * 6 }
 // Noise in the seepage can make a brisk day look slower, which would put the level too high. So a
 // day also counts if it keeps up with the best one when both get the benefit of the doubt.
 fn may_be_brisk(day: Day, best: Day) -> Bool {
+  claim if is_brisk(day, best.uptake) { result }
+
   is_brisk(day, best.uptake)
     or uptake_bounds([day], 2.0).most > 0.85 * uptake_bounds([best], 2.0).most
 }
@@ -133,10 +135,12 @@ fn may_be_brisk(day: Day, best: Day) -> Bool {
 fn slowdown_in(days: [Day]) -> Slowdown? {
   claim if result is not none { slows_down(days) }
 
-  best = days[try pace_setter(days)]
-  pace = best.uptake
-  last_brisk = try days.find_last_where(day => may_be_brisk(day, best))
+  best = try pace_setter(days)
+  pace = days[best].uptake
+  last_brisk = try days.find_last_where(day => may_be_brisk(day, days[best]))
+  prove best <= last_brisk
   if not has_slow_run(days[last_brisk + 1..], pace) { return none }
+  prove slows_down(days)
   if not is_clear_slowdown(days[..last_brisk + 1], days[last_brisk + 1..]) { return none }
   (brisk, next) = (days[last_brisk], days[last_brisk + 1])
 
