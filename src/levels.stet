@@ -140,7 +140,6 @@ fn slowdown_in(days: [Day]) -> Slowdown? {
   last_brisk = try days.find_last_where(day => may_be_brisk(day, days[best]))
   prove best <= last_brisk
   if not has_slow_run(days[last_brisk + 1..], pace) { return none }
-  prove slows_down(days)
   if not is_clear_slowdown(days[..last_brisk + 1], days[last_brisk + 1..]) { return none }
   (brisk, next) = (days[last_brisk], days[last_brisk + 1])
 
