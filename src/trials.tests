@@ -82,12 +82,28 @@ fn is_near(level: Level?, truth: F64, within: F64) -> Bool {
   level is some(known) and (F64(known.moisture) - truth).abs() <= within
 }
 
-// The next two tests hold the limits that README.md gives.
+fn slowing(brisk: F64, slow: F64) -> Soil {
+  Soil { uptakes: days_of(7, brisk) + days_of(7, slow), drainage: days_of(14, 0.0) }
+}
+
+fn draining(fall: F64, uptake: F64 = 0.5) -> Soil {
+  Soil { uptakes: days_of(7, uptake), drainage: [fall] + days_of(6, 0.0) }
+}
+
+fn percent_thirsty(soil: Soil, logger: Logger) -> Int {
+  survey_many(soil, logger).count(levels => levels.thirsty is not none) * 100 / trials
+}
+
+fn percent_full(soil: Soil, logger: Logger) -> Int {
+  survey_many(soil, logger).count(levels => levels.full is not none) * 100 / trials
+}
+
+// The rest of these tests hold the limits that README.md gives, at both ends of each.
 test "a slowdown that's clear of the noise is found, within a day of where it happened" {
   set_time_limit(120s)
-  (brisk, slow) = each((1.0, 0.2), (0.3, 0.1))
+  (brisk, slow) = each((1.0, 0.2), (0.3, 0.1), (0.3, 0.15), (0.3, 0.0))
   (minutes, times_the_noise) = each((60, 7.0), (30, 5.0), (15, 4.0))
-  soil = Soil { uptakes: days_of(7, brisk) + days_of(7, slow), drainage: days_of(14, 0.0) }
+  soil = slowing(brisk, slow)
   found = survey_many(soil, Logger { minutes, noise: (brisk - slow) / times_the_noise })
   seen = found.filter(levels => levels.thirsty is not none)
   expect seen.size * 100 >= trials * 90
@@ -98,9 +114,55 @@ test "a slowdown that's clear of the noise is found, within a day of where it ha
 test "drainage that's clear of the noise is found" {
   set_time_limit(120s)
   fall = each(0.5, 1.0)
-  (minutes, times_the_noise) = each((60, 12.0), (30, 7.0), (15, 5.0))
-  soil = Soil { uptakes: days_of(7, 0.5), drainage: [fall] + days_of(6, 0.0) }
-  found = survey_many(soil, Logger { minutes, noise: fall / times_the_noise })
+  (minutes, times_the_noise) = each((60, 13.0), (60, 12.0), (30, 7.0), (15, 5.0))
+  found = survey_many(draining(fall), Logger { minutes, noise: fall / times_the_noise })
   drained_to = 40.0 - fall * 24.0 / 7.0
   expect found.count(levels => is_near(levels.full, drained_to, 1.0)) * 100 >= trials * 90
+}
+
+test "a large slowdown is found on the noisiest probe that's allowed" {
+  set_time_limit(120s)
+  (minutes, drop) = each((60, 1.4), (30, 1.0), (15, 0.8))
+  slow = each(0.0, drop)
+  expect percent_thirsty(slowing(slow + drop, slow), Logger { minutes, noise: 0.2 }) >= 90
+}
+
+test "heavy drainage is found on the noisiest probe that's allowed" {
+  set_time_limit(120s)
+  (minutes, noise, least_fall) = each((60, 0.15, 1.8), (30, 0.2, 1.4), (15, 0.2, 1.0))
+  (fall, uptake) = (each(least_fall, 2.0, 4.0), each(0.0, 1.5))
+  found = survey_many(draining(fall, uptake), Logger { minutes, noise })
+  seen = found.filter(levels => levels.full is not none)
+  expect seen.size * 100 >= trials * 90
+
+  // Noise can hide the first still night, and by the next the vines have drunk some more.
+  drained_to = 40.0 - fall * 24.0 / 7.0
+  close = seen.count(levels => is_near(levels.full, drained_to, 0.3 + 2.0 * uptake))
+  expect close * 100 >= seen.size * 90
+}
+
+test "a logger that rounds to 0.1 hides no more than noise of 0.03 does" {
+  set_time_limit(120s)
+  logger = Logger { minutes: each(15, 30, 60), noise: 0.01, step: 0.1 }
+  expect percent_thirsty(slowing(0.37, 0.09), logger) >= 90
+  expect percent_full(draining(0.5), logger) >= 90
+}
+
+test "hourly noise of 0.2 hides a quarter of small slowdowns, and most light drainage" {
+  logger = Logger { minutes: 60, noise: 0.2 }
+  expect 70 <= percent_thirsty(slowing(1.0, 0.2), logger) <= 80
+  expect 15 <= percent_full(draining(1.0), logger) <= 25
+}
+
+// Still soil is the worst case, and it's what a probe below the roots mostly sees.
+test "noise of a fifth of --min-rise makes a rise in at most 1 in 100 records" {
+  set_time_limit(120s)
+  soil = Soil { uptakes: days_of(21, 0.0), drainage: days_of(21, 0.0) }
+  threshold = each(0.5, 1.0, 2.0)
+  logger = Logger { minutes: each(15, 30, 60), noise: threshold / 5.0 }
+  counts = List.filled_by(trials, seed => {
+    Survey([record(soil, logger, seed)], [], 40, percent(threshold)).unexplained.size
+  })
+
+  expect counts.count(count => count > 0) * 100 <= trials
 }
