@@ -1,5 +1,7 @@
 // The probes' readings, and the file that they come from: a time column, and a column for each
 // depth.
+part proofs/probes
+
 import ./sheet { Sheet }
 
 // Percentage points of water by volume.
@@ -16,11 +18,21 @@ pub data Reading { at: Moment, moisture: Moisture }
 // The readings are in time order, and no two have the same time.
 pub data Probe { depth: Depth, readings: List<Reading> }
 
-// Returns the probes from the shallowest to the deepest.
-pub fn parse(text: Str) -> List<Probe> {
-  claim if succeeds {
-    every i in 1..result.size { result[i - 1].depth <= result[i].depth }
+pub spec fn is_chronological(readings: [Reading]) -> Bool {
+  every later in 0..readings.size {
+    every earlier in 0..later { readings[earlier].at < readings[later].at }
   }
+}
+
+// The probes go from the shallowest to the deepest, and no two have the same depth.
+pub spec fn is_stack(probes: [Probe]) -> Bool {
+  (every probe in probes { is_chronological(probe.readings) }) and every lower in 0..probes.size {
+    every upper in 0..lower { probes[upper].depth < probes[lower].depth }
+  }
+}
+
+pub fn parse(text: Str) -> List<Probe> {
+  claim if succeeds { is_stack(result) }
 
   var file = Sheet(text)
   file.require_column("time")
@@ -41,7 +53,15 @@ pub fn parse(text: Str) -> List<Probe> {
   probes
 }
 
+spec fn have_distinct_depths(probes: [Probe]) -> Bool {
+  every j in 0..probes.size {
+    every i in 0..j { probes[i].depth != probes[j].depth }
+  }
+}
+
 fn empty_probes(file: Sheet, headings: [Text]) -> List<Probe> {
+  claim if succeeds { have_distinct_depths(result) }
+
   var probes = List<Probe>()
   for heading in headings {
     depth = parse_depth(heading)
@@ -76,13 +96,19 @@ fn parse_moisture(cell: Str) -> Moisture? {
 // Readings with the same time are averaged. They come from downloads that overlap, and from the
 // hour that's repeated when the clocks go back.
 fn in_time_order(readings: [Reading]) -> List<Reading> {
+  claim is_chronological(result)
+
   ordered = readings.sorted_by(reading => reading.at)
+  proof runs_are_chronological(ordered)
   ordered.chunks_by(reading => reading.at).map(same_time => average(same_time))
 }
 
 // Returns the mean moisture, at the mean time.
 pub fn average(readings: [Reading]) -> Reading {
   require not readings.is_empty()
+  claim if every reading in readings { reading.at == readings[0].at } {
+    result.at == readings[0].at
+  }
 
   first = readings[0].at
   offset = readings.sum(reading => (reading.at - first).ms()) / readings.size
