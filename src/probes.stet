@@ -121,8 +121,12 @@ pub const longest_interval = 90m
 
 // Splits the readings at each gap.
 pub fn stretches(readings: [Reading]) -> List<[Reading]> {
+  claim identical(result.flat_map(stretch => stretch), readings)
+
   var found = List<[Reading]>(), first = 0
   for end in 1..=readings.size {
+    invariant 0 <= first < end and identical(found.flat_map(stretch => stretch), readings[..first])
+
     if end == readings.size or readings[end].at - readings[end - 1].at > longest_interval {
       found.push(readings[first..end])
       first = end
@@ -135,19 +139,37 @@ pub fn stretches(readings: [Reading]) -> List<[Reading]> {
 // Replaces each reading with the median of those around it. That removes a brief glitch, and leaves
 // a real step where it was.
 pub fn Probe.without_spikes(self) -> Probe {
+  claim result.depth == @depth and have_same_times(result.readings, @readings)
+
+  spec pieces = stretches(@readings)
   var readings = List<Reading>()
-  for stretch in stretches(@readings) {
-    reach = longest_glitch(stretch)
-    width = 2 * reach + 1
-    for index, reading in stretch {
-      first = (index - reach).clamp(0, stretch.size - width)
-      var nearby = stretch[first..first + width].map(other => other.moisture)
-      nearby.sort()
-      readings.push(Reading { ..reading, moisture: nearby[reach] })
-    }
+  for index, stretch in stretches(@readings) {
+    invariant have_same_times(readings, pieces[..index].flat_map(piece => piece))
+
+    readings.append(smoothed(stretch))
   }
 
   Probe { depth: @depth, readings }
+}
+
+pub spec fn have_same_times(these: [Reading], those: [Reading]) -> Bool {
+  these.size == those.size and every index, reading in these { reading.at == those[index].at }
+}
+
+fn smoothed(stretch: [Reading]) -> List<Reading> {
+  claim have_same_times(result, stretch)
+
+  reach = longest_glitch(stretch)
+  List.filled_by(stretch.size, index => {
+    middle = index.clamp(reach, stretch.size - 1 - reach)
+    Reading { ..stretch[index], moisture: median_around(stretch, middle, reach) }
+  })
+}
+
+fn median_around(readings: [Reading], middle: Int, reach: Int) -> Moisture {
+  var nearby = readings[middle - reach..middle + reach + 1].map(reading => reading.moisture)
+  nearby.sort()
+  nearby[reach]
 }
 
 // Counts about 20 minutes' worth of readings: from one to four, if there are enough to outvote

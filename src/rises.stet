@@ -23,14 +23,73 @@ pub data Rise {
   gain: Points,
 }
 
-// Returns the rises in time order.
+// The soil got wetter by the threshold or more, within a day.
+pub spec fn is_gain(low: Reading, high: Reading, threshold: Threshold) -> Bool {
+  low.at < high.at and high.at - low.at <= 24h and high.moisture - low.moisture >= threshold
+}
+
+// The rise's arrival is one of this probe's readings, and comes in the course of a gain.
+pub spec fn Rise.is_real(self, probe: Probe, threshold: Threshold) -> Bool {
+  @depth == probe.depth
+    and @gain >= threshold
+    and @before < @arrival.at <= @peak
+    and probe.readings.has(@arrival)
+    and any low in probe.readings {
+      any high in probe.readings {
+        is_gain(low, high, threshold) and low.at <= @before and @arrival.at <= high.at <= @peak
+      }
+    }
+}
+
+pub spec fn has_rise_between(rises: [Rise], from: Moment, until: Moment) -> Bool {
+  any rise in rises { rise.before < until and from < rise.peak }
+}
+
+pub spec fn are_apart(rises: [Rise]) -> Bool {
+  every later in 0..rises.size {
+    every earlier in 0..later { rises[earlier].peak <= rises[later].before }
+  }
+}
+
 pub fn find(probe: Probe, threshold: Threshold) -> List<Rise> {
+  proved require probes.is_chronological(probe.readings)
+
+  // No rise is made up.
+  claim every rise in result { rise.is_real(probe, threshold) }
+
+  // No gain is missed, though several that overlap may be one rise.
+  claim every low in probe.readings {
+    every high in probe.readings {
+      if is_gain(low, high, threshold) { has_rise_between(result, low.at, high.at) }
+    }
+  }
+
+  // The rises are in time order and don't overlap, so no climb is counted twice.
+  claim are_apart(result)
+
   readings = probe.readings[..]
 
   // `low` is the driest reading from `earliest` on. It's only searched for when it gets too old.
   var found = List<Rise>(), earliest = 0, low = 0, now = 0
   var last_peak: Reading? = none
   while now < readings.size {
+    invariant 0 <= earliest <= now and 0 <= low <= now <= readings.size
+    invariant every rise in found { rise.is_real(probe, threshold) }
+    invariant are_apart(found)
+    invariant every rise in found { earliest < now and rise.peak <= readings[earliest].at }
+    invariant if low >= earliest {
+      every i in earliest..now { low < now and readings[low].moisture <= readings[i].moisture }
+    }
+
+    invariant every i in 0..earliest { is_settled(readings, i, now, found) }
+    invariant every j in 0..now {
+      every i in 0..j {
+        if is_gain(readings[i], readings[j], threshold) {
+          has_rise_between(found, readings[i].at, readings[j].at)
+        }
+      }
+    }
+
     while readings[now].at - readings[earliest].at > slowest_rise { earliest += 1 }
     if low < earliest { low = earliest + driest(readings[earliest..now + 1]) }
     if readings[now].moisture <= readings[low].moisture { low = now }
@@ -63,9 +122,21 @@ pub fn find(probe: Probe, threshold: Threshold) -> List<Rise> {
   found
 }
 
+// A reading can't start a new rise if it's over a day old, or if a rise has peaked since.
+spec fn is_settled(readings: [Reading], index: Int, now: Int, found: [Rise]) -> Bool {
+  if 0 <= index <= now < readings.size {
+    readings[now].at - readings[index].at > 24h
+      or (found.size > 0 and readings[index].at < found[found.size - 1].peak)
+  }
+}
+
 // Noise and daytime uptake can interrupt the slow tail of a climb. What follows is the same rise if
 // it picks up soon, near where the last one left off, and is never steep.
 fn creeps_on_from(peak: Reading, climb: [Reading], threshold: Threshold) -> Bool {
+  claim if result {
+    climb.size > 0 and peak.moisture - climb[0].moisture < threshold
+  }
+
   if climb[0].at - peak.at > slowest_rise { return false }
   if peak.moisture - climb[0].moisture >= threshold { return false }
   var earlier = 0
@@ -78,6 +149,9 @@ fn creeps_on_from(peak: Reading, climb: [Reading], threshold: Threshold) -> Bool
 }
 
 fn driest(readings: [Reading]) -> Size {
+  claim result < readings.size
+    and every other in readings { readings[result].moisture <= other.moisture }
+
   readings.find_min_by(reading => reading.moisture) else panic("there's at least one reading")
 }
 
@@ -85,6 +159,8 @@ fn driest(readings: [Reading]) -> Size {
 // driest of them won't do, since noise can put that hours too early. So this looks for where the
 // trace began to climb at a quarter of its final speed.
 fn foot_of_climb(readings: [Reading], threshold: Threshold) -> Size {
+  claim result < readings.size - 1
+
   last = readings[readings.size - 1]
   halfway = readings.find_last_where(reading => (last.moisture - reading.moisture) * 2 >= threshold)
     else panic("the first reading is a whole threshold below the last")
@@ -97,6 +173,8 @@ fn foot_of_climb(readings: [Reading], threshold: Threshold) -> Size {
 
 // Follows a climb until the trace falls back or stalls, and returns where it was highest.
 fn top_of_climb(readings: [Reading], began: Moment, threshold: Threshold) -> Size {
+  claim result < readings.size and readings[result].moisture >= readings[0].moisture
+
   var top = 0, last_step = readings[0]
   for index, reading in readings {
     pause = min(max(last_step.at - began, shortest_pause), longest_pause)

@@ -12,13 +12,14 @@ pub data Layer { probe: Probe, levels: Levels }
 
 pub data Survey { roots: Depth, layers: List<Layer>, fronts: List<Front>, unexplained: List<Rise> }
 
-// The probes go from the shallowest to the deepest.
 pub fn Survey.new(
   recorded: [Probe],
   log: [Watering],
   roots: Depth,
   threshold: Threshold,
 ) -> Survey {
+  proved require probes.is_stack(recorded)
+
   stack = recorded.map(probe => probe.without_spikes())
   var layers = List<Layer>(), all_rises = List<Rise>()
   for index, probe in stack {
