@@ -119,13 +119,20 @@ pub fn average(readings: [Reading]) -> Reading {
 // Readings that are further apart than this have a gap in the record between them.
 pub const longest_interval = 90m
 
+pub spec fn has_no_gap(readings: [Reading]) -> Bool {
+  every index in 1..readings.size { readings[index].at - readings[index - 1].at <= 90m }
+}
+
 // Splits the readings at each gap.
 pub fn stretches(readings: [Reading]) -> List<[Reading]> {
   claim identical(result.flat_map(stretch => stretch), readings)
+  claim every stretch in result { has_no_gap(stretch) }
 
   var found = List<[Reading]>(), first = 0
   for end in 1..=readings.size {
     invariant 0 <= first < end and identical(found.flat_map(stretch => stretch), readings[..first])
+    invariant every stretch in found { has_no_gap(stretch) }
+    invariant end > readings.size or has_no_gap(readings[first..end])
 
     if end == readings.size or readings[end].at - readings[end - 1].at > longest_interval {
       found.push(readings[first..end])
@@ -140,11 +147,15 @@ pub fn stretches(readings: [Reading]) -> List<[Reading]> {
 // a real step where it was.
 pub fn Probe.without_spikes(self) -> Probe {
   claim result.depth == @depth and have_same_times(result.readings, @readings)
+  claim invents_no_value(result.readings, @readings)
+  claim invents_no_gain(result.readings, @readings)
 
   spec pieces = stretches(@readings)
   var readings = List<Reading>()
   for index, stretch in stretches(@readings) {
     invariant have_same_times(readings, pieces[..index].flat_map(piece => piece))
+    invariant invents_no_value(readings, pieces[..index].flat_map(piece => piece))
+    invariant invents_no_gain(readings, pieces[..index].flat_map(piece => piece))
 
     readings.append(smoothed(stretch))
   }
@@ -156,8 +167,41 @@ pub spec fn have_same_times(these: [Reading], those: [Reading]) -> Bool {
   these.size == those.size and every index, reading in these { reading.at == those[index].at }
 }
 
+// Each smooth value was recorded, at most 8 readings away.
+pub spec fn invents_no_value(smooth: [Reading], recorded: [Reading]) -> Bool {
+  every index, reading in smooth {
+    any source in 0..recorded.size {
+      index - 8 <= source <= index + 8 and recorded[source].moisture == reading.moisture
+    }
+  }
+}
+
+// Wherever the smooth trace gains, the recorded one gains at least as much.
+pub spec fn invents_no_gain(smooth: [Reading], recorded: [Reading]) -> Bool {
+  every last in 0..smooth.size {
+    every first in 0..last {
+      if smooth[first].moisture < smooth[last].moisture {
+        gains_near(recorded, first, last, smooth[last].moisture - smooth[first].moisture)
+      }
+    }
+  }
+}
+
+// The readings gain this much between two positions, give or take 8.
+pub spec fn gains_near(readings: [Reading], first: Int, last: Int, amount: Points) -> Bool {
+  any high in 0..readings.size {
+    any low in 0..high {
+      first - 8 <= low
+        and high <= last + 8
+        and readings[high].moisture - readings[low].moisture >= amount
+    }
+  }
+}
+
 fn smoothed(stretch: [Reading]) -> List<Reading> {
   claim have_same_times(result, stretch)
+  claim invents_no_value(result, stretch)
+  claim invents_no_gain(result, stretch)
 
   reach = longest_glitch(stretch)
   List.filled_by(stretch.size, index => {
@@ -167,14 +211,22 @@ fn smoothed(stretch: [Reading]) -> List<Reading> {
 }
 
 fn median_around(readings: [Reading], middle: Int, reach: Int) -> Moisture {
+  claim any index in middle - reach..middle + reach + 1 { readings[index].moisture == result }
+  claim any index in middle - reach..middle + 1 { readings[index].moisture <= result }
+  claim any index in middle..middle + reach + 1 { readings[index].moisture >= result }
+
   var nearby = readings[middle - reach..middle + reach + 1].map(reading => reading.moisture)
+  spec unsorted = nearby
   nearby.sort()
+  proof each_half_reaches_median(unsorted, nearby, reach)
   nearby[reach]
 }
 
 // Counts about 20 minutes' worth of readings: from one to four, if there are enough to outvote
 // them.
 fn longest_glitch(stretch: [Reading]) -> Int {
+  claim 0 <= result <= 4 and (result == 0 or 2 * result < stretch.size)
+
   if stretch.size < 3 { return 0 }
   interval = (stretch[stretch.size - 1].at - stretch[0].at) / (stretch.size - 1)
   count = (20m + interval / 2).ms() / interval.ms()

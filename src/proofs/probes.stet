@@ -26,3 +26,28 @@ proof fn runs_are_chronological(ordered: [Reading]) {
     prove rest.size == 0 or ordered[0].at < rest[0].at
   }
 }
+
+// More than half of the values are at most the median, so they can't all come after the middle one.
+// Likewise, those that are at least the median can't all come before it.
+proof fn each_half_reaches_median(values: [Moisture], ordered: [Moisture], middle: Int) {
+  require middle >= 0,
+    values.size == 2 * middle + 1,
+    ordered.size == values.size,
+    is_permutation(ordered, values)
+  require every j in 0..ordered.size {
+    every i in 0..j { ordered[i] <= ordered[j] }
+  }
+
+  spec median = ordered[middle]
+  claim any index in 0..middle + 1 { values[index] <= median }
+  claim any index in middle..values.size { values[index] >= median }
+
+  prove ordered[..middle + 1].count(value => value <= median) == middle + 1
+  prove ordered.count(value => value <= median) > middle
+  prove values.count(value => value <= median) > middle
+  prove values[..middle + 1].count(value => value <= median) > 0
+  prove ordered[middle..].count(value => value >= median) == middle + 1
+  prove ordered.count(value => value >= median) > middle
+  prove values.count(value => value >= median) > middle
+  prove values[middle..].count(value => value >= median) > 0
+}
