@@ -23,8 +23,10 @@ pub data Tracing { fronts: List<Front>, unexplained: List<Rise> }
 // Where a front was seen, and when water was arriving there. The surface has a depth of 0.
 data Sighting { depth: Int, from: Moment, until: Moment }
 
-// `rises` go from the shallowest probe to the deepest, and in time order for each.
 pub fn follow(log: [Watering], rises: [Rise], stack: [Probe]) -> Tracing {
+  proved require are_in_order(rises)
+  proved require are_at_probes(rises, stack)
+
   // Each rise is credited to one watering or is unexplained: never both, twice or neither.
   claim every rise: Rise {
     credits(result.fronts, rise) + copies(result.unexplained, rise) == copies(rises, rise)
@@ -39,11 +41,37 @@ pub fn follow(log: [Watering], rises: [Rise], stack: [Probe]) -> Tracing {
     every rise in front.rises { front.watering.start <= rise.arrival.at + 1h }
   }
 
+  // Nor with one that came too long after it.
+  claim every front in result.fronts { front.is_timely() }
+
+  // A rise isn't left unexplained if a watering was due at its probe.
+  claim every front in result.fronts {
+    every rise in result.unexplained { not front.is_due(rise, stack) }
+  }
+
   var fronts = log.map(watering => Front { watering, rises: [] }), unexplained = List<Rise>()
-  for rise in rises {
+  for done, rise in rises {
+    invariant every front in fronts { front.is_timely() }
+    invariant every front in fronts { are_in_order(front.rises) }
+    invariant every front in fronts {
+      every credited in front.rises { rises[..done].has(credited) }
+    }
+
+    invariant every left in unexplained { rises[..done].has(left) }
+    invariant every front in fronts {
+      every left in unexplained { not front.is_due(left, stack) }
+    }
+
+    prove every earlier in rises[..done] { precedes(earlier, rise) }
     if likeliest_cause(fronts, rise, stack) is some(index) {
+      spec front = fronts[index]
       fronts[index].rises.push(rise)
+      prove are_in_order(fronts[index].rises)
+      prove fronts[index].is_timely()
+      prove every left in unexplained { not front.is_due(left, stack) and left.depth <= rise.depth }
+      prove every left in unexplained { not fronts[index].is_due(left, stack) }
     } else {
+      prove every front in fronts { are_at_probes(front.rises, stack) }
       unexplained.push(rise)
     }
   }
@@ -57,9 +85,68 @@ pub spec fn credits(fronts: [Front], rise: Rise) -> Int {
   fronts.sum(front => copies(front.rises, rise))
 }
 
+// The rises go from the shallowest probe to the deepest, and in time order for each.
+pub spec fn are_in_order(rises: [Rise]) -> Bool {
+  every later in 0..rises.size {
+    every earlier in 0..later { precedes(rises[earlier], rises[later]) }
+  }
+}
+
+spec fn precedes(one: Rise, other: Rise) -> Bool {
+  one.depth < other.depth or (one.depth == other.depth and one.peak <= other.peak)
+}
+
+pub spec fn are_at_probes(rises: [Rise], stack: [Probe]) -> Bool {
+  every rise in rises {
+    any probe in stack { probe.depth == rise.depth }
+  }
+}
+
+spec fn follows_watering(rise: Rise, watering: Watering) -> Bool {
+  rise.before - watering.end <= min(4h + 20m * Int(rise.depth), 72h)
+}
+
+spec fn follows_rise(rise: Rise, upper: Rise) -> Bool {
+  upper.depth < rise.depth
+    and upper.before <= rise.arrival.at + 1h
+    and rise.before - upper.peak <= min(4h + 1h * (Int(rise.depth) - upper.depth), 72h)
+}
+
+// Each rise came soon enough after the watering, or after one of its rises higher up.
+pub spec fn Front.is_timely(self) -> Bool {
+  every rise in @rises { @is_in_time_for(rise) }
+}
+
+spec fn Front.is_in_time_for(self, rise: Rise) -> Bool {
+  @watering.start <= rise.arrival.at + 1h
+    and (follows_watering(rise, @watering) or any upper in @rises { follows_rise(rise, upper) })
+}
+
+// This water has no rise at that probe, and the rise came in time to be its next step: from the
+// surface to the top probe, or from one probe to the next.
+pub spec fn Front.is_due(self, rise: Rise, stack: [Probe]) -> Bool {
+  is_first_step = follows_watering(rise, @watering) and not has_probe_between(stack, 0, rise.depth)
+  is_next_step = any upper in @rises {
+    follows_rise(rise, upper) and not has_probe_between(stack, upper.depth, rise.depth)
+  }
+
+  @watering.start <= rise.arrival.at + 1h
+    and (is_first_step or is_next_step)
+    and every credited in @rises { credited.depth != rise.depth }
+}
+
+spec fn has_probe_between(stack: [Probe], upper: Int, lower: Int) -> Bool {
+  any probe in stack { upper < probe.depth < lower }
+}
+
 fn likeliest_cause(fronts: [Front], rise: Rise, stack: [Probe]) -> Size? {
-  claim if result is some(index) {
-    index < fronts.size and fronts[index].watering.start <= rise.arrival.at + slack
+  claim if result is some(index) { index < fronts.size and fronts[index].is_in_time_for(rise) }
+  claim if result is none {
+    every front in fronts {
+      if are_in_order(front.rises) and are_at_probes(front.rises, stack) {
+        not front.is_due(rise, stack)
+      }
+    }
   }
 
   var best: Size? = none
@@ -80,6 +167,9 @@ fn Front.rank(self, rise: Rise) -> (Int, Bool, Moment) {
 }
 
 fn Front.could_explain(self, rise: Rise, stack: [Probe]) -> Bool {
+  claim if result { @is_in_time_for(rise) }
+  claim if are_in_order(@rises) and are_at_probes(@rises, stack) and @is_due(rise, stack) { result }
+
   if @watering.start > rise.arrival.at + slack { return false }
   source = @sighting_above(rise)
   source.could_reach(rise, stack) and not @is_spent(source, rise.depth)

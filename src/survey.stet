@@ -23,10 +23,14 @@ pub fn Survey.new(
   stack = recorded.map(probe => probe.without_spikes())
   var layers = List<Layer>(), all_rises = List<Rise>()
   for index, probe in stack {
+    invariant fronts.are_in_order(all_rises) and fronts.are_at_probes(all_rises, stack[..index])
+
     found = rises.find(probe, threshold)
     has_roots = not probes.is_below_roots(probe.depth, roots)
     drying = spells.between(found, probe, Noise(recorded[index]), log)
     layers.push(Layer { probe, levels: levels.estimate(drying, has_roots) })
+    prove fronts.are_in_order(found)
+    prove every rise in all_rises { rise.depth < probe.depth }
     all_rises.extend(found)
   }
 
