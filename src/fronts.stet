@@ -93,7 +93,7 @@ pub spec fn are_in_order(rises: [Rise]) -> Bool {
 }
 
 spec fn precedes(one: Rise, other: Rise) -> Bool {
-  one.depth < other.depth or (one.depth == other.depth and one.peak <= other.peak)
+  one.depth < other.depth or (one.depth == other.depth and one.peak < other.peak)
 }
 
 pub spec fn are_at_probes(rises: [Rise], stack: [Probe]) -> Bool {

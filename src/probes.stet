@@ -146,9 +146,7 @@ pub fn stretches(readings: [Reading]) -> List<[Reading]> {
 // Replaces each reading with the median of those around it. That removes a brief glitch, and leaves
 // a real step where it was.
 pub fn Probe.without_spikes(self) -> Probe {
-  claim result.depth == @depth and have_same_times(result.readings, @readings)
-  claim invents_no_value(result.readings, @readings)
-  claim invents_no_gain(result.readings, @readings)
+  claim result.is_smoothed_from(self)
 
   spec pieces = stretches(@readings)
   var readings = List<Reading>()
@@ -163,12 +161,19 @@ pub fn Probe.without_spikes(self) -> Probe {
   Probe { depth: @depth, readings }
 }
 
-pub spec fn have_same_times(these: [Reading], those: [Reading]) -> Bool {
+pub spec fn Probe.is_smoothed_from(self, recorded: Probe) -> Bool {
+  @depth == recorded.depth
+    and have_same_times(@readings, recorded.readings)
+    and invents_no_value(@readings, recorded.readings)
+    and invents_no_gain(@readings, recorded.readings)
+}
+
+spec fn have_same_times(these: [Reading], those: [Reading]) -> Bool {
   these.size == those.size and every index, reading in these { reading.at == those[index].at }
 }
 
 // Each smooth value was recorded, at most 8 readings away.
-pub spec fn invents_no_value(smooth: [Reading], recorded: [Reading]) -> Bool {
+spec fn invents_no_value(smooth: [Reading], recorded: [Reading]) -> Bool {
   every index, reading in smooth {
     any source in 0..recorded.size {
       index - 8 <= source <= index + 8 and recorded[source].moisture == reading.moisture
@@ -177,7 +182,7 @@ pub spec fn invents_no_value(smooth: [Reading], recorded: [Reading]) -> Bool {
 }
 
 // Wherever the smooth trace gains, the recorded one gains at least as much.
-pub spec fn invents_no_gain(smooth: [Reading], recorded: [Reading]) -> Bool {
+spec fn invents_no_gain(smooth: [Reading], recorded: [Reading]) -> Bool {
   every last in 0..smooth.size {
     every first in 0..last {
       if smooth[first].moisture < smooth[last].moisture {

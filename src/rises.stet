@@ -41,8 +41,32 @@ pub spec fn Rise.is_real(self, probe: Probe, threshold: Threshold) -> Bool {
     }
 }
 
-pub spec fn has_rise_between(rises: [Rise], from: Moment, until: Moment) -> Bool {
-  any rise in rises { rise.before < until and from < rise.peak }
+// The probe's own readings, glitches and all, gained the threshold. That was within a day that
+// takes in the rise's arrival, give or take the 8 readings that removing glitches can look at.
+pub spec fn Rise.was_recorded_by(self, probe: Probe, threshold: Threshold) -> Bool {
+  @depth == probe.depth and any last, high in probe.readings {
+    any first, low in probe.readings {
+      low.at <= @before
+        and @arrival.at <= high.at
+        and high.at - low.at <= 24h
+        and probes.gains_near(probe.readings, first, last, threshold)
+    }
+  }
+}
+
+pub spec fn Rise.overlaps(self, from: Moment, until: Moment) -> Bool {
+  @before < until and from < @peak
+}
+
+// Each gain overlaps one of the probe's rises. Several gains may share one.
+pub spec fn miss_no_gain(rises: [Rise], probe: Probe, threshold: Threshold) -> Bool {
+  every low in probe.readings {
+    every high in probe.readings {
+      if is_gain(low, high, threshold) {
+        any rise in rises { rise.depth == probe.depth and rise.overlaps(low.at, high.at) }
+      }
+    }
+  }
 }
 
 pub spec fn are_apart(rises: [Rise]) -> Bool {
@@ -54,15 +78,9 @@ pub spec fn are_apart(rises: [Rise]) -> Bool {
 pub fn find(probe: Probe, threshold: Threshold) -> List<Rise> {
   proved require probes.is_chronological(probe.readings)
 
-  // No rise is made up.
+  // No rise is made up, and none is missed.
   claim every rise in result { rise.is_real(probe, threshold) }
-
-  // No gain is missed, though several that overlap may be one rise.
-  claim every low in probe.readings {
-    every high in probe.readings {
-      if is_gain(low, high, threshold) { has_rise_between(result, low.at, high.at) }
-    }
-  }
+  claim miss_no_gain(result, probe, threshold)
 
   // The rises are in time order and don't overlap, so no climb is counted twice.
   claim are_apart(result)
@@ -85,7 +103,7 @@ pub fn find(probe: Probe, threshold: Threshold) -> List<Rise> {
     invariant every j in 0..now {
       every i in 0..j {
         if is_gain(readings[i], readings[j], threshold) {
-          has_rise_between(found, readings[i].at, readings[j].at)
+          any rise in found { rise.overlaps(readings[i].at, readings[j].at) }
         }
       }
     }

@@ -1,4 +1,6 @@
 // Everything that the record shows, ready to be drawn or listed.
+part proofs/survey
+
 import ./fronts { Front }
 import ./levels { Levels }
 import ./noise { Noise }
@@ -12,6 +14,11 @@ pub data Layer { probe: Probe, levels: Levels }
 
 pub data Survey { roots: Depth, layers: List<Layer>, fronts: List<Front>, unexplained: List<Rise> }
 
+// How many times the rise is credited to a watering or marked as unexplained.
+spec fn Survey.mentions(self, rise: Rise) -> Int {
+  fronts.credits(@fronts, rise) + fronts.copies(@unexplained, rise)
+}
+
 pub fn Survey.new(
   recorded: [Probe],
   log: [Watering],
@@ -20,10 +27,63 @@ pub fn Survey.new(
 ) -> Survey {
   proved require probes.is_stack(recorded)
 
+  // Each probe has a layer, in the same order, and its trace is made of its own readings.
+  claim result.roots == roots and result.layers.size == recorded.size
+  claim every index, layer in result.layers { layer.probe.is_smoothed_from(recorded[index]) }
+
+  // No rise is credited twice, or both credited and marked.
+  claim every rise: Rise { result.mentions(rise) <= 1 }
+
+  // No rise is made up, and every gain in a trace is part of one that's credited or marked.
+  claim every rise: Rise {
+    if result.mentions(rise) > 0 {
+      any probe in recorded { rise.was_recorded_by(probe, threshold) }
+    }
+  }
+
+  claim every layer in result.layers {
+    every low in layer.probe.readings {
+      every high in layer.probe.readings {
+        if rises.is_gain(low, high, threshold) {
+          any rise: Rise {
+            result.mentions(rise) > 0
+              and rise.depth == layer.probe.depth
+              and rise.overlaps(low.at, high.at)
+          }
+        }
+      }
+    }
+  }
+
+  // Each entry of the log gets no credit that's too early or too late, and all that's due.
+  claim result.fronts.size == log.size
+  claim every index, front in result.fronts {
+    identical(front.watering, log[index]) and front.is_timely()
+  }
+
+  claim every front in result.fronts {
+    every rise in result.unexplained { not front.is_due(rise, recorded) }
+  }
+
+  // Water is lost only if a probe below the roots recorded a gain.
+  claim every front in result.fronts {
+    if front.loss(roots) is some(rise) {
+      any probe in recorded {
+        probe.depth > roots and rise.was_recorded_by(probe, threshold)
+      }
+    }
+  }
+
   stack = recorded.map(probe => probe.without_spikes())
   var layers = List<Layer>(), all_rises = List<Rise>()
   for index, probe in stack {
     invariant fronts.are_in_order(all_rises) and fronts.are_at_probes(all_rises, stack[..index])
+    invariant layers.size == index and every at, layer in layers { layer.probe == stack[at] }
+    invariant every rise in all_rises {
+      any source in recorded { rise.was_recorded_by(source, threshold) }
+    }
+
+    invariant every layer in layers { rises.miss_no_gain(all_rises, layer.probe, threshold) }
 
     found = rises.find(probe, threshold)
     has_roots = not probes.is_below_roots(probe.depth, roots)
@@ -31,16 +91,55 @@ pub fn Survey.new(
     layers.push(Layer { probe, levels: levels.estimate(drying, has_roots) })
     prove fronts.are_in_order(found)
     prove every rise in all_rises { rise.depth < probe.depth }
+    prove probe.is_smoothed_from(recorded[index])
+    prove every rise in found { rise.was_recorded_by(recorded[index], threshold) } by {
+      real_rise_was_recorded(rise, probe, recorded[index], threshold)
+    }
+
     all_rises.extend(found)
   }
 
   tracing = fronts.follow(log, all_rises, stack)
+  prove every rise: Rise { fronts.copies(all_rises, rise) <= 1 } by {
+    no_rise_repeats(all_rises, rise)
+  }
+
+  prove every rise: Rise { (fronts.copies(all_rises, rise) > 0) == all_rises.has(rise) }
   Survey { roots, layers, fronts: tracing.fronts, unexplained: tracing.unexplained }
 }
 
 // Keeps the period's readings, and the water that was on its way down then. The levels are still
 // those of the whole record.
 pub fn Survey.narrow_to(edit self, period: Period) {
+  // Each rise of the period is still credited to the same watering, or still marked.
+  claim every rise: Rise {
+    if period.from <= rise.arrival.at < period.until {
+      @mentions(rise) == (old self).mentions(rise)
+    }
+  }
+
+  claim every front in @fronts {
+    any whole in old @fronts { identical(front, whole) }
+  }
+
+  claim @unexplained
+    == (old @unexplained).filter(rise => period.from <= rise.arrival.at < period.until)
+
+  // Each watering of the period is kept, even if no rise came of it.
+  claim every whole in old @fronts {
+    if period.from <= whole.watering.end and whole.watering.start < period.until {
+      any front in @fronts { identical(front, whole) }
+    }
+  }
+
+  claim @roots == old @roots and @layers.size == (old @layers).size
+  claim every index, whole in old @layers {
+    @layers[index].levels == whole.levels
+      and @layers[index].probe.depth == whole.probe.depth
+      and @layers[index].probe.readings
+        == whole.probe.readings.filter(reading => period.from <= reading.at < period.until)
+  }
+
   for edit layer in @layers {
     layer.probe.readings.retain(reading => period.has(reading.at))
   }
