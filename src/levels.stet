@@ -19,16 +19,18 @@ pub data Level { moisture: Moisture, evidence: List<Reading> }
 pub data Levels { full: Level?, thirsty: Level? }
 
 pub fn estimate(spells: [Spell], has_roots: Bool) -> Levels {
-  claim if result.full is not none {
-    any spell in spells { drains_and_stops(spell.nights) }
+  claim if result.full is some(level) {
+    any spell in spells { drains_to(spell.nights, level.moisture) }
   }
 
-  claim if result.thirsty is not none {
-    has_roots and any spell in spells { slows_down(spell.days) }
+  claim if any spell in spells { drains_plainly(spell.nights) } { result.full is not none }
+
+  claim if result.thirsty is some(level) {
+    has_roots and any spell in spells { slows_at(spell.days, level.moisture) }
   }
 
   claim if result.full is some(upper) and result.thirsty is some(lower) {
-    lower.moisture < upper.moisture
+    upper.moisture - lower.moisture >= 2
   }
 
   full = full_level(spells)
@@ -41,9 +43,11 @@ pub fn estimate(spells: [Spell], has_roots: Bool) -> Levels {
 }
 
 fn full_level(spells: [Spell]) -> Level? {
-  claim if result is not none {
-    any spell in spells { drains_and_stops(spell.nights) }
+  claim if result is some(level) {
+    any spell in spells { drains_to(spell.nights, level.moisture) }
   }
+
+  claim if any spell in spells { drains_plainly(spell.nights) } { result is not none }
 
   evidence = spells.filter_map(spell => drainage_stop(spell.nights))
 
@@ -52,15 +56,37 @@ fn full_level(spells: [Spell]) -> Level? {
   Level { moisture: try wetness.get(wetness.size * 3 / 4), evidence }
 }
 
-// The soil drained on the first night, and was still on a later one.
-pub spec fn drains_and_stops(nights: [Night]) -> Bool {
-  any later in 1..nights.size { nights[0].fall >= 0.35 and nights[later].fall <= 0.15 }
+// The soil drained on the first night and was still on a later one, with none missing between them.
+// The level is no drier than the still night, and no wetter than the end of the night before it.
+pub spec fn drains_to(nights: [Night], level: Moisture) -> Bool {
+  any later in 1..nights.size {
+    still = nights[later]
+    nights[0].fall >= 0.35
+      and -0.35 < still.fall <= 0.15
+      and still.number == nights[0].number + later
+      and still.mean.moisture <= level
+      and (level == still.mean.moisture or level <= nights[later - 1].last)
+  }
 }
+
+// A quiet probe missed no night, and saw the soil drain and then stop.
+spec fn drains_plainly(nights: [Night]) -> Bool {
+  nights.size > 0
+    and 0.35 <= nights[0].fall <= 100
+    and nights[0].fall > nights[0].doubt
+    and (any night in nights { -0.35 < night.fall <= 0.15 })
+    and every index, night in nights {
+      is_quiet(night) and night.number == nights[0].number + index
+    }
+}
+
+spec fn is_quiet(night: Night) -> Bool { 0.0 <= night.error <= 0.02 }
 
 // Drainage stopped at some time in the day before the first still night, while the vines were
 // drinking too. So this adds back half of a day's uptake, going by the day after.
 fn drainage_stop(nights: [Night]) -> Reading? {
-  claim if result is not none { drains_and_stops(nights) }
+  claim if result is some(stop) { drains_to(nights, stop.moisture) }
+  claim if drains_plainly(nights) { result is not none }
 
   first = try nights.first()
   if not first.is_draining() { return none }
@@ -81,11 +107,25 @@ fn drainage_stop(nights: [Night]) -> Reading? {
 // that seems still and those after it. Either that night alone or their mean has to rule out
 // drainage, and the first night has to stand clear of it.
 fn is_clear_stop(first: Night, rest: [Night]) -> Bool {
+  claim if rest.size > 0
+      and is_quiet(first)
+      and is_quiet(rest[0])
+      and 0.35 <= first.fall <= 100
+      and -0.35 < rest[0].fall <= 0.15 {
+    result
+  }
+
   at_most = F64(rest[0].fall) + 4.0 * rest[0].error
   mean_fall = mean(rest, night => F64(night.fall))
   mean_error = mean(rest, night => night.error) / F64(rest.size).sqrt()
-  has_stopped = min(at_most, mean_fall + 2.0 * mean_error) < 0.35
-  seepage = max(min(at_most, mean_fall), 0.0)
+
+  // With `min` here, the claim would need a proof that the means are never NaN.
+  has_stopped = at_most < 0.35 or mean_fall + 2.0 * mean_error < 0.35
+  seepage = max(if mean_fall < at_most { mean_fall } else { at_most }, 0.0)
+  prove if -0.35 < rest[0].fall <= 0.15 { -0.36 <= F64(rest[0].fall) <= 0.16 }
+  prove if 0.35 <= first.fall <= 100 { 0.34 <= F64(first.fall) <= 101.0 }
+  prove if is_quiet(rest[0]) and -0.35 < rest[0].fall <= 0.15 { -0.37 <= at_most <= 0.25 }
+  prove if -0.37 <= at_most <= 0.25 { 0.0 <= seepage <= 0.25 }
   has_stopped and F64(first.fall) - seepage > 4.0 * first.error
 }
 
@@ -97,8 +137,8 @@ fn mean<T>(items: [T], value: fn(T) -> F64) -> F64 {
 data Slowdown { reading: Reading, pace: Points }
 
 fn thirsty_level(spells: [Spell]) -> Level? {
-  claim if result is not none {
-    any spell in spells { slows_down(spell.days) }
+  claim if result is some(level) {
+    any spell in spells { slows_at(spell.days, level.moisture) }
   }
 
   evidence = spells.filter_map(spell => {
@@ -110,12 +150,25 @@ fn thirsty_level(spells: [Spell]) -> Level? {
   Level { moisture: try wetness.get(wetness.size / 2), evidence }
 }
 
-// The vines drank on one day, and at most 60% as much on a later one.
-pub spec fn slows_down(days: [Day]) -> Bool {
-  any later in 0..days.size {
-    any earlier in 0..later {
-      days[earlier].uptake >= 0.2 and days[later].uptake * 10 <= days[earlier].uptake * 6
+// The vines drank on one day, the soil then passed this level, and after that they drank at most
+// 60% as much on three measured days in a row.
+pub spec fn slows_at(days: [Day], level: Moisture) -> Bool {
+  any turn in 1..days.size {
+    any brisk in 0..turn {
+      days[brisk].uptake >= 0.2
+        and is_between(level, days[turn - 1].end, days[turn].start)
+        and has_three_slow_days(days[turn..], days[brisk].uptake)
     }
+  }
+}
+
+spec fn is_between(level: Moisture, one: Moisture, other: Moisture) -> Bool {
+  one <= level <= other or other <= level <= one
+}
+
+spec fn has_three_slow_days(days: [Day], pace: Points) -> Bool {
+  any last in 2..days.size {
+    every index in last - 2..=last { days[index].uptake * 10 <= pace * 6 }
   }
 }
 
@@ -133,7 +186,7 @@ fn may_be_brisk(day: Day, best: Day) -> Bool {
 
 // Finds the end of the last brisk day, if a run of slow days came after it.
 fn slowdown_in(days: [Day]) -> Slowdown? {
-  claim if result is not none { slows_down(days) }
+  claim if result is some(slowdown) { slows_at(days, slowdown.reading.moisture) }
 
   best = try pace_setter(days)
   pace = days[best].uptake
@@ -192,12 +245,15 @@ fn pace_setter(days: [Day]) -> Size? {
 }
 
 fn has_slow_run(days: [Day], pace: Points) -> Bool {
-  claim if result {
-    any day in days { day.uptake * 10 <= pace * 6 }
-  }
+  claim result == has_three_slow_days(days, pace)
 
   var run = 0
-  for day in days {
+  for done, day in days {
+    invariant 0 <= run <= min(done, 2)
+    invariant every index in done - run..done { days[index].uptake * 10 <= pace * 6 }
+    invariant run == done or days[done - run - 1].uptake * 10 > pace * 6
+    invariant not has_three_slow_days(days[..done], pace)
+
     run = if is_slow(day, pace) { run + 1 } else { 0 }
     if run == slow_days_needed { return true }
   }
