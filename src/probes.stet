@@ -103,11 +103,19 @@ fn in_time_order(readings: [Reading]) -> List<Reading> {
   ordered.chunks_by(reading => reading.at).map(same_time => average(same_time))
 }
 
+// It's rounded to the nearest hundredth.
+pub spec fn is_mean(moisture: Moisture, readings: [Reading]) -> Bool {
+  excess = moisture.units * readings.size - readings.sum(reading => reading.moisture.units)
+  0 - readings.size <= 2 * excess <= readings.size
+}
+
 // Returns the mean moisture, at the mean time.
 pub fn average(readings: [Reading]) -> Reading {
   require not readings.is_empty()
-  claim if every reading in readings { reading.at == readings[0].at } {
-    result.at == readings[0].at
+  claim is_mean(result.moisture, readings)
+  spec last = readings[readings.size - 1].at
+  claim if every reading in readings { readings[0].at <= reading.at <= last } {
+    readings[0].at <= result.at <= last
   }
 
   first = readings[0].at

@@ -1,9 +1,10 @@
 // Measures the drying spells between a probe's rises. Vines don't drink in the dark, so a fall by
 // night is drainage, and any faster fall by day is uptake.
-import time
+part proofs/spells
+
 import ./noise { Noise }
 import ./probes { Moisture, Points, Probe, Reading }
-import ./rises { Rise }
+import ./rises { Rise, are_apart }
 import ./waterings { Watering }
 
 // From 22:00 to 05:00.
@@ -42,10 +43,88 @@ pub data Day {
 
 pub data Spell { nights: List<Night>, days: List<Day> }
 
+// The spell's nights and days were measured from a run of the readings that has no rise in it.
+pub spec fn Spell.lies_between(self, rises: [Rise], readings: [Reading], log: [Watering]) -> Bool {
+  any end in 0..=readings.size {
+    any first in 0..=end {
+      @is_measured_from(readings[first..end], log) and has_no_rise(readings[first..end], rises)
+    }
+  }
+}
+
+pub spec fn has_no_rise(readings: [Reading], rises: [Rise]) -> Bool {
+  every rise in rises {
+    (every reading in readings { reading.at <= rise.before })
+      or every reading in readings { rise.peak <= reading.at }
+  }
+}
+
+pub spec fn Spell.is_measured_from(self, readings: [Reading], log: [Watering]) -> Bool {
+  (every night in @nights {
+    night.is_measured_from(readings_of_night(readings, night.number), log)
+  })
+    and every day in @days {
+      any index in 1..@nights.size { day.is_between(@nights[index - 1], @nights[index], log) }
+    }
+}
+
+spec fn readings_of_night(readings: [Reading], number: Int) -> [Reading] {
+  readings.filter(reading => is_in_night(reading.at, number))
+}
+
+// Night 0 ends on the first morning of 1970.
+spec fn is_in_night(at: Moment, number: Int) -> Bool {
+  -2 * 3600 <= at.seconds() - number * 86_400 < 5 * 3600
+}
+
+// The readings cover 3 hours, with no gap and no logged water, and the night's figures are theirs.
+spec fn Night.is_measured_from(self, readings: [Reading], log: [Watering]) -> Bool {
+  first = readings.first() else return false
+  last = readings[readings.size - 1]
+  last.at - first.at >= 3h
+    and probes.has_no_gap(readings)
+    and is_unwatered(log, first.at, last.at)
+    and @last == last.moisture
+    and first.at <= @mean.at <= last.at
+    and probes.is_mean(@mean.moisture, readings)
+    and fit_line(readings) returns _
+    and @fall == fit_line(readings).fall
+}
+
+// The vines drank no more than the soil lost from one night to the next, with no logged water.
+spec fn Day.is_between(self, before: Night, after: Night, log: [Watering]) -> Bool {
+  after.number == before.number + 1
+    and is_unwatered(log, before.mean.at, after.mean.at)
+    and @start == before.mean.moisture
+    and @end == after.mean.moisture
+    and @uptake <= @start - @end
+}
+
+spec fn is_unwatered(log: [Watering], from: Moment, until: Moment) -> Bool {
+  every watering in log { watering.end < from or until < watering.start }
+}
+
 pub fn between(rises: [Rise], probe: Probe, noise: Noise, log: [Watering]) -> List<Spell> {
+  proved require probes.is_chronological(probe.readings)
+  proved require are_apart(rises), every rise in rises { rise.before < rise.peak }
+  claim every spell in result { spell.lies_between(rises, probe.readings, log) }
+
   var found = List<Spell>(), rest = probe.readings[..]
-  for rise in rises {
+  for done, rise in rises {
+    invariant rest.size <= probe.readings.size
+      and identical(rest, probe.readings[probe.readings.size - rest.size..])
+    invariant every earlier in rises[..done] {
+      every reading in rest { earlier.peak <= reading.at }
+    }
+
+    invariant every spell in found { spell.lies_between(rises, probe.readings, log) }
+
+    spec first = probe.readings.size - rest.size
+    prove probes.is_chronological(rest)
     drying = rest[..rest.partition_point(reading => reading.at <= rise.before)]
+    prove every reading in drying { reading.at <= rise.before }
+    prove identical(drying, probe.readings[first..first + drying.size])
+      and has_no_rise(drying, rises)
     found.push(measure(drying, noise, log))
     rest = rest[rest.partition_point(reading => reading.at < rise.peak)..]
   }
@@ -55,9 +134,22 @@ pub fn between(rises: [Rise], probe: Probe, noise: Noise, log: [Watering]) -> Li
 }
 
 fn measure(readings: [Reading], noise: Noise, log: [Watering]) -> Spell {
-  dark = readings.filter(reading => not (daybreak <= time.time_of_day(reading.at).hour < nightfall))
+  proved require probes.is_chronological(readings)
+  claim result.is_measured_from(readings, log)
+
+  dark = readings.filter(reading => is_dark(reading.at))
+  proof filter_is_chronological(readings, reading => is_dark(reading.at))
+  proof runs_are_whole_nights(dark)
   var nights = List<Night>()
   for night in dark.chunks_by(reading => night_number(reading.at)) {
+    invariant every done in nights {
+      done.is_measured_from(readings_of_night(readings, done.number), log)
+    }
+
+    spec number = night_number(night[0].at)
+    proof dark_readings_by_number(readings, number)
+    proof filter_is_chronological(dark, reading => night_number(reading.at) == number)
+    prove identical(night, readings_of_night(readings, number))
     (from, until) = (night[0].at, night[night.size - 1].at)
     is_recorded = until - from >= shortest_night and probes.stretches(night).size == 1
     if is_recorded and not was_watered(log, from, until) {
@@ -75,6 +167,8 @@ fn measure(readings: [Reading], noise: Noise, log: [Watering]) -> Spell {
 
 // Returns none if uptake can't be told apart from other comings and goings of water.
 fn day_before(nights: [Night], index: Int, log: [Watering]) -> Day? {
+  claim if result is some(day) { day.is_between(nights[index - 1], nights[index], log) }
+
   (before, after) = (nights[index - 1], nights[index])
   if after.number != before.number + 1 or before.is_draining() or after.is_draining() {
     return none
@@ -84,8 +178,8 @@ fn day_before(nights: [Night], index: Int, log: [Watering]) -> Day? {
 
   // Whatever still seeps away by night does so by day too.
   elapsed = after.mean.at - before.mean.at
-  nightly_seepage = max(usual_fall(nights, index), 0.0)
-  seepage = points(nightly_seepage * elapsed.float_seconds() / night_length.float_seconds())
+  nightly_seepage = usual_fall(nights, index)
+  seepage = max(points(nightly_seepage * elapsed.float_seconds() / night_length.float_seconds()), 0)
   nightly_error = before.error.hypot(after.error) / 2.0
   Day {
     noon: before.mean.at + elapsed / 2,
@@ -105,6 +199,11 @@ fn usual_fall(nights: [Night], index: Int) -> F64 {
   F64(nearby[reach - 1] + nearby[reach]) / 2.0
 }
 
+fn is_dark(at: Moment) -> Bool {
+  hour = at.seconds().floor_mod(24h.seconds()) / 1h.seconds()
+  hour >= nightfall or hour < daybreak
+}
+
 fn night_number(at: Moment) -> Int { (at + 12h).seconds().floor_div(24h.seconds()) }
 
 // Even water that's too little to make a rise can hide a fall.
@@ -112,8 +211,30 @@ fn was_watered(log: [Watering], from: Moment, until: Moment) -> Bool {
   log.any(watering => watering.start <= until and from <= watering.end)
 }
 
-// Fits a line to the readings by least squares.
 fn measure_night(readings: [Reading], noise: Noise) -> Night {
+  proved require probes.is_chronological(readings)
+  claim readings[0].at <= result.mean.at <= readings[readings.size - 1].at
+  claim result.number == night_number(readings[0].at)
+  claim result.last == readings[readings.size - 1].moisture
+    and probes.is_mean(result.mean.moisture, readings)
+  claim fit_line(readings) returns _ and result.fall == fit_line(readings).fall
+
+  (mean, line) = (probes.average(readings), fit_line(readings))
+  Night {
+    number: night_number(readings[0].at),
+    mean,
+    last: readings[readings.size - 1].moisture,
+    fall: line.fall,
+    doubt: line.doubt,
+    error: noise.around(mean.at) / line.spread.sqrt(),
+  }
+}
+
+// `spread` is the sum of the readings' squared distances from their mean time, in nights.
+data Line { fall: Points, doubt: Points, spread: F64 }
+
+// This is by least squares.
+fn fit_line(readings: [Reading]) -> Line {
   mean = probes.average(readings)
   offsets = readings.map(reading => {
     nights = (reading.at - mean.at).float_seconds() / night_length.float_seconds()
@@ -123,14 +244,7 @@ fn measure_night(readings: [Reading], noise: Noise) -> Night {
   spread = offsets.sum(((x, _)) => x * x)
   slope = offsets.sum(((x, y)) => x * y) / spread
   variance = offsets.sum(((x, y)) => (y - slope * x).powi(2)) / F64(readings.size - 2)
-  Night {
-    number: night_number(mean.at),
-    mean,
-    last: readings[readings.size - 1].moisture,
-    fall: points(-slope),
-    doubt: points(6.0 * (variance / spread).sqrt()),
-    error: noise.around(mean.at) / spread.sqrt(),
-  }
+  Line { fall: points(-slope), doubt: points(6.0 * (variance / spread).sqrt()), spread }
 }
 
 fn points(value: F64) -> Points {

@@ -1,4 +1,4 @@
-import ./helpers { probe_through, watering_at, with_gap }
+import ./helpers { hour, probe_through, watering_at, with_gap }
 
 fn falls(probe: Probe, log: [Watering] = []) -> Text {
   found = between(rises.find(probe, 1), probe, Noise(probe), log)
@@ -31,4 +31,27 @@ test "uptake leaves out steady seepage, and one odd night doesn't skew the days 
   probe = probe_through(corners)
   days = between([], probe, Noise(probe), [])[0].days
   expect days.map(day => day.uptake) == List.filled(6, Points.units(52))
+}
+
+// Least squares in whole numbers, as a fall in hundredths of a point over 420 minutes.
+fn exact_fall(samples: [(Int, Int)]) -> F64 {
+  (count, xs, ys) = (samples.size, samples.sum(((x, _)) => x), samples.sum(((_, y)) => y))
+  covariance = count * samples.sum(((x, y)) => x * y) - xs * ys
+  F64(-420 * covariance) / F64(count * samples.sum(((x, _)) => x * x) - xs * xs)
+}
+
+type Minutes = Int where 1 <= it <= 90
+type Steps = List<(Minutes, Moisture)> where it.size >= 3
+
+// The proofs stop at this fit.
+test "on any readings, a night's fall is the exact one, rounded" (steps: Steps) {
+  var readings = List<Reading>(), samples = List<(Int, Int)>(), minute = 0
+  for (minutes, moisture) in steps {
+    minute += minutes
+    readings.push(Reading { at: hour(22) + 1m * minute, moisture })
+    samples.push((minute, moisture.units))
+  }
+
+  // Beyond rounding, the fit is centered on a mean time that's cut to the millisecond.
+  expect (F64(fit_line(readings).fall.units) - exact_fall(samples)).abs() <= 0.51
 }
