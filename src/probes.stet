@@ -24,6 +24,17 @@ pub spec fn is_chronological(readings: [Reading]) -> Bool {
   }
 }
 
+pub spec fn spans(readings: [Reading], level: Moisture) -> Bool {
+  (any low in readings { low.moisture <= level })
+    and any high in readings { level <= high.moisture }
+}
+
+pub spec fn falls_by(readings: [Reading], amount: Points) -> Bool {
+  any high in readings {
+    any low in readings { high.at < low.at and high.moisture - low.moisture >= amount }
+  }
+}
+
 // The probes go from the shallowest to the deepest, and no two have the same depth.
 pub spec fn is_stack(probes: [Probe]) -> Bool {
   (every probe in probes { is_chronological(probe.readings) }) and every lower in 0..probes.size {

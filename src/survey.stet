@@ -5,14 +5,61 @@ import ./fronts { Front }
 import ./levels { Levels }
 import ./noise { Noise }
 import ./periods { Period }
-import ./probes { Depth, Probe }
+import ./probes { Depth, Probe, Reading }
 import ./rises { Rise, Threshold }
-import ./spells
+import ./spells { Spell }
 import ./waterings { Watering }
 
 pub data Layer { probe: Probe, levels: Levels }
 
 pub data Survey { roots: Depth, layers: List<Layer>, fronts: List<Front>, unexplained: List<Rise> }
+
+// Each of its levels was read from a drying spell in its own trace.
+spec fn Layer.reveals_its_levels(self, log: [Watering], threshold: Threshold) -> Bool {
+  (if @levels.full is some(level) {
+    any spell: Spell {
+      levels.drains_to(spell.nights, level.moisture)
+        and is_drying_spell(spell, @probe, log, threshold)
+    }
+  })
+    and if @levels.thirsty is some(level) {
+      any spell: Spell {
+        levels.slows_at(spell.days, level.moisture)
+          and is_drying_spell(spell, @probe, log, threshold)
+      }
+    }
+}
+
+// Whatever the rules make of a trace, no level is drawn where the soil has never been, and soil
+// that never dried is never called thirsty.
+spec fn Layer.keeps_to_its_trace(self) -> Bool {
+  (if @levels.full is some(level) { probes.spans(@probe.readings, level.moisture) })
+    and if @levels.thirsty is some(level) {
+      probes.spans(@probe.readings, level.moisture) and probes.falls_by(@probe.readings, 0.2)
+    }
+}
+
+// A thirsty level is within the root zone, and at least 2 points below any full level.
+spec fn Layer.has_plausible_thirst(self, roots: Depth) -> Bool {
+  thirsty = @levels.thirsty else return true
+  @probe.depth <= roots and if @levels.full is some(full) { full.moisture - thirsty.moisture >= 2 }
+}
+
+// The spell was measured from a run of the probe's readings that has no gain in it.
+spec fn is_drying_spell(spell: Spell, probe: Probe, log: [Watering], threshold: Threshold) -> Bool {
+  any end in 0..=probe.readings.size {
+    any first in 0..=end {
+      run = probe.readings[first..end]
+      spell.is_measured_from(run, log) and has_no_gain(run, threshold)
+    }
+  }
+}
+
+spec fn has_no_gain(readings: [Reading], threshold: Threshold) -> Bool {
+  every low in readings {
+    every high in readings { not rises.is_gain(low, high, threshold) }
+  }
+}
 
 // How many times the rise is credited to a watering or marked as unexplained.
 spec fn Survey.mentions(self, rise: Rise) -> Int {
@@ -74,6 +121,13 @@ pub fn Survey.new(
     }
   }
 
+  // There's no level that the readings don't reveal, and no thirst below the roots.
+  claim every layer in result.layers { layer.reveals_its_levels(log, threshold) }
+  claim every layer in result.layers { layer.has_plausible_thirst(roots) }
+  claim every layer in result.layers { layer.keeps_to_its_trace() } by {
+    revealed_levels_keep_to_the_trace(layer, log, threshold)
+  }
+
   stack = recorded.map(probe => probe.without_spikes())
   var layers = List<Layer>(), all_rises = List<Rise>()
   for index, probe in stack {
@@ -84,10 +138,17 @@ pub fn Survey.new(
     }
 
     invariant every layer in layers { rises.miss_no_gain(all_rises, layer.probe, threshold) }
+    invariant every layer in layers {
+      layer.reveals_its_levels(log, threshold) and layer.has_plausible_thirst(roots)
+    }
 
     found = rises.find(probe, threshold)
     has_roots = not probes.is_below_roots(probe.depth, roots)
     drying = spells.between(found, probe, Noise(recorded[index]), log)
+    prove every spell in drying { is_drying_spell(spell, probe, log, threshold) } by {
+      no_rise_means_no_gain(spell, found, probe, log, threshold)
+    }
+
     layers.push(Layer { probe, levels: levels.estimate(drying, has_roots) })
     prove fronts.are_in_order(found)
     prove every rise in all_rises { rise.depth < probe.depth }

@@ -54,3 +54,25 @@ proof fn runs_are_whole_nights(dark: [Reading]) {
     }
   }
 }
+
+pub spec fn Spell.keeps_to(self, readings: [Reading]) -> Bool {
+  (every night in @nights {
+    probes.spans(readings, night.mean.moisture) and probes.spans(readings, night.last)
+  })
+    and every day in @days {
+      probes.spans(readings, day.start)
+        and probes.spans(readings, day.end)
+        and probes.falls_by(readings, day.uptake)
+    }
+}
+
+pub proof fn spell_keeps_to_its_readings(spell: Spell, readings: [Reading], log: [Watering]) {
+  require spell.is_measured_from(readings, log)
+  claim spell.keeps_to(readings)
+
+  prove every night in spell.nights {
+    probes.spans(readings_of_night(readings, night.number), night.mean.moisture)
+  } by {
+    probes.mean_is_spanned(night.mean.moisture, readings_of_night(readings, night.number))
+  }
+}
