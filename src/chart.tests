@@ -188,3 +188,38 @@ test "a watering at the left edge is labeled, and its bar is finite however huge
   expect shapes(picture, "watering delay small").size == 1
   expect attribute(shapes(picture, "watering bar")[0], "height") == "42"
 }
+
+fn close_up(take survey: Survey, first_day: Int, end_day: Int) -> Text {
+  period = Period { from: hour(24 * first_day), until: hour(24 * end_day) }
+  survey.narrow_to(period)
+  draw(survey, period).cut_text("<title>Key<").0
+}
+
+type Cut = Int where 1 <= it <= 4
+
+fn expect_shared_marks(survey: Survey, cut: Int) {
+  (whole, before, after) =
+    (close_up(survey, 0, 40), close_up(survey, 0, cut), close_up(survey, cut, 40))
+  for class in ["watering arrival", "rain arrival", "unexplained flag", "lost flag"] {
+    expect shapes(before, class).size + shapes(after, class).size == shapes(whole, class).size
+  }
+}
+
+test "however a record is cut in two, each mark is in one of the close-ups" (legs: Legs, cut: Cut) {
+  stack = [probe_along(legs, 30, leg => leg.upper), probe_along(legs, 90, leg => leg.lower)]
+  expect_shared_marks(Survey(stack, log_along(legs), field.roots, 1), cut)
+}
+
+test "so it is when the simulated season is cut on any day" {
+  expect_shared_marks(Survey(field.record(0), field.log(), field.roots, 1), each(1..40))
+}
+
+test "a close-up of a watering's last step has no bar for it, and only that link" {
+  stack = [(10, 6), (50, 20), (90, 50)].map(((depth, start)) => {
+    probe_through([(0, 20.0), (start, 20.0), (start + 1, 25.0), (90, 25.0)], Depth(depth))
+  })
+
+  picture = close_up(Survey(stack, [watering_at(5)], field.roots, 1), 2, 3)
+  expect shapes(picture, "watering bar").is_empty()
+  expect shapes(picture, each("watering link", "watering arrival", "lost flag")).size == 1
+}

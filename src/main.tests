@@ -1,5 +1,6 @@
 // These tests run the real main on a simulated machine.
 import server/scenarios { CommandResult, check_all_or_nothing, read_file, run_command, write_file }
+import ./helpers { hour }
 import ./samples
 
 const readings = """
@@ -127,5 +128,44 @@ test "levels that stand clear of the noise are found" with scenarios {
     expect_levels(samples.clean(), "full 30.0%, thirsty 24.0%")
     expect_levels(samples.faint_and_quiet(), "full not revealed, thirsty 27.0%")
     expect_levels(samples.plain_and_noisy(), "full not revealed, thirsty 23.0%")
+  })
+}
+
+// A rise arrives at each midnight from 2 to 4 July.
+fn staircase() -> Text {
+  var file = "time,20\n"
+  for count in 0..120 {
+    file.add("{sheet.time_text(hour(count))},{20 + 5 * min(count / 24, 3)}\n")
+  }
+
+  file
+}
+
+test "a close-up has its own days' rises and waterings, and no others" with scenarios {
+  (day, logged, unexplained, line) = each(
+    (2, "1 watering and 0 rains", "0 unexplained rises", "07-01 23:00 watering: 20 cm +60 min"),
+    (
+      3,
+      "0 waterings and 0 rains",
+      "1 unexplained rise",
+      "07-03 00:00 unexplained rise of 5.0 points at 20 cm",
+    ),
+    (5, "0 waterings and 1 rain", "0 unexplained rises", "07-05 00:00 rain: no rise credited"),
+  )
+  with_tool(() => {
+    write_file("readings.csv", staircase())
+    write_file(
+      "log.csv",
+      "start,kind\n2026-07-01 23:00,watering\n2026-07-04 00:00,rain\n2026-07-05 00:00,rain\n",
+    )
+    dates = "--from 2026-07-0{day} --to 2026-07-0{day}"
+    expect run_command("readings.csv --log log.csv --roots 60 --summary {dates}").stdout == """
+      {logged} logged. No readings below the roots, so losses can't be seen. {unexplained}.
+
+      20 cm: full not revealed, thirsty not revealed
+
+      2026-{line}
+
+      """
   })
 }
