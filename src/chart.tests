@@ -40,6 +40,12 @@ test "each trace lies wholly above the next deeper one" {
     == "10 30 50 70 100"
 }
 
+test "all lanes have the same scale" {
+  stack = [probe_through([(0, 30.0), (900, 10.0)], 30), probe_through([(0, 30.0), (900, 26.0)], 60)]
+  traces = shapes(chart_of(stack), "trace").map(shape => heights(shape))
+  expect traces.map(trace => (trace[trace.size - 1] - trace[0]).to_fixed(1)) == ["135.0", "27.0"]
+}
+
 test "a gap breaks the trace, and a dead probe keeps its lane" {
   broken = with_gap(probe_through([(0, 20.0), (100, 20.0)]), 30, 60)
   picture = chart_of([broken, Probe { depth: 60, readings: [] }])

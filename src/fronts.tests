@@ -1,4 +1,5 @@
 import ./helpers { hour, probe_through, rise_at, watering_at, with_gap }
+import ./probes { Reading }
 
 fn working_probes() -> List<Probe> {
   depths: List<Depth> = [10, 30, 60, 90]
@@ -57,5 +58,45 @@ test "water passes one silent probe if it's quick, and never two" {
 
 test "probes that weren't recording don't break the chain" {
   stack = working_probes().map(probe => with_gap(probe, 3, 18))
+  expect credited([watering_at(0)], [rise_at(10, 1), rise_at(90, 20)], stack) == "[[10, 90]] []"
+}
+
+// Its climb begins this long after the given hour.
+fn rise_after(depth: Depth, start: Int, delay: Duration) -> Rise {
+  before = hour(start) + delay
+  Rise {
+    depth,
+    before,
+    arrival: Reading { at: before + 10m, moisture: 21 },
+    peak: before + 1h,
+    gain: 5,
+  }
+}
+
+test "each limit on a delay holds to the second" {
+  // The watering ends at hour 1, and its rise at 10 cm peaks at hour 2.
+  top: List<Rise> = [rise_at(10, 1)]
+  (above, stack, depth, since, limit) = each(
+    (List<Rise>(), List<Probe>(), 30, 1, 14h),
+    (List<Rise>(), List<Probe>(), 300, 1, 72h),
+    (top, List<Probe>(), 30, 2, 24h),
+    (top, List<Probe>(), 90, 2, 72h),
+    (top, working_probes(), 60, 2, 12h),
+  )
+  (extra, unexplained) = each((0s, 0), (1s, 1))
+  found = above + [rise_after(Depth(depth), since, limit + extra)]
+  expect follow([watering_at(0)], found, stack).unexplained.size == unexplained
+}
+
+test "a watering that starts just as a rise arrives had started" {
+  expect credited([watering_at(3), watering_at(6)], [rise_at(10, 6)]) == "[[], [10]] []"
+}
+
+test "a watering that ends just as its rise peaks explains no other" {
+  expect credited([watering_at(0)], [rise_at(10, 0), rise_at(10, 3)]) == "[[10]] [10]"
+}
+
+test "probes that have died for good don't break the chain" {
+  stack = working_probes().map(probe => with_gap(probe, 3, 101))
   expect credited([watering_at(0)], [rise_at(10, 1), rise_at(90, 20)], stack) == "[[10, 90]] []"
 }

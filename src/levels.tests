@@ -1,4 +1,4 @@
-import ./helpers { probe_through, with_gap }
+import ./helpers { hour, percent, probe_through, with_gap }
 import ./noise { Noise }
 import ./probes { Probe }
 import ./rises
@@ -24,6 +24,12 @@ fn thirsty_of(probe: Probe) -> Moisture? { estimate(spells_of(probe), true).thir
 
 test "the full level is where overnight drainage stops" {
   expect full_of(drying([(2.0, 2.0), (0.3, 0.6), (0.0, 0.6), (0.0, 0.6)])) == 30.4
+}
+
+test "a stop is put in the day before the still night, or on that night if nothing was drunk" {
+  (by_day, hours, moisture) = each((0.6, 37, 32.3), (-0.2, 49, 32.0))
+  level = full_level(spells_of(drying([(2.0, 1.0), (0.0, by_day), (0.0, 0.0)])))
+  expect level?.evidence == [Reading { at: hour(hours) + 25m, moisture: percent(moisture) }]
 }
 
 test "soil that never drains, or never stops, has no full level" {
@@ -59,6 +65,11 @@ test "there's no thirsty level below the roots" {
 test "steady uptake gives no thirsty level, even after one scorching day" {
   expect thirsty_of(drinking([1.0; 9])) is none
   expect thirsty_of(drinking([1.0, 2.5, 1.0, 1.0, 1.0, 1.0])) is none
+}
+
+test "uptake of under 0.2 a day is too faint to be seen slowing" {
+  expect thirsty_of(drinking([0.2, 0.2, 0.2, 0.2, 0.0, 0.0, 0.0])) == 34.2
+  expect thirsty_of(drinking([0.19, 0.19, 0.19, 0.19, 0.0, 0.0, 0.0])) is none
 }
 
 test "dull days aren't taken for thirst" {

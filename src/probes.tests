@@ -36,6 +36,11 @@ test "a header that can't be used is refused" {
   expect parse("{header}\n2026-07-01 06:00,20,20\n") fails Mistake { line: 1, .. }
 }
 
+test "a file that isn't CSV is refused, with its line" {
+  expect parse("time,10\n2026-07-01 06:00,\"20\n") fails Mistake { line: 2, .. }
+  expect parse("time,Time,10\n") fails Mistake { line: 1, .. }
+}
+
 test "a file with no readings is refused" {
   expect parse(each("", "time,10\n", "time\n2026-07-01 06:00\n")) fails Mistake { .. }
 }

@@ -31,6 +31,17 @@ test "a fall or a long pause separates two rises" {
   expect rises_through([(0, 20.0), (1, 25.0), (2, 25.0), (3, 28.0)]).size == 1
 }
 
+test "a climb may pause for as long as it has lasted, from 2 hours to 6" {
+  (climb, pause, count) = each((1, 1, 1), (1, 3, 2), (4, 3, 1), (4, 5, 2), (10, 5, 1), (10, 7, 2))
+  corners = [(0, 20.0), (climb, 40.0), (climb + pause, 40.0), (climb + pause + 1, 45.0)]
+  expect rises_through(corners).size == count
+}
+
+test "a slow climb is a new rise after a day's rest, or after a fall" {
+  expect rises_through([(0, 20.0), (1, 25.0), (40, 24.9), (60, 26.4)]).size == 2
+  expect rises_through([(0, 20.0), (1, 25.0), (5, 23.0), (25, 24.5)]).size == 2
+}
+
 test "a slow tail that stalls by day is still the same rise" {
   found = rises_through([(0, 20.0), (10, 23.0), (20, 22.9), (34, 24.2), (50, 24.2)])
   expect found.map(rise => (rise.peak, rise.gain)) == [(hour(34), 4.2)]

@@ -21,6 +21,12 @@ test "a night with a gap or a watering in it isn't measured" {
   expect falls(probe, [watering_at(25)]) == "[[]]"
 }
 
+test "a day with a watering in it isn't measured, even if no rise came of it" {
+  probe = probe_through([(20, 30.0), (80, 29.0)])
+  days = between([], probe, Noise(probe), [watering_at(36)])[0].days
+  expect days.size == 1 and days[0].noon > hour(48)
+}
+
 test "uptake leaves out steady seepage, and one odd night doesn't skew the days beside it" {
   var corners = List<(Int, F64)>()
   for night in 0..7 {
