@@ -111,6 +111,16 @@ pub fn find(probe: Probe, threshold: Threshold) -> List<Rise> {
     while readings[now].at - readings[earliest].at > slowest_rise { earliest += 1 }
     if low < earliest { low = earliest + driest(readings[earliest..now + 1]) }
     if readings[now].moisture <= readings[low].moisture { low = now }
+
+    // A gain that ends now either starts no lower than `low`, or overlaps the last rise.
+    prove every i in earliest..now { readings[low].moisture <= readings[i].moisture }
+    prove every i in 0..earliest { is_settled(readings, i, now, found) }
+    prove every i in 0..earliest {
+      if is_gain(readings[i], readings[now], threshold) {
+        found.size > 0 and found[found.size - 1].overlaps(readings[i].at, readings[now].at)
+      }
+    }
+
     if readings[now].moisture - readings[low].moisture >= threshold {
       foot = low + foot_of_climb(readings[low..now + 1], threshold)
       peak = now + top_of_climb(readings[now..], readings[foot].at, threshold)
