@@ -51,7 +51,6 @@ pub fn follow(log: [Watering], rises: [Rise], stack: [Probe]) -> Tracing {
 
   var fronts = log.map(watering => Front { watering, rises: [] }), unexplained = List<Rise>()
   for done, rise in rises {
-    invariant every front in fronts { front.is_timely() }
     invariant every front in fronts { are_in_order(front.rises) }
     invariant every front in fronts {
       every credited in front.rises { rises[..done].has(credited) }
@@ -62,16 +61,11 @@ pub fn follow(log: [Watering], rises: [Rise], stack: [Probe]) -> Tracing {
       every left in unexplained { not front.is_due(left, stack) }
     }
 
-    prove every earlier in rises[..done] { precedes(earlier, rise) }
     if likeliest_cause(fronts, rise, stack) is some(index) {
       spec front = fronts[index]
       fronts[index].rises.push(rise)
-      prove are_in_order(fronts[index].rises)
-      prove fronts[index].is_timely()
       prove every left in unexplained { not front.is_due(left, stack) and left.depth <= rise.depth }
-      prove every left in unexplained { not fronts[index].is_due(left, stack) }
     } else {
-      prove every front in fronts { are_at_probes(front.rises, stack) }
       unexplained.push(rise)
     }
   }

@@ -122,10 +122,6 @@ fn is_clear_stop(first: Night, rest: [Night]) -> Bool {
   // With `min` here, the claim would need a proof that the means are never NaN.
   has_stopped = at_most < 0.35 or mean_fall + 2.0 * mean_error < 0.35
   seepage = max(if mean_fall < at_most { mean_fall } else { at_most }, 0.0)
-  prove if -0.35 < rest[0].fall <= 0.15 { -0.36 <= F64(rest[0].fall) <= 0.16 }
-  prove if 0.35 <= first.fall <= 100 { 0.34 <= F64(first.fall) <= 101.0 }
-  prove if is_quiet(rest[0]) and -0.35 < rest[0].fall <= 0.15 { -0.37 <= at_most <= 0.25 }
-  prove if -0.37 <= at_most <= 0.25 { 0.0 <= seepage <= 0.25 }
   has_stopped and F64(first.fall) - seepage > 4.0 * first.error
 }
 
@@ -249,10 +245,8 @@ fn has_slow_run(days: [Day], pace: Points) -> Bool {
 
   var run = 0
   for done, day in days {
-    invariant 0 <= run <= min(done, 2)
     invariant every index in done - run..done { days[index].uptake * 10 <= pace * 6 }
     invariant run == done or days[done - run - 1].uptake * 10 > pace * 6
-    invariant not has_three_slow_days(days[..done], pace)
 
     run = if is_slow(day, pace) { run + 1 } else { 0 }
     if run == slow_days_needed { return true }

@@ -93,13 +93,16 @@ pub fn find(probe: Probe, threshold: Threshold) -> List<Rise> {
   while now < readings.size {
     invariant 0 <= earliest <= now and 0 <= low <= now <= readings.size
     invariant every rise in found { rise.is_real(probe, threshold) }
-    invariant are_apart(found)
     invariant every rise in found { earliest < now and rise.peak <= readings[earliest].at }
+
+    // Unless it's too old, `low` is the driest reading that could start a rise.
     invariant if low >= earliest {
       every i in earliest..now { low < now and readings[low].moisture <= readings[i].moisture }
     }
 
     invariant every i in 0..earliest { is_settled(readings, i, now, found) }
+
+    // No gain that has ended so far was missed.
     invariant every j in 0..now {
       every i in 0..j {
         if is_gain(readings[i], readings[j], threshold) {

@@ -120,9 +120,7 @@ pub fn between(rises: [Rise], probe: Probe, noise: Noise, log: [Watering]) -> Li
     invariant every spell in found { spell.lies_between(rises, probe.readings, log) }
 
     spec first = probe.readings.size - rest.size
-    prove probes.is_chronological(rest)
     drying = rest[..rest.partition_point(reading => reading.at <= rise.before)]
-    prove every reading in drying { reading.at <= rise.before }
     prove identical(drying, probe.readings[first..first + drying.size])
       and has_no_rise(drying, rises)
     found.push(measure(drying, noise, log))

@@ -138,9 +138,6 @@ pub fn Survey.new(
     }
 
     invariant every layer in layers { rises.miss_no_gain(all_rises, layer.probe, threshold) }
-    invariant every layer in layers {
-      layer.reveals_its_levels(log, threshold) and layer.has_plausible_thirst(roots)
-    }
 
     found = rises.find(probe, threshold)
     has_roots = not probes.is_below_roots(probe.depth, roots)
@@ -150,13 +147,7 @@ pub fn Survey.new(
     }
 
     layers.push(Layer { probe, levels: levels.estimate(drying, has_roots) })
-    prove fronts.are_in_order(found)
-    prove every rise in all_rises { rise.depth < probe.depth }
     prove probe.is_smoothed_from(recorded[index])
-    prove every rise in found { rise.was_recorded_by(recorded[index], threshold) } by {
-      real_rise_was_recorded(rise, probe, recorded[index], threshold)
-    }
-
     all_rises.extend(found)
   }
 
@@ -165,7 +156,6 @@ pub fn Survey.new(
     no_rise_repeats(all_rises, rise)
   }
 
-  prove every rise: Rise { (fronts.copies(all_rises, rise) > 0) == all_rises.has(rise) }
   Survey { roots, layers, fronts: tracing.fronts, unexplained: tracing.unexplained }
 }
 

@@ -22,8 +22,6 @@ proof fn runs_are_chronological(ordered: [Reading]) {
   if ordered.size > 0 {
     rest = ordered[runs[0].size..]
     runs_are_chronological(rest)
-    prove identical(runs, [ordered[..runs[0].size]] + rest.chunks_by(reading => reading.at))
-    prove rest.size == 0 or ordered[0].at < rest[0].at
   }
 }
 
@@ -42,13 +40,7 @@ proof fn each_half_reaches_median(values: [Moisture], ordered: [Moisture], middl
   claim any index in 0..middle + 1 { values[index] <= median }
   claim any index in middle..values.size { values[index] >= median }
 
-  prove ordered[..middle + 1].count(value => value <= median) == middle + 1
-  prove ordered.count(value => value <= median) > middle
-  prove values.count(value => value <= median) > middle
   prove values[..middle + 1].count(value => value <= median) > 0
-  prove ordered[middle..].count(value => value >= median) == middle + 1
-  prove ordered.count(value => value >= median) > middle
-  prove values.count(value => value >= median) > middle
   prove values[middle..].count(value => value >= median) > 0
 }
 

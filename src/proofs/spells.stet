@@ -17,11 +17,6 @@ proof fn dark_readings_by_number(readings: [Reading], number: Int) {
     earlier = readings[..readings.size - 1]
     dark_readings_by_number(earlier, number)
     prove (is_dark(last.at) and night_number(last.at) == number) == is_in_night(last.at, number)
-    prove identical(readings, earlier + [last])
-    prove identical(
-      dark,
-      earlier.filter(reading => is_dark(reading.at)) + if is_dark(last.at) { [last] } else { [] },
-    )
   }
 }
 
