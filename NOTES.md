@@ -1,7 +1,7 @@
 # Notes
 
 ## Open questions about the spec
-None.
+1. Should a rise have to stand clear of the probe's noise, as a level does? Today it only has to reach `--min-rise`. With noise of more than a fifth of that, false rises hide real levels, and one below the roots can be called lost water. The program gives no warning, and README.md says to raise `--min-rise`.
 
 ## Rules that must always hold
 1. Each rise is credited to at most one logged watering or rain, and a rise that's credited to none is marked.
@@ -42,5 +42,5 @@ Levels
 
 The chart
 - All lanes have the same scale.
-- `--from` and `--to` choose what's shown and counted. Levels and credit always come from the whole record.
+- `--from` and `--to` choose what's shown and counted. Levels and credit always come from the whole record. A watering that was on its way down in those days is counted whole, with a loss that came before or after them.
 - If no probe below the roots has readings, the headline says that losses can't be seen.
