@@ -84,6 +84,11 @@ test "drainage that tails off isn't taken for thirst" {
   expect thirsty_of(drying(nightly.map(fall => (fall, fall * 17.0 / 7.0)))) is none
 }
 
+test "nor is drainage that's faster on its second night than on its first" {
+  draining: List<(F64, F64)> = [(0.1, 1.24), (0.3, 0.71), (0.08, 0.26)]
+  expect thirsty_of(drying(draining + List.filled(6, (0.0, 0.25)))) is none
+}
+
 test "a slowdown that's hidden in a gap gives no thirsty level" {
   probe = drinking([1.0, 1.0, 1.0, 1.0, 1.0, 1.0, 0.5, 0.4, 0.3, 0.2, 0.1])
   expect thirsty_of(probe) == 29
