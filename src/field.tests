@@ -18,7 +18,7 @@ const root_shares = [1.1, 0.98, 0.86, 0.74, 0.62, 0.5, 0.24, 0.2, 0.0, 0.0]
 pub fn true_full(depth: Int) -> F64 { 27.0 + F64(depth) / 20.0 }
 pub fn true_thirsty(depth: Int) -> F64 { true_full(depth) - 7.0 }
 
-fn water(kind: Kind, day: Int, start: Int, hours: Int, amount: F64) -> Watering {
+pub fn water(kind: Kind, day: Int, start: Int, hours: Int, amount: F64) -> Watering {
   Watering { kind, start: hour(24 * day + start), end: hour(24 * day + start + hours), amount }
 }
 
@@ -36,16 +36,22 @@ pub fn log() -> List<Watering> {
 // Nobody logged this one.
 pub fn leak() -> Watering { water(:watering, 25, 10, 3, 7.0) }
 
-// `noise` is the probes' standard error, in points. With a `vigor` of 0 the vines are dormant.
-pub fn record(seed: Int, noise: F64 = 0.04, vigor: F64 = 1.0) -> List<Probe> {
-  inflows = log() + [leak()]
+// `noise` is the probes' standard error, in points. With a `vigor` of 0 the vines are dormant, and
+// with a lower `permeability` the soil drains more slowly.
+pub fn record(
+  seed: Int,
+  noise: F64 = 0.04,
+  vigor: F64 = 1.0,
+  permeability: F64 = 1.0,
+  inflows: [Watering] = log() + [leak()],
+) -> List<Probe> {
   var rng = random.new(seed), stack = depths.map(depth => Probe { depth, readings: [] })
   var buckets = List.filled_by(10, index => true_full(depth_of(index)) - 2.5 * root_shares[index])
   for day in 0..days {
     demand = vigor * (0.9 + 0.2 * rng.float())
     for step in 0..24 * steps_per_hour {
       at = hour(24 * day) + 1h * step / steps_per_hour
-      advance(edit buckets, hourly_inflow(inflows, at), demand * hourly_sun(step))
+      advance(edit buckets, hourly_inflow(inflows, at), demand * hourly_sun(step), permeability)
       for edit probe in stack {
         moisture = percent(buckets[probe.depth / 10 - 1] + noise * rng.normal())
         probe.readings.push(Reading { at, moisture })
@@ -69,12 +75,12 @@ fn hourly_sun(step: Int) -> F64 {
   max((pi * since_sunrise / 14.0).sin(), 0.0) * pi / 28.0
 }
 
-fn advance(edit buckets: List<F64>, inflow: F64, demand: F64) {
+fn advance(edit buckets: List<F64>, inflow: F64, demand: F64, permeability: F64) {
   var flow = inflow
   for index, edit moisture in buckets {
     depth = depth_of(index)
     excess = max(moisture - true_full(depth), 0.0)
-    drainage = 0.12 * excess + 0.1 * excess * excess
+    drainage = permeability * (0.12 * excess + 0.1 * excess * excess)
     ease = (1.0 - (true_thirsty(depth) - moisture) / 3.0).clamp(0.0, 1.0)
     moisture += (flow - drainage - demand * root_shares[index] * ease) / F64(steps_per_hour)
     flow = drainage

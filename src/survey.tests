@@ -58,6 +58,21 @@ test "a simulated season's levels are close to the true ones" {
   }
 }
 
+// Slower soil drains more evenly, so that it's harder to tell from uptake.
+test "in any soil, whenever it's watered, a thirsty level is where the vines really slowed" {
+  set_time_limit(120s)
+  log = [field.water(:watering, 1, 2 * each(0..12), 8, each(30.0, 40.0, 60.0))]
+  (permeability, vigor) = (each(1.0, 0.5, 0.3, 0.15), each(0.5, 1.0))
+  stack = field.record(0, noise: 0.0, vigor, permeability, inflows: log)
+  layers = Survey(stack, log, field.roots, 1).layers
+  expect layers[0].levels.thirsty is not none
+  for layer in layers {
+    if layer.levels.thirsty is some(thirsty) {
+      expect (F64(thirsty.moisture) - field.true_thirsty(layer.probe.depth)).abs() <= 2.0
+    }
+  }
+}
+
 test "dormant vines reveal no thirsty level, however noisy the probes" {
   survey = survey_of(field.record(each(0..10), noise: each(0.0, 0.04, 0.1, 0.2), vigor: 0.0))
   expect survey.layers.all(layer => layer.levels.thirsty is none)
