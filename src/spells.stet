@@ -156,11 +156,21 @@ fn measure(readings: [Reading], noise: Noise, log: [Watering]) -> Spell {
   }
 
   var days = List<Day>()
-  for index in 1..nights.size {
-    if day_before(nights, index, log) is some(day) { days.push(day) }
+  tail = nights[fastest_drainage(nights)..]
+  for index in 1..tail.size {
+    if day_before(tail, index, log) is some(day) { days.push(day) }
   }
 
   Spell { nights, days }
+}
+
+// A slow wetting front can take a night or two to drain at its fastest. Until then, the days lose
+// more to drainage than the nights show, and that would pass for brisk uptake.
+fn fastest_drainage(nights: [Night]) -> Size {
+  claim result <= nights.size
+
+  index = nights.first_items(3).find_max_by(night => night.fall) else return 0
+  if F64(nights[index].fall) > 2.0 * nights[index].error { index } else { 0 }
 }
 
 // Returns none if uptake can't be told apart from other comings and goings of water.
