@@ -89,6 +89,11 @@ test "nor is drainage that's faster on its second night than on its first" {
   expect thirsty_of(drying(draining + List.filled(6, (0.0, 0.25)))) is none
 }
 
+test "water that starts to seep in isn't taken for thirst" {
+  // The vines drink 0.4 every day, and then 0.48 a day seeps in, which is too slow for a rise.
+  expect thirsty_of(drying(List.filled(8, (0.0, 0.4)) + List.filled(5, (-0.14, 0.06)))) is none
+}
+
 test "a slowdown that's hidden in a gap gives no thirsty level" {
   probe = drinking([1.0, 1.0, 1.0, 1.0, 1.0, 1.0, 0.5, 0.4, 0.3, 0.2, 0.1])
   expect thirsty_of(probe) == 29
