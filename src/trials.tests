@@ -78,6 +78,17 @@ test "drainage that tails off is read as thirst in at most 1 in 100 noisy record
   expect found.count(levels => levels.thirsty is not none) * 100 <= trials
 }
 
+// Drainage that's below 0 is water that seeps in.
+test "on a quiet probe, no change in seepage is read as thirst in more than 1 in 100 records" {
+  set_time_limit(120s)
+  (before, after) = each((0.0, -0.07), (0.0, -0.12), (0.0, -0.25), (0.1, -0.1), (0.25, 0.0))
+  drainage = days_of(7, before) + days_of(each(4, 10), after)
+  soil = Soil { uptakes: days_of(drainage.size, each(0.3, 0.8)), drainage }
+  (minutes, noise) = each((60, 0.01), (15, 0.02))
+  found = survey_many(soil, Logger { minutes, noise })
+  expect found.count(levels => levels.thirsty is not none) * 100 <= trials
+}
+
 fn is_near(level: Level?, truth: F64, within: F64) -> Bool {
   level is some(known) and (F64(known.moisture) - truth).abs() <= within
 }
