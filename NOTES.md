@@ -37,6 +37,7 @@ Levels
 - A drying spell's days count from whichever of its first three nights falls fastest, if that's by more than two standard errors. Drainage may still be speeding up until then.
 - Uptake has slowed after the last day at 80% of a drying spell's best pace, if three measured days in a row are later at 60% or less. That's discounted if the vines ever drank briskly from soil that was a point drier, or if it's less than 2 points below the full level.
 - A slowdown counts only if the mean uptake of up to 14 days before it is above that of the days after it, allowing 2.5 standard errors on each. It's 1.5 if the total daily loss held up and then dropped, which tailing drainage doesn't do.
+- A slowdown doesn't count if the nights changed too, by more than two standard errors and by enough to explain over half of the drop in the daily loss. That's seepage starting or stopping.
 - A day that only noise may have put under 80% of the pace comes before the slowdown, so doubt moves the thirsty level lower.
 - Of several sightings, the full level is the upper quartile, and the thirsty level is the median.
 - A probe below the roots has no thirsty level. The range is shaded only where both levels are known.

@@ -202,12 +202,34 @@ fn slowdown_in(days: [Day]) -> Slowdown? {
 // risk is that noise has hidden some drainage that was tailing off, and a knee speaks against that.
 fn is_clear_slowdown(before: [Day], after: [Day]) -> Bool {
   for count in 1..=min(before.size, longest_lead_up) {
+    // One night is too little to go by.
+    if nights_slowed_too(before.last_items(max(count, 2)), after) { continue }
     lead_up = before.last_items(count)
     errors = if has_knee(lead_up, after) { 1.5 } else { 2.5 }
     if uptake_bounds(lead_up, errors).least > uptake_bounds(after, errors).most { return true }
   }
 
   false
+}
+
+// Thirst only shows by day. If a clear change in the nights accounts for most of the drop in the
+// soil's daily loss, then water began to seep in, or stopped seeping away.
+fn nights_slowed_too(lead_up: [Day], after: [Day]) -> Bool {
+  (earlier, later) = (mean_fall_of(lead_up), mean_fall_of(after))
+  change = earlier.points - later.points
+  over_a_day = change * (24h).float_seconds() / spells.night_length.float_seconds()
+  change > 2.0 * earlier.error.hypot(later.error)
+    and over_a_day > (mean_loss(lead_up) - mean_loss(after)) / 2.0
+}
+
+// The mean fall in the nights before some days, and its standard error.
+data MeanFall { points: F64, error: F64 }
+
+fn mean_fall_of(days: [Day]) -> MeanFall {
+  MeanFall {
+    points: mean(days, day => F64(day.night_before.fall)),
+    error: mean(days, day => day.night_before.error) / F64(days.size).sqrt(),
+  }
 }
 
 // The soil's daily loss held up through the lead-up, and then dropped. Drainage drops fastest at

@@ -94,6 +94,11 @@ test "water that starts to seep in isn't taken for thirst" {
   expect thirsty_of(drying(List.filled(8, (0.0, 0.4)) + List.filled(5, (-0.14, 0.06)))) is none
 }
 
+test "thirst is still found on a probe that creeps up every night" {
+  falls = running_dry.map(uptake => (-0.1, uptake + 0.1)) + [(-0.1, 0.0)]
+  expect thirsty_of(drying(falls)) == 31.05
+}
+
 test "a slowdown that's hidden in a gap gives no thirsty level" {
   probe = drinking([1.0, 1.0, 1.0, 1.0, 1.0, 1.0, 0.5, 0.4, 0.3, 0.2, 0.1])
   expect thirsty_of(probe) == 29

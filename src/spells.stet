@@ -10,7 +10,7 @@ import ./waterings { Watering }
 // From 22:00 to 05:00.
 pub const nightfall = 22
 pub const daybreak = 5
-const night_length = 7h
+pub const night_length = 7h
 const shortest_night = 3h
 
 pub data Night {
@@ -34,6 +34,7 @@ pub fn Night.is_still(self) -> Bool { -0.35 < @fall <= 0.15 }
 // standard error. Nearly all of that comes from scaling up the nights' seepage.
 pub data Day {
   noon: Moment,
+  night_before: Night,
   start: Moisture,
   end: Moisture,
   uptake: Points,
@@ -191,6 +192,7 @@ fn day_before(nights: [Night], index: Int, log: [Watering]) -> Day? {
   nightly_error = before.error.hypot(after.error) / 2.0
   Day {
     noon: before.mean.at + elapsed / 2,
+    night_before: before,
     start: before.mean.moisture,
     end: after.mean.moisture,
     uptake: before.mean.moisture - after.mean.moisture - seepage,
