@@ -105,6 +105,12 @@ test "a slowdown that's hidden in a gap gives no thirsty level" {
   expect thirsty_of(with_gap(probe, 108, 180)) is none
 }
 
+test "dull days aren't taken for thirst after rain that fell in a long gap" {
+  probe = drinking(List.filled(6, 1.0) + [-2.5] + List.filled(5, 0.3))
+  expect thirsty_of(probe) is none
+  expect thirsty_of(with_gap(probe, 173, 198)) is none
+}
+
 test "a slowdown in soil that's nearly full isn't thirst" {
   probe =
     drying([(2.0, 0.0), (0.0, 0.5), (0.0, 0.5), (0.0, 0.1), (0.0, 0.1), (0.0, 0.1), (0.0, 0.1)])
