@@ -147,13 +147,17 @@ fn thirsty_level(spells: [Spell]) -> Level? {
 }
 
 // The vines drank on one day, the soil then passed this level, and after that they drank at most
-// 60% as much on three measured days in a row.
+// 60% as much on three measured days in a row. Until those were over, the soil was never wetter
+// than it had been before it slowed.
 pub spec fn slows_at(days: [Day], level: Moisture) -> Bool {
   any turn in 1..days.size {
     any brisk in 0..turn {
       days[brisk].uptake >= 0.2
         and is_between(level, days[turn - 1].end, days[turn].start)
-        and has_three_slow_days(days[turn..], days[brisk].uptake)
+        and any end in turn..=days.size {
+          has_three_slow_days(days[turn..end], days[brisk].uptake)
+            and every day in days[turn..end] { max(day.start, day.end) <= days[turn - 1].start }
+        }
     }
   }
 }
