@@ -192,9 +192,14 @@ fn slowdown_in(days: [Day]) -> Slowdown? {
   pace = days[best].uptake
   last_brisk = try days.find_last_where(day => may_be_brisk(day, days[best]))
   prove best <= last_brisk
-  if not has_slow_run(days[last_brisk + 1..], pace) { return none }
-  if not is_clear_slowdown(days[..last_brisk + 1], days[last_brisk + 1..]) { return none }
-  (brisk, next) = (days[last_brisk], days[last_brisk + 1])
+  brisk = days[last_brisk]
+
+  // Water can come without a rise, slowly or in a long gap. Slow days after that show no thirst.
+  rest = days[last_brisk + 1..]
+  after = rest[..rest.find_where(day => max(day.start, day.end) > brisk.start) else rest.size]
+  if not has_slow_run(after, pace) { return none }
+  if not is_clear_slowdown(days[..last_brisk + 1], after) { return none }
+  next = after[0]
 
   // With more than two days missing, there's no telling where in between it slowed.
   if next.noon - brisk.noon > 84h { return none }
