@@ -59,6 +59,12 @@ test "a rise is found across a gap of hours, but not one of days" {
   expect find(with_gap(probe, 10, 60), 1).is_empty()
 }
 
+test "a gap in the middle of a climb doesn't cut it in two" {
+  probe = probe_through([(0, 20.0), (9, 20.0), (17, 28.0), (60, 28.0)])
+  found = find(with_gap(probe, 11, 14), 1)
+  expect found.map(rise => (rise.before, rise.peak, rise.gain)) == [(hour(9), hour(17), 8)]
+}
+
 test "on any trace, rises are in order and don't overlap" (
   steps: List<(u8, Moisture)>,
   threshold: Threshold,
