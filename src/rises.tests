@@ -65,6 +65,12 @@ test "a gap in the middle of a climb doesn't cut it in two" {
   expect found.map(rise => (rise.before, rise.peak, rise.gain)) == [(hour(9), hour(17), 8)]
 }
 
+test "water that came in a gap isn't dated by a wobble before it" {
+  probe = probe_through([(0, 20.0), (6, 20.0), (12, 20.2), (16, 20.2), (17, 22.0), (60, 22.0)])
+  found = find(with_gap(probe, 12, 30), 1)
+  expect found.map(rise => (rise.before, rise.arrival.at)) == [(hour(12), hour(30))]
+}
+
 test "on any trace, rises are in order and don't overlap" (
   steps: List<(u8, Moisture)>,
   threshold: Threshold,
