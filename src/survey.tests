@@ -1,5 +1,5 @@
 import ./field
-import ./helpers { hour, probe_through, watering_at }
+import ./helpers { hour, probe_through, watering_at, with_gap }
 
 fn rising_at(start: Int, depth: Depth) -> Probe {
   probe_through([(0, 20.0), (start, 20.0), (start + 1, 25.0), (200, 25.0)], depth)
@@ -42,6 +42,24 @@ test "a simulated season's waterings, losses and leak are found" {
     == [true, false, false, true, false]
   expect survey.unexplained.size == 1
   expect field.leak().start <= survey.unexplained[0].arrival.at <= field.leak().start + 1h
+}
+
+fn credited_depths(survey: Survey) -> List<List<Depth>> {
+  survey.fronts.map(front => front.rises.map(rise => rise.depth))
+}
+
+test "an outage of under a day leaves no more unexplained, whenever it comes in a watering" {
+  set_time_limit(120s)
+  (stack, length) = (field.record(0), each(2, 3, 5, 12, 23))
+  whole = survey_of(stack)
+  first_hour = (field.log()[each(0, 3)].start - hour(0)).seconds() / 3600
+  for start in first_hour - 2..first_hour + 30 {
+    survey = survey_of(stack.map(probe => with_gap(probe, start, start + length)))
+    expect survey.unexplained == whole.unexplained
+
+    // In a longer outage, a small rise can come and drain away unseen.
+    if length <= 12 { expect credited_depths(survey) == credited_depths(whole) }
+  }
 }
 
 test "a simulated season's levels are close to the true ones" {
