@@ -195,8 +195,11 @@ fn foot_of_climb(readings: [Reading], threshold: Threshold) -> Size {
   last = readings[readings.size - 1]
   halfway = readings.find_last_where(reading => (last.moisture - reading.moisture) * 2 >= threshold)
     else panic("the first reading is a whole threshold below the last")
+
+  // Water that came in a gap is taken to have come quickly, or its foot would be lost in the noise.
+  unrecorded = max(readings[halfway + 1].at - readings[halfway].at - probes.longest_interval, 0s)
   speed = F64(last.moisture - readings[halfway].moisture)
-    / (last.at - readings[halfway].at).float_seconds()
+    / (last.at - readings[halfway].at - unrecorded).float_seconds()
   readings[..halfway + 1].find_min_by(reading => {
     F64(reading.moisture) + speed / 4.0 * (last.at - reading.at).float_seconds()
   }) else panic("there's at least one reading")
@@ -209,11 +212,18 @@ fn top_of_climb(readings: [Reading], began: Moment, threshold: Threshold) -> Siz
   var top = 0, last_step = readings[0]
   for index, reading in readings {
     pause = min(max(last_step.at - began, shortest_pause), longest_pause)
-    has_stalled = reading.at - last_step.at > pause
+    is_step = (reading.moisture - last_step.moisture) * 4 >= threshold
+
+    // A trace that goes into a gap climbing, and comes out higher, wasn't seen to pause.
+    previous = readings[max(index - 1, 0)]
+    climbed_unseen = is_step
+      and previous.at - last_step.at <= probes.longest_interval
+      and probes.longest_interval < reading.at - previous.at <= slowest_rise
+    has_stalled = reading.at - last_step.at > pause and not climbed_unseen
     has_fallen = (readings[top].moisture - reading.moisture) * 2 >= threshold
     if has_stalled or has_fallen { break }
     if reading.moisture > readings[top].moisture { top = index }
-    if (reading.moisture - last_step.moisture) * 4 >= threshold { last_step = reading }
+    if is_step { last_step = reading }
   }
 
   top

@@ -65,6 +65,12 @@ test "a gap in the middle of a climb doesn't cut it in two" {
   expect found.map(rise => (rise.before, rise.peak, rise.gain)) == [(hour(9), hour(17), 8)]
 }
 
+test "a climb that had stopped before a gap, or hadn't resumed by its end, is over" {
+  probe = probe_through([(0, 20.0), (6, 28.0), (20, 28.0), (21, 32.0), (60, 32.0)])
+  (from, to) = each((8, 24), (6, 19))
+  expect find(with_gap(probe, from, to), 1).size == 2
+}
+
 test "water that came in a gap isn't dated by a wobble before it" {
   probe = probe_through([(0, 20.0), (6, 20.0), (12, 20.2), (16, 20.2), (17, 22.0), (60, 22.0)])
   found = find(with_gap(probe, 12, 30), 1)
