@@ -61,6 +61,11 @@ test "probes that weren't recording don't break the chain" {
   expect credited([watering_at(0)], [rise_at(10, 1), rise_at(90, 20)], stack) == "[[10, 90]] []"
 }
 
+test "a brief outage doesn't let water past probes that never rose" {
+  stack = working_probes().map(probe => with_gap(probe, 10, 12))
+  expect credited([watering_at(0)], [rise_at(90, 25)], stack) == "[[]] [90]"
+}
+
 // Its climb begins this long after the given hour.
 fn rise_after(depth: Depth, start: Int, delay: Duration) -> Rise {
   before = hour(start) + delay
