@@ -66,6 +66,23 @@ test "a brief outage doesn't let water past probes that never rose" {
   expect credited([watering_at(0)], [rise_at(90, 25)], stack) == "[[]] [90]"
 }
 
+// Each bit of `risen` says whether one of the probes rose.
+test "whichever probes rose, and however soon, an outage of up to 6 hours changes no credit" {
+  (stack, log) = (working_probes(), [watering_at(3)])
+  (length, hours_apart) = (each(2, 4, 6), each(2, 7, 15))
+  for from in 0..64 {
+    interrupted = stack.map(probe => with_gap(probe, from, from + length))
+    for risen in 0..16 {
+      var found = List<Rise>()
+      for index, probe in stack {
+        if (risen >> index) & 1 == 1 { found.push(rise_at(probe.depth, 4 + index * hours_apart)) }
+      }
+
+      expect follow(log, found, interrupted) == follow(log, found, stack)
+    }
+  }
+}
+
 // Its climb begins this long after the given hour.
 fn rise_after(depth: Depth, start: Int, delay: Duration) -> Rise {
   before = hour(start) + delay
