@@ -26,7 +26,7 @@ Credit
 - A rise can span a gap of up to a day. Water that came in a gap is dated by the first reading after it.
 - Waterings that make one unbroken climb are one rise, so only one of them is credited. A climb is unbroken if the trace goes into a gap climbing, and comes out higher.
 - Water may take 4 hours plus 20 minutes a centimeter from the end of a watering, or 4 hours plus an hour a centimeter from its peak at the probe above. It never takes more than 72 hours for one step.
-- Water may pass probes that weren't recording. It may pass one working probe that didn't rise, if it takes at most 12 hours. Such a link is dotted.
+- Water may pass probes that weren't recording, which means that they had a gap of over 6 hours, or no reading before or after it passed. It may pass one working probe that didn't rise, if it takes at most 12 hours. Such a link is dotted.
 - If several waterings could explain a rise, the one that was seen nearest above wins, then one that had already got there, and then the latest.
 - A watering explains a second rise at the same probe only if its water was still arriving above when the first one peaked.
 

@@ -118,6 +118,12 @@ test "a watering that ends just as its rise peaks explains no other" {
   expect credited([watering_at(0)], [rise_at(10, 0), rise_at(10, 3)]) == "[[10]] [10]"
 }
 
+test "probes that were out for over 6 hours, or started late, don't break the chain" {
+  (from, to) = each((10, 17), (-1, 2))
+  stack = working_probes().map(probe => with_gap(probe, from, to))
+  expect credited([watering_at(0)], [rise_at(90, 25)], stack) == "[[90]] []"
+}
+
 test "probes that have died for good don't break the chain" {
   stack = working_probes().map(probe => with_gap(probe, 3, 101))
   expect credited([watering_at(0)], [rise_at(10, 1), rise_at(90, 20)], stack) == "[[10, 90]] []"

@@ -257,13 +257,16 @@ fn longest_glitch(stretch: [Reading]) -> Int {
   min(count.clamp(1, 4), (stretch.size - 1) / 2)
 }
 
-// Returns true if the record has no gap between the two times.
+// Water that arrives in a gap this short is still there at the end of it.
+const brief_gap = 6h
+
+// Returns true if the probe would have seen water that came between the two times.
 pub fn Probe.was_recording(self, from: Moment, until: Moment) -> Bool {
-  var covered = from
-  for reading in @readings[@readings.partition_point(earlier => earlier.at < from)..] {
-    if reading.at - covered > longest_interval { return false }
-    if reading.at >= until { return true }
-    covered = reading.at
+  next = @readings.partition_point(reading => reading.at <= from)
+  if next == 0 { return false }
+  for index in next..@readings.size {
+    if @readings[index].at - @readings[index - 1].at > brief_gap { return false }
+    if @readings[index].at >= until { return true }
   }
 
   false
