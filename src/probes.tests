@@ -1,4 +1,4 @@
-import ./helpers { probe_through, with_gap }
+import ./helpers { hour, probe_through, with_gap }
 import ./sheet { Mistake }
 
 fn moistures(text: Str) -> Text {
@@ -58,6 +58,25 @@ test "a glitch may last 20 minutes, and no longer" {
   count = each(2, 3)
   for index in 0..count { glitched.readings[5 + index].moisture = 0 }
   expect glitched.without_spikes() == if count == 2 { flat } else { glitched }
+}
+
+// Leaves only hourly readings before the given hour.
+fn hourly_until(probe: Probe, end: Int) -> Probe {
+  kept = probe.readings.filter(one => one.at >= hour(end) or one.at.seconds() % 3600 == 0)
+  Probe { ..probe, readings: kept }
+}
+
+test "a glitch is removed from frequent readings that follow many hourly ones" {
+  flat = hourly_until(probe_through([(0, 20.0), (200, 20.0)]), 190)
+  var glitched = copy flat
+  for index in 220..222 { glitched.readings[index].moisture = 40 }
+  expect glitched.without_spikes() == flat
+}
+
+test "a two-hour peak is kept in hourly readings that many frequent ones follow" {
+  corners = [(0, 20.0), (5, 20.0), (6, 26.0), (7, 26.0), (8, 20.0), (200, 20.0)]
+  probe = hourly_until(probe_through(corners), 20)
+  expect probe.without_spikes() == probe
 }
 
 test "a real climb is left as it was" {
