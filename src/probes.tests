@@ -1,4 +1,5 @@
-import ./helpers { hour, probe_through, with_gap }
+import random
+import ./helpers { hour, percent, probe_through, with_gap }
 import ./sheet { Mistake }
 
 fn moistures(text: Str) -> Text {
@@ -77,6 +78,27 @@ test "a two-hour peak is kept in hourly readings that many frequent ones follow"
   corners = [(0, 20.0), (5, 20.0), (6, 26.0), (7, 26.0), (8, 20.0), (200, 20.0)]
   probe = hourly_until(probe_through(corners), 20)
   expect probe.without_spikes() == probe
+}
+
+fn trace_of(readings: [Reading]) -> List<Reading> {
+  Probe { depth: 30, readings }.without_spikes().readings
+}
+
+test "whatever the logger did at other times, a part of the record gets the same trace" {
+  var rng = random.new(0), readings = List<Reading>(), at = hour(0)
+  for _ in 0..3 {
+    minutes = each(1, 5, 10, 15, 60)
+    for _ in 0..40 {
+      at += 1m * minutes
+      readings.push(Reading { at, moisture: percent(20.0 + rng.float()) })
+    }
+  }
+
+  // Only the readings near a cut may differ.
+  whole = trace_of(readings)
+  for first in 0..=80 by 10 {
+    expect trace_of(readings[first..first + 40])[4..36] == whole[first + 4..first + 36]
+  }
 }
 
 test "a real climb is left as it was" {
