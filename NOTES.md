@@ -18,7 +18,7 @@ Files
 - Rows and columns may be in any order, and readings with the same time are averaged.
 - A moisture outside 0 to 100 is refused, and so is a readings column that isn't a depth. Extra columns in the log are ignored, and so is an entry of 0 mm.
 - More than 90 minutes between readings is a gap, and the trace breaks there.
-- A glitch of about 20 minutes (one to four readings) is removed before anything is measured or drawn. That also trims the tip of a sharp peak.
+- A glitch of about 20 minutes (one to four readings, going by the interval at that time) is removed before anything is measured or drawn. That also trims the tip of a sharp peak. Between gaps, it takes a majority of good readings to remove one.
 
 Credit
 - A probe at exactly the root depth isn't below the roots.

@@ -227,9 +227,11 @@ fn smoothed(stretch: [Reading]) -> List<Reading> {
   claim invents_no_value(result, stretch)
   claim invents_no_gain(result, stretch)
 
-  reach = longest_glitch(stretch)
+  last = stretch.size - 1
+  (first_middle, last_middle) = (longest_glitch(stretch, 0), last - longest_glitch(stretch, last))
   List.filled_by(stretch.size, index => {
-    middle = index.clamp(reach, stretch.size - 1 - reach)
+    middle = index.clamp(first_middle, last_middle)
+    reach = min(longest_glitch(stretch, middle), min(middle, last - middle))
     Reading { ..stretch[index], moisture: median_around(stretch, middle, reach) }
   })
 }
@@ -246,15 +248,22 @@ fn median_around(readings: [Reading], middle: Int, reach: Int) -> Moisture {
   nearby[reach]
 }
 
-// Counts about 20 minutes' worth of readings: from one to four, if there are enough to outvote
-// them.
-fn longest_glitch(stretch: [Reading]) -> Int {
+// Counts about 20 minutes' worth of the readings near this one: from one to four, if there are
+// enough to outvote them.
+fn longest_glitch(stretch: [Reading], index: Int) -> Int {
   claim 0 <= result <= 4 and (result == 0 or 2 * result < stretch.size)
 
   if stretch.size < 3 { return 0 }
-  interval = (stretch[stretch.size - 1].at - stretch[0].at) / (stretch.size - 1)
+  interval = usual_interval(stretch.first_items(max(index + 5, 9)).last_items(9))
   count = (20m + interval / 2).ms() / interval.ms()
   min(count.clamp(1, 4), (stretch.size - 1) / 2)
+}
+
+// This is the median, so that a missed reading or an extra one doesn't change it.
+fn usual_interval(readings: [Reading]) -> Duration {
+  var intervals = List.filled_by(readings.size - 1, i => readings[i + 1].at - readings[i].at)
+  intervals.sort()
+  (intervals[(intervals.size - 1) / 2] + intervals[intervals.size / 2]) / 2
 }
 
 // Water that arrives in a gap this short is still there at the end of it.
