@@ -26,6 +26,10 @@ test "the full level is where overnight drainage stops" {
   expect full_of(drying([(2.0, 2.0), (0.3, 0.6), (0.0, 0.6), (0.0, 0.6)])) == 30.4
 }
 
+test "drainage shows even if it only gets going on the second night" {
+  expect full_of(drying([(0.2, 1.4), (0.6, 0.8), (0.0, 0.0), (0.0, 0.0)])) == 32
+}
+
 test "a stop is put in the day before the still night, or on that night if nothing was drunk" {
   (by_day, hours, moisture) = each((0.6, 37, 32.3), (-0.2, 49, 32.0))
   level = full_level(spells_of(drying([(2.0, 1.0), (0.0, by_day), (0.0, 0.0)])))
