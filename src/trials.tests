@@ -131,6 +131,15 @@ test "drainage that's clear of the noise is found" {
   expect found.count(levels => is_near(levels.full, drained_to, 1.0)) * 100 >= trials * 90
 }
 
+test "so it is if it takes a night or two to get going, and its speeding up is as clear" {
+  set_time_limit(120s)
+  at_first = each(0.0, 0.1, 0.3, 0.6)
+  drainage = days_of(each(1, 2), at_first) + [1.0] + days_of(6, 0.0)
+  soil = Soil { uptakes: days_of(drainage.size, 0.5), drainage }
+  (minutes, times_the_noise) = each((60, 13.0), (30, 7.0), (15, 5.0))
+  expect percent_full(soil, Logger { minutes, noise: (1.0 - at_first) / times_the_noise }) >= 90
+}
+
 test "a large slowdown is found on the noisiest probe that's allowed" {
   set_time_limit(120s)
   (minutes, drop) = each((60, 1.4), (30, 1.0), (15, 0.8))
