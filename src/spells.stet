@@ -30,6 +30,10 @@ pub fn Night.is_draining(self) -> Bool { @fall >= 0.35 and @fall > @doubt }
 // A probe may creep up a little in the dark, as water evens out around the roots.
 pub fn Night.is_still(self) -> Bool { -0.35 < @fall <= 0.15 }
 
+fn Night.is_clearly_faster_than(self, other: Night) -> Bool {
+  F64(@fall - other.fall) > 2.0 * @error.hypot(other.error)
+}
+
 // A day's moistures are those of the nights on either side of it. `error` is the uptake's
 // standard error. Nearly all of that comes from scaling up the nights' seepage.
 pub data Day {
@@ -157,12 +161,15 @@ fn measure(readings: [Reading], noise: Noise, log: [Watering]) -> Spell {
   }
 
   var days = List<Day>()
-  tail = nights[fastest_drainage(nights)..]
+  fastest = fastest_drainage(nights)
+  tail = nights[fastest..]
   for index in 1..tail.size {
     if day_before(tail, index, log) is some(day) { days.push(day) }
   }
 
-  Spell { nights, days }
+  // The full level is read from a spell's first night, which noise alone mustn't get to choose.
+  has_sped_up = fastest > 0 and nights[fastest].is_clearly_faster_than(nights[0])
+  Spell { nights: if has_sped_up { tail } else { nights }, days }
 }
 
 // A slow wetting front can take a night or two to drain at its fastest. Until then, the days lose
