@@ -41,6 +41,10 @@ test "soil that never drains, or never stops, has no full level" {
   expect full_of(drying([(0.5, 1.0); 6])) is none
 }
 
+test "a pause in drainage isn't a stop" {
+  expect full_of(drying([(0.76, 0.0), (0.06, 1.07), (0.54, 1.18), (0.41, 0.83)])) is none
+}
+
 test "a stop that's hidden in a gap gives no full level" {
   probe = drying([(2.0, 2.0), (0.0, 1.0), (0.0, 1.0), (0.0, 1.0)])
   expect full_of(with_gap(probe, 40, 80)) is none
