@@ -70,6 +70,16 @@ test "drainage that slows and never stops gets a full level in at most 3 in 100 
   expect found.count(levels => levels.full is not none) * 100 <= 3 * trials
 }
 
+test "on a quiet probe, drainage that pauses is read as full in at most 1 in 100 records" {
+  set_time_limit(120s)
+  pause = days_of(each(1, 2, 3), each(-0.1, 0.0, 0.1))
+  drainage = [1.0] + pause + days_of(3, each(0.3, 0.5, 0.9))
+  soil = Soil { uptakes: days_of(drainage.size, each(0.0, 0.5)), drainage }
+  (minutes, noise) = each((60, 0.01), (15, 0.02))
+  found = survey_many(soil, Logger { minutes, noise })
+  expect found.count(levels => levels.full is not none) * 100 <= trials
+}
+
 test "drainage that tails off is read as thirst in at most 1 in 100 noisy records" {
   set_time_limit(120s)
   drainage = List.filled_by(21, day => 0.3 * (0.75).powi(day))
