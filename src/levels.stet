@@ -13,6 +13,9 @@ const slow_days_needed = 3
 // Up to this many days before a slowdown are averaged, to see it through the noise.
 const longest_lead_up = 14
 
+// Water that seeps in from above can cancel out this many nights' drainage.
+const longest_lull = 3
+
 // The evidence is each place where the record revealed the level.
 pub data Level { moisture: Moisture, evidence: List<Reading> }
 
@@ -69,14 +72,19 @@ pub spec fn drains_to(nights: [Night], level: Moisture) -> Bool {
   }
 }
 
-// A quiet probe missed no night, and saw the soil drain and then stop.
+// A quiet probe missed no night, and saw the soil drain and then stop, with no more drainage in the
+// three nights after a still one.
 spec fn drains_plainly(nights: [Night]) -> Bool {
   nights.size > 0
     and 0.35 <= nights[0].fall <= 100
     and nights[0].fall > nights[0].doubt
     and (any night in nights { -0.35 < night.fall <= 0.15 })
     and every index, night in nights {
-      is_quiet(night) and night.number == nights[0].number + index
+      is_quiet(night)
+        and night.number == nights[0].number + index
+        and if -0.35 < night.fall <= 0.15 {
+          every later in nights[index + 1..].first_items(3) { later.fall <= 0.15 }
+        }
     }
 }
 
@@ -96,11 +104,19 @@ fn drainage_stop(nights: [Night]) -> Reading? {
   // If a night is missing, drainage may have stopped long before, and much higher.
   if still.number - first.number != index { return none }
   if not is_clear_stop(first, nights[index..]) { return none }
+  if nights[index + 1..].first_items(longest_lull).any(night => has_resumed(night)) { return none }
   settled = still.mean.moisture
   next = nights.first_where(night => night.number == still.number + 1) else return still.mean
   uptake = min(settled - next.mean.moisture, nights[index - 1].last - settled)
   if uptake <= 0 { return still.mean }
   Reading { at: still.mean.at - 12h, moisture: settled + uptake.div(2, :down) }
+}
+
+// Drainage only paused if a night soon afterward is clearly not still.
+fn has_resumed(night: Night) -> Bool {
+  claim if result { night.fall > 0.15 }
+
+  night.fall > 0.15 and F64(night.fall - 0.15) > 4.0 * night.error
 }
 
 // Noise can make a still night seem to drain, or a draining one seem still. `rest` is the night
