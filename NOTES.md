@@ -1,7 +1,13 @@
 # Notes
 
 ## Open questions about the spec
-1. Should a rise have to stand clear of the probe's noise, as a level does? Today it only has to reach `--min-rise`. With noise of more than a fifth of that, false rises hide real levels, and one below the roots can be called lost water. The program gives no warning, and README.md says to raise `--min-rise`.
+1. Should a rise have to stand clear of the probe's noise, as a level does? Today it only has to reach `--min-rise`. With noise of more than a fifth of that, false rises hide real levels, and one below the roots can be called lost water. The program gives no warning, and README.md says to raise `--min-rise`. At a noise of 0.5, 40 of 40 trial records showed a false loss.
+2. Should the thirsty level go by the usual pace of uptake, and not the best? Today it's where uptake last reached 80% of the best two days. After two days at 1.4 and eight at 1.0, soil that really slowed at 23.2% is called thirsty at 31.2%. Going by the usual pace would move other levels too, and telling heat from thirst properly takes weather data.
+3. Should a watering's size count when several could explain a rise? Today the latest wins. So 0.2 mm of rain, logged 10 minutes into a 42 mm watering, takes all of its rises and its loss.
+4. Should a watering be flagged when its loss couldn't have been seen? Today the headline says "0 seen to sink below the roots" if the deep probe has any reading at all, even if it died days before. A gain across a gap of over a day isn't a rise either, so it's neither credited nor marked.
+5. Should one or two readings that have a gap on each side be dropped? Today they're trusted, so one bad reading from a failing deep probe can be called lost water. Dropping them would also drop all of a logger that reads every 2 hours.
+6. Should a full level be dropped if the soil has sat still when much wetter? Today a light watering that settles at 22% sets it, if no heavier one was seen to drain.
+7. Should a file whose moistures are all under 1 be refused? Today fractions such as 0.25 are read as percentages, so the chart is flat and shows no rises.
 
 ## Rules that must always hold
 1. Each rise is credited to at most one logged watering or rain, and a rise that's credited to none is marked.
@@ -46,4 +52,5 @@ Levels
 The chart
 - All lanes have the same scale.
 - `--from` and `--to` choose what's shown and counted. Levels and credit always come from the whole record. A watering that was on its way down in those days is counted whole, with a loss that came before or after them.
+- An entry with only a date is shown at 00:00, and its delays count from then.
 - If no probe below the roots has readings, the headline says that losses can't be seen.
