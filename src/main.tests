@@ -169,3 +169,41 @@ test "a close-up has its own days' rises and waterings, and no others" with scen
       """
   })
 }
+
+const one_watering = "start,end,kind,mm\n2026-06-02 06:00,2026-06-02 10:00,watering,20\n"
+
+fn output_of(file: Str, entries: Str, options: Str = "--summary") -> Text {
+  write_file("readings.csv", file)
+  write_file("log.csv", entries)
+  outcome = run_command("readings.csv --log log.csv --roots 80 {options}")
+  expect outcome.exit_code == 0 and outcome.stderr == ""
+  outcome.stdout
+}
+
+test "a deep probe's flicker isn't lost water" with scenarios {
+  with_tool(() => {
+    expect output_of(samples.flickering(), one_watering) == """
+      1 watering and 0 rains logged. 0 seen to sink below the roots. 0 unexplained rises.
+
+      30 cm: full not revealed, thirsty not revealed
+      100 cm: full not revealed, below the roots; noisy, so rises under 2.0 points are ignored
+
+      2026-06-02 06:00 watering of 20 mm: 30 cm +3 h
+
+      """
+  })
+}
+
+test "a noisy probe still shows a real loss, and a quiet one keeps --min-rise" with scenarios {
+  with_tool(() => {
+    expect output_of(samples.flickering_and_wetted(), one_watering) == """
+      1 watering and 0 rains logged. 1 seen to sink below the roots. 0 unexplained rises.
+
+      30 cm: full not revealed, thirsty not revealed
+      100 cm: full not revealed, below the roots; noisy, so rises under 2.0 points are ignored
+
+      2026-06-02 06:00 watering of 20 mm: 30 cm +3 h, 100 cm +16 h; water lost below the roots
+
+      """
+  })
+}

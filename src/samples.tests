@@ -1,9 +1,13 @@
 // Readings files that the owner sent in. In the steady ones, nothing drains and uptake never slows.
 import ./sheet { time_text }
 
-// `start` is a time on 1 June 2026.
+// Returns that time on 1 June 2026.
+fn june(clock: Str) -> Moment {
+  sheet.parse_time("2026-06-01 {clock}") else panic("that's a time")
+}
+
 fn file(start: Str, interval: Duration, moistures: Str) -> Text {
-  first = sheet.parse_time("2026-06-01 {start}") else panic("that's a time")
+  first = june(start)
   var text = "time,50cm\n"
   for index, moisture in moistures.words().list() {
     text.add("{time_text(first + interval * index)},{moisture}\n")
@@ -204,4 +208,91 @@ pub fn plain_and_noisy() -> Text {
     22.00 21.90 21.90 21.70 21.80 21.60 21.80 21.90 21.70 21.90 21.90 21.80 21.90 21.80 21.80 21.60
     """
   file("22:00", 1h, moistures)
+}
+
+// Has a row for each of the moistures at 100 cm. The probe at 30 cm steps up at 09:00 on 2 June.
+fn under_a_step(after: Str, moistures: Str) -> Text {
+  var text = "time,30cm,100cm\n"
+  for index, moisture in moistures.words().list() {
+    upper = if index < 33 * 4 { "20.00" } else { after }
+    text.add("{time_text(june("00:00") + 15m * index)},{upper},{moisture}\n")
+  }
+
+  text
+}
+
+// The deep probe has noise of 0.35, and no water reaches it.
+pub fn flickering() -> Text {
+  moistures = """
+    20.47 20.53 20.02 19.72 19.60 20.01 19.63 19.48 20.07 20.05 20.20 19.67 20.00 19.98 19.45 20.20
+    20.12 20.87 20.07 19.95 20.45 20.07 20.33 19.87 20.08 20.37 20.25 20.05 19.61 20.16 20.03 20.26
+    20.08 20.40 19.98 20.07 20.24 19.60 19.85 19.82 20.72 19.97 20.24 20.23 19.90 19.44 20.35 19.85
+    20.26 19.53 19.84 20.46 20.52 19.53 19.52 19.98 20.26 20.06 20.11 19.64 20.21 20.41 19.84 19.48
+    19.72 20.28 19.37 19.97 19.64 19.95 19.91 20.01 20.55 20.15 20.48 19.95 19.83 20.14 18.97 19.99
+    20.06 19.55 20.17 19.80 19.11 19.92 19.64 19.81 19.94 20.45 20.04 19.99 20.14 19.34 20.45 19.61
+    20.16 19.59 19.65 19.86 20.69 20.25 19.78 19.90 19.58 19.99 19.79 20.26 19.51 19.88 19.69 19.74
+    20.26 20.05 20.21 20.43 20.42 19.50 20.20 19.36 19.98 20.70 19.93 19.87 20.06 20.01 20.01 19.72
+    20.39 20.32 19.92 20.11 20.24 20.38 20.14 20.25 19.90 19.61 19.82 20.37 20.36 20.05 19.79 20.11
+    20.60 20.49 19.75 19.98 19.47 19.59 20.07 20.01 20.35 20.46 20.30 20.48 19.80 19.59 20.18 20.97
+    20.13 19.58 20.09 20.52 19.62 20.29 19.78 20.46 20.29 20.11 20.73 19.85 19.75 20.67 19.68 20.80
+    19.99 19.62 20.00 20.05 20.07 19.93 20.39 19.16 19.80 19.90 20.66 19.28 19.88 19.58 19.76 20.23
+    20.15 20.52 19.78 20.10 20.43 20.33 19.88 20.41 19.66 20.66 20.06 19.96 20.10 20.31 20.63 19.95
+    19.87 20.21 19.68 19.38 20.30 19.86 20.41 19.63 18.95 20.10 20.06 20.58 20.19 20.11 20.21 19.87
+    20.03 19.51 20.19 19.71 19.84 20.25 20.33 19.63 20.73 19.78 20.30 20.35 20.08 20.06 20.65 20.32
+    20.16 19.34 19.73 20.42 20.07 19.65 19.77 19.89 20.25 20.14 20.36 19.70 20.36 19.82 19.89 20.63
+    20.03 19.95 19.92 19.86 20.57 20.50 20.26 20.07 20.38 19.97 20.16 20.15 20.03 20.60 20.64 20.48
+    19.30 20.67 20.26 19.84 19.99 20.41 20.43 20.31 20.05 20.01 20.30 19.97 19.67 19.77 19.95 20.12
+    20.82 19.50 20.17 19.97 20.11 20.49 20.45 19.94 19.80 19.50 19.97 20.45 19.90 20.26 20.26 20.14
+    20.39 19.96 19.70 19.57 20.34 19.87 19.89 20.30 19.71 20.64 20.24 19.81 19.77 20.39 19.57 19.77
+    20.00 20.07 20.01 20.14 19.87 19.96 20.46 20.23 19.84 20.62 19.28 20.03 20.24 20.35 20.04 19.86
+    20.21 19.93 20.17 18.96 20.14 19.71 20.34 20.27 20.26 19.85 20.16 19.88 20.08 19.95 19.68 20.72
+    20.26 19.25 20.32 19.49 19.92 19.79 19.81 20.09 19.88 19.47 20.00 20.13 20.64 19.85 19.57 19.86
+    20.24 19.68 19.74 20.20 20.00 20.08 19.77 19.70 19.88 19.94 19.88 20.16 20.20 20.20 20.17 19.68
+    19.59 20.29 20.00 20.04 19.58 19.92 19.77 19.69 19.77 19.46 20.03 20.42 19.74 20.03 19.60 20.24
+    20.68 19.55 19.92 20.52 20.13 20.04 19.26 19.95 20.33 20.52 20.23 19.79 19.75 19.34 19.61 20.41
+    19.96 19.51 20.48 19.39 20.46 19.88 20.12 20.25 20.10 20.46 20.01 19.88 19.76 19.47 19.75 20.36
+    20.30 20.51 20.99 20.26 20.18 19.52 19.91 20.80 20.19 19.95 20.11 19.31 19.70 19.52 19.22 20.28
+    20.35 19.94 20.13 19.63 20.16 20.28 20.56 20.57 20.18 19.95 19.70 19.78 20.22 20.21 20.01 20.60
+    20.24 20.01 19.93 20.03 19.65 19.64 20.13 19.79 19.90 20.44 19.93 20.48 20.00 20.55 20.17 19.36
+    20.45
+    """
+  under_a_step("25.00", moistures)
+}
+
+// The deep probe is as noisy, and gains 6 points. The quiet one above it gains 1.5.
+pub fn flickering_and_wetted() -> Text {
+  moistures = """
+    20.01 20.16 19.84 20.12 20.32 20.14 20.54 19.70 20.02 19.76 19.73 19.94 20.08 20.14 20.17 20.77
+    20.30 19.45 20.07 19.79 19.82 20.45 19.92 19.33 20.11 19.90 19.60 19.68 19.78 19.99 19.85 20.02
+    20.63 19.72 19.72 19.91 20.38 19.76 20.49 19.55 19.64 19.98 19.70 19.79 20.16 20.25 20.04 19.91
+    20.46 20.14 19.92 20.42 19.69 20.06 20.23 20.00 19.80 20.12 19.81 19.79 19.65 20.45 19.81 20.40
+    20.13 19.91 20.23 20.09 20.05 19.53 20.02 20.31 20.17 20.34 20.51 20.14 20.68 19.48 19.92 19.13
+    20.28 20.03 20.58 19.87 19.30 20.44 19.54 19.56 19.94 20.22 19.82 20.06 19.35 20.60 19.98 20.04
+    20.20 20.06 20.07 19.68 19.96 20.15 20.36 19.96 20.03 20.12 20.20 20.07 19.91 19.82 20.39 20.10
+    20.01 21.20 20.30 20.29 20.05 19.65 20.39 19.97 20.02 20.35 20.35 20.08 20.01 20.72 20.20 19.65
+    20.26 20.05 20.01 20.23 20.08 20.69 20.07 20.09 20.40 19.81 20.35 19.98 20.41 19.71 20.14 19.45
+    19.85 20.01 20.17 20.68 20.63 19.54 19.74 20.43 20.15 19.53 20.17 19.61 19.70 19.57 19.91 20.77
+    20.13 19.96 20.87 19.84 19.95 19.91 20.14 19.89 20.50 19.90 20.19 20.08 19.70 19.66 19.98 19.21
+    20.01 20.03 20.05 19.97 20.12 19.88 20.22 19.44 26.31 25.70 26.17 25.84 25.85 25.73 26.46 25.63
+    25.59 26.07 26.09 26.01 25.67 25.78 26.31 25.65 26.21 26.25 26.05 25.58 26.66 26.04 26.07 25.87
+    25.68 25.91 26.07 25.71 26.04 26.40 26.15 25.97 26.36 26.32 26.31 25.73 25.38 26.27 26.02 25.87
+    26.17 25.85 25.79 26.62 25.46 26.29 26.35 26.61 26.09 26.18 25.69 26.01 25.28 25.81 25.99 25.96
+    25.84 26.40 25.46 26.05 25.86 26.01 26.02 26.67 25.63 26.46 26.48 25.96 25.79 25.58 25.71 26.70
+    25.26 26.16 25.76 26.65 26.11 25.54 25.82 26.07 26.04 25.68 25.90 25.84 26.17 26.10 26.08 25.80
+    26.27 25.81 25.72 25.85 25.89 25.89 25.34 26.46 26.21 26.45 25.87 26.26 26.07 26.01 26.62 25.80
+    26.20 25.41 26.19 25.94 25.65 25.80 25.27 25.64 26.06 25.10 26.37 26.33 25.74 25.49 25.52 25.56
+    25.74 26.75 25.61 26.26 26.43 25.68 25.91 26.23 25.78 26.43 26.74 25.98 25.72 26.20 26.12 25.74
+    25.95 26.03 26.17 26.39 25.83 25.55 25.44 26.64 25.86 25.86 26.85 26.38 26.77 25.94 25.76 25.82
+    26.22 26.14 26.14 26.78 26.47 25.63 26.15 26.20 25.75 26.80 26.32 26.52 25.82 25.61 26.26 25.93
+    25.80 25.97 26.07 26.05 25.93 26.16 27.00 26.40 25.82 26.70 25.83 25.47 25.52 25.30 26.40 25.62
+    25.51 25.81 25.93 25.57 25.80 26.00 26.22 25.67 26.19 26.09 26.19 25.81 25.60 26.33 26.20 25.77
+    25.73 26.24 26.69 26.12 26.87 26.10 26.12 26.16 26.37 25.48 26.05 26.43 25.46 26.08 26.26 26.59
+    26.54 25.99 26.71 25.62 25.51 26.46 26.23 25.60 26.37 26.30 26.25 25.85 25.56 25.41 25.92 25.94
+    25.82 25.80 26.32 25.61 25.74 26.69 25.78 25.78 26.37 25.37 26.56 25.56 25.71 25.55 25.67 25.74
+    26.32 25.97 26.47 26.27 25.57 26.01 25.79 25.85 26.04 26.13 26.15 25.26 25.94 25.84 26.64 25.91
+    25.99 26.00 26.27 25.60 25.95 25.95 25.99 25.91 25.81 26.03 25.54 26.56 25.99 25.37 25.90 26.33
+    25.93 25.94 25.20 26.49 26.02 25.31 25.84 26.50 26.13 25.48 25.80 26.08 26.71 26.08 26.25 25.89
+    26.01
+    """
+  under_a_step("21.50", moistures)
 }
