@@ -196,3 +196,38 @@ test "noise of a fifth of --min-rise makes a rise in at most 1 in 100 records" {
 
   expect counts.count(count => count > 0) * 100 <= trials
 }
+
+fn still_for(days: Size) -> Soil {
+  Soil { uptakes: days_of(days, 0.0), drainage: days_of(days, 0.0) }
+}
+
+// `probe` makes a record from a seed.
+fn count_with_rises(probe: fn(Int) -> Probe) -> Int {
+  counts = List.filled_by(trials, seed => Survey([probe(seed)], [], 40, 1).unexplained.size)
+  counts.count(count => count > 0)
+}
+
+test "steady noise of up to 1 point makes a rise in at most 1 in 100 records" {
+  set_time_limit(120s)
+  logger = Logger { minutes: each(10, 30, 60, 90), noise: each(0.22, 0.29, 0.5, 1.0) }
+  expect count_with_rises(seed => record(still_for(21), logger, seed)) * 100 <= trials
+}
+
+test "nor does it make more when the logger rounds, even to whole points" {
+  set_time_limit(120s)
+  logger = Logger { minutes: each(15, 60), noise: each(0.3, 0.6), step: each(0.1, 0.5, 1.0) }
+  expect count_with_rises(seed => record(still_for(21), logger, seed)) * 100 <= trials
+}
+
+test "nor when a probe is noisy for just one week, whichever that is" {
+  set_time_limit(120s)
+  first = 24 * each(0, 3, 10, 14)
+  count = count_with_rises(seed => {
+    var probe = record(still_for(21), Logger { minutes: 60, noise: 0.02 }, seed)
+    noisy = record(still_for(21), Logger { minutes: 60, noise: 0.6 }, seed)
+    for index in first..first + 24 * 7 { probe.readings[index] = noisy.readings[index] }
+    probe
+  })
+
+  expect count * 100 <= trials
+}
