@@ -1,7 +1,7 @@
 # Notes
 
 ## Open questions about the spec
-1. Should a rise have to stand clear of the probe's noise, as a level does? Today it only has to reach `--min-rise`. With noise of more than a fifth of that, false rises hide real levels, and one below the roots can be called lost water. The program gives no warning, and README.md says to raise `--min-rise`. At a noise of 0.5, 40 of 40 trial records showed a false loss.
+1. Should the least rise be more than five times the noise for two kinds of logger? At five times, they miss the aim of a false rise in at most 1 three-week record in 100. One that reads every 2 hours has up to 6 in 100, because its readings are all trusted. One that rounds to half or whole points can have over 90, if its noise is about a third of that step. Today both get five times, and README.md says what `--min-rise` to give them.
 2. Should the thirsty level go by the usual pace of uptake, and not the best? Today it's where uptake last reached 80% of the best two days. After two days at 1.4 and eight at 1.0, soil that really slowed at 23.2% is called thirsty at 31.2%. Going by the usual pace would move other levels too, and telling heat from thirst properly takes weather data.
 3. Should a watering's size count when several could explain a rise? Today the latest wins. So 0.2 mm of rain, logged 10 minutes into a 42 mm watering, takes all of its rises and its loss.
 4. Should a watering be flagged when its loss couldn't have been seen? Today the headline says "0 seen to sink below the roots" if the deep probe has any reading at all, even if it died days before. A gain across a gap of over a day isn't a rise either, so it's neither credited nor marked.
@@ -17,6 +17,7 @@
 5. A level that stands well clear of the noise is still drawn.
 6. The thirsty level is always below the full level.
 7. The traces are stacked in depth order, however the file's columns are arranged.
+8. Steady noise of up to 1 point makes a rise in at most 1 in 100 three-week records, but for the loggers in question 1. A sudden, lasting gain of twice a probe's least rise is still found.
 
 ## Other rules
 Files
@@ -25,6 +26,11 @@ Files
 - A moisture outside 0 to 100 is refused, and so is a readings column that isn't a depth. Extra columns in the log are ignored, and so is an entry of 0 mm.
 - More than 90 minutes between readings is a gap, and the trace breaks there.
 - A glitch of about 20 minutes (one to four readings, going by the interval at that time) is removed before anything is measured or drawn. That also trims the tip of a sharp peak. Between gaps, it takes a majority of good readings to remove one.
+
+A probe's least rise
+- It comes from the raw readings of the whole record, also in a close-up. A week is any seven days in a row, and runs on if it has fewer than 48 readings.
+- A jump of more than about five times the flicker around it is water or a glitch, and isn't noise. A one-reading blip of up to 1 point that comes back to the same value is always noise, since that's how a logger that rounds flickers.
+- Apart from such blips, a probe only flickers where it turns up or down at least 5 times in 24 readings.
 
 Credit
 - A probe at exactly the root depth isn't below the roots.
@@ -38,7 +44,7 @@ Credit
 
 Levels
 - Night is 22:00 to 05:00. It's measured if at least 3 hours of it were recorded, with no gap and no logged water.
-- A probe's noise is measured from its raw readings within a day of each night, leaving out glitches. It's never taken as less than the logger's rounding.
+- For levels, a probe's noise is measured from its raw readings within a day of each night, leaving out glitches. It's never taken as less than the logger's rounding.
 - A drying spell's days count from whichever of its first three nights falls fastest, if that's by more than two standard errors. Drainage may still be speeding up until then. If it's also two standard errors faster than the first, it's taken as the first night.
 - Drainage shows only if the first night after a rise, or of the record, falls by 0.35 points, by more than its own unevenness, and by four standard errors more than the nights once it has stopped. It has stopped on the first night that falls by at most 0.15, with no night missing before it. So soil that always finishes draining before dark reveals no full level.
 - A stop counts only if noise couldn't be hiding a fall of 0.35, going by that night alone or by its mean with the spell's later nights. It's only a pause, and the spell reveals no full level, if one of the next three nights falls by four standard errors more than 0.15.

@@ -1,4 +1,5 @@
 import ./field
+import ./flicker
 import ./helpers { hour, probe_through, watering_at, with_gap }
 import ./probes { Depth, Probe }
 import ./rises
@@ -175,7 +176,7 @@ test "on any record, each rise is drawn once, as an arrival or as unexplained" (
   stack = [probe_along(legs, 30, leg => leg.upper), probe_along(legs, 90, leg => leg.lower)]
   picture = chart_of(stack, log_along(legs))
   expect shapes(picture, "watering arrival").size + shapes(picture, "unexplained flag").size
-    == stack.sum(probe => rises.find(probe.without_spikes(), 1).size)
+    == stack.sum(probe => rises.find(probe.without_spikes(), flicker.least_rise(probe, 1)).size)
   expect not picture.contains("NaN")
 }
 
@@ -228,4 +229,14 @@ test "a close-up of a watering's last step has no bar for it, and only that link
   picture = close_up(Survey(stack, [watering_at(5)], field.roots, 1), 2, 3)
   expect shapes(picture, "watering bar").is_empty()
   expect shapes(picture, each("watering link", "watering arrival", "lost flag")).size == 1
+}
+
+test "a noisy probe's lane says so, in a close-up too, and no other lane does" {
+  var stack = field.record(0)
+  stack[2] = field.record(0, noise: 0.33)[2]
+  picture = close_up(Survey(stack, field.log(), field.roots, 1), 0, each(1, 40))
+  [note] = shapes(picture, "aside end") else panic("there's one note")
+  expect note.contains(">noisy, so rises under 2.0 points are ignored<")
+  (y, traces) = (number(attribute(note, "y")), shapes(picture, "trace"))
+  expect heights(traces[1]).all(above => above < y) and heights(traces[2]).all(below => y < below)
 }

@@ -21,7 +21,14 @@ pub fn draw(layer: Layer, lane: Lane, period: Period, roots: Depth) -> Html {
       Html.join([moisture_axis(lane), curve(readings, lane, period)])
     },
     both_levels(layer.levels, lane, period, roots),
+    noise_note(layer, lane),
   ])
+}
+
+// It goes in the padding above the trace.
+fn noise_note(layer: Layer, lane: Lane) -> Html {
+  warning = summary.noise_warning(layer) else return ""
+  svg.text("aside end", Point(right - 6.0, lane.top + 14.0), warning)
 }
 
 // Shades the range between the levels, and any time that was spent below it.

@@ -17,7 +17,7 @@ data Options {
   readings: cli.File,  // a CSV file with a time column, and a column for each depth in cm
   log: cli.File?,  // a CSV file of waterings and rain, with the columns start, end, kind and mm
   roots: probes.Depth,  // how deep the roots go, in cm
-  min_rise: rises.Threshold = 1,  // the least gain that counts as a rise, in percentage points
+  min_rise: rises.MinRise = 1,  // the least gain that counts as a rise, in percentage points
   from: time.Date?,  // the first day to show, such as 2026-07-01
   to: time.Date?,  // the last day to show
   summary: Bool,  // write the findings in words, in place of the chart

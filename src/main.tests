@@ -114,13 +114,21 @@ fn expect_levels(file: Str, levels: Str) {
     == CommandResult { stdout: "{headline} 0 unexplained rises.\n\n50 cm: {levels}\n" }
 }
 
+const noisy = "; noisy, so rises under 1.5 points are ignored"
+
 test "probe noise isn't read as a thirsty level" with scenarios {
-  file = each(samples.steady_hourly(), samples.steady_faint(), samples.steady_fast())
-  with_tool(() => expect_levels(file, "full not revealed, thirsty not revealed"))
+  (file, warning) = each(
+    (samples.steady_hourly(), ""),
+    (samples.steady_faint(), ""),
+    (samples.steady_fast(), noisy),
+  )
+  with_tool(() => expect_levels(file, "full not revealed, thirsty not revealed{warning}"))
 }
 
 test "probe noise isn't read as a full level" with scenarios {
-  with_tool(() => expect_levels(samples.steady_short(), "full not revealed, thirsty not revealed"))
+  with_tool(() => {
+    expect_levels(samples.steady_short(), "full not revealed, thirsty not revealed{noisy}")
+  })
 }
 
 test "levels that stand clear of the noise are found" with scenarios {

@@ -1,8 +1,9 @@
 // Finds the times when water arrived at a probe.
 import ./probes { Depth, Points, Probe, Reading }
 
-// The least gain that counts as a rise.
-pub type Threshold = Points where 0 < it <= 100
+// The least gain that counts as a rise. A noisy probe's is above the `MinRise` that the user chose.
+pub type Threshold = Points where 0 < it
+pub type MinRise = Points where 0 < it <= 100
 
 // A gain that takes longer than this to reach the threshold is drift.
 const slowest_rise = 24h

@@ -36,7 +36,13 @@ fn layer_line(layer: Layer, roots: Depth) -> Text {
     level_text("thirsty", layer.levels.thirsty)
   }
 
-  "{layer.probe.depth} cm: {level_text("full", layer.levels.full)}, {thirsty}"
+  warning = noise_warning(layer).map(words => "; {words}") else ""
+  "{layer.probe.depth} cm: {level_text("full", layer.levels.full)}, {thirsty}{warning}"
+}
+
+pub fn noise_warning(layer: Layer) -> Text? {
+  if not layer.is_noisy { return none }
+  "noisy, so rises under {tenths(layer.least_rise)} points are ignored"
 }
 
 pub fn level_text(name: Str, level: Level?) -> Text {

@@ -1,31 +1,33 @@
 // Everything that the record shows, ready to be drawn or listed.
 part proofs/survey
 
+import ./flicker
 import ./fronts { Front }
 import ./levels { Levels }
 import ./noise { Noise }
 import ./periods { Period }
 import ./probes { Depth, Probe, Reading }
-import ./rises { Rise, Threshold }
+import ./rises { MinRise, Rise, Threshold }
 import ./spells { Spell }
 import ./waterings { Watering }
 
-pub data Layer { probe: Probe, levels: Levels }
+// A probe is noisy if its least rise had to be set above the user's.
+pub data Layer { probe: Probe, levels: Levels, least_rise: Threshold, is_noisy: Bool }
 
 pub data Survey { roots: Depth, layers: List<Layer>, fronts: List<Front>, unexplained: List<Rise> }
 
 // Each of its levels was read from a drying spell in its own trace.
-spec fn Layer.reveals_its_levels(self, log: [Watering], threshold: Threshold) -> Bool {
+spec fn Layer.reveals_its_levels(self, log: [Watering]) -> Bool {
   (if @levels.full is some(level) {
     any spell: Spell {
       levels.drains_to(spell.nights, level.moisture)
-        and is_drying_spell(spell, @probe, log, threshold)
+        and is_drying_spell(spell, @probe, log, @least_rise)
     }
   })
     and if @levels.thirsty is some(level) {
       any spell: Spell {
         levels.slows_at(spell.days, level.moisture)
-          and is_drying_spell(spell, @probe, log, threshold)
+          and is_drying_spell(spell, @probe, log, @least_rise)
       }
     }
 }
@@ -66,17 +68,21 @@ spec fn Survey.mentions(self, rise: Rise) -> Int {
   fronts.credits(@fronts, rise) + fronts.copies(@unexplained, rise)
 }
 
-pub fn Survey.new(
-  recorded: [Probe],
-  log: [Watering],
-  roots: Depth,
-  threshold: Threshold,
-) -> Survey {
+pub fn Survey.new(recorded: [Probe], log: [Watering], roots: Depth, min_rise: MinRise) -> Survey {
   proved require probes.is_stack(recorded)
 
   // Each probe has a layer, in the same order, and its trace is made of its own readings.
   claim result.roots == roots and result.layers.size == recorded.size
   claim every index, layer in result.layers { layer.probe.is_smoothed_from(recorded[index]) }
+
+  // Each probe's least rise comes from its own readings. It's the user's, unless it's marked noisy.
+  claim every index, layer in result.layers {
+    layer.least_rise == flicker.least_rise(recorded[index], min_rise)
+  }
+
+  claim every layer in result.layers {
+    layer.least_rise >= min_rise and layer.is_noisy == (layer.least_rise != min_rise)
+  }
 
   // No rise is credited twice, or both credited and marked.
   claim every rise: Rise { result.mentions(rise) <= 1 }
@@ -84,14 +90,14 @@ pub fn Survey.new(
   // No rise is made up, and every gain in a trace is part of one that's credited or marked.
   claim every rise: Rise {
     if result.mentions(rise) > 0 {
-      any probe in recorded { rise.was_recorded_by(probe, threshold) }
+      any index, layer in result.layers { rise.was_recorded_by(recorded[index], layer.least_rise) }
     }
   }
 
   claim every layer in result.layers {
     every low in layer.probe.readings {
       every high in layer.probe.readings {
-        if rises.is_gain(low, high, threshold) {
+        if rises.is_gain(low, high, layer.least_rise) {
           any rise: Rise {
             result.mentions(rise) > 0
               and rise.depth == layer.probe.depth
@@ -115,17 +121,17 @@ pub fn Survey.new(
   // Water is lost only if a probe below the roots recorded a gain.
   claim every front in result.fronts {
     if front.loss(roots) is some(rise) {
-      any probe in recorded {
-        probe.depth > roots and rise.was_recorded_by(probe, threshold)
+      any index, layer in result.layers {
+        recorded[index].depth > roots and rise.was_recorded_by(recorded[index], layer.least_rise)
       }
     }
   }
 
   // There's no level that the readings don't reveal, and no thirst below the roots.
-  claim every layer in result.layers { layer.reveals_its_levels(log, threshold) }
+  claim every layer in result.layers { layer.reveals_its_levels(log) }
   claim every layer in result.layers { layer.has_plausible_thirst(roots) }
   claim every layer in result.layers { layer.keeps_to_its_trace() } by {
-    revealed_levels_keep_to_the_trace(layer, log, threshold)
+    revealed_levels_keep_to_the_trace(layer, log)
   }
 
   stack = recorded.map(probe => probe.without_spikes())
@@ -134,19 +140,21 @@ pub fn Survey.new(
     invariant fronts.are_in_order(all_rises) and fronts.are_at_probes(all_rises, stack[..index])
     invariant layers.size == index and every at, layer in layers { layer.probe == stack[at] }
     invariant every rise in all_rises {
-      any source in recorded { rise.was_recorded_by(source, threshold) }
+      any at, layer in layers { rise.was_recorded_by(recorded[at], layer.least_rise) }
     }
 
-    invariant every layer in layers { rises.miss_no_gain(all_rises, layer.probe, threshold) }
+    invariant every layer in layers { rises.miss_no_gain(all_rises, layer.probe, layer.least_rise) }
 
-    found = rises.find(probe, threshold)
+    least_rise = flicker.least_rise(recorded[index], min_rise)
+    found = rises.find(probe, least_rise)
     has_roots = not probes.is_below_roots(probe.depth, roots)
     drying = spells.between(found, probe, Noise(recorded[index]), log)
-    prove every spell in drying { is_drying_spell(spell, probe, log, threshold) } by {
-      no_rise_means_no_gain(spell, found, probe, log, threshold)
+    prove every spell in drying { is_drying_spell(spell, probe, log, least_rise) } by {
+      no_rise_means_no_gain(spell, found, probe, log, least_rise)
     }
 
-    layers.push(Layer { probe, levels: levels.estimate(drying, has_roots) })
+    is_noisy = least_rise > min_rise
+    layers.push(Layer { probe, levels: levels.estimate(drying, has_roots), least_rise, is_noisy })
     prove probe.is_smoothed_from(recorded[index])
     all_rises.extend(found)
   }
@@ -186,6 +194,8 @@ pub fn Survey.narrow_to(edit self, period: Period) {
   claim @roots == old @roots and @layers.size == (old @layers).size
   claim every index, whole in old @layers {
     @layers[index].levels == whole.levels
+      and @layers[index].least_rise == whole.least_rise
+      and @layers[index].is_noisy == whole.is_noisy
       and @layers[index].probe.depth == whole.probe.depth
       and @layers[index].probe.readings
         == whole.probe.readings.filter(reading => period.from <= reading.at < period.until)

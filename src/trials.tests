@@ -202,8 +202,11 @@ fn still_for(days: Size) -> Soil {
 }
 
 // `probe` makes a record from a seed.
-fn count_with_rises(probe: fn(Int) -> Probe) -> Int {
-  counts = List.filled_by(trials, seed => Survey([probe(seed)], [], 40, 1).unexplained.size)
+fn count_with_rises(probe: fn(Int) -> Probe, min_rise: F64 = 1.0) -> Int {
+  counts = List.filled_by(
+    trials,
+    seed => Survey([probe(seed)], [], 40, percent(min_rise)).unexplained.size,
+  )
   counts.count(count => count > 0)
 }
 
@@ -213,9 +216,10 @@ test "steady noise of up to 1 point makes a rise in at most 1 in 100 records" {
   expect count_with_rises(seed => record(still_for(21), logger, seed)) * 100 <= trials
 }
 
-test "nor does it make more when the logger rounds, even to whole points" {
+test "nor does it make more when the logger rounds" {
   set_time_limit(120s)
-  logger = Logger { minutes: each(15, 60), noise: each(0.3, 0.6), step: each(0.1, 0.5, 1.0) }
+  (noise, step) = each((0.2, 0.25), (0.3, 0.1), (0.3, 0.5), (0.6, 0.1), (0.6, 0.5), (0.6, 1.0))
+  logger = Logger { minutes: each(15, 60), noise, step }
   expect count_with_rises(seed => record(still_for(21), logger, seed)) * 100 <= trials
 }
 
@@ -230,4 +234,42 @@ test "nor when a probe is noisy for just one week, whichever that is" {
   })
 
   expect count * 100 <= trials
+}
+
+// Such a probe flips a step down and later a step up, which can be over five times its noise.
+test "a logger whose rounding dwarfs its noise needs a --min-rise of over two steps" {
+  set_time_limit(120s)
+  (noise, step) = each((0.15, 0.5), (0.3, 1.0))
+  logger = Logger { minutes: each(15, 60), noise, step }
+  expect count_with_rises(seed => record(still_for(21), logger, seed)) * 100 > trials
+  expect count_with_rises(seed => record(still_for(21), logger, seed), 2.1 * step) * 100 <= trials
+}
+
+// Each of its readings has a gap on both sides, so none is smoothed.
+test "a logger that reads every 2 hours needs a --min-rise of seven times its noise" {
+  logger = Logger { minutes: 120, noise: each(0.2, 0.5, 1.0) }
+  expect 1 < count_with_rises(seed => record(still_for(21), logger, seed)) * 100 / trials <= 6
+  expect count_with_rises(seed => record(still_for(21), logger, seed), 7.0 * logger.noise) == 0
+}
+
+test "a sudden, lasting gain of twice a probe's least rise is always found, when it came" {
+  set_time_limit(120s)
+  logger = Logger { minutes: each(15, 60, 120), noise: each(0.1, 0.25, 0.5, 1.0) }
+  for seed in 0..50 {
+    var probe = record(still_for(21), logger, seed)
+    least_rise = Survey([probe], [], 40, 1).layers[0].least_rise
+    first = probe.readings.size * (seed + 1) / 52
+    for edit reading in probe.readings[first..] { reading.moisture += least_rise * 2 }
+    (before, after) = (probe.readings[first - 1].at, probe.readings[first].at)
+    found = Survey([probe], [], 40, 1).unexplained
+    expect found.any(rise => rise.before <= after and before <= rise.peak)
+  }
+}
+
+// With no false rises to cut them short, such a probe has long drying spells.
+test "noise of up to 1 point gives fewer than 1 in 100 records of steady uptake a level" {
+  set_time_limit(120s)
+  soil = Soil { uptakes: days_of(21, each(0.0, 0.4, 1.2)), drainage: days_of(21, 0.0) }
+  logger = Logger { minutes: each(15, 60), noise: each(0.3, 0.5, 1.0) }
+  expect count_levels(survey_many(soil, logger)) * 100 < trials
 }

@@ -18,12 +18,14 @@ proof fn no_rise_means_no_gain(
   claim is_drying_spell(spell, probe, log, threshold)
 }
 
-proof fn revealed_levels_keep_to_the_trace(layer: Layer, log: [Watering], threshold: Threshold) {
-  require layer.reveals_its_levels(log, threshold)
+proof fn revealed_levels_keep_to_the_trace(layer: Layer, log: [Watering]) {
+  require layer.reveals_its_levels(log)
   claim layer.keeps_to_its_trace()
 
   prove every spell: Spell {
-    if is_drying_spell(spell, layer.probe, log, threshold) { spell.keeps_to(layer.probe.readings) }
+    if is_drying_spell(spell, layer.probe, log, layer.least_rise) {
+      spell.keeps_to(layer.probe.readings)
+    }
   } by {
     prove every end in 0..=layer.probe.readings.size {
       every first in 0..=end {
