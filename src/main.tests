@@ -1,7 +1,7 @@
 // These tests run the real main on a simulated machine.
 import server/scenarios { CommandResult, check_all_or_nothing, read_file, run_command, write_file }
 import ./helpers { hour }
-import ./samples
+import ./samples { stepped }
 
 const readings = """
   time,90cm,20cm
@@ -211,6 +211,50 @@ test "a noisy probe still shows a real loss, and a quiet one keeps --min-rise" w
       100 cm: full not revealed, below the roots; noisy, so rises under 2.0 points are ignored
 
       2026-06-02 06:00 watering of 20 mm: 30 cm +3 h, 100 cm +16 h; water lost below the roots
+
+      """
+  })
+}
+
+test "drizzle during a watering doesn't take its rises or its loss" with scenarios {
+  file = samples.hourly("30cm,100cm", 120, at => "{stepped(at, [33])},{stepped(at, [46])}")
+  with_tool(() => {
+    expect output_of(file, one_watering + "2026-06-02 06:50,2026-06-02 07:00,rain,0.2\n") == """
+      1 watering and 1 rain logged. 1 seen to sink below the roots. 0 unexplained rises.
+
+      30 cm: full not revealed, thirsty not revealed
+      100 cm: full not revealed, below the roots
+
+      2026-06-02 06:00 watering of 20 mm: 30 cm +3 h, 100 cm +16 h; water lost below the roots
+      2026-06-02 06:50 rain of 0.2 mm: no rise credited
+
+      """
+  })
+}
+
+test "a tenth is passed over, but not a little more, nor an entry with no amount" with scenarios {
+  file = samples.hourly("30cm", 144, at => "{stepped(at, [33, 81, 129])}")
+  entries = """
+    start,end,kind,mm
+    2026-06-02 06:00,2026-06-02 10:00,watering,20
+    2026-06-02 07:00,2026-06-02 08:00,rain,2
+    2026-06-04 06:00,2026-06-04 10:00,watering,20
+    2026-06-04 07:00,2026-06-04 08:00,rain,2.1
+    2026-06-06 06:00,2026-06-06 10:00,watering,20
+    2026-06-06 07:00,2026-06-06 08:00,rain,
+    """
+  with_tool(() => {
+    expect output_of(file, entries) == """
+      3 waterings and 3 rains logged. No readings below the roots, so losses can't be seen. 0 unexplained rises.
+
+      30 cm: full not revealed, thirsty not revealed
+
+      2026-06-02 06:00 watering of 20 mm: 30 cm +3 h
+      2026-06-02 07:00 rain of 2 mm: no rise credited
+      2026-06-04 06:00 watering of 20 mm: no rise credited
+      2026-06-04 07:00 rain of 2.1 mm: 30 cm +2 h
+      2026-06-06 06:00 watering of 20 mm: no rise credited
+      2026-06-06 07:00 rain: 30 cm +2 h
 
       """
   })

@@ -296,3 +296,13 @@ pub fn flickering_and_wetted() -> Text {
     """
   under_a_step("21.50", moistures)
 }
+
+// `cells` is given the hours since the start of 1 June.
+pub fn hourly(headings: Str, last_hour: Int, cells: fn(Int) -> Text) -> Text {
+  var text = "time,{headings}\n"
+  for hour in 0..=last_hour { text.add("{time_text(june("00:00") + 1h * hour)},{cells(hour)}\n") }
+  text
+}
+
+// A clean probe that starts at 20%, and gains 5 points at each of these hours.
+pub fn stepped(hour: Int, steps: [Int]) -> Int { 20 + 5 * steps.count(step => step <= hour) }
