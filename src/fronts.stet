@@ -49,6 +49,13 @@ pub fn follow(log: [Watering], rises: [Rise], stack: [Probe]) -> Tracing {
     every rise in result.unexplained { not front.is_due(rise, stack) }
   }
 
+  // Nor is it credited to a watering if one with ten times its amount was due there.
+  claim every front in result.fronts {
+    every rise in front.rises {
+      not is_due_to_more(result.fronts, front.watering, rise, stack)
+    }
+  }
+
   var fronts = log.map(watering => Front { watering, rises: [] }), unexplained = List<Rise>()
   for done, rise in rises {
     invariant every front in fronts { are_in_order(front.rises) }
@@ -127,6 +134,17 @@ pub spec fn Front.is_due(self, rise: Rise, stack: [Probe]) -> Bool {
   @watering.start <= rise.arrival.at + 1h
     and (is_first_step or is_next_step)
     and every credited in @rises { credited.depth != rise.depth }
+}
+
+pub spec fn is_due_to_more(
+  fronts: [Front],
+  watering: Watering,
+  rise: Rise,
+  stack: [Probe],
+) -> Bool {
+  any rival in fronts {
+    rival.watering.has_ten_times(watering) and rival.is_due(rise, stack)
+  }
 }
 
 spec fn has_probe_between(stack: [Probe], upper: Int, lower: Int) -> Bool {

@@ -128,3 +128,56 @@ test "probes that have died for good don't break the chain" {
   stack = working_probes().map(probe => with_gap(probe, 3, 101))
   expect credited([watering_at(0)], [rise_at(10, 1), rise_at(90, 20)], stack) == "[[10, 90]] []"
 }
+
+type Hour = Int where 0 <= it <= 30
+type Power = Int where 0 <= it <= 7
+
+// Its amount is 3 to this power, in hundredths of a millimeter.
+data Entry { start: Hour, power: Power? }
+type Entries = List<Entry> where it.size <= 8
+
+fn Entry.hundredths(self) -> Int? { @power.map(power => (3).pow(power)) }
+
+// Each rise is judged from how the fronts stood when it came to be credited.
+test "a rise goes to the likeliest entry that none with ten times its amount rivals" (
+  entries: Entries,
+  arrivals: [Hour; 4],
+) {
+  stack = working_probes()
+  log = entries.map(entry => {
+    Watering { ..watering_at(entry.start), amount: entry.hundredths().map(n => F64(n) / 100.0) }
+  })
+
+  found = List.filled_by(4, index => rise_at(stack[index].depth, arrivals[index]))
+  for done, rise in found {
+    (before, after) = (follow(log, found[..done], stack), follow(log, found[..done + 1], stack))
+    able = List.filled_by(log.size, i => i).filter(i => before.fronts[i].could_explain(rise, stack))
+    left = able.filter(i => {
+      not able.any(j => {
+        entries[i].hundredths() is some(less)
+          and entries[j].hundredths() is some(more)
+          and more >= 10 * less
+      })
+    })
+
+    expect after.fronts.find_where(front => front.rises.has(rise))
+      == left.max_by(i => before.fronts[i].rank(rise))
+  }
+}
+
+test "a tenth is exactly a tenth, however the amounts round in binary" {
+  (places, extra) = (each(10.0, 100.0, 1000.0), each(0, 1))
+  for count in 1..=500 {
+    log = [
+      Watering { ..watering_at(3), amount: F64(10 * count - extra) / places },
+      Watering { ..watering_at(4), amount: F64(count) / places },
+    ]
+    expect credited(log, [rise_at(10, 5)], [])
+      == if extra == 0 { "[[10], []] []" } else { "[[], [10]] []" }
+  }
+}
+
+test "a heavy watering that couldn't explain a rise doesn't keep a light one from it" {
+  log = [Watering { ..watering_at(0), amount: 40.0 }, Watering { ..watering_at(30), amount: 2.0 }]
+  expect credited(log, [rise_at(10, 1), rise_at(10, 31)]) == "[[10], [10]] []"
+}

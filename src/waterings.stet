@@ -8,6 +8,10 @@ pub type Millimeters = F64 where 0 <= it < F64.infinity()
 pub data Watering { kind: Kind, start: Moment, end: Moment, amount: Millimeters? = none }
   where start <= end
 
+pub spec fn Watering.has_ten_times(self, other: Watering) -> Bool {
+  @amount is some(more) and other.amount is some(less) and more > less and more >= 10.0 * less
+}
+
 // Returns the log's entries in order of their starts.
 pub fn parse(text: Str) -> List<Watering> {
   var file = Sheet(text), log = List<Watering>()
