@@ -2,7 +2,7 @@
 // explains.
 import ./probes { Depth, Probe }
 import ./rises { Rise }
-import ./waterings { Watering }
+import ./waterings { Millimeters, Watering }
 
 // Logs are kept by hand, and a slow arrival is hard to time, so an effect may seem this early.
 const slack = 1h
@@ -161,14 +161,37 @@ fn likeliest_cause(fronts: [Front], rise: Rise, stack: [Probe]) -> Size? {
     }
   }
 
-  var best: Size? = none
-  for index, front in fronts {
-    if not front.could_explain(rise, stack) { continue }
-    if best is some(rival) and fronts[rival].rank(rise) >= front.rank(rise) { continue }
-    best = index
+  // No entry that could explain the rise has ten times the amount of the one that's chosen.
+  claim if result is some(index) {
+    every rival in fronts {
+      if rival.watering.has_ten_times(fronts[index].watering) {
+        not rival.could_explain(rise, stack)
+      }
+    }
   }
 
-  best
+  var candidates = List<Size>(), largest: Millimeters = 0.0
+  for index, front in fronts {
+    invariant every at in candidates { at < index and fronts[at].is_in_time_for(rise) }
+    invariant every at in 0..index {
+      if fronts[at].could_explain(rise, stack) {
+        candidates.size > 0 and (fronts[at].watering.amount else 0.0) <= largest
+      }
+    }
+
+    invariant if candidates.size == 0 {
+      largest == 0.0
+    } else {
+      any at in candidates { (fronts[at].watering.amount else 0.0) >= largest }
+    }
+
+    if not front.could_explain(rise, stack) { continue }
+    candidates.push(index)
+    if front.watering.amount is some(amount) and amount > largest { largest = amount }
+  }
+
+  candidates.retain(index => not fronts[index].watering.is_dwarfed_by(largest))
+  candidates.max_by(index => fronts[index].rank(rise))
 }
 
 // The front that was seen nearest above ranks highest. Next comes one that needs no slack, and then

@@ -300,7 +300,10 @@ pub fn flickering_and_wetted() -> Text {
 // `cells` is given the hours since the start of 1 June.
 pub fn hourly(headings: Str, last_hour: Int, cells: fn(Int) -> Text) -> Text {
   var text = "time,{headings}\n"
-  for hour in 0..=last_hour { text.add("{time_text(june("00:00") + 1h * hour)},{cells(hour)}\n") }
+  for hour in 0..=last_hour {
+    text.add("{time_text(june("00:00") + 1h * hour)},{cells(hour)}\n")
+  }
+
   text
 }
 

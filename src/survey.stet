@@ -118,6 +118,12 @@ pub fn Survey.new(recorded: [Probe], log: [Watering], roots: Depth, min_rise: Mi
     every rise in result.unexplained { not front.is_due(rise, recorded) }
   }
 
+  claim every front in result.fronts {
+    every rise in front.rises {
+      not fronts.is_due_to_more(result.fronts, front.watering, rise, recorded)
+    }
+  }
+
   // Water is lost only if a probe below the roots recorded a gain.
   claim every front in result.fronts {
     if front.loss(roots) is some(rise) {

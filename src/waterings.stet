@@ -12,6 +12,14 @@ pub spec fn Watering.has_ten_times(self, other: Watering) -> Bool {
   @amount is some(more) and other.amount is some(less) and more > less and more >= 10.0 * less
 }
 
+// Returns true for a tenth of the amount or less. An entry with no amount is compared with none.
+pub fn Watering.is_dwarfed_by(self, amount: Millimeters) -> Bool {
+  own = @amount else return false
+
+  // In binary, ten times 0.14 is a hair over 1.4.
+  own < amount and (10.0 * own <= amount or 10.0 * own - amount <= 1.0e-15 * amount)
+}
+
 // Returns the log's entries in order of their starts.
 pub fn parse(text: Str) -> List<Watering> {
   var file = Sheet(text), log = List<Watering>()
