@@ -259,3 +259,50 @@ test "a tenth is passed over, but not a little more, nor an entry with no amount
       """
   })
 }
+
+test "a watering that a dead probe couldn't see isn't reported as safe" with scenarios {
+  file =
+    samples.hourly("30cm,100cm", 120, at => "{stepped(at, [33])},{if at < 6 { "20" } else { "" }}")
+  with_tool(() => {
+    expect output_of(file, one_watering) == """
+      1 watering and 0 rains logged. 0 seen to sink below the roots, and 1 couldn't be checked. 0 unexplained rises.
+
+      30 cm: full not revealed, thirsty not revealed
+      100 cm: full not revealed, below the roots
+
+      2026-06-02 06:00 watering of 20 mm: 30 cm +3 h; couldn't be checked for loss
+
+      """
+  })
+}
+
+// The deep probe has a gap of 6 hours after the first watering, and of 7 after the next two. The
+// record ends just 72 hours after the last.
+test "a gap of over 6 hours leaves a watering unchecked, unless it's called lost" with scenarios {
+  file = samples.hourly("30cm,100cm", 394, at => {
+    is_out = 60 < at < 66 or 156 < at < 163 or 252 < at < 259
+    "{stepped(at, [33, 129, 225, 321])},{if is_out { "" } else { "{stepped(at, [238])}" }}"
+  })
+
+  entries = """
+    start,end,kind,mm
+    2026-06-02 06:00,2026-06-02 10:00,watering,20
+    2026-06-06 06:00,2026-06-06 10:00,watering,20
+    2026-06-10 06:00,2026-06-10 10:00,watering,20
+    2026-06-14 06:00,2026-06-14 10:00,watering,20
+    """
+  with_tool(() => {
+    expect output_of(file, entries) == """
+      4 waterings and 0 rains logged. 1 seen to sink below the roots, and 1 couldn't be checked. 0 unexplained rises.
+
+      30 cm: full not revealed, thirsty not revealed
+      100 cm: full not revealed, below the roots
+
+      2026-06-02 06:00 watering of 20 mm: 30 cm +3 h
+      2026-06-06 06:00 watering of 20 mm: 30 cm +3 h; couldn't be checked for loss
+      2026-06-10 06:00 watering of 20 mm: 30 cm +3 h, 100 cm +16 h; water lost below the roots
+      2026-06-14 06:00 watering of 20 mm: 30 cm +3 h
+
+      """
+  })
+}
