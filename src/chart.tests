@@ -1,7 +1,7 @@
 import ./field
 import ./flicker
 import ./helpers { hour, probe_through, watering_at, with_gap }
-import ./probes { Depth, Probe }
+import ./probes { Depth, Probe, Reading }
 import ./rises
 import ./waterings { Watering }
 
@@ -239,4 +239,84 @@ test "a noisy probe's lane says so, in a close-up too, and no other lane does" {
   expect note.contains(">noisy, so rises under 2.0 points are ignored<")
   (y, traces) = (number(attribute(note, "y")), shapes(picture, "trace"))
   expect heights(traces[1]).all(above => above < y) and heights(traces[2]).all(below => y < below)
+}
+
+type Hour = Int where 0 <= it <= 200
+type Day = Int where 0 <= it <= 8
+type Length = Int where 1 <= it <= 12
+
+// A probe that's read every hour from `first`, for `span` hours and 40 more, but for one outage.
+data Service { first: Length, span: Hour, outage: Hour, length: Length, rises_at: Hour }
+
+fn Service.has_reading(self, at: Int) -> Bool {
+  @first <= at <= @first + @span + 40 and not (@outage < at < @outage + @length)
+}
+
+fn Service.probe(self, depth: Depth) -> Probe {
+  hours = List.filled_by(260, at => at).filter(at => @has_reading(at))
+  readings =
+    hours.map(at => Reading { at: hour(at), moisture: if at < @rises_at { 20 } else { 25 } })
+  Probe { depth, readings }
+}
+
+fn Service.watches(self, from: Int, until: Int) -> Bool {
+  is_out = @length > 6 and @outage < until and from < @outage + @length
+  (any at in 0..=from { @has_reading(at) })
+    and (any at in until..260 { @has_reading(at) })
+    and not is_out
+}
+
+type Starts = List<Hour> where it.size <= 4
+
+fn expect_honest_output(deep: [Service], starts: [Int], first_day: Int, days: Int) {
+  var stack: List<Probe> = [probe_through([(0, 20.0), (260, 20.0)], field.roots)]
+  for index, service in deep { stack.push(service.probe(Depth(90 + index))) }
+  var survey = Survey(stack, starts.map(start => watering_at(start)), field.roots, 1)
+  period = Period { from: hour(24 * first_day), until: hour(24 * (first_day + days)) }
+  survey.narrow_to(period)
+  (words, picture) = (summary.text(survey), draw(survey, period))
+  can_see =
+    deep.any(one => any at in 24 * first_day..24 * (first_day + days) { one.has_reading(at) })
+  expect words.contains("losses can't be seen") == not can_see
+
+  lines = words.lines().filter(line => line.contains(" watering: "))
+  expect lines.size == survey.fronts.size
+  var count = 0
+  for index, line in lines {
+    entry = survey.fronts[index].watering
+    start = (entry.start - hour(0)).seconds() / 3600
+    is_settled = line.ends_with("; water lost below the roots")
+      or deep.any(service => service.watches(start, start + 1 + 72))
+    expect line.ends_with("; couldn't be checked for loss") == (can_see and not is_settled)
+    if can_see and not is_settled { count += 1 }
+    if period.overlaps(entry.start, entry.end) {
+      expect picture.contains("<title>{escaped(line)}<")
+    }
+  }
+
+  headline = words.cut('\n').0
+  expect picture.contains(">{escaped(headline)}<")
+  expect headline.contains("checked") == (count > 0)
+  expect count == 0 or headline.contains(" below the roots, and {count} couldn't be checked. ")
+}
+
+fn escaped(words: Str) -> Text {
+  html: Html = "{words}"
+  html.xml()
+}
+
+test "whenever the deep probes recorded, each entry is lost, or checked, or said not to be" (
+  deep: [Service; 2],
+  starts: Starts,
+  first_day: Day,
+  days: Length,
+) {
+  expect_honest_output(deep, starts.map(start => Int(start)), first_day, days)
+}
+
+test "so it is at each edge of the 72 hours, and in a close-up that leaves the outage out" {
+  service = Service { first: 10, span: 100, outage: 90, length: each(1, 6, 7), rises_at: 0 }
+  (first_day, days) = each((0, 10), (0, 1), (3, 1))
+  expect_honest_output([service], List.filled_by(110, start => start), first_day, days)
+  expect_honest_output([Service { ..service, span: 200 }], [96, 97], first_day, days)
 }
