@@ -3,7 +3,6 @@
 ## Open questions about the spec
 1. Should the least rise be more than five times the noise for two kinds of logger? At five times, they miss the aim of a false rise in at most 1 three-week record in 100. One that reads every 2 hours has up to 6 in 100, because its readings are all trusted. One that rounds to half or whole points can have over 90, if its noise is about a third of that step. Today both get five times, and README.md says what `--min-rise` to give them.
 2. Should the thirsty level go by the usual pace of uptake, and not the best? Today it's where uptake last reached 80% of the best two days. After two days at 1.4 and eight at 1.0, soil that really slowed at 23.2% is called thirsty at 31.2%. Going by the usual pace would move other levels too, and telling heat from thirst properly takes weather data.
-4. Should a watering be flagged when its loss couldn't have been seen? Today the headline says "0 seen to sink below the roots" if the deep probe has any reading at all, even if it died days before. A gain across a gap of over a day isn't a rise either, so it's neither credited nor marked.
 5. Should one or two readings that have a gap on each side be dropped? Today they're trusted, so one bad reading from a failing deep probe can be called lost water. Dropping them would also drop all of a logger that reads every 2 hours.
 6. Should a full level be dropped if the soil has sat still when much wetter? Today a light watering that settles at 22% sets it, if no heavier one was seen to drain.
 7. Should a file whose moistures are all under 1 be refused? Today fractions such as 0.25 are read as percentages, so the chart is flat and shows no rises.
@@ -18,6 +17,7 @@
 7. The traces are stacked in depth order, however the file's columns are arranged.
 8. Steady noise of up to 1 point makes a rise in at most 1 in 100 three-week records, but for the loggers in question 1. A sudden, lasting gain of twice a probe's least rise is still found.
 9. A rise is never credited to an entry if one with ten times its amount could explain it.
+10. Every logged entry that's shown is called lost, or was checked, or the output says that its loss couldn't be checked or seen.
 
 ## Other rules
 Files
@@ -34,8 +34,9 @@ A probe's least rise
 
 Credit
 - A probe at exactly the root depth isn't below the roots.
+- One probe has to check an entry by itself, so two that take turns don't. A gap of over 6 hours spoils the check even if only a part of it falls between the entry's start and 72 hours after its end.
 - An unexplained rise below the roots isn't lost water, since it may be groundwater.
-- A rise can span a gap of up to a day. Water that came in a gap is dated by the first reading after it.
+- A rise can span a gap of up to a day, and a gain across a longer one is no rise. Water that came in a gap is dated by the first reading after it.
 - Waterings that make one unbroken climb are one rise, so only one of them is credited. A climb is unbroken if the trace goes into a gap climbing, and comes out higher.
 - Water may take 4 hours plus 20 minutes a centimeter from the end of a watering, or 4 hours plus an hour a centimeter from its peak at the probe above. It never takes more than 72 hours for one step.
 - Water may pass probes that weren't recording, which means that they had a gap of over 6 hours, or no reading before or after it passed. It may pass one working probe that didn't rise, if it takes at most 12 hours. Such a link is dotted.
@@ -57,6 +58,6 @@ Levels
 
 The chart
 - All lanes have the same scale.
-- `--from` and `--to` choose what's shown and counted. Levels and credit always come from the whole record. A watering that was on its way down in those days is counted whole, with a loss that came before or after them.
+- `--from` and `--to` choose what's shown and counted. Levels, credit and whether an entry was checked always come from the whole record. A watering that was on its way down in those days is counted whole, with a loss that came before or after them.
 - An entry with only a date is shown at 00:00, and its delays count from then.
-- If no probe below the roots has readings, the headline says that losses can't be seen.
+- If no probe below the roots has readings in the days shown, the headline says that losses can't be seen, and no entry is marked as unchecked.

@@ -7,8 +7,38 @@ import ./waterings { Millimeters, Watering }
 // Logs are kept by hand, and a slow arrival is hard to time, so an effect may seem this early.
 const slack = 1h
 
+// To rule out a loss, a probe has to go on recording for this long after the watering ends.
+const watch = 72h
+
 // A wetting front: one watering, and the rises that are credited to it, shallowest first.
-pub data Front { watering: Watering, rises: List<Rise> }
+// `watched_to` is the depth of the deepest probe that was recording all through its watch.
+pub data Front { watering: Watering, rises: List<Rise>, watched_to: Depth? }
+
+fn Front.new(watering: Watering, stack: [Probe]) -> Front {
+  claim identical(result.watering, watering) and result.rises.is_empty()
+  claim if probes.is_stack(stack) { result.knows_its_watchers(stack) }
+
+  deepest = stack.last_where(probe => probe.was_recording(watering.start, watering.end + watch))
+  Front { watering, rises: [], watched_to: deepest?.depth }
+}
+
+pub spec fn is_watched_by(watering: Watering, probe: Probe) -> Bool {
+  probe.covers(watering.start, watering.end + 72h)
+}
+
+pub spec fn Front.knows_its_watchers(self, stack: [Probe]) -> Bool {
+  (if @watched_to is some(depth) {
+    any probe in stack { probe.depth == depth and is_watched_by(@watering, probe) }
+  })
+    and every probe in stack {
+      if is_watched_by(@watering, probe) { @watched_to is some(depth) and probe.depth <= depth }
+    }
+}
+
+// Returns true if a probe below the roots would have seen this water, had it got there.
+pub fn Front.is_checked(self, roots: Depth) -> Bool {
+  @watched_to is some(depth) and probes.is_below_roots(depth, roots)
+}
 
 // Returns the rise that shows that some of this water sank below the roots.
 pub fn Front.loss(self, roots: Depth) -> Rise? {
@@ -36,6 +66,10 @@ pub fn follow(log: [Watering], rises: [Rise], stack: [Probe]) -> Tracing {
   claim result.fronts.size == log.size
   claim every index, front in result.fronts { identical(front.watering, log[index]) }
 
+  claim if probes.is_stack(stack) {
+    every front in result.fronts { front.knows_its_watchers(stack) }
+  }
+
   // No watering is credited with a rise that came more than an hour before it.
   claim every front in result.fronts {
     every rise in front.rises { front.watering.start <= rise.arrival.at + 1h }
@@ -56,8 +90,12 @@ pub fn follow(log: [Watering], rises: [Rise], stack: [Probe]) -> Tracing {
     }
   }
 
-  var fronts = log.map(watering => Front { watering, rises: [] }), unexplained = List<Rise>()
+  var fronts = log.map(watering => Front(watering, stack)), unexplained = List<Rise>()
   for done, rise in rises {
+    invariant every one: Rise {
+      credits(fronts, one) + copies(unexplained, one) == copies(rises[..done], one)
+    }
+
     invariant every front in fronts { are_in_order(front.rises) }
     invariant every front in fronts {
       every credited in front.rises { rises[..done].has(credited) }

@@ -22,7 +22,7 @@ pub fn draw(survey: Survey, plan: Layout) -> Html {
       + loss(front, survey.roots, plan, has_room)
       + arrivals(front, plan, has_room)
     if not shapes.is_empty() {
-      parts.push(svg.with_tooltip(summary.front_line(front, survey.roots), shapes))
+      parts.push(svg.with_tooltip(summary.front_line(front, survey), shapes))
     }
   }
 

@@ -269,8 +269,22 @@ fn usual_interval(readings: [Reading]) -> Duration {
 // Water that arrives in a gap this short is still there at the end of it.
 const brief_gap = 6h
 
+// There's a reading at or beyond each of the times, and no gap of over 6 hours reaches between
+// them.
+pub spec fn Probe.covers(self, from: Moment, until: Moment) -> Bool {
+  from < until
+    and (any reading in @readings { reading.at <= from })
+    and (any reading in @readings { reading.at >= until })
+    and every index in 1..@readings.size {
+      (before, after) = (@readings[index - 1].at, @readings[index].at)
+      if before < until and from < after { after - before <= 6h }
+    }
+}
+
 // Returns true if the probe would have seen water that came between the two times.
 pub fn Probe.was_recording(self, from: Moment, until: Moment) -> Bool {
+  claim if is_chronological(@readings) and from < until { result == @covers(from, until) }
+
   next = @readings.partition_point(reading => reading.at <= from)
   if next == 0 { return false }
   for index in next..@readings.size {

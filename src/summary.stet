@@ -10,7 +10,7 @@ pub fn text(survey: Survey) -> Text {
   sections: List<List<Text>> = [
     [headline(survey)],
     survey.layers.map(layer => layer_line(layer, survey.roots)),
-    survey.fronts.map(front => front_line(front, survey.roots)),
+    survey.fronts.map(front => front_line(front, survey)),
     survey.unexplained.sorted_by(rise => rise.arrival.at).map(rise => unexplained_line(rise)),
   ]
   sections.filter(lines => not lines.is_empty()).map(lines => lines.join("\n") + "\n").join("\n")
@@ -20,7 +20,10 @@ pub fn headline(survey: Survey) -> Text {
   rains = survey.fronts.count(front => front.watering.kind == :rain)
   waterings = (survey.fronts.size - rains).with_noun("watering", "waterings")
   losses = if survey.can_see_losses() {
-    "{survey.fronts.count(front => front.loss(survey.roots) is not none)} seen to sink below the roots"
+    lost = survey.fronts.count(front => front.loss(survey.roots) is not none)
+    unchecked = survey.fronts.count(front => survey.is_unchecked(front))
+    doubt = if unchecked == 0 { "" } else { ", and {unchecked} couldn't be checked" }
+    "{lost} seen to sink below the roots{doubt}"
   } else {
     "No readings below the roots, so losses can't be seen"
   }
@@ -49,14 +52,15 @@ pub fn level_text(name: Str, level: Level?) -> Text {
   if level is some(known) { "{name} {tenths(known.moisture)}%" } else { "{name} not revealed" }
 }
 
-pub fn front_line(front: Front, roots: Depth) -> Text {
-  if front.rises.is_empty() { return "{front.watering.description()}: no rise credited" }
+pub fn front_line(front: Front, survey: Survey) -> Text {
   arrivals = front.rises.chunks_by(rise => rise.depth).map(same_probe => {
     "{same_probe[0].depth} cm {delay_text(same_probe[0].arrival.at - front.watering.start)}"
   })
 
-  verdict = if front.loss(roots) is none { "" } else { "; water lost below the roots" }
-  "{front.watering.description()}: {arrivals.join(", ")}{verdict}"
+  credit = if arrivals.is_empty() { "no rise credited" } else { arrivals.join(", ") }
+  loss = if front.loss(survey.roots) is none { "" } else { "; water lost below the roots" }
+  doubt = if survey.is_unchecked(front) { "; couldn't be checked for loss" } else { "" }
+  "{front.watering.description()}: {credit}{loss}{doubt}"
 }
 
 pub fn unexplained_line(rise: Rise) -> Text {

@@ -133,6 +133,13 @@ pub fn Survey.new(recorded: [Probe], log: [Watering], roots: Depth, min_rise: Mi
     }
   }
 
+  // An entry is checked just when a probe below the roots recorded until 72 hours after it.
+  claim every front in result.fronts {
+    front.is_checked(roots) == any probe in recorded {
+      probe.depth > roots and fronts.is_watched_by(front.watering, probe)
+    }
+  }
+
   // There's no level that the readings don't reveal, and no thirst below the roots.
   claim every layer in result.layers { layer.reveals_its_levels(log) }
   claim every layer in result.layers { layer.has_plausible_thirst(roots) }
@@ -224,4 +231,10 @@ pub fn Survey.can_see_losses(self) -> Bool {
   @layers.any(layer => {
     probes.is_below_roots(layer.probe.depth, @roots) and not layer.probe.readings.is_empty()
   })
+}
+
+// Returns true if the output has to warn that this entry's loss could have been missed. Where no
+// losses can be seen, the headline says that once for all of them.
+pub fn Survey.is_unchecked(self, front: Front) -> Bool {
+  @can_see_losses() and front.loss(@roots) is none and not front.is_checked(@roots)
 }
