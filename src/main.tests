@@ -306,3 +306,19 @@ test "a gap of over 6 hours leaves a watering unchecked, unless it's called lost
       """
   })
 }
+
+test "a file of fractions is refused" with scenarios {
+  file = """
+    time,30cm,100cm
+    2026-06-01 00:00,0.21,0.30
+    2026-06-01 01:00,0.21,
+    2026-06-01 02:00,0.35,0.30
+    2026-06-01 03:00,0.35,0.99
+    """
+  message = "the moistures are all under 1, so they look like fractions, and must be percentages"
+  with_tool(() => {
+    write_file("readings.csv", file)
+    expect run_command("readings.csv --roots 80 --summary")
+      == refusal(1, "readings.csv: line 5: {message}")
+  })
+}
