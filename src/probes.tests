@@ -46,6 +46,28 @@ test "a file with no readings is refused" {
   expect parse(each("", "time,10\n", "time\n2026-07-01 06:00\n")) fails Mistake { .. }
 }
 
+// These are in thousandths, so some round to 0 or to 1.
+const cells: List<Int?> = [none, 0, 4, 250, 994, 996, 1000, 25_000]
+
+test "a file is refused as fractions just when it has moistures, and all were written under 1" {
+  row = [cells[each(0..8)], cells[each(0..8)], cells[each(0..8)]]
+  written = row.map(cell => cell.map(count => (F64(count) / 1000.0).to_fixed(3)) else "NA")
+
+  // Rows with the same time are averaged.
+  later = each("06:00", "07:00")
+  text =
+    "time,10,20\n2026-07-01 06:00,{written[0]},{written[1]}\n2026-07-01 {later},{written[2]},\n"
+  var message = ""
+  _ = parse(text) catch e {
+    message = e.message
+    []
+  }
+
+  largest = row.filter_map(cell => cell).max() else 0
+  expect message.contains("fractions") == (0 < largest < 1000)
+  expect message.is_empty() == (largest >= 1000)
+}
+
 test "a spike or a dropout is removed, even at either end" {
   flat = probe_through([(0, 20.0), (1, 20.0)])
   var glitched = copy flat
