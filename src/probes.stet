@@ -48,20 +48,35 @@ pub fn parse(text: Str) -> List<Probe> {
   var file = Sheet(text)
   file.require_column("time")
   headings = file.headings().filter(heading => heading != "time")
-  var probes = empty_probes(file, headings)
+  var probes = empty_probes(file, headings), scale = Scale.unknown
   while file.next_row() {
     at = file.time_in("time")
     for column, heading in headings {
+      if scale != :percentages { scale = scale_of(file.cell(heading)) else scale }
       if moisture_in(file, heading) is some(moisture) {
         probes[column].readings.push(Reading { at, moisture })
       }
     }
   }
 
+  if scale == :fractions {
+    fail file.mistake(
+      "the moistures are all under 1, so they look like fractions, and must be percentages"
+    )
+  }
+
   if probes.all(probe => probe.readings.is_empty()) { fail file.mistake("there are no readings") }
   for edit probe in probes { probe.readings = in_time_order(probe.readings) }
   probes.sort_by(probe => probe.depth)
   probes
+}
+
+type Scale = unknown | fractions | percentages
+
+// This goes by the number as it's written, since 0.996 is rounded to 1 when it's read.
+fn scale_of(cell: Str) -> Scale? {
+  number = try cell.to_float()
+  if number >= 1.0 { :percentages } else if number > 0.0 { :fractions } else { none }
 }
 
 spec fn have_distinct_depths(probes: [Probe]) -> Bool {

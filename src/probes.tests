@@ -17,7 +17,8 @@ test "missed readings and empty rows are left out" {
 }
 
 test "a reading of 0 is a missed one" {
-  expect moistures("time,10,20\n2026-07-01 06:00,0.0,0.01\n") == "10: []; 20: [0.01]"
+  expect moistures("time,10,20,30\n2026-07-01 06:00,0.0,0.01,1\n")
+    == "10: []; 20: [0.01]; 30: [1.00]"
 }
 
 test "readings at the same time are averaged" {
