@@ -47,7 +47,7 @@ Levels
 - For levels, a probe's noise is measured from its raw readings within a day of each night, leaving out glitches. It's never taken as less than the logger's rounding.
 - A drying spell's days count from whichever of its first three nights falls fastest, if that's by more than two standard errors. Drainage may still be speeding up until then. If it's also two standard errors faster than the first, it's taken as the first night.
 - Drainage shows only if the first night after a rise, or of the record, falls by 0.35 points, by more than its own unevenness, and by four standard errors more than the nights once it has stopped. It has stopped on the first night that falls by at most 0.15, with no night missing before it. So soil that always finishes draining before dark reveals no full level.
-- A stop counts only if noise couldn't be hiding a fall of 0.35, going by that night alone or by its mean with the spell's later nights. It's only a pause, and the spell reveals no full level, if one of the next three nights falls by four standard errors more than 0.15.
+- A stop counts only if noise couldn't be hiding a fall of 0.35, going by that night alone or by its mean with the spell's later nights. It's only a pause, and the spell reveals no full level, if one of the three nights after the first still one falls by four standard errors more than 0.15.
 - Uptake has slowed after the last day at 80% of a drying spell's best pace, if three measured days in a row are later at 60% or less, before the soil is ever wetter than at the start of that day. That's discounted if the vines ever drank briskly from soil that was a point drier, or if it's less than 2 points below the full level.
 - A slowdown counts only if the mean uptake of up to 14 days before it is above that of the days after it, allowing 2.5 standard errors on each. It's 1.5 if the total daily loss held up and then dropped, which tailing drainage doesn't do.
 - A slowdown doesn't count if the nights changed too, by more than two standard errors and by enough to explain over half of the drop in the daily loss. That's seepage starting or stopping.

@@ -73,18 +73,18 @@ pub spec fn drains_to(nights: [Night], level: Moisture) -> Bool {
 }
 
 // A quiet probe missed no night, and saw the soil drain and then stop, with no more drainage in the
-// three nights after a still one.
+// three nights after the first still one.
 spec fn drains_plainly(nights: [Night]) -> Bool {
   nights.size > 0
     and 0.35 <= nights[0].fall <= 100
     and nights[0].fall > nights[0].doubt
-    and (any night in nights { -0.35 < night.fall <= 0.15 })
+    and (any first, still in nights {
+      -0.35 < still.fall <= 0.15
+        and (every earlier in nights[..first] { not (-0.35 < earlier.fall <= 0.15) })
+        and every later in nights[first + 1..].first_items(3) { later.fall <= 0.15 }
+    })
     and every index, night in nights {
-      is_quiet(night)
-        and night.number == nights[0].number + index
-        and if -0.35 < night.fall <= 0.15 {
-          every later in nights[index + 1..].first_items(3) { later.fall <= 0.15 }
-        }
+      is_quiet(night) and night.number == nights[0].number + index
     }
 }
 

@@ -45,6 +45,12 @@ test "a pause in drainage isn't a stop" {
   expect full_of(drying([(0.76, 0.0), (0.06, 1.07), (0.54, 1.18), (0.41, 0.83)])) is none
 }
 
+test "a stop is only a pause if drainage resumes within three nights of the first still one" {
+  still_nights = each(1..9)
+  falls = [(1.0, 0.0)] + List.filled(still_nights, (0.0, 0.0)) + [(0.5, 0.0), (0.0, 0.0)]
+  expect (full_of(drying(falls)) is none) == (still_nights <= 3)
+}
+
 test "a stop that's hidden in a gap gives no full level" {
   probe = drying([(2.0, 2.0), (0.0, 1.0), (0.0, 1.0), (0.0, 1.0)])
   expect full_of(with_gap(probe, 40, 80)) is none

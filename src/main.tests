@@ -322,3 +322,21 @@ test "a file of fractions is refused" with scenarios {
       == refusal(1, "readings.csv: line 5: {message}")
   })
 }
+
+// The soil drains for a night, is still for six, and then drains again.
+test "drainage that resumes long after it stopped leaves the full level" with scenarios {
+  var file = "time,30cm\n"
+  for count in 0..=202 {
+    moisture = 31.0 - F64(min(count, 7)) / 7.0 - F64((count - 168).clamp(0, 7)) / 14.0
+    file.add("{sheet.time_text(hour(22 + count))},{moisture.to_fixed(2)}\n")
+  }
+
+  with_tool(() => {
+    expect output_of(file, "start,kind\n") == """
+      0 waterings and 0 rains logged. No readings below the roots, so losses can't be seen. 0 unexplained rises.
+
+      30 cm: full 30.0%, thirsty not revealed
+
+      """
+  })
+}
