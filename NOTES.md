@@ -2,9 +2,6 @@
 
 ## Open questions about the spec
 1. Should the least rise be more than five times the noise for two kinds of logger? At five times, they miss the aim of a false rise in at most 1 three-week record in 100. One that reads every 2 hours has up to 6 in 100, because its readings are all trusted. One that rounds to half or whole points can have over 90, if its noise is about a third of that step. Today both get five times, and README.md says what `--min-rise` to give them.
-2. Should the thirsty level go by the usual pace of uptake, and not the best? Today it's where uptake last reached 80% of the best two days. After two days at 1.4 and eight at 1.0, soil that really slowed at 23.2% is called thirsty at 31.2%. Going by the usual pace would move other levels too, and telling heat from thirst properly takes weather data.
-5. Should one or two readings that have a gap on each side be dropped? Today they're trusted, so one bad reading from a failing deep probe can be called lost water. Dropping them would also drop all of a logger that reads every 2 hours.
-6. Should a full level be dropped if the soil has sat still when much wetter? Today a light watering that settles at 22% sets it, if no heavier one was seen to drain.
 
 ## Rules that must always hold
 1. Each rise is credited to at most one logged watering or rain, and a rise that's credited to none is marked.
