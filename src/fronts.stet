@@ -101,7 +101,6 @@ pub fn follow(log: [Watering], rises: [Rise], stack: [Probe]) -> Tracing {
       every credited in front.rises { rises[..done].has(credited) }
     }
 
-    invariant every left in unexplained { rises[..done].has(left) }
     invariant every front in fronts {
       every left in unexplained { not front.is_due(left, stack) }
     }

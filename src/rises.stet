@@ -119,6 +119,8 @@ pub fn find(probe: Probe, threshold: Threshold) -> List<Rise> {
     // A gain that ends now either starts no lower than `low`, or overlaps the last rise.
     prove every i in earliest..now { readings[low].moisture <= readings[i].moisture }
     prove every i in 0..earliest { is_settled(readings, i, now, found) }
+
+    // One that starts before `earliest` isn't too old, so the last rise peaked in the course of it.
     prove every i in 0..earliest {
       if is_gain(readings[i], readings[now], threshold) {
         found.size > 0 and found[found.size - 1].overlaps(readings[i].at, readings[now].at)

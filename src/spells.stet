@@ -116,6 +116,7 @@ pub fn between(rises: [Rise], probe: Probe, noise: Noise, log: [Watering]) -> Li
 
   var found = List<Spell>(), rest = probe.readings[..]
   for done, rise in rises {
+    // `rest` is always the end of the probe's readings.
     invariant rest.size <= probe.readings.size
       and identical(rest, probe.readings[probe.readings.size - rest.size..])
     invariant every earlier in rises[..done] {
