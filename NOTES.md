@@ -1,7 +1,8 @@
 # Notes
 
 ## Open questions about the spec
-1. Should the least rise be more than five times the noise for two kinds of logger? At five times, they miss the aim of a false rise in at most 1 three-week record in 100. One that reads every 2 hours has up to 6 in 100, because its readings are all trusted. One that rounds to half or whole points can have over 90, if its noise is about a third of that step. Today both get five times, and README.md says what `--min-rise` to give them.
+1. Advice "ignores entries that start after that day". Is that only the `--to` day, or also the day of the latest reading? Today it's only the `--to` day. So water that's logged after the last download makes the advice wait, and isn't given twice. But so does a watering that's planned for next month.
+2. Should entries under 2 mm be added up? A gauge that logs 1.5 mm every hour is ignored all through a wet day, so the advice doesn't wait, and water that hasn't reached the probes yet is counted as room. Today each entry is judged alone, as the ticket says.
 
 ## Rules that must always hold
 1. Each rise is credited to at most one logged watering or rain, and a rise that's credited to none is marked.
@@ -9,11 +10,13 @@
 3. Water is called lost only when a probe below the roots responded to it.
 4. A level that the record never reveals is left undrawn, and noise alone reveals nothing.
 5. A level that stands well clear of the noise is still drawn.
-6. The thirsty level is always below the full level.
+6. The thirsty level is always below the full level, in the advice too.
 7. The traces are stacked in depth order, however the file's columns are arranged.
-8. Steady noise of up to 1 point makes a rise in at most 1 in 100 three-week records, but for the loggers in question 1. A sudden, lasting gain of twice a probe's least rise is still found.
+8. Steady noise of up to 1 point makes a rise in at most 1 in 100 three-week records, but for the two kinds of logger that README.md names: one that's read over 90 minutes apart, and one that rounds to half or whole points. A sudden, lasting gain of twice a probe's least rise is still found.
 9. A rise is never credited to an entry if one with ten times its amount could explain it.
 10. Every logged entry that's shown is called lost, or was checked, or the output says that its loss couldn't be checked or seen.
+11. Following the advice never fills the counted slices past full, taken together.
+12. Advice never rests on a stale moisture, or on a level that was neither revealed nor given.
 
 ## Other rules
 Files
@@ -57,3 +60,13 @@ The chart
 - `--from` and `--to` choose what's shown and counted. Levels, credit and whether an entry was checked always come from the whole record. A watering that was on its way down in those days is counted whole, with a loss that came before or after them.
 - An entry with only a date is shown at 00:00, and its delays count from then.
 - If no probe below the roots has readings in the days shown, the headline says that losses can't be seen, and no entry is marked as unchecked.
+
+Advice
+- A reading from any probe can set now, even one below the roots. `--from` changes nothing, but dates that leave none of the record are still refused.
+- An entry with no amount counts. One that advice ignores still counts for the levels, and a rise that it caused still spoils a span.
+- Rounding down takes a negative room away from 0, so -1.51 mm is shown as -1.6.
+- The median of an even number of falls is halfway between the middle two, unrounded.
+- In "counting 1 of 3 probes", the 1 have a recent reading and a full level, and the 3 aren't below the roots.
+- The levels file needs all three columns, and others are ignored. A depth may be written as `30cm`. A level has to be from 1 to 100 as it's written, and is then rounded to a hundredth, like a reading.
+- Levels that are given for a probe below the roots are checked, and not used.
+- A thirsty level that the record dropped, for being too near its full level, doesn't come back when a higher full level is given.
