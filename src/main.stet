@@ -3,6 +3,8 @@ import cli
 import io
 import system
 import time
+import ./advice { Advice }
+import ./advice_text
 import ./chart
 import ./periods { Period }
 import ./probes
@@ -21,8 +23,9 @@ data Options {
   from: time.Date?,  // the first day to show, such as 2026-07-01
   to: time.Date?,  // the last day to show
   summary: Bool,  // write the findings in words, in place of the chart
+  advise: Bool,  // say when to water next and how much, in place of the chart
   out: cli.File?,  // save to this file, in place of printing
-}
+} where not (advise and summary), "--advise can't be used with --summary"
 
 Options is cli.Cli {
   readings as "READINGS",
@@ -62,8 +65,13 @@ fn run(options: Options) {
   period = Period.of_record(stack, options.from, options.to)
     else fail Failure { exit_code: 2, message: "--from and --to leave none of the record to show" }
   var survey = Survey(stack, log, options.roots, options.min_rise)
-  survey.narrow_to(period)
-  output = if options.summary { summary.text(survey) } else { chart.draw(survey, period) }
+  output = if options.advise {
+    advice_text.text(Advice.of(survey, options.to) else panic("the record starts by the --to day"))
+  } else {
+    survey.narrow_to(period)
+    if options.summary { summary.text(survey) } else { chart.draw(survey, period) }
+  }
+
   io.save_or_print(options.out?.path(), add => add(output)) catch e {
     fail Failure { exit_code: 3, message: "{e}" }
   }

@@ -281,6 +281,12 @@ fn usual_interval(readings: [Reading]) -> Duration {
   (intervals[(intervals.size - 1) / 2] + intervals[intervals.size / 2]) / 2
 }
 
+// Returns the latest reading up to that time, unless it's older than `longest_age` by then.
+pub fn Probe.latest_reading(self, until: Moment, longest_age: Duration) -> Reading? {
+  latest = try @readings.last_where(reading => reading.at <= until)
+  if until - latest.at <= longest_age { latest } else { none }
+}
+
 // Water that arrives in a gap this short is still there at the end of it.
 const brief_gap = 6h
 

@@ -7,12 +7,16 @@ import ./sheet { time_text }
 import ./survey { Layer, Survey }
 
 pub fn text(survey: Survey) -> Text {
-  sections: List<List<Text>> = [
+  paragraphs([
     [headline(survey)],
     survey.layers.map(layer => layer_line(layer, survey.roots)),
     survey.fronts.map(front => front_line(front, survey)),
     survey.unexplained.sorted_by(rise => rise.arrival.at).map(rise => unexplained_line(rise)),
-  ]
+  ])
+}
+
+// Puts a blank line between the sections that have any lines.
+pub fn paragraphs(sections: [List<Text>]) -> Text {
   sections.filter(lines => not lines.is_empty()).map(lines => lines.join("\n") + "\n").join("\n")
 }
 
@@ -73,6 +77,6 @@ pub fn delay_text(delay: Duration) -> Text {
   if minutes < 120 { "{sign}{minutes} min" } else { "{sign}{(minutes + 30) / 60} h" }
 }
 
-fn tenths(amount: Points) -> Text { F64(amount).to_fixed(1) }
+pub fn tenths(amount: Points) -> Text { F64(amount).to_fixed(1) }
 
 expect [0s - 10m, 119m, 150m].map(delay => delay_text(delay)) == ["-10 min", "+119 min", "+3 h"]

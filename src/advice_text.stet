@@ -1,0 +1,37 @@
+// Advice in words.
+import ./advice { Advice }
+import ./sheet { time_text }
+import ./slices { Room, SoilSlice }
+import ./summary
+
+pub fn text(advice: Advice) -> Text {
+  summary.paragraphs([
+    ["As of {time_text(advice.now)}."],
+    advice.slices.map(slice => slice_line(slice)),
+    [amount_line(advice.slices)],
+  ])
+}
+
+fn slice_line(slice: SoilSlice) -> Text {
+  moisture = slice.moisture else return "{slice.depth} cm: no recent reading"
+  room = slice.room().map(amount => ", room for {room_text(amount)} mm") else ""
+  full = summary.level_text("full", slice.levels.full)
+  thirsty = summary.level_text("thirsty", slice.levels.thirsty)
+  "{slice.depth} cm: {summary.tenths(moisture)}%; {full}{room}; {thirsty}"
+}
+
+type Tenths = Decimal(1)
+
+fn room_text(room: Room) -> Text {
+  (Tenths.from_decimal(room, :floor) else panic("fewer places always fit")).text()
+}
+
+expect [room_text(9.6999), room_text(0), room_text(-0.0005), room_text(-1.51)]
+  == ["9.6", "0.0", "-0.1", "-1.6"]
+
+fn amount_line(root_zone: [SoilSlice]) -> Text {
+  amount = slices.total_room(root_zone) else return "Can't tell how much."
+  counted = root_zone.count(slice => slice.room() is not none)
+  probes = root_zone.size.with_noun("probe", "probes")
+  "There's room now for {amount} mm, counting {counted} of {probes}."
+}

@@ -1,0 +1,32 @@
+// The slice of soil that a probe stands for, and how much water it has room for.
+import ./levels { Levels }
+import ./probes { Depth, Moisture }
+
+// Millimeters of water. Four places hold a slice's room exactly.
+pub type Room = Decimal(4)
+
+// Millimeters of soil, since halfway between two probes may not be a whole centimeter.
+pub type Thickness = Int where 0 < it <= 655_350
+
+// A slice has no moisture if its probe has no recent reading, and then it isn't counted.
+pub data SoilSlice { depth: Depth, thickness: Thickness, moisture: Moisture?, levels: Levels }
+
+// A slice reaches halfway to each neighbor, or else to the surface or the root depth.
+pub fn thickness(depths: [Depth], index: Size, roots: Depth) -> Thickness {
+  depth = Int(depths[index])
+  top = if index == 0 { 0 } else { 5 * (depths[index - 1] + depth) }
+  bottom = if index == depths.size - 1 { 10 * Int(roots) } else { 5 * (depth + depths[index + 1]) }
+  bottom - top
+}
+
+// It's negative if the slice is wetter than full.
+pub fn SoilSlice.room(self) -> Room? {
+  // A hundredth of a point is a ten-thousandth of the soil.
+  Room.units(((try @levels.full).moisture - (try @moisture)).units * @thickness)
+}
+
+// Returns the whole millimeters that the slices can take together, or none if no room is known.
+pub fn total_room(slices: [SoilSlice]) -> Int? {
+  rooms = slices.filter_map(slice => slice.room())
+  if rooms.is_empty() { none } else { max(rooms.sum(room => room).to_int(:floor), 0) }
+}
