@@ -3,6 +3,7 @@ import time { Date }
 import ./probes
 import ./slices { SoilSlice }
 import ./survey { Survey }
+import ./targets { Given }
 
 // A moisture that's older than this is stale.
 const longest_age = 6h
@@ -10,7 +11,7 @@ const longest_age = 6h
 pub data Advice { now: Moment, slices: List<SoilSlice> }
 
 // Takes a survey of the whole record. Returns none if it has no reading by the end of `last_day`.
-pub fn Advice.of(survey: Survey, last_day: Date?) -> Advice? {
+pub fn Advice.of(survey: Survey, given: [Given], last_day: Date?) -> Advice? {
   now = try latest_time(survey, last_day)
   rooted = survey.layers.filter(layer => not probes.is_below_roots(layer.probe.depth, survey.roots))
   depths = rooted.map(layer => layer.probe.depth)
@@ -20,7 +21,7 @@ pub fn Advice.of(survey: Survey, last_day: Date?) -> Advice? {
       depth: layer.probe.depth,
       thickness: slices.thickness(depths, index, survey.roots),
       moisture: layer.probe.latest_reading(now, longest_age)?.moisture,
-      levels: layer.levels,
+      levels: targets.choose(layer.levels, given.first_where(row => row.depth == depths[index])),
     }
   })
 

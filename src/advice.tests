@@ -1,19 +1,23 @@
 // These tests run the real main with --advise, on a simulated machine.
-import server/scenarios { CommandResult, run_command }
+import server/scenarios { CommandResult, run_command, write_file }
 import ./main as command
-import ./samples { hourly }
+import ./samples { drying, hourly }
 
-fn outcome_of(readings: Str, options: Str) -> CommandResult {
+// `levels` is the rows of levels.csv.
+fn outcome_of(readings: Str, options: Str, levels: Str = "") -> CommandResult {
   var outcome = CommandResult {}
-  scenarios.run(command.main, autostart: false, files: [("readings.csv", readings)], () => {
-    outcome = run_command("readings.csv --advise {options}")
+  scenarios.run(command.main, autostart: false, () => {
+    write_file("readings.csv", readings)
+    write_file("levels.csv", "depth,full,thirsty\n{levels}")
+    outcome = run_command("readings.csv {options}")
   })
 
   outcome
 }
 
-fn advice_on(readings: Str, options: Str) -> Text {
-  outcome = outcome_of(readings, options)
+fn advice_on(readings: Str, options: Str, levels: Str = "") -> Text {
+  file = if levels.is_empty() { "" } else { " --levels levels.csv" }
+  outcome = outcome_of(readings, "--advise {options}{file}", levels)
   expect outcome.exit_code == 0 and outcome.stderr == ""
   outcome.stdout
 }
@@ -69,8 +73,45 @@ test "probes below the roots get no line, even if that leaves none" with scenari
     """
 }
 
-test "advice is refused with --summary, or before the record starts" with scenarios {
-  options = each("--summary", "--to 2026-05-31")
+test "options that advice can't go by are refused" with scenarios {
+  options = each(
+    "--advise --summary",
+    "--advise --to 2026-05-31",
+    "--levels levels.csv",
+    "--levels levels.csv --summary",
+    "--advise --levels missing.csv",
+    "--advise --levels levels.csv -o ./levels.csv",
+  )
   outcome = outcome_of(hourly("10cm", 6, _ => "24"), "--roots 40 {options}")
   expect outcome.exit_code == 2 and outcome.stdout == ""
+}
+
+test "levels that are given too close together are refused, with their line" with scenarios {
+  readings = hourly("10cm,30cm", 1, _ => "24,25")
+  message = "line 3: the thirsty level must be at least 2 points below the full level"
+  expect outcome_of(readings, "--roots 40 --advise --levels levels.csv", "10,30,28\n30,30,28.1\n")
+    == CommandResult { exit_code: 1, stderr: "soiltrace: levels.csv: {message}\n" }
+}
+
+// Each probe drains to 30% on the first night, and its uptake slows at 24%.
+fn four_revealing_probes() -> Text {
+  uses = [0.0, 0.0, 1.0, 1.0, 1.0, 1.0, 1.0, 1.0, 0.4, 0.4, 0.4, 0.4]
+  hourly("10cm,30cm,50cm,70cm", 294, hour => {
+    moisture = if hour < 22 { "" } else { drying(31.0 - F64(min(hour - 22, 6)) / 6.0, uses, hour) }
+    List.filled(4, moisture).join(",")
+  })
+}
+
+test "given levels replace revealed ones, and push out those that are too close" with scenarios {
+  expect advice_on(four_revealing_probes(), "--roots 80", "30,,21\n50,25.5,\n70,,28.5\n") == """
+    As of 2026-06-13 06:00.
+
+    10 cm: 22.4%; full 30.0%, room for 15.2 mm; thirsty 24.0%
+    30 cm: 22.4%; full 30.0%, room for 15.2 mm; thirsty 21.0% (given)
+    50 cm: 22.4%; full 25.5% (given), room for 6.2 mm; thirsty not revealed
+    70 cm: 22.4%; full not revealed; thirsty 28.5% (given)
+
+    There's room now for 36 mm, counting 3 of 4 probes.
+
+    """
 }

@@ -2,7 +2,8 @@
 import ./advice { Advice }
 import ./sheet { time_text }
 import ./slices { Room, SoilSlice }
-import ./summary
+import ./summary { tenths }
+import ./targets { Target }
 
 pub fn text(advice: Advice) -> Text {
   summary.paragraphs([
@@ -15,9 +16,14 @@ pub fn text(advice: Advice) -> Text {
 fn slice_line(slice: SoilSlice) -> Text {
   moisture = slice.moisture else return "{slice.depth} cm: no recent reading"
   room = slice.room().map(amount => ", room for {room_text(amount)} mm") else ""
-  full = summary.level_text("full", slice.levels.full)
-  thirsty = summary.level_text("thirsty", slice.levels.thirsty)
-  "{slice.depth} cm: {summary.tenths(moisture)}%; {full}{room}; {thirsty}"
+  full = level_text("full", slice.levels.full)
+  thirsty = level_text("thirsty", slice.levels.thirsty)
+  "{slice.depth} cm: {tenths(moisture)}%; {full}{room}; {thirsty}"
+}
+
+fn level_text(name: Str, level: Target?) -> Text {
+  known = level else return "{name} not revealed"
+  "{name} {tenths(known.moisture)}%{if known.is_given { " (given)" } else { "" }}"
 }
 
 type Tenths = Decimal(1)

@@ -6,7 +6,7 @@ import ./spells { Day, Night, Spell }
 const least_pace: Points = 0.2
 
 // A slowdown this close to the full level is the weather's doing.
-const narrowest_range: Points = 2
+pub const narrowest_range: Points = 2
 
 const slow_days_needed = 3
 

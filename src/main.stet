@@ -12,6 +12,7 @@ import ./rises
 import ./sheet { Mistake }
 import ./summary
 import ./survey { Survey }
+import ./targets
 import ./waterings
 
 // Charts buried soil moisture probes, and follows each watering down through them.
@@ -24,8 +25,11 @@ data Options {
   to: time.Date?,  // the last day to show
   summary: Bool,  // write the findings in words, in place of the chart
   advise: Bool,  // say when to water next and how much, in place of the chart
+  levels: cli.File?,  // a CSV file of your own levels for --advise: depth, full and thirsty
   out: cli.File?,  // save to this file, in place of printing
-} where not (advise and summary), "--advise can't be used with --summary"
+}
+  where not (advise and summary), "--advise can't be used with --summary",
+    advise or levels is none, "--levels needs --advise"
 
 Options is cli.Cli {
   readings as "READINGS",
@@ -49,6 +53,7 @@ fn would_overwrite_input(options: Options) -> Bool {
   out = options.out else return false
   io.is_same_file(out.path(), options.readings.path())
     or (options.log is some(log) and io.is_same_file(out.path(), log.path()))
+    or (options.levels is some(levels) and io.is_same_file(out.path(), levels.path()))
 }
 
 fn run(options: Options) {
@@ -62,11 +67,19 @@ fn run(options: Options) {
 
   stack = load(options.readings, text => probes.parse(text))
   log = if options.log is some(file) { load(file, text => waterings.parse(text)) } else { [] }
+  given = if options.levels is some(file) {
+    load(file, text => targets.parse(text, stack))
+  } else {
+    []
+  }
+
   period = Period.of_record(stack, options.from, options.to)
     else fail Failure { exit_code: 2, message: "--from and --to leave none of the record to show" }
   var survey = Survey(stack, log, options.roots, options.min_rise)
   output = if options.advise {
-    advice_text.text(Advice.of(survey, options.to) else panic("the record starts by the --to day"))
+    advice_text.text(
+      Advice.of(survey, given, options.to) else panic("the record starts by the --to day")
+    )
   } else {
     survey.narrow_to(period)
     if options.summary { summary.text(survey) } else { chart.draw(survey, period) }

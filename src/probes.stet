@@ -102,7 +102,9 @@ fn empty_probes(file: Sheet, headings: [Text]) -> List<Probe> {
   probes
 }
 
-fn parse_depth(heading: Str) -> Depth? { Depth.of(try heading.trim_suffix("cm").trim().to_int()) }
+pub fn parse_depth(heading: Str) -> Depth? {
+  Depth.of(try heading.trim_suffix("cm").trim().to_int())
+}
 
 // Returns none where the logger missed a reading.
 fn moisture_in(file: Sheet, heading: Str) -> Moisture? {
@@ -115,7 +117,7 @@ fn moisture_in(file: Sheet, heading: Str) -> Moisture? {
   if moisture == 0 { none } else { moisture }
 }
 
-fn parse_moisture(cell: Str) -> Moisture? {
+pub fn parse_moisture(cell: Str) -> Moisture? {
   Moisture.of(try Points.from_float(try cell.to_float(), :half_even))
 }
 

@@ -309,3 +309,13 @@ pub fn hourly(headings: Str, last_hour: Int, cells: fn(Int) -> Text) -> Text {
 
 // A clean probe that starts at 20%, and gains 5 points at each of these hours.
 pub fn stepped(hour: Int, steps: [Int]) -> Int { 20 + 5 * steps.count(step => step <= hour) }
+
+// A clean probe at this hour, if it loses each day's points evenly from 08:00 to 18:00.
+pub fn drying(start: F64, uses: [F64], hour: Int) -> Text {
+  var moisture = start
+  for day, points in uses {
+    moisture -= points * F64((hour - 24 * day - 8).clamp(0, 10)) / 10.0
+  }
+
+  moisture.to_fixed(2)
+}

@@ -1,4 +1,4 @@
-// What the two input files have in common: CSV with a header, local times, and mistakes that are
+// What the input files have in common: CSV with a header, local times, and mistakes that are
 // reported by line.
 import csv
 import time

@@ -1,6 +1,6 @@
 // The slice of soil that a probe stands for, and how much water it has room for.
-import ./levels { Levels }
 import ./probes { Depth, Moisture }
+import ./targets { Targets }
 
 // Millimeters of water. Four places hold a slice's room exactly.
 pub type Room = Decimal(4)
@@ -9,7 +9,7 @@ pub type Room = Decimal(4)
 pub type Thickness = Int where 0 < it <= 655_350
 
 // A slice has no moisture if its probe has no recent reading, and then it isn't counted.
-pub data SoilSlice { depth: Depth, thickness: Thickness, moisture: Moisture?, levels: Levels }
+pub data SoilSlice { depth: Depth, thickness: Thickness, moisture: Moisture?, levels: Targets }
 
 // A slice reaches halfway to each neighbor, or else to the surface or the root depth.
 pub fn thickness(depths: [Depth], index: Size, roots: Depth) -> Thickness {

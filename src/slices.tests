@@ -1,4 +1,4 @@
-import ./levels { Level }
+import ./targets { Target }
 
 fn thicknesses(depths: [Depth], roots: Depth) -> List<Int> {
   List.filled_by(depths.size, index => Int(thickness(depths, index, roots)))
@@ -12,11 +12,8 @@ test "slices meet halfway between probes, and fill the root zone" {
 
 // It's 10 cm thick, so a point is a millimeter.
 fn slice_at(moisture: Moisture?, full: Moisture? = 30) -> SoilSlice {
-  levels = Levels {
-    full: full.map(level => Level { moisture: level, evidence: [] }),
-    thirsty: none,
-  }
-
+  target = full.map(level => Target { moisture: level, is_given: true })
+  levels = Targets { full: target, thirsty: none }
   SoilSlice { depth: 10, thickness: 100, moisture, levels }
 }
 
