@@ -4,24 +4,37 @@ import ./probes
 import ./slices { SoilSlice }
 import ./survey { Survey }
 import ./targets { Given }
+import ./usage
+import ./waterings { Watering }
 
 // A moisture that's older than this is stale.
 const longest_age = 6h
+
+// An entry with fewer millimeters than this is ignored.
+const least_amount = 2.0
 
 pub data Advice { now: Moment, slices: List<SoilSlice> }
 
 // Takes a survey of the whole record. Returns none if it has no reading by the end of `last_day`.
 pub fn Advice.of(survey: Survey, given: [Given], last_day: Date?) -> Advice? {
   now = try latest_time(survey, last_day)
+  log = survey.fronts.map(front => front.watering).filter(entry => is_heeded(entry, last_day))
   rooted = survey.layers.filter(layer => not probes.is_below_roots(layer.probe.depth, survey.roots))
   depths = rooted.map(layer => layer.probe.depth)
   root_zone = List.filled_by(rooted.size, index => {
     layer = rooted[index]
+    depth = layer.probe.depth
+    latest = layer.probe.latest_reading(now, longest_age)
     SoilSlice {
-      depth: layer.probe.depth,
+      depth,
       thickness: slices.thickness(depths, index, survey.roots),
-      moisture: layer.probe.latest_reading(now, longest_age)?.moisture,
-      levels: targets.choose(layer.levels, given.first_where(row => row.depth == depths[index])),
+      moisture: latest?.moisture,
+      levels: targets.choose(layer.levels, given.first_where(row => row.depth == depth)),
+      daily_use: if latest is some(reading) {
+        usage.measure(layer.probe, reading.at, log, survey.rises_at(depth))
+      } else {
+        none
+      },
     }
   })
 
@@ -34,6 +47,11 @@ fn latest_time(survey: Survey, last_day: Date?) -> Moment? {
   })
 
   times.max()
+}
+
+fn is_heeded(entry: Watering, last_day: Date?) -> Bool {
+  is_slight = entry.amount is some(amount) and amount < least_amount
+  not is_slight and not is_after(entry.start, last_day)
 }
 
 fn is_after(at: Moment, last_day: Date?) -> Bool {

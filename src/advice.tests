@@ -3,21 +3,22 @@ import server/scenarios { CommandResult, run_command, write_file }
 import ./main as command
 import ./samples { drying, hourly }
 
-// `levels` is the rows of levels.csv.
-fn outcome_of(readings: Str, options: Str, levels: Str = "") -> CommandResult {
+// `levels` and `log` are the rows of levels.csv and log.csv.
+fn outcome_of(readings: Str, options: Str, levels: Str = "", log: Str = "") -> CommandResult {
   var outcome = CommandResult {}
   scenarios.run(command.main, autostart: false, () => {
     write_file("readings.csv", readings)
     write_file("levels.csv", "depth,full,thirsty\n{levels}")
-    outcome = run_command("readings.csv {options}")
+    write_file("log.csv", "start,end,kind,mm\n{log}")
+    outcome = run_command("readings.csv --log log.csv {options}")
   })
 
   outcome
 }
 
-fn advice_on(readings: Str, options: Str, levels: Str = "") -> Text {
+fn advice_on(readings: Str, options: Str, levels: Str = "", log: Str = "") -> Text {
   file = if levels.is_empty() { "" } else { " --levels levels.csv" }
-  outcome = outcome_of(readings, "--advise {options}{file}", levels)
+  outcome = outcome_of(readings, "--advise {options}{file}", levels, log)
   expect outcome.exit_code == 0 and outcome.stderr == ""
   outcome.stdout
 }
@@ -38,7 +39,7 @@ test "a close-up moves now back, and keeps the whole record's levels" with scena
   expect advice_on(samples.clean(), "--roots 80 --from 2026-06-05 --to 2026-06-06") == """
     As of 2026-06-06 23:00.
 
-    50 cm: 27.0%; full 30.0%, room for 24.0 mm; thirsty 24.0%
+    50 cm: 27.0%; full 30.0%, room for 24.0 mm; thirsty 24.0%, due 2026-06-09
 
     There's room now for 24 mm, counting 1 of 1 probe.
 
@@ -106,12 +107,36 @@ test "given levels replace revealed ones, and push out those that are too close"
   expect advice_on(four_revealing_probes(), "--roots 80", "30,,21\n50,25.5,\n70,,28.5\n") == """
     As of 2026-06-13 06:00.
 
-    10 cm: 22.4%; full 30.0%, room for 15.2 mm; thirsty 24.0%
-    30 cm: 22.4%; full 30.0%, room for 15.2 mm; thirsty 21.0% (given)
+    10 cm: 22.4%; full 30.0%, room for 15.2 mm; thirsty 24.0%, due 2026-06-13
+    30 cm: 22.4%; full 30.0%, room for 15.2 mm; thirsty 21.0% (given), due 2026-06-16
     50 cm: 22.4%; full 25.5% (given), room for 6.2 mm; thirsty not revealed
-    70 cm: 22.4%; full not revealed; thirsty 28.5% (given)
+    70 cm: 22.4%; full not revealed; thirsty 28.5% (given), due 2026-06-13
 
     There's room now for 36 mm, counting 3 of 4 probes.
+
+    """
+}
+
+// An unlogged rise on 2 June and a watering on the 4th leave the spans of the 6th, 7th and 8th.
+test "use leaves out spans with water, but not drizzle or what came after --to" with scenarios {
+  uses = [0.9, 0.9, 0.3, 0.9, 0.9, 0.4, 0.5, 0.9]
+  readings = hourly("30cm,100cm", 209, hour => {
+    gains =
+      [(28, 3.0), (76, 5.0), (196, 8.0)].sum(((at, gain)) => if hour < at { 0.0 } else { gain })
+    "{drying(22.7 + gains, uses, hour)},31"
+  })
+
+  log = """
+    2026-06-04 03:00,2026-06-04 06:00,watering,25
+    2026-06-08 20:00,2026-06-08 21:00,rain,1.9
+    2026-06-09 03:00,2026-06-09 06:00,watering,40
+    """
+  expect advice_on(readings, "--roots 50 --to 2026-06-08", "30,33,22\n", log) == """
+    As of 2026-06-08 23:00.
+
+    30 cm: 25.0%; full 33.0% (given), room for 40.0 mm; thirsty 22.0% (given), due 2026-06-14
+
+    There's room now for 40 mm, counting 1 of 1 probe.
 
     """
 }

@@ -1,24 +1,34 @@
 // Advice in words.
+import time
 import ./advice { Advice }
 import ./sheet { time_text }
-import ./slices { Room, SoilSlice }
+import ./slices { Due, Room, SoilSlice, horizon }
 import ./summary { tenths }
 import ./targets { Target }
 
 pub fn text(advice: Advice) -> Text {
   summary.paragraphs([
     ["As of {time_text(advice.now)}."],
-    advice.slices.map(slice => slice_line(slice)),
+    advice.slices.map(slice => slice_line(slice, advice.now)),
     [amount_line(advice.slices)],
   ])
 }
 
-fn slice_line(slice: SoilSlice) -> Text {
+fn slice_line(slice: SoilSlice, now: Moment) -> Text {
   moisture = slice.moisture else return "{slice.depth} cm: no recent reading"
   room = slice.room().map(amount => ", room for {room_text(amount)} mm") else ""
   full = level_text("full", slice.levels.full)
   thirsty = level_text("thirsty", slice.levels.thirsty)
-  "{slice.depth} cm: {tenths(moisture)}%; {full}{room}; {thirsty}"
+  due = slice.due().map(when => ", {due_text(when, now)}") else ""
+  "{slice.depth} cm: {tenths(moisture)}%; {full}{room}; {thirsty}{due}"
+}
+
+fn due_text(due: Due, now: Moment) -> Text {
+  match due {
+    :in_days(days) => "due {time.date(now + 24h * days)}"
+    :not_soon => "not due within {horizon} days"
+    :unknown => "use not measured"
+  }
 }
 
 fn level_text(name: Str, level: Target?) -> Text {

@@ -1,6 +1,10 @@
-// The slice of soil that a probe stands for, and how much water it has room for.
+// The slice of soil that a probe stands for, how much water it has room for, and when it's due.
 import ./probes { Depth, Moisture }
 import ./targets { Targets }
+import ./usage { DailyUse }
+
+// Advice looks this many days ahead.
+pub const horizon = 14
 
 // Millimeters of water. Four places hold a slice's room exactly.
 pub type Room = Decimal(4)
@@ -9,7 +13,15 @@ pub type Room = Decimal(4)
 pub type Thickness = Int where 0 < it <= 655_350
 
 // A slice has no moisture if its probe has no recent reading, and then it isn't counted.
-pub data SoilSlice { depth: Depth, thickness: Thickness, moisture: Moisture?, levels: Targets }
+pub data SoilSlice {
+  depth: Depth,
+  thickness: Thickness,
+  moisture: Moisture?,
+  levels: Targets,
+  daily_use: DailyUse?,
+}
+
+pub type Due = in_days(Int) | not_soon | unknown
 
 // A slice reaches halfway to each neighbor, or else to the surface or the root depth.
 pub fn thickness(depths: [Depth], index: Size, roots: Depth) -> Thickness {
@@ -29,4 +41,14 @@ pub fn SoilSlice.room(self) -> Room? {
 pub fn total_room(slices: [SoilSlice]) -> Int? {
   rooms = slices.filter_map(slice => slice.room())
   if rooms.is_empty() { none } else { max(rooms.sum(room => room).to_int(:floor), 0) }
+}
+
+// Returns none unless the slice is counted, and has a thirsty level.
+pub fn SoilSlice.due(self) -> Due? {
+  spare = (try @moisture) - (try @levels.thirsty).moisture
+  if spare <= 0 { return :in_days(0) }
+  daily_use = @daily_use else return :unknown
+  if daily_use <= 0 { return :not_soon }
+  days = 10 * spare.units / daily_use.units
+  if days > horizon { :not_soon } else { :in_days(days) }
 }

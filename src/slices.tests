@@ -14,7 +14,7 @@ test "slices meet halfway between probes, and fill the root zone" {
 fn slice_at(moisture: Moisture?, full: Moisture? = 30) -> SoilSlice {
   target = full.map(level => Target { moisture: level, is_given: true })
   levels = Targets { full: target, thirsty: none }
-  SoilSlice { depth: 10, thickness: 100, moisture, levels }
+  SoilSlice { depth: 10, thickness: 100, moisture, levels, daily_use: none }
 }
 
 test "rooms are added before they're rounded down" {
@@ -31,4 +31,28 @@ test "a slice needs a moisture and a full level to have a room" {
   unknown = [slice_at(none), slice_at(20, full: none)]
   expect total_room(unknown) is none
   expect total_room(unknown + [slice_at(27)]) == 3
+}
+
+// It's thirsty at 22%.
+fn drying(moisture: Moisture?, daily_use: DailyUse?, thickness: Thickness = 100) -> SoilSlice {
+  levels = Targets { full: none, thirsty: Target { moisture: 22, is_given: true } }
+  SoilSlice { depth: 10, thickness, moisture, levels, daily_use }
+}
+
+test "a slice that's thirsty is due now, whatever its use" {
+  expect drying(each(22, 21), each(none, -1, 0, 1)).due() == :in_days(0)
+}
+
+test "the days until a slice is due are rounded down, and go up to 14" {
+  expect drying(22.99, 1).due() == :in_days(0)
+  expect drying(22.3, 0.1).due() == :in_days(3)
+  expect drying(36.99, 1).due() == :in_days(14)
+  expect drying(37, 1).due() == :not_soon
+}
+
+test "a slice isn't due without a use above 0, a moisture and a thirsty level" {
+  expect drying(22.01, each(0, -1)).due() == :not_soon
+  expect drying(22.01, none).due() == :unknown
+  expect drying(none, 1).due() is none
+  expect slice_at(20).due() is none
 }

@@ -226,6 +226,11 @@ pub fn Survey.narrow_to(edit self, period: Period) {
   })
 }
 
+// Both those that are credited and those that aren't.
+pub fn Survey.rises_at(self, depth: Depth) -> List<Rise> {
+  (@fronts.flat_map(front => front.rises) + @unexplained).filter(rise => rise.depth == depth)
+}
+
 // Without a working probe below the roots, finding no losses says nothing.
 pub fn Survey.can_see_losses(self) -> Bool {
   @layers.any(layer => {

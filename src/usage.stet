@@ -1,0 +1,40 @@
+// Measures how fast the soil at a probe has been drying.
+import ./probes { Points, Probe }
+import ./rises { Rise }
+import ./waterings { Watering }
+
+// Points a day. The third place holds a median that falls between two hundredths.
+pub type DailyUse = Decimal(3)
+
+const span_count = 7
+const fewest_spans = 2
+
+// The soil may still be wetting or draining for this long after water comes.
+const drainage_time = 24h
+
+// Returns the median fall of the undisturbed 24-hour spans before `latest`, if there are enough.
+pub fn measure(trace: Probe, latest: Moment, log: [Watering], rises: [Rise]) -> DailyUse? {
+  ends = List.filled_by(span_count, days => latest - 24h * days)
+  falls = ends.filter_map(end => {
+    if is_disturbed(end - 24h, end, log, rises) { none } else { fall(trace, end - 24h, end) }
+  })
+
+  if falls.size < fewest_spans { none } else { median(falls) }
+}
+
+fn is_disturbed(start: Moment, end: Moment, log: [Watering], rises: [Rise]) -> Bool {
+  since = start - drainage_time
+  log.any(entry => since <= entry.end and entry.start <= end)
+    or rises.any(rise => since <= rise.arrival.at <= end)
+}
+
+fn fall(trace: Probe, start: Moment, end: Moment) -> Points? {
+  first = try trace.latest_reading(start, probes.longest_interval)
+  last = try trace.latest_reading(end, probes.longest_interval)
+  first.moisture - last.moisture
+}
+
+fn median(falls: [Points]) -> DailyUse {
+  ordered = falls.sorted()
+  DailyUse.units(5 * (ordered[(ordered.size - 1) / 2] + ordered[ordered.size / 2]).units)
+}
