@@ -30,6 +30,7 @@ test "with no levels, there's no telling" with scenarios {
     10 cm: 24.0%; full not revealed; thirsty not revealed
     30 cm: 25.0%; full not revealed; thirsty not revealed
 
+    Can't tell when to water.
     Can't tell how much.
 
     """
@@ -41,6 +42,7 @@ test "a close-up moves now back, and keeps the whole record's levels" with scena
 
     50 cm: 27.0%; full 30.0%, room for 24.0 mm; thirsty 24.0%, due 2026-06-09
 
+    Water by 2026-06-09.
     There's room now for 24 mm, counting 1 of 1 probe.
 
     """
@@ -60,6 +62,7 @@ test "a deep probe sets now, and a moisture is stale after 6 hours" with scenari
     20 cm: no recent reading
     30 cm: no recent reading
 
+    Can't tell when to water.
     Can't tell how much.
 
     """
@@ -69,6 +72,7 @@ test "probes below the roots get no line, even if that leaves none" with scenari
   expect advice_on(hourly("41cm", 6, _ => "24"), "--roots 40") == """
     As of 2026-06-01 06:00.
 
+    Can't tell when to water.
     Can't tell how much.
 
     """
@@ -112,6 +116,7 @@ test "given levels replace revealed ones, and push out those that are too close"
     50 cm: 22.4%; full 25.5% (given), room for 6.2 mm; thirsty not revealed
     70 cm: 22.4%; full not revealed; thirsty 28.5% (given), due 2026-06-13
 
+    Water by 2026-06-13.
     There's room now for 36 mm, counting 3 of 4 probes.
 
     """
@@ -136,7 +141,69 @@ test "use leaves out spans with water, but not drizzle or what came after --to" 
 
     30 cm: 25.0%; full 33.0% (given), room for 40.0 mm; thirsty 22.0% (given), due 2026-06-14
 
+    Water by 2026-06-14.
     There's room now for 40 mm, counting 1 of 1 probe.
+
+    """
+}
+
+test "watering is due once half of the root zone is" with scenarios {
+  readings = hourly("10cm,30cm,50cm,100cm", 198, hour => {
+    cells = [(32.0, 1.0), (29.0, 0.5), (29.6, 0.2), (31.0, 0.0)].map(((start, use)) => {
+      drying(start, List.filled(8, use), hour)
+    })
+
+    cells.join(",")
+  })
+
+  expect advice_on(readings, "--roots 60", "10,30,22\n30,30,22.2\n50,30,22\n100,32,\n") == """
+    As of 2026-06-09 06:00.
+
+    10 cm: 24.0%; full 30.0% (given), room for 12.0 mm; thirsty 22.0% (given), due 2026-06-11
+    30 cm: 25.0%; full 30.0% (given), room for 10.0 mm; thirsty 22.2% (given), due 2026-06-14
+    50 cm: 28.0%; full 30.0% (given), room for 4.0 mm; thirsty 22.0% (given), not due within 14 days
+
+    Water by 2026-06-14.
+    There's room now for 26 mm, counting 3 of 3 probes.
+
+    """
+}
+
+test "a glitch or a dead probe isn't counted, and doesn't move its neighbors" with scenarios {
+  readings = hourly("60cm,10cm,25cm,40cm", 102, hour => {
+    glitching = if hour == 102 { "5" } else { "24.5" }
+    six_hours_old = if hour > 96 { "" } else { drying(29.5, List.filled(4, 0.5), hour) }
+    "31.5,{glitching},{six_hours_old},{if hour > 95 { "" } else { "20" }}"
+  })
+
+  expect advice_on(readings, "--roots 60", "10,30,\n25,30,20.5\n40,30,22\n60,30,22\n") == """
+    As of 2026-06-05 06:00.
+
+    10 cm: 24.5%; full 30.0% (given), room for 9.6 mm; thirsty not revealed
+    25 cm: 27.5%; full 30.0% (given), room for 3.7 mm; thirsty 20.5% (given), due 2026-06-19
+    40 cm: no recent reading
+    60 cm: 31.5%; full 30.0% (given), room for -1.5 mm; thirsty 22.0% (given), not due within 14 days
+
+    Water by 2026-06-19.
+    There's room now for 11 mm, counting 3 of 4 probes.
+
+    """
+}
+
+test "wet soil needs no water, 12 hours after a rain" with scenarios {
+  readings = hourly("10cm,30cm", 102, hour => {
+    if hour < 7 { "," } else { "{drying(30.9, [0.4, 0.4, 0.6], hour)},31" }
+  })
+
+  log = "2026-06-04 17:00,2026-06-04 18:00,rain,2\n"
+  expect advice_on(readings, "--roots 40", "10,30,22\n30,30,22\n", log) == """
+    As of 2026-06-05 06:00.
+
+    10 cm: 29.5%; full 30.0% (given), room for 1.0 mm; thirsty 22.0% (given), not due within 14 days
+    30 cm: 31.0%; full 30.0% (given), room for -2.0 mm; thirsty 22.0% (given), not due within 14 days
+
+    No need to water within 14 days.
+    There's room now for 0 mm, counting 2 of 2 probes.
 
     """
 }

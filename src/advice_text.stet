@@ -10,7 +10,7 @@ pub fn text(advice: Advice) -> Text {
   summary.paragraphs([
     ["As of {time_text(advice.now)}."],
     advice.slices.map(slice => slice_line(slice, advice.now)),
-    [amount_line(advice.slices)],
+    [timing_line(advice), amount_line(advice.slices)],
   ])
 }
 
@@ -25,11 +25,13 @@ fn slice_line(slice: SoilSlice, now: Moment) -> Text {
 
 fn due_text(due: Due, now: Moment) -> Text {
   match due {
-    :in_days(days) => "due {time.date(now + 24h * days)}"
+    :in_days(days) => "due {date_after(now, days)}"
     :not_soon => "not due within {horizon} days"
     :unknown => "use not measured"
   }
 }
+
+fn date_after(now: Moment, days: Int) -> time.Date { time.date(now + 24h * days) }
 
 fn level_text(name: Str, level: Target?) -> Text {
   known = level else return "{name} not revealed"
@@ -44,6 +46,14 @@ fn room_text(room: Room) -> Text {
 
 expect [room_text(9.6999), room_text(0), room_text(-0.0005), room_text(-1.51)]
   == ["9.6", "0.0", "-0.1", "-1.6"]
+
+fn timing_line(advice: Advice) -> Text {
+  match slices.next_watering(advice.slices) {
+    :in_days(days) => "Water by {date_after(advice.now, days)}."
+    :not_soon => "No need to water within {horizon} days."
+    :unknown => "Can't tell when to water."
+  }
+}
 
 fn amount_line(root_zone: [SoilSlice]) -> Text {
   amount = slices.total_room(root_zone) else return "Can't tell how much."

@@ -52,3 +52,19 @@ pub fn SoilSlice.due(self) -> Due? {
   days = 10 * spare.units / daily_use.units
   if days > horizon { :not_soon } else { :in_days(days) }
 }
+
+// Goes by the counted slices that have a thirsty level.
+pub fn next_watering(slices: [SoilSlice]) -> Due {
+  whole = slices.sum(slice => if slice.due() is none { 0 } else { Int(slice.thickness) })
+  if whole == 0 { return :unknown }
+  for days in 0..=horizon {
+    due = slices.sum(slice => if slice.is_due_within(days) { Int(slice.thickness) } else { 0 })
+    if 2 * due >= whole { return :in_days(days) }
+  }
+
+  if slices.any(slice => slice.due() == :unknown) { :unknown } else { :not_soon }
+}
+
+fn SoilSlice.is_due_within(self, days: Int) -> Bool {
+  @due() is some(:in_days(own)) and own <= days
+}

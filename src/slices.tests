@@ -56,3 +56,20 @@ test "a slice isn't due without a use above 0, a moisture and a thirsty level" {
   expect drying(none, 1).due() is none
   expect slice_at(20).due() is none
 }
+
+test "watering is due on the first day that half of the thickness is" {
+  expect next_watering([drying(30, 1), drying(24, 1)]) == :in_days(2)
+  expect next_watering([drying(30, 1, thickness: 105), drying(24, 1)]) == :in_days(8)
+  expect next_watering([drying(36, 1), drying(30, none)]) == :in_days(14)
+}
+
+test "slices that aren't counted, or have no thirsty level, don't hold it back" {
+  expect next_watering([drying(24, 1), drying(none, 1, thickness: 500), slice_at(30), slice_at(30)])
+    == :in_days(2)
+}
+
+test "if half is never due, there's no need only if every use is measured" {
+  expect next_watering([drying(22, 1), drying(40, 1), drying(30, 0)]) == :not_soon
+  expect next_watering([drying(22, 1), drying(40, 1), drying(30, none)]) == :unknown
+  expect next_watering([slice_at(20)]) == :unknown
+}
