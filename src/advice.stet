@@ -13,7 +13,10 @@ const longest_age = 6h
 // An entry with fewer millimeters than this is ignored.
 const least_amount = 2.0
 
-pub data Advice { now: Moment, slices: List<SoilSlice> }
+// Until this long after an entry ends, the probes may not show all of its water.
+const settling_time = 12h
+
+pub data Advice { now: Moment, slices: List<SoilSlice>, must_wait: Bool }
 
 // Takes a survey of the whole record. Returns none if it has no reading by the end of `last_day`.
 pub fn Advice.of(survey: Survey, given: [Given], last_day: Date?) -> Advice? {
@@ -38,7 +41,7 @@ pub fn Advice.of(survey: Survey, given: [Given], last_day: Date?) -> Advice? {
     }
   })
 
-  Advice { now, slices: root_zone }
+  Advice { now, slices: root_zone, must_wait: log.any(entry => entry.end > now - settling_time) }
 }
 
 fn latest_time(survey: Survey, last_day: Date?) -> Moment? {

@@ -207,3 +207,43 @@ test "wet soil needs no water, 12 hours after a rain" with scenarios {
 
     """
 }
+
+test "advice waits for logged water to settle" with scenarios {
+  readings = hourly("10cm,30cm", 54, hour => {
+    "{if hour < 41 { drying(24.5, [0.5], hour) } else { "29" }},21"
+  })
+
+  log = "2026-06-02 16:00,2026-06-02 19:00,watering,10\n"
+  expect advice_on(readings, "--roots 40", "10,30,22\n30,30,22\n", log) == """
+    As of 2026-06-03 06:00.
+
+    10 cm: 29.0%; full 30.0% (given), room for 2.0 mm; thirsty 22.0% (given), use not measured
+    30 cm: 21.0%; full 30.0% (given), room for 18.0 mm; thirsty 22.0% (given), due 2026-06-03
+
+    Wait for logged water to settle.
+
+    """
+}
+
+// Now is 06:00 on 3 June.
+test "it waits for any entry that's heeded, even after now" with scenarios {
+  (entry, options, waits) = each(
+    ("2026-06-02 18:00:00,,rain,2", "", false),
+    ("2026-06-02 18:00:01,,rain,2", "", true),
+    ("2026-06-02,,rain,2", "", true),
+    ("2026-06-03 05:00,,rain,1.99", "", false),
+    ("2026-06-03 05:00,,rain,", "", true),
+    ("2026-06-03 05:00,,rain,5", "--from 2026-06-03", true),
+    ("2026-06-03 23:59:59,2026-06-05,watering,20", "--to 2026-06-03", true),
+    ("2026-06-04 00:00,,watering,20", "--to 2026-06-03", false),
+    ("2026-06-04 00:00,,watering,20", "--to 2026-06-04", true),
+    ("9999-12-31,,watering,20", "", true),
+  )
+  advice = advice_on(hourly("10cm", 54, _ => "21"), "--roots 40 {options}", "10,30,22\n", entry)
+  expect advice.lines()[4..].join("\n")
+    == if waits {
+      "Wait for logged water to settle."
+    } else {
+      "Water by 2026-06-03.\nThere's room now for 36 mm, counting 1 of 1 probe."
+    }
+}

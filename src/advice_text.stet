@@ -10,7 +10,7 @@ pub fn text(advice: Advice) -> Text {
   summary.paragraphs([
     ["As of {time_text(advice.now)}."],
     advice.slices.map(slice => slice_line(slice, advice.now)),
-    [timing_line(advice), amount_line(advice.slices)],
+    verdict(advice),
   ])
 }
 
@@ -46,6 +46,11 @@ fn room_text(room: Room) -> Text {
 
 expect [room_text(9.6999), room_text(0), room_text(-0.0005), room_text(-1.51)]
   == ["9.6", "0.0", "-0.1", "-1.6"]
+
+fn verdict(advice: Advice) -> List<Text> {
+  if advice.must_wait { return ["Wait for logged water to settle."] }
+  [timing_line(advice), amount_line(advice.slices)]
+}
 
 fn timing_line(advice: Advice) -> Text {
   match slices.next_watering(advice.slices) {
