@@ -23,12 +23,34 @@ pub data SoilSlice {
 
 pub type Due = in_days(Int) | not_soon | unknown
 
+// Where this slice starts and the one above it ends, in millimeters below the surface.
+pub spec fn boundary(depths: [Depth], index: Int, roots: Depth) -> Int {
+  if index <= 0 { return 0 }
+  if index >= depths.size { return 10 * Int(roots) }
+  (10 * Int(depths[index - 1]) + 10 * Int(depths[index])) / 2
+}
+
 // A slice reaches halfway to each neighbor, or else to the surface or the root depth.
 pub fn thickness(depths: [Depth], index: Size, roots: Depth) -> Thickness {
+  claim result == boundary(depths, index + 1, roots) - boundary(depths, index, roots)
+
   depth = Int(depths[index])
   top = if index == 0 { 0 } else { 5 * (depths[index - 1] + depth) }
   bottom = if index == depths.size - 1 { 10 * Int(roots) } else { 5 * (depth + depths[index + 1]) }
   bottom - top
+}
+
+spec fn SoilSlice.has_room(self) -> Bool { @moisture is not none and @levels.full is not none }
+
+// The water that a slice holds at a moisture, in ten-thousandths of a millimeter.
+spec fn SoilSlice.water_at(self, moisture: Moisture?) -> Int {
+  if @has_room() and moisture is some(known) { known.units * @thickness } else { 0 }
+}
+
+// With this many millimeters more, the slices whose room is known are past full, taken together.
+spec fn overfills(slices: [SoilSlice], amount: Int) -> Bool {
+  slices.sum(slice => slice.water_at(slice.moisture)) + 10_000 * amount
+    > slices.sum(slice => slice.water_at(slice.levels.full?.moisture))
 }
 
 // It's negative if the slice is wetter than full.
@@ -39,12 +61,41 @@ pub fn SoilSlice.room(self) -> Room? {
 
 // Returns the whole millimeters that the slices can take together, or none if no room is known.
 pub fn total_room(slices: [SoilSlice]) -> Int? {
+  claim (result is not none) == any slice in slices { slice.has_room() }
+
+  // Following the advice never overfills the soil, and a millimeter more would.
+  claim if result is some(amount) {
+    amount >= 0 and (amount == 0 or not overfills(slices, amount)) and overfills(slices, amount + 1)
+  }
+
   rooms = slices.filter_map(slice => slice.room())
   if rooms.is_empty() { none } else { max(rooms.sum(room => room).to_int(:floor), 0) }
 }
 
+spec fn SoilSlice.can_thirst(self) -> Bool { @moisture is not none and @levels.thirsty is not none }
+
+// It's thirsty already, or at its daily use it will be past thirsty a day after this many from now.
+spec fn SoilSlice.thirsts_within(self, days: Int) -> Bool {
+  @moisture is some(moisture)
+    and @levels.thirsty is some(thirsty)
+    and (moisture <= thirsty.moisture
+      or (@daily_use is some(use)
+        and 10 * moisture.units - (days + 1) * use.units < 10 * thirsty.moisture.units))
+}
+
+spec fn SoilSlice.lacks_use(self) -> Bool {
+  @can_thirst() and @daily_use is none and not @thirsts_within(0)
+}
+
 // Returns none unless the slice is counted, and has a thirsty level.
 pub fn SoilSlice.due(self) -> Due? {
+  claim (result is not none) == @can_thirst()
+  claim (result == :unknown) == @lacks_use()
+  claim if result is some(:in_days(days)) { 0 <= days <= 14 }
+  claim every days in 0..=14 {
+    @thirsts_within(days) == (result is some(:in_days(first)) and first <= days)
+  }
+
   spare = (try @moisture) - (try @levels.thirsty).moisture
   if spare <= 0 { return :in_days(0) }
   daily_use = @daily_use else return :unknown
@@ -53,8 +104,27 @@ pub fn SoilSlice.due(self) -> Due? {
   if days > horizon { :not_soon } else { :in_days(days) }
 }
 
+spec fn is_half_due(slices: [SoilSlice], days: Int) -> Bool {
+  due = slices.sum(slice => if slice.thirsts_within(days) { Int(slice.thickness) } else { 0 })
+  whole = slices.sum(slice => if slice.can_thirst() { Int(slice.thickness) } else { 0 })
+  whole > 0 and 2 * due >= whole
+}
+
 // Goes by the counted slices that have a thirsty level.
 pub fn next_watering(slices: [SoilSlice]) -> Due {
+  // The day is the first when half of their thickness is due, and none within 14 is missed.
+  claim if result is :in_days(days) { 0 <= days <= 14 and is_half_due(slices, days) }
+  claim every days in 0..=14 {
+    if is_half_due(slices, days) { result is :in_days(first) and first <= days }
+  }
+
+  // Missing data is never taken to mean that there's no need to water.
+  claim if result is not :in_days(_) {
+    (result == :not_soon)
+      == ((any slice in slices { slice.can_thirst() })
+        and every slice in slices { not slice.lacks_use() })
+  }
+
   whole = slices.sum(slice => if slice.due() is none { 0 } else { Int(slice.thickness) })
   if whole == 0 { return :unknown }
   for days in 0..=horizon {
