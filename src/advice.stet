@@ -1,6 +1,6 @@
 // Works out from a survey when to water next, and how much.
 import time { Date }
-import ./probes
+import ./probes { Moisture, Probe }
 import ./slices { SoilSlice }
 import ./survey { Survey }
 import ./targets { Given }
@@ -18,8 +18,78 @@ const settling_time = 12h
 
 pub data Advice { now: Moment, slices: List<SoilSlice>, must_wait: Bool }
 
+spec fn is_by(at: Moment, last_day: Date?) -> Bool {
+  if last_day is some(day) { at - day.start_of_day() < 24h }
+}
+
+// It's the time of a reading, and no probe has a later one by the end of the last day.
+spec fn is_now(now: Moment, survey: Survey, last_day: Date?) -> Bool {
+  is_by(now, last_day)
+    and (any layer in survey.layers {
+      any reading in layer.probe.readings { reading.at == now }
+    })
+    and every layer in survey.layers {
+      every reading in layer.probe.readings { reading.at <= now or not is_by(reading.at, last_day) }
+    }
+}
+
+// It's the trace's latest, and there's one just when that's at most 6 hours old.
+spec fn is_current(moisture: Moisture?, trace: Probe, now: Moment) -> Bool {
+  if moisture is some(known) {
+    any reading in trace.readings {
+      reading.moisture == known and trace.is_latest(reading, now) and now - reading.at <= 6h
+    }
+  } else {
+    every reading in trace.readings { reading.at > now or now - reading.at > 6h }
+  }
+}
+
+spec fn is_settling(survey: Survey, now: Moment, last_day: Date?) -> Bool {
+  any front in survey.fronts {
+    now - front.watering.end < 12h
+      and is_by(front.watering.start, last_day)
+      and not (front.watering.amount is some(amount) and amount < 2.0)
+  }
+}
+
 // Takes a survey of the whole record. Returns none if it has no reading by the end of `last_day`.
 pub fn Advice.of(survey: Survey, given: [Given], last_day: Date?) -> Advice? {
+  proved require every layer in survey.layers { probes.is_chronological(layer.probe.readings) }
+
+  claim (result is not none) == any layer in survey.layers {
+    any reading in layer.probe.readings { is_by(reading.at, last_day) }
+  }
+
+  claim if result is some(advice) { is_now(advice.now, survey, last_day) }
+
+  // Each probe in the root zone has a slice, which ends where the next one starts.
+  spec zone = survey.layers.filter(layer => layer.probe.depth <= survey.roots)
+  spec zone_depths = zone.map(layer => layer.probe.depth)
+  claim if result is some(advice) {
+    advice.slices.size == zone.size and every index, slice in advice.slices {
+      slice.depth == zone[index].probe.depth
+        and slice.thickness
+          == slices.boundary(zone_depths, index + 1, survey.roots)
+            - slices.boundary(zone_depths, index, survey.roots)
+    }
+  }
+
+  // No moisture is stale, no level is made up, and thirsty is below full.
+  claim if result is some(advice) {
+    every index, slice in advice.slices {
+      is_current(slice.moisture, zone[index].probe, advice.now)
+        and slice.levels.come_from(
+          zone[index].levels,
+          given.first_where(row => row.depth == slice.depth),
+        )
+        and slice.levels.are_apart()
+    }
+  }
+
+  claim if result is some(advice) {
+    advice.must_wait == is_settling(survey, advice.now, last_day)
+  }
+
   now = try latest_time(survey, last_day)
   log = survey.fronts.map(front => front.watering).filter(entry => is_heeded(entry, last_day))
   rooted = survey.layers.filter(layer => not probes.is_below_roots(layer.probe.depth, survey.roots))
@@ -41,7 +111,11 @@ pub fn Advice.of(survey: Survey, given: [Given], last_day: Date?) -> Advice? {
     }
   })
 
-  Advice { now, slices: root_zone, must_wait: log.any(entry => entry.end > now - settling_time) }
+  must_wait = survey.fronts.any(front => {
+    is_heeded(front.watering, last_day) and now - front.watering.end < settling_time
+  })
+
+  Advice { now, slices: root_zone, must_wait }
 }
 
 fn latest_time(survey: Survey, last_day: Date?) -> Moment? {

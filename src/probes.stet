@@ -283,8 +283,22 @@ fn usual_interval(readings: [Reading]) -> Duration {
   (intervals[(intervals.size - 1) / 2] + intervals[intervals.size / 2]) / 2
 }
 
+pub spec fn Probe.is_latest(self, reading: Reading, until: Moment) -> Bool {
+  @readings.has(reading)
+    and reading.at <= until
+    and every other in @readings { not (reading.at < other.at <= until) }
+}
+
 // Returns the latest reading up to that time, unless it's older than `longest_age` by then.
 pub fn Probe.latest_reading(self, until: Moment, longest_age: Duration) -> Reading? {
+  claim if is_chronological(@readings) and result is some(found) {
+    @is_latest(found, until) and until - found.at <= longest_age
+  }
+
+  claim if is_chronological(@readings) and result is none {
+    every reading in @readings { reading.at > until or until - reading.at > longest_age }
+  }
+
   latest = try @readings.last_where(reading => reading.at <= until)
   if until - latest.at <= longest_age { latest } else { none }
 }

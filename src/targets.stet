@@ -14,7 +14,28 @@ fn are_too_close(full: Moisture?, thirsty: Moisture?) -> Bool {
   full is some(upper) and thirsty is some(lower) and upper - lower < levels.narrowest_range
 }
 
+// A given level is always used. Any other is the record's, and is only dropped if it's too close.
+pub spec fn Targets.come_from(self, revealed: Levels, given: Given?) -> Bool {
+  (full, thirsty) = (revealed.full?.moisture, revealed.thirsty?.moisture)
+  clash = (given?.full else full) is some(upper)
+    and (given?.thirsty else thirsty) is some(lower)
+    and upper - lower < 2
+  is_either(@full, given?.full, if clash { none } else { full })
+    and is_either(@thirsty, given?.thirsty, if clash { none } else { thirsty })
+}
+
+spec fn is_either(level: Target?, given: Moisture?, revealed: Moisture?) -> Bool {
+  level?.moisture == (given else revealed)
+    and if level is some(known) { known.is_given == (given is not none) }
+}
+
+pub spec fn Targets.are_apart(self) -> Bool {
+  if @full is some(upper) and @thirsty is some(lower) { upper.moisture - lower.moisture >= 2 }
+}
+
 pub fn choose(revealed: Levels, given: Given?) -> Targets {
+  claim result.come_from(revealed, given) and result.are_apart()
+
   full = target(revealed.full, given?.full)
   thirsty = target(revealed.thirsty, given?.thirsty)
   if are_too_close(full?.moisture, thirsty?.moisture) {
