@@ -1,5 +1,7 @@
-// These tests run the real main with --advise, on a simulated machine.
+// Most of these tests run the real main with --advise, on a simulated machine.
 import server/scenarios { CommandResult, run_command, write_file }
+import ./field
+import ./helpers
 import ./main as command
 import ./samples { drying, hourly }
 
@@ -246,4 +248,21 @@ test "it waits for any entry that's heeded, even after now" with scenarios {
     } else {
       "Water by 2026-06-03.\nThere's room now for 36 mm, counting 1 of 1 probe."
     }
+}
+
+// Gives the simulated vineyard this much at the end of a day, and nothing afterward.
+fn is_lost(amount: Int, day: Int) -> Bool {
+  last = field.water(:watering, day + 1, 0, 6, F64(amount))
+  log = field.log().filter(entry => entry.start < last.start) + [last]
+  leaks = [field.leak()].filter(leak => leak.start < last.start)
+  survey = Survey(field.record(0, inflows: log + leaks), log, field.roots, 1)
+  survey.fronts[log.size - 1].loss(field.roots) is not none
+}
+
+test "the simulated vineyard loses none of the advised water, but does with 20 mm more" {
+  survey = Survey(field.record(0), field.log(), field.roots, 1)
+  day = each(0, 4, 9, 15, 20, 23, 27, 33)
+  advice = Advice.of(survey, [], time.date(helpers.hour(24 * day))) else panic("there are readings")
+  amount = slices.total_room(advice.slices) else panic("the full levels are revealed")
+  expect not advice.must_wait and not is_lost(amount, day) and is_lost(amount + 20, day)
 }

@@ -1,5 +1,5 @@
 #!/usr/bin/env python3
-"""Charts two years of five-minute readings from eight probes, with a watering every four days."""
+"""Charts and advises on two years of five-minute readings from eight probes, watered every four days."""
 import datetime
 import os
 import subprocess
@@ -32,3 +32,10 @@ command = [os.environ["PROGRAM"], "readings.csv", "--log", "log.csv", "--roots",
 chart = subprocess.check_output(command, text=True, timeout=60)
 assert f"{CYCLES} seen to sink below the roots. 0 unexplained rises." in chart
 assert len(chart) < 1_000_000, len(chart)
+
+with open("levels.csv", "w") as file:
+    print("depth,full,thirsty", *(f"{depth},30,20" for depth in DEPTHS), sep="\n", file=file)
+
+command += ["--advise", "--levels", "levels.csv"]
+advice = subprocess.check_output(command, text=True, timeout=60)
+assert "Water by 2027-01-03.\nThere's room now for 67 mm, counting 6 of 6 probes." in advice, advice

@@ -15,3 +15,7 @@ grep -qx '100 cm: full 32.2%, below the roots' summary.txt
 
 soiltrace -o chart.svg
 python3 -c 'import xml.dom.minidom as dom; dom.parse("chart.svg")'
+
+soiltrace --advise > advice.txt
+grep -qx 'Water by 2026-08-12.' advice.txt
+grep -qx "There's room now for 34 mm, counting 4 of 4 probes." advice.txt
