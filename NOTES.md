@@ -3,6 +3,7 @@
 ## Open questions about the spec
 1. Advice "ignores entries that start after that day". Is that only the `--to` day, or also the day of the latest reading? Today it's only the `--to` day. So water that's logged after the last download makes the advice wait, and isn't given twice. But so does a watering that's planned for next month.
 2. Should entries under 2 mm be added up? A gauge that logs 1.5 mm every hour is ignored all through a wet day, so the advice doesn't wait, and water that hasn't reached the probes yet is counted as room. Today each entry is judged alone, as the ticket says.
+3. Should daily use leave out spans when the soil was thirsty? Thirsty vines drink slowly, so for a few days after they're watered, the advice can say "No need to water within 14 days" of soil that's due in nine. The example does with `--to 2026-07-22`. Today those spans count, as the ticket says, and README.md warns of it.
 
 ## Rules that must always hold
 1. Each rise is credited to at most one logged watering or rain, and a rise that's credited to none is marked.
