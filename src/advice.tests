@@ -149,6 +149,119 @@ test "use leaves out spans with water, but not drizzle or what came after --to" 
     """
 }
 
+// It dries by `uses` each day, and gains `gain` points at 03:00 on the last of those days.
+fn dried_and_watered(start: F64, uses: [F64], gain: F64, hour: Int) -> Text {
+  drying(if hour < 24 * (uses.size - 1) + 3 { start } else { start + gain }, uses, hour)
+}
+
+test "just after thirsty vines are watered, use is from before they were thirsty" with scenarios {
+  uses = List.filled(6, 1.0) + List.filled(8, 0.2) + [1.0]
+  readings = hourly("10cm", 366, hour => dried_and_watered(28.1, uses, 8.0, hour))
+  log = "2026-06-15 02:00,2026-06-15 04:00,watering,16\n"
+  expect advice_on(readings, "--roots 20", "10,30,22\n", log) == """
+    As of 2026-06-16 06:00.
+
+    10 cm: 27.5%; full 30.0% (given), room for 5.0 mm; thirsty 22.0% (given), due 2026-06-21
+
+    Water by 2026-06-21.
+    There's room now for 5 mm, counting 1 of 1 probe.
+
+    """
+}
+
+test "a revealed thirsty level skips spans too" with scenarios {
+  uses = [0.0, 0.0] + List.filled(6, 1.0) + List.filled(6, 0.4) + [1.0]
+  readings = hourly("10cm", 366, hour => {
+    start = 31.0 - F64(min(hour - 22, 6)) / 6.0
+    if hour < 22 { "" } else { dried_and_watered(start, uses, 6.9, hour) }
+  })
+
+  log = "2026-06-15 02:00,2026-06-15 04:00,watering,14\n"
+  expect advice_on(readings, "--roots 20", log: log) == """
+    As of 2026-06-16 06:00.
+
+    10 cm: 27.5%; full 30.0%, room for 5.0 mm; thirsty 24.0%, due 2026-06-19
+
+    Water by 2026-06-19.
+    There's room now for 5 mm, counting 1 of 1 probe.
+
+    """
+}
+
+// Both probes are at exactly 22% at the end of 8 June.
+test "a span that ends at its own slice's thirsty level is skipped" with scenarios {
+  uses = [1.5, 1.5, 1.5, 1.5, 0.5, 0.6, 0.4, 0.2, 0.1, 0.1, 0.8]
+  readings = hourly("10cm,30cm", 270, hour => {
+    List.filled(2, dried_and_watered(29.7, uses, 5.0, hour)).join(",")
+  })
+
+  log = "2026-06-11 02:00,2026-06-11 04:00,watering,20\n"
+  expect advice_on(readings, "--roots 40", "10,32,22\n30,32,21.9\n", log) == """
+    As of 2026-06-12 06:00.
+
+    10 cm: 26.0%; full 32.0% (given), room for 12.0 mm; thirsty 22.0% (given), due 2026-06-20
+    30 cm: 26.0%; full 32.0% (given), room for 12.0 mm; thirsty 21.9% (given), due 2026-06-21
+
+    Water by 2026-06-20.
+    There's room now for 24 mm, counting 2 of 2 probes.
+
+    """
+}
+
+test "after a showery week, use is from the latest seven spans that are left" with scenarios {
+  uses = List.filled(5, 0.2) + [0.3, 0.4, 0.5, 0.6, 0.7, 0.8, 0.9] + List.filled(6, 0.1)
+  readings = hourly("10cm", 438, hour => drying(34.5, uses, hour))
+  log = """
+    2026-06-13 12:00,2026-06-13 13:00,rain,3
+    2026-06-15 12:00,2026-06-15 13:00,rain,3
+    2026-06-17 12:00,2026-06-17 13:00,rain,3
+    """
+  expect advice_on(readings, "--roots 20", "10,36,22\n", log) == """
+    As of 2026-06-19 06:00.
+
+    10 cm: 28.7%; full 36.0% (given), room for 14.6 mm; thirsty 22.0% (given), due 2026-06-30
+
+    Water by 2026-06-30.
+    There's room now for 14 mm, counting 1 of 1 probe.
+
+    """
+}
+
+// The 28th span back falls from 24.1% to 23.1%, and the 27th on to 22.1%.
+test "use looks back 28 spans, and no further" with scenarios {
+  uses = List.filled(3, 1.0) + List.filled(25, 0.1) + [1.0]
+  readings = hourly("10cm,30cm", 702, hour => {
+    List.filled(2, dried_and_watered(25.1, uses, 8.0, hour)).join(",")
+  })
+
+  log = "2026-06-29 02:00,2026-06-29 04:00,watering,28\n"
+  expect advice_on(readings, "--roots 40", "10,30,22\n30,30,22.5\n", log) == """
+    As of 2026-06-30 06:00.
+
+    10 cm: 26.6%; full 30.0% (given), room for 6.8 mm; thirsty 22.0% (given), due 2026-07-04
+    30 cm: 26.6%; full 30.0% (given), room for 6.8 mm; thirsty 22.5% (given), use not measured
+
+    Water by 2026-07-04.
+    There's room now for 13 mm, counting 2 of 2 probes.
+
+    """
+}
+
+test "soil that was thirsty until it was watered has no measured use" with scenarios {
+  uses = List.filled(6, 0.2) + [1.0]
+  readings = hourly("10cm", 174, hour => dried_and_watered(21.2, uses, 8.0, hour))
+  log = "2026-06-07 02:00,2026-06-07 04:00,watering,16\n"
+  expect advice_on(readings, "--roots 20", "10,30,22\n", log) == """
+    As of 2026-06-08 06:00.
+
+    10 cm: 27.0%; full 30.0% (given), room for 6.0 mm; thirsty 22.0% (given), use not measured
+
+    Can't tell when to water.
+    There's room now for 6 mm, counting 1 of 1 probe.
+
+    """
+}
+
 test "watering is due once half of the root zone is" with scenarios {
   readings = hourly("10cm,30cm,50cm,100cm", 198, hour => {
     cells = [(32.0, 1.0), (29.0, 0.5), (29.6, 0.2), (31.0, 0.0)].map(((start, use)) => {

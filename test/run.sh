@@ -19,3 +19,7 @@ python3 -c 'import xml.dom.minidom as dom; dom.parse("chart.svg")'
 soiltrace --advise > advice.txt
 grep -qx 'Water by 2026-08-12.' advice.txt
 grep -qx "There's room now for 34 mm, counting 4 of 4 probes." advice.txt
+
+# The vines were thirsty until they were watered on the 22nd.
+soiltrace --advise --to 2026-07-25 > advice.txt
+grep -qx 'Water by 2026-07-28.' advice.txt
