@@ -86,6 +86,16 @@ pub fn Advice.of(survey: Survey, given: [Given], last_day: Date?) -> Advice? {
     }
   }
 
+  // A slice's use is a pace that its soil has kept while the vines weren't thirsty.
+  claim if result is some(advice) {
+    every index, slice in advice.slices {
+      if slice.daily_use is some(use) and slice.levels.thirsty is some(thirsty) {
+        zone[index].probe.latest_reading(advice.now, 6h) is some(latest)
+          and usage.is_seen_above(use, thirsty.moisture, zone[index].probe, latest.at)
+      }
+    }
+  }
+
   claim if result is some(advice) {
     advice.must_wait == is_settling(survey, advice.now, last_day)
   }

@@ -379,3 +379,35 @@ test "the simulated vineyard loses none of the advised water, but does with 20 m
   amount = slices.total_room(advice.slices) else panic("the full levels are revealed")
   expect not advice.must_wait and not is_lost(amount, day) and is_lost(amount + 20, day)
 }
+
+// The simulated vineyard is left to get thirsty, is watered on `watered`, and gets nothing more.
+test "the simulated vineyard isn't left thirsty for more than a day before the advised date" {
+  (watered, amount) = (each(12, 15, 18, 21), each(25.0, 40.0, 70.0))
+  log = [field.log()[0], field.water(:watering, watered, 3, 8, amount)]
+  survey = Survey(field.record(watered, inflows: log), log, field.roots, 1)
+  given = survey.layers.map(layer => {
+    depth = layer.probe.depth
+    Given { depth, full: none, thirsty: helpers.percent(field.true_thirsty(depth)) }
+  })
+
+  for day in watered..watered + 5 {
+    advice =
+      Advice.of(survey, given, time.date(helpers.hour(24 * day))) else panic("there are readings")
+    days = match slices.next_watering(advice.slices) {
+      :in_days(count) => count
+      :not_soon => slices.horizon + 1
+      :unknown => panic("the vines drank freely within the last four weeks")
+    }
+
+    for ahead in 0..days - 1 {
+      thirsty = survey.layers.count(layer => {
+        reading =
+          layer.probe.latest_reading(advice.now + 24h * ahead, 0s) else panic("it has no gaps")
+        layer.probe.depth <= field.roots
+          and F64(reading.moisture) <= field.true_thirsty(layer.probe.depth)
+      })
+
+      expect 2 * thirsty < advice.slices.size
+    }
+  }
+}

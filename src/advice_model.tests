@@ -30,12 +30,36 @@ fn random_probe(edit rng: random.Rng, depth: Depth, steps: Int) -> Probe {
   Probe { depth, readings }
 }
 
-fn random_case(seed: Int) -> Case {
+// These vines drink slowly below 24%, and are often left there before water refills the soil. It
+// moves by quarters of a point, so that many spans end exactly on a level.
+fn stressed_probe(edit rng: random.Rng, depth: Depth, steps: Int) -> Probe {
+  var readings = List<Reading>(), moisture: Moisture = 28, silent_until = 0
+  for step in 0..steps {
+    if moisture > 18 and rng.below(if moisture > 24 { 12 } else { 48 }) == 0 { moisture -= 0.25 }
+    if moisture < 23 and (rng.below(1000) == 0 or step == steps - 60) { moisture += 7 }
+    if rng.below(25) == 0 { silent_until = step + rng.below(8) }
+    if step >= silent_until {
+      readings.push(Reading { at: hour(0) + 30m * step, moisture })
+    }
+  }
+
+  Probe { depth, readings }
+}
+
+// A stressed case runs for up to six weeks, and any other for up to 11 days.
+fn random_case(seed: Int, is_stressed: Bool) -> Case {
   var rng = random.new(seed), stack = List<Probe>(), log = List<Watering>(), given = List<Given>()
-  steps = 48 + rng.below(480)
+  days = if is_stressed { 41 } else { 10 }
+  steps = 48 + rng.below(48 * days)
   for index in 0..=rng.below(5) {
     depth = Depth(1 + 20 * index + rng.below(20))
-    stack.push(random_probe(edit rng, depth, steps))
+    stack.push(
+      if is_stressed {
+        stressed_probe(edit rng, depth, steps)
+      } else {
+        random_probe(edit rng, depth, steps)
+      }
+    )
     full: Moisture? = pick(edit rng, [none, 27, 31.25])
     thirsty: Moisture? = pick(edit rng, [none, 22.5, 25])
     if rng.below(4) > 0 { given.push(Given { depth, full, thirsty }) }
@@ -56,7 +80,7 @@ fn random_case(seed: Int) -> Case {
     layer.levels.thirsty = thirsty.map(moisture => Level { moisture, evidence: [] })
   }
 
-  last_day = if rng.below(2) == 0 { none } else { time.date(hour(24 * (1 + rng.below(12)))) }
+  last_day = if rng.below(2) == 0 { none } else { time.date(hour(24 * (1 + rng.below(days + 2)))) }
   Case { survey, given: given.reversed(), last_day }
 }
 
@@ -82,14 +106,16 @@ fn half_centimeters(depth: Depth, depths: [Depth], roots: Depth) -> Int {
 }
 
 // Two days' use is a whole number of hundredths.
-fn Case.two_days_use(self, layer: Layer, last: Moment) -> Int? {
+fn Case.two_days_use(self, layer: Layer, last: Moment, thirsty: Moisture) -> Int? {
   var falls = List<Int>(), rises = copy @survey.unexplained
   for front in @survey.fronts { rises.extend(front.rises) }
   rises.retain(rise => rise.depth == layer.probe.depth)
-  for span in 1..=7 {
+  for span in 1..=28 {
+    if (span == 8 and falls.size >= 2) or falls.size == 7 { break }
     (start, end) = (last - 24h * span, last - 24h * (span - 1))
     first = latest(layer, start - 90m, start) else continue
     second = latest(layer, end - 90m, end) else continue
+    if min(first.moisture, second.moisture) <= thirsty { continue }
     var is_wet = false
     for step in -48..=48 {
       at = start + 30m * step
@@ -137,8 +163,9 @@ fn Case.line(self, layer: Layer, thickness: Int, now: Moment, edit tally: Tally)
   }
 
   line.add("; thirsty {level_words(thirsty, row?.thirsty)}")
-  spare = reading.moisture.units - (thirsty else return line).units
-  use = @two_days_use(layer, reading.at)
+  lowest = thirsty else return line
+  spare = reading.moisture.units - lowest.units
+  use = @two_days_use(layer, reading.at, lowest)
   tally.thickness += thickness
   for day in 0..=14 {
     if spare <= 0 or (use is some(amount) and amount * (day + 1) > 2 * spare) {
@@ -178,16 +205,18 @@ fn Case.expected(self) -> Text {
   "{text}\n{timing}\nThere's room now for {amount} mm, counting {counting}.\n"
 }
 
+fn checked_advice(seed: Int, is_stressed: Bool) -> Text {
+  case = random_case(seed, is_stressed)
+  found = Advice.of(case.survey, case.given, case.last_day) else panic("there are readings")
+  text = advice_text.text(found)
+  expect (seed, text) == (seed, case.expected())
+  expect not (text.contains("use not measured") and text.contains("No need"))
+  text
+}
+
 test "the advice agrees with a plain model, on records that call for each of its answers" {
   set_time_limit(120s)
-  var written = List<Text>()
-  for seed in 0..1000 {
-    case = random_case(seed)
-    found = Advice.of(case.survey, case.given, case.last_day) else panic("there are readings")
-    written.push(advice_text.text(found))
-    expect (seed, written[seed]) == (seed, case.expected())
-  }
-
+  written = List.filled_by(1000, seed => checked_advice(seed, is_stressed: false))
   answers = [
     "no recent reading",
     "room for -",
@@ -201,4 +230,12 @@ test "the advice agrees with a plain model, on records that call for each of its
     "Wait",
   ]
   for answer in answers { expect written.count(text => text.contains(answer)) >= 20 }
+}
+
+test "it agrees on longer records too, of vines that are left to get thirsty" {
+  set_time_limit(120s)
+  written = List.filled_by(300, seed => checked_advice(seed, is_stressed: true))
+  for answer in ["use not measured", "Water by", "Can't tell when"] {
+    expect written.count(text => text.contains(answer)) >= 20
+  }
 }

@@ -1,5 +1,5 @@
 // Measures how fast the soil at a probe has been drying.
-import ./probes { Points, Probe }
+import ./probes { Moisture, Points, Probe }
 import ./rises { Rise }
 import ./waterings { Watering }
 
@@ -11,6 +11,25 @@ const fewest_spans = 2
 
 // The soil may still be wetting or draining for this long after water comes.
 const drainage_time = 24h
+
+// Of the last 28 spans with both ends above the level, one fell no faster than this, and one no
+// slower.
+pub spec fn is_seen_above(use: DailyUse, level: Moisture, trace: Probe, latest: Moment) -> Bool {
+  (any back in 0..28 {
+    fall_above(level, trace, latest - 24h * back) is some(low) and low <= use.units
+  })
+    and any back in 0..28 {
+      fall_above(level, trace, latest - 24h * back) is some(high) and use.units <= high
+    }
+}
+
+// It's in thousandths of a point, as a use is.
+spec fn fall_above(level: Moisture, trace: Probe, end: Moment) -> Int? {
+  first = try trace.latest_reading(end - 24h, 90m)
+  last = try trace.latest_reading(end, 90m)
+  if first.moisture <= level or last.moisture <= level { return none }
+  10 * (first.moisture.units - last.moisture.units)
+}
 
 // Returns the median fall of the undisturbed 24-hour spans before `latest`, if there are enough.
 pub fn measure(trace: Probe, latest: Moment, log: [Watering], rises: [Rise]) -> DailyUse? {
