@@ -3,7 +3,6 @@
 ## Open questions about the spec
 1. Advice "ignores entries that start after that day". Is that only the `--to` day, or also the day of the latest reading? Today it's only the `--to` day. So water that's logged after the last download makes the advice wait, and isn't given twice. But so does a watering that's planned for next month.
 2. Should entries under 2 mm be added up? A gauge that logs 1.5 mm every hour is ignored all through a wet day, so the advice doesn't wait, and water that hasn't reached the probes yet is counted as room. Today each entry is judged alone, as the ticket says.
-3. Should daily use leave out spans when the soil was thirsty? Thirsty vines drink slowly, so for a few days after they're watered, the advice can say "No need to water within 14 days" of soil that's due in nine. The example does with `--to 2026-07-22`. Today those spans count, as the ticket says, and README.md warns of it.
 
 ## Rules that must always hold
 1. Each rise is credited to at most one logged watering or rain, and a rise that's credited to none is marked.
@@ -18,6 +17,8 @@
 10. Every logged entry that's shown is called lost, or was checked, or the output says that its loss couldn't be checked or seen.
 11. Following the advice never fills the counted slices past full, taken together.
 12. Advice never rests on a stale moisture, or on a level that was neither revealed nor given.
+13. No due date rests on a span with an end at or below that slice's thirsty level.
+14. While any slice says "use not measured", the advice never says that there's no need to water.
 
 ## Other rules
 Files
@@ -66,6 +67,7 @@ Advice
 - A reading from any probe can set now, even one below the roots. `--from` changes nothing, but dates that leave none of the record are still refused.
 - An entry with no amount counts. One that advice ignores still counts for the levels, and a rise that it caused still spoils a span.
 - Rounding down takes a negative room away from 0, so -1.51 mm is shown as -1.6.
+- A span's ends are compared with the thirsty level to a hundredth, as the due date is, though the level is shown to a tenth.
 - The median of an even number of falls is halfway between the middle two, unrounded.
 - In "counting 1 of 3 probes", the 1 have a recent reading and a full level, and the 3 aren't below the roots.
 - The levels file needs all three columns, and others are ignored. A depth may be written as `30cm`. A level has to be from 1 to 100 as it's written, and is then rounded to a hundredth, like a reading.

@@ -108,13 +108,14 @@ pub fn Advice.of(survey: Survey, given: [Given], last_day: Date?) -> Advice? {
     layer = rooted[index]
     depth = layer.probe.depth
     latest = layer.probe.latest_reading(now, longest_age)
+    levels = targets.choose(layer.levels, given.first_where(row => row.depth == depth))
     SoilSlice {
       depth,
       thickness: slices.thickness(depths, index, survey.roots),
       moisture: latest?.moisture,
-      levels: targets.choose(layer.levels, given.first_where(row => row.depth == depth)),
-      daily_use: if latest is some(reading) {
-        usage.measure(layer.probe, reading.at, log, survey.rises_at(depth))
+      levels,
+      daily_use: if latest is some(reading) and levels.thirsty is some(thirsty) {
+        usage.measure(layer.probe, reading.at, thirsty.moisture, log, survey.rises_at(depth))
       } else {
         none
       },

@@ -6,8 +6,12 @@ import ./waterings { Watering }
 // Points a day. The third place holds a median that falls between two hundredths.
 pub type DailyUse = Decimal(3)
 
-const span_count = 7
 const fewest_spans = 2
+const most_spans = 7
+
+// Use is looked for this many spans back, and only further if that leaves too few.
+const usual_reach = 7
+const longest_reach = 28
 
 // The soil may still be wetting or draining for this long after water comes.
 const drainage_time = 24h
@@ -31,14 +35,48 @@ spec fn fall_above(level: Moisture, trace: Probe, end: Moment) -> Int? {
   10 * (first.moisture.units - last.moisture.units)
 }
 
-// Returns the median fall of the undisturbed 24-hour spans before `latest`, if there are enough.
-pub fn measure(trace: Probe, latest: Moment, log: [Watering], rises: [Rise]) -> DailyUse? {
-  ends = List.filled_by(span_count, days => latest - 24h * days)
-  falls = ends.filter_map(end => {
-    if is_disturbed(end - 24h, end, log, rises) { none } else { fall(trace, end - 24h, end) }
-  })
+// Returns the median fall of the latest 24-hour spans before `latest` that were neither disturbed
+// nor thirsty, if there are enough.
+pub fn measure(
+  trace: Probe,
+  latest: Moment,
+  thirsty: Moisture,
+  log: [Watering],
+  rises: [Rise],
+) -> DailyUse? {
+  claim if result is some(use) { is_seen_above(use, thirsty, trace, latest) }
 
-  if falls.size < fewest_spans { none } else { median(falls) }
+  for reach in [usual_reach, longest_reach] {
+    ends = List.filled_by(reach, days => latest - 24h * days)
+    falls = ends.filter_map(end => {
+      if is_disturbed(end - 24h, end, log, rises) {
+        none
+      } else {
+        fall(trace, end - 24h, end, thirsty)
+      }
+    })
+
+    prove reach <= 28
+    prove every drop in falls {
+      any end in ends { fall(trace, end - 24h, end, thirsty) == drop }
+    }
+
+    prove every drop in falls {
+      any end in ends {
+        fall_above(thirsty, trace, end) is some(one) and one == 10 * drop.units
+      }
+    }
+
+    prove every drop in falls {
+      any back in 0..28 {
+        fall_above(thirsty, trace, latest - 24h * back) is some(one) and one == 10 * drop.units
+      }
+    }
+
+    if falls.size >= fewest_spans { return median(falls.first_items(most_spans)) }
+  }
+
+  none
 }
 
 fn is_disturbed(start: Moment, end: Moment, log: [Watering], rises: [Rise]) -> Bool {
@@ -47,13 +85,21 @@ fn is_disturbed(start: Moment, end: Moment, log: [Watering], rises: [Rise]) -> B
     or rises.any(rise => since <= rise.arrival.at <= end)
 }
 
-fn fall(trace: Probe, start: Moment, end: Moment) -> Points? {
+// Thirsty vines drink slowly, which says nothing about how fast they will once they're watered.
+fn fall(trace: Probe, start: Moment, end: Moment, thirsty: Moisture) -> Points? {
+  claim if start == end - 24h and result is some(drop) {
+    fall_above(thirsty, trace, end) is some(one) and one == 10 * drop.units
+  }
+
   first = try trace.latest_reading(start, probes.longest_interval)
   last = try trace.latest_reading(end, probes.longest_interval)
-  first.moisture - last.moisture
+  if min(first.moisture, last.moisture) <= thirsty { none } else { first.moisture - last.moisture }
 }
 
 fn median(falls: [Points]) -> DailyUse {
+  claim any low in falls { 10 * low.units <= result.units }
+  claim any high in falls { result.units <= 10 * high.units }
+
   ordered = falls.sorted()
   DailyUse.units(5 * (ordered[(ordered.size - 1) / 2] + ordered[ordered.size / 2]).units)
 }

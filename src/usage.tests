@@ -5,8 +5,13 @@ fn losing(falls: [F64]) -> Probe {
   probe_through(List.filled_by(falls.size + 1, day => (24 * day, 90.0 - falls[..day].sum())))
 }
 
-fn use_of(trace: Probe, log: [Watering] = [], rises: [Rise] = []) -> DailyUse? {
-  measure(trace, trace.readings[trace.readings.size - 1].at, log, rises)
+fn use_of(
+  trace: Probe,
+  log: [Watering] = [],
+  rises: [Rise] = [],
+  thirsty: Moisture = 1,
+) -> DailyUse? {
+  measure(trace, trace.readings[trace.readings.size - 1].at, thirsty, log, rises)
 }
 
 test "use is the median fall of the last seven spans" {
@@ -19,8 +24,8 @@ test "one span is too few" { expect use_of(losing([1.0])) is none }
 
 test "an end takes the latest value in the 90 minutes up to it" {
   trace = with_gap(losing([2.4, 2.4, 0.0]), 22, 25)
-  expect measure(trace, hour(71) + 30m, [], []) == 1.3
-  expect measure(trace, hour(71) + 30m + 1s, [], []) is none
+  expect measure(trace, hour(71) + 30m, 1, [], []) == 1.3
+  expect measure(trace, hour(71) + 30m + 1s, 1, [], []) is none
 }
 
 // Each span has a different fall, so the median shows which were skipped.
@@ -44,4 +49,18 @@ test "an entry spoils a span that it's in, or up to 24 hours before, ends includ
 test "so does a rise" {
   (arrival, expected) = each((-25, 4.0), (-24, 4.5), (60, 2.0), (120, 3.0), (121, 4.0))
   expect use_of(five_days(), rises: [rise_at(30, arrival)]).map(use => F64(use)) == expected
+}
+
+test "a span is skipped if either end is at or below the thirsty level" {
+  // The third day ends at 79%, and the fourth starts there.
+  expect use_of(losing([1.0, 2.0, 8.0]), thirsty: 78.99) == 2
+  expect use_of(losing([1.0, 2.0, 8.0]), thirsty: 79) == 1.5
+  expect use_of(losing([1.0, 2.0, 8.0, -1.0]), thirsty: 79) == 1.5
+}
+
+// The soil falls by 2 points on each of the first eight days, and then by 1 on each of seven.
+test "older spans only count if fewer than two of the last seven are left" {
+  trace = losing(List.filled(8, 2.0) + List.filled(7, 1.0))
+  expect use_of(trace, thirsty: 71.99) == 1
+  expect use_of(trace, thirsty: 72) == 2
 }
