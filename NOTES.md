@@ -1,8 +1,7 @@
 # Notes
 
 ## Open questions about the spec
-1. Advice "ignores entries that start after that day". Is that only the `--to` day, or also the day of the latest reading? Today it's only the `--to` day. So water that's logged after the last download makes the advice wait, and isn't given twice. But so does a watering that's planned for next month.
-2. Should entries under 2 mm be added up? A gauge that logs 1.5 mm every hour is ignored all through a wet day, so the advice doesn't wait, and water that hasn't reached the probes yet is counted as room. Today each entry is judged alone, as the ticket says.
+None.
 
 ## Rules that must always hold
 1. Each rise is credited to at most one logged watering or rain, and a rise that's credited to none is marked.
