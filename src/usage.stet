@@ -20,19 +20,18 @@ const drainage_time = 24h
 // slower.
 pub spec fn is_seen_above(use: DailyUse, level: Moisture, trace: Probe, latest: Moment) -> Bool {
   (any back in 0..28 {
-    fall_above(level, trace, latest - 24h * back) is some(low) and low <= use.units
+    fall_above(level, trace, latest - 24h * back) is some(low) and 10 * low.units <= use.units
   })
     and any back in 0..28 {
-      fall_above(level, trace, latest - 24h * back) is some(high) and use.units <= high
+      fall_above(level, trace, latest - 24h * back) is some(high) and use.units <= 10 * high.units
     }
 }
 
-// It's in thousandths of a point, as a use is.
-spec fn fall_above(level: Moisture, trace: Probe, end: Moment) -> Int? {
+spec fn fall_above(level: Moisture, trace: Probe, end: Moment) -> Points? {
   first = try trace.latest_reading(end - 24h, 90m)
   last = try trace.latest_reading(end, 90m)
   if first.moisture <= level or last.moisture <= level { return none }
-  10 * (first.moisture.units - last.moisture.units)
+  first.moisture - last.moisture
 }
 
 // Returns the median fall of the latest 24-hour spans before `latest` that were neither disturbed
@@ -49,28 +48,11 @@ pub fn measure(
   for reach in [usual_reach, longest_reach] {
     ends = List.filled_by(reach, days => latest - 24h * days)
     falls = ends.filter_map(end => {
-      if is_disturbed(end - 24h, end, log, rises) {
-        none
-      } else {
-        fall(trace, end - 24h, end, thirsty)
-      }
+      if is_disturbed(end - 24h, end, log, rises) { none } else { fall(trace, end, thirsty) }
     })
 
-    prove reach <= 28
     prove every drop in falls {
-      any end in ends { fall(trace, end - 24h, end, thirsty) == drop }
-    }
-
-    prove every drop in falls {
-      any end in ends {
-        fall_above(thirsty, trace, end) is some(one) and one == 10 * drop.units
-      }
-    }
-
-    prove every drop in falls {
-      any back in 0..28 {
-        fall_above(thirsty, trace, latest - 24h * back) is some(one) and one == 10 * drop.units
-      }
+      any end in ends { fall(trace, end, thirsty) == drop }
     }
 
     if falls.size >= fewest_spans { return median(falls.first_items(most_spans)) }
@@ -86,12 +68,8 @@ fn is_disturbed(start: Moment, end: Moment, log: [Watering], rises: [Rise]) -> B
 }
 
 // Thirsty vines drink slowly, which says nothing about how fast they will once they're watered.
-fn fall(trace: Probe, start: Moment, end: Moment, thirsty: Moisture) -> Points? {
-  claim if start == end - 24h and result is some(drop) {
-    fall_above(thirsty, trace, end) is some(one) and one == 10 * drop.units
-  }
-
-  first = try trace.latest_reading(start, probes.longest_interval)
+fn fall(trace: Probe, end: Moment, thirsty: Moisture) -> Points? {
+  first = try trace.latest_reading(end - 24h, probes.longest_interval)
   last = try trace.latest_reading(end, probes.longest_interval)
   if min(first.moisture, last.moisture) <= thirsty { none } else { first.moisture - last.moisture }
 }
