@@ -9,6 +9,9 @@ pub const horizon = 14
 // Millimeters of water. Four places hold a slice's room exactly.
 pub type Room = Decimal(4)
 
+// The millimeters of water that the irrigation system puts on in an hour.
+pub type Rate = Decimal(2) where 0 < it <= 100
+
 // Millimeters of soil, since halfway between two probes may not be a whole centimeter.
 pub type Thickness = Int where 0 < it <= 655_350
 
@@ -68,8 +71,45 @@ pub fn total_room(slices: [SoilSlice]) -> Int? {
     amount >= 0 and (amount == 0 or not overfills(slices, amount)) and overfills(slices, amount + 1)
   }
 
+  (try exact_room(slices)).to_int(:floor)
+}
+
+fn exact_room(slices: [SoilSlice]) -> Room? {
   rooms = slices.filter_map(slice => slice.room())
-  if rooms.is_empty() { none } else { max(rooms.sum(room => room).to_int(:floor), 0) }
+  if rooms.is_empty() { none } else { max(rooms.sum(room => room), 0) }
+}
+
+// A run of this many quarter hours leaves the slices whose room is known past full, taken together.
+spec fn run_overfills(slices: [SoilSlice], quarters: Int, rate: Rate) -> Bool {
+  4 * slices.sum(slice => slice.water_at(slice.moisture)) + 100 * rate.units * quarters
+    > 4 * slices.sum(slice => slice.water_at(slice.levels.full?.moisture))
+}
+
+// No other number of quarter hours is nearer to the time that the amount takes, and a tie goes up.
+spec fn is_nearest(quarters: Int, amount: Int, rate: Rate) -> Bool {
+  (2 * quarters - 1) * rate.units <= 800 * amount < (2 * quarters + 1) * rate.units
+}
+
+// Returns how many quarter hours to run the water for, or none if there's no amount.
+pub fn run_time(slices: [SoilSlice], rate: Rate) -> Int? {
+  claim (result is none) == (total_room(slices) is none)
+
+  // Running the water for that long never overfills the soil.
+  claim if result is some(quarters) {
+    quarters == 0 or (quarters > 0 and not run_overfills(slices, quarters, rate))
+  }
+
+  // It's the nearest to the amount, or else one less because the nearest would overfill.
+  claim if result is some(quarters) and total_room(slices) is some(amount) {
+    is_nearest(quarters, amount, rate)
+      or (is_nearest(quarters + 1, amount, rate) and run_overfills(slices, quarters + 1, rate))
+  }
+
+  amount = try total_room(slices)
+  nearest = amount.mul_div(400, rate.units, :half_up) else panic("a root zone holds under 1 km")
+  per_quarter = Room.units(25 * rate.units)
+  most_that_fit = (try exact_room(slices)).units / per_quarter.units
+  min(nearest, most_that_fit)
 }
 
 spec fn SoilSlice.can_thirst(self) -> Bool { @moisture is not none and @levels.thirsty is not none }

@@ -33,6 +33,33 @@ test "a slice needs a moisture and a full level to have a room" {
   expect total_room(unknown + [slice_at(27)]) == 3
 }
 
+test "a run time is the nearest quarter hour to the whole millimeters, and halfway goes up" {
+  room_for_14_9 = [slice_at(15.1)]
+  expect run_time(room_for_14_9, 2) == 28
+  expect run_time(room_for_14_9, 3.2) == 18
+  expect run_time(room_for_14_9, 3.21) == 17
+}
+
+// At 3.2 mm an hour, 18 quarter hours put on 14.4 mm.
+test "a run time may fill the slices exactly, and is rounded down if it would overfill them" {
+  expect run_time([slice_at(15.6)], 3.2) == 18
+  expect run_time([slice_at(15.61)], 3.2) == 17
+  expect run_time([slice_at(15), slice_at(30.61)], 3.2) == 17
+  expect run_time([slice_at(5)], 100) == 1
+  expect run_time([slice_at(5.01)], 100) == 0
+}
+
+test "an amount of 0 takes no time, and without an amount there's no run time" {
+  rate: Rate = each(0.01, 2.5, 100)
+  expect run_time([slice_at(each(29.01, 30, 33))], rate) == 0
+  expect run_time([slice_at(none), slice_at(20, full: none)], rate) is none
+  expect run_time([], rate) is none
+}
+
+test "the deepest, driest root zone has a run time at the lowest rate" {
+  expect run_time([SoilSlice { ..slice_at(0, full: 100), thickness: 655_350 }], 0.01) == 262_140_000
+}
+
 // It's thirsty at 22%.
 fn drying(moisture: Moisture?, daily_use: DailyUse?, thickness: Thickness = 100) -> SoilSlice {
   levels = Targets { full: none, thirsty: Target { moisture: 22, is_given: true } }
