@@ -363,6 +363,105 @@ test "it waits for any entry that's heeded, even after now" with scenarios {
     }
 }
 
+fn two_drying_probes() -> Text {
+  hourly("10cm,30cm", 78, hour => {
+    "{drying(29.0, List.filled(3, 1.0), hour)},{drying(27.5, List.filled(3, 0.5), hour)}"
+  })
+}
+
+fn one_drying_probe(start: F64, use: F64) -> Text {
+  hourly("10cm", 78, hour => drying(start, List.filled(3, use), hour))
+}
+
+// At 100 mm an hour, the nearest quarter hour would put on 25 mm, which there's no room for.
+test "with a rate, a run time follows the amount" with scenarios {
+  (rate, line) = each(
+    ("2.5", "9 h 30 min of watering"),
+    ("2.500", "9 h 30 min of watering"),
+    ("0.8", "30 h 0 min of watering"),
+    ("0.01", "2400 h 0 min of watering"),
+    ("96", "0 h 15 min of watering"),
+    ("100", "too little to run the water"),
+  )
+  expect advice_on(two_drying_probes(), "--roots 40 --rate {rate}", "10,32,22\n30,32,22\n") == """
+    As of 2026-06-04 06:00.
+
+    10 cm: 26.0%; full 32.0% (given), room for 12.0 mm; thirsty 22.0% (given), due 2026-06-08
+    30 cm: 26.0%; full 32.0% (given), room for 12.0 mm; thirsty 22.0% (given), due 2026-06-12
+
+    Water by 2026-06-08.
+    There's room now for 24 mm, counting 2 of 2 probes.
+    That's {line}.
+
+    """
+}
+
+test "halfway goes up if there's room, and there's a run time even with no need" with scenarios {
+  expect advice_on(one_drying_probe(29.3, 0.2), "--roots 20 --rate 3.2", "10,36,22\n") == """
+    As of 2026-06-04 06:00.
+
+    10 cm: 28.7%; full 36.0% (given), room for 14.6 mm; thirsty 22.0% (given), not due within 14 days
+
+    No need to water within 14 days.
+    There's room now for 14 mm, counting 1 of 1 probe.
+    That's 4 h 30 min of watering.
+
+    """
+}
+
+test "an amount that takes no time is too little to run the water" with scenarios {
+  expect advice_on(one_drying_probe(29.9, 0.2), "--roots 20 --rate 10", "10,30,\n") == """
+    As of 2026-06-04 06:00.
+
+    10 cm: 29.3%; full 30.0% (given), room for 1.4 mm; thirsty not revealed
+
+    Can't tell when to water.
+    There's room now for 1 mm, counting 1 of 1 probe.
+    That's too little to run the water.
+
+    """
+}
+
+test "there's no run time without an amount" with scenarios {
+  expect advice_on(one_drying_probe(29.0, 1.0), "--roots 20 --rate 2.5", "10,,22\n") == """
+    As of 2026-06-04 06:00.
+
+    10 cm: 26.0%; full not revealed; thirsty 22.0% (given), due 2026-06-08
+
+    Water by 2026-06-08.
+    Can't tell how much.
+
+    """
+}
+
+test "there's no run time while logged water settles" with scenarios {
+  log = "2026-06-04 05:00,2026-06-04 09:00,watering,10\n"
+  expect advice_on(one_drying_probe(29.0, 1.0), "--roots 20 --rate 2.5", "10,32,22\n", log) == """
+    As of 2026-06-04 06:00.
+
+    10 cm: 26.0%; full 32.0% (given), room for 12.0 mm; thirsty 22.0% (given), due 2026-06-08
+
+    Wait for logged water to settle.
+
+    """
+}
+
+test "a rate that's wrong, or comes without --advise, is refused by name" with scenarios {
+  options = each(
+    "--rate 2.5",
+    "--summary --rate 2.5",
+    "--levels levels.csv --rate 2.5",
+    "--advise --rate 0",
+    "--advise --rate -1",
+    "--advise --rate 100.01",
+    "--advise --rate 2.501",
+    "--advise --rate fast",
+    "--advise --rate",
+  )
+  outcome = outcome_of(two_drying_probes(), "--roots 40 {options}")
+  expect outcome.exit_code == 2 and outcome.stdout == "" and outcome.stderr.contains("--rate")
+}
+
 // Gives the simulated vineyard this much at the end of a day, and nothing afterward.
 fn is_lost(amount: Int, day: Int) -> Bool {
   last = field.water(:watering, day + 1, 0, 6, F64(amount))

@@ -208,7 +208,7 @@ fn Case.expected(self) -> Text {
 fn checked_advice(seed: Int, is_stressed: Bool) -> Text {
   case = random_case(seed, is_stressed)
   found = Advice.of(case.survey, case.given, case.last_day) else panic("there are readings")
-  text = advice_text.text(found)
+  text = advice_text.text(found, none)
   expect (seed, text) == (seed, case.expected())
   expect not (text.contains("use not measured") and text.contains("No need"))
   text

@@ -2,15 +2,15 @@
 import time
 import ./advice { Advice }
 import ./sheet { time_text }
-import ./slices { Due, Room, SoilSlice, horizon }
+import ./slices { Due, Rate, Room, SoilSlice, horizon }
 import ./summary { tenths }
 import ./targets { Target }
 
-pub fn text(advice: Advice) -> Text {
+pub fn text(advice: Advice, rate: Rate?) -> Text {
   summary.paragraphs([
     ["As of {time_text(advice.now)}."],
     advice.slices.map(slice => slice_line(slice, advice.now)),
-    verdict(advice),
+    verdict(advice, rate),
   ])
 }
 
@@ -47,9 +47,14 @@ fn room_text(room: Room) -> Text {
 expect [room_text(9.6999), room_text(0), room_text(-0.0005), room_text(-1.51)]
   == ["9.6", "0.0", "-0.1", "-1.6"]
 
-fn verdict(advice: Advice) -> List<Text> {
+fn verdict(advice: Advice, rate: Rate?) -> List<Text> {
   if advice.must_wait { return ["Wait for logged water to settle."] }
-  [timing_line(advice), amount_line(advice.slices)]
+  var lines: List<Text> = [timing_line(advice), amount_line(advice.slices)]
+  if rate is some(known) and slices.run_time(advice.slices, known) is some(quarters) {
+    lines.push(run_time_line(quarters))
+  }
+
+  lines
 }
 
 fn timing_line(advice: Advice) -> Text {
@@ -66,3 +71,10 @@ fn amount_line(root_zone: [SoilSlice]) -> Text {
   probes = root_zone.size.with_noun("probe", "probes")
   "There's room now for {amount} mm, counting {counted} of {probes}."
 }
+
+fn run_time_line(quarters: Int) -> Text {
+  if quarters == 0 { return "That's too little to run the water." }
+  "That's {quarters / 4} h {15 * (quarters % 4)} min of watering."
+}
+
+expect run_time_line(3) == "That's 0 h 45 min of watering."

@@ -10,6 +10,7 @@ import ./periods { Period }
 import ./probes
 import ./rises
 import ./sheet { Mistake }
+import ./slices
 import ./summary
 import ./survey { Survey }
 import ./targets
@@ -26,9 +27,11 @@ data Options {
   summary: Bool,  // write the findings in words, in place of the chart
   advise: Bool,  // say when to water next and how much, in place of the chart
   levels: cli.File?,  // a CSV file of your own levels for --advise: depth, full and thirsty
+  rate: slices.Rate?,  // the mm your system puts on in an hour, for --advise to give a run time
   out: cli.File?,  // save to this file, in place of printing
 }
   where not (advise and summary), "--advise can't be used with --summary",
+    advise or rate is none, "--rate needs --advise",
     advise or levels is none, "--levels needs --advise"
 
 Options is cli.Cli {
@@ -36,6 +39,7 @@ Options is cli.Cli {
   roots as "--roots CM",
   from as "--from DATE",
   to as "--to DATE",
+  rate as "--rate MM",
   out as "-o --out",
   min_rise as "--min-rise POINTS"
 }
@@ -78,7 +82,8 @@ fn run(options: Options) {
   var survey = Survey(stack, log, options.roots, options.min_rise)
   output = if options.advise {
     advice_text.text(
-      Advice.of(survey, given, options.to) else panic("the record starts by the --to day")
+      Advice.of(survey, given, options.to) else panic("the record starts by the --to day"),
+      options.rate,
     )
   } else {
     survey.narrow_to(period)

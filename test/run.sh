@@ -20,6 +20,14 @@ soiltrace --advise > advice.txt
 grep -qx 'Water by 2026-08-12.' advice.txt
 grep -qx "There's room now for 34 mm, counting 4 of 4 probes." advice.txt
 
+soiltrace --advise --rate 2.5 > timed.txt
+echo "That's 13 h 30 min of watering." | cat advice.txt - | cmp - timed.txt
+
+# The nearest quarter hour would put on 35 mm.
+soiltrace --advise --rate 10 | grep -qx "That's 3 h 15 min of watering."
+
+"$PROGRAM" --help | grep -q -e '--rate MM'
+
 # The vines were thirsty until they were watered on the 22nd.
 soiltrace --advise --to 2026-07-25 > advice.txt
 grep -qx 'Water by 2026-07-28.' advice.txt
