@@ -8,11 +8,12 @@ import ./helpers { hour, percent }
 import ./levels { Level }
 import ./probes { Depth, Moisture, Probe, Reading }
 import ./sheet { time_text }
+import ./slices { Rate }
 import ./survey { Layer, Survey }
 import ./targets { Given }
 import ./waterings { Watering }
 
-data Case { survey: Survey, given: List<Given>, last_day: Date? }
+data Case { survey: Survey, given: List<Given>, last_day: Date?, rate: Rate? }
 
 fn pick<T: Copy>(edit rng: random.Rng, choices: [T]) -> T { choices[rng.below(choices.size)] }
 
@@ -81,7 +82,8 @@ fn random_case(seed: Int, is_stressed: Bool) -> Case {
   }
 
   last_day = if rng.below(2) == 0 { none } else { time.date(hour(24 * (1 + rng.below(days + 2)))) }
-  Case { survey, given: given.reversed(), last_day }
+  rate: Rate? = pick(edit rng, [none, 0.8, 3.2, 8, 100, Rate.units(1 + rng.below(2000))])
+  Case { survey, given: given.reversed(), last_day, rate }
 }
 
 fn Case.is_in_time(self, at: Moment) -> Bool { time.date(at) <= (@last_day else time.date(at)) }
@@ -178,6 +180,19 @@ fn Case.line(self, layer: Layer, thickness: Int, now: Moment, edit tally: Tally)
   line + if use is none { ", use not measured" } else { ", not due within 14 days" }
 }
 
+// Runs on by 15 minutes while the amount lasts halfway through them, and there's room for them all.
+// `room` is in 2000ths of a millimeter.
+fn run_time_words(amount: Int, room: Int, rate: Rate) -> Text {
+  var minutes = 0
+  while (2 * minutes + 15) * rate.units <= 2 * 60 * 100 * amount
+      and (minutes + 15) * rate.units * 20 <= 60 * room {
+    minutes += 15
+  }
+
+  if minutes == 0 { return "That's too little to run the water.\n" }
+  "That's {minutes / 60} h {minutes % 60} min of watering.\n"
+}
+
 fn Case.expected(self) -> Text {
   times = @survey.layers.flat_map(layer => layer.probe.readings.map(reading => reading.at))
   now = times.filter(at => @is_in_time(at)).max() else panic("the first day has readings")
@@ -202,15 +217,17 @@ fn Case.expected(self) -> Text {
   if tally.rooms.is_empty() { return "{text}\n{timing}\nCan't tell how much.\n" }
   amount = max(tally.rooms.sum(), 0) / 2000
   counting = "{tally.rooms.size} of {rooted.size} probe{if rooted.size == 1 { "" } else { "s" }}"
-  "{text}\n{timing}\nThere's room now for {amount} mm, counting {counting}.\n"
+  run = @rate.map(rate => run_time_words(amount, tally.rooms.sum(), rate)) else ""
+  "{text}\n{timing}\nThere's room now for {amount} mm, counting {counting}.\n{run}"
 }
 
 fn checked_advice(seed: Int, is_stressed: Bool) -> Text {
   case = random_case(seed, is_stressed)
   found = Advice.of(case.survey, case.given, case.last_day) else panic("there are readings")
-  text = advice_text.text(found, none)
+  text = advice_text.text(found, case.rate)
   expect (seed, text) == (seed, case.expected())
   expect not (text.contains("use not measured") and text.contains("No need"))
+  expect text.contains("That's") == (case.rate is not none and text.contains("There's room"))
   text
 }
 
@@ -228,6 +245,11 @@ test "the advice agrees with a plain model, on records that call for each of its
     "Can't tell how much",
     "for 0 mm",
     "Wait",
+    "h 0 min",
+    "h 15 min",
+    "h 30 min",
+    "h 45 min",
+    "too little",
   ]
   for answer in answers { expect written.count(text => text.contains(answer)) >= 20 }
 }

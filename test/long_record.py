@@ -39,3 +39,6 @@ with open("levels.csv", "w") as file:
 command += ["--advise", "--levels", "levels.csv"]
 advice = subprocess.check_output(command, text=True, timeout=60)
 assert "Water by 2027-01-03.\nThere's room now for 67 mm, counting 6 of 6 probes." in advice, advice
+
+timed = subprocess.check_output(command + ["--rate", "0.01"], text=True, timeout=60)
+assert timed == advice + "That's 6700 h 0 min of watering.\n", timed
