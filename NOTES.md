@@ -1,7 +1,7 @@
 # Notes
 
 ## Open questions about the spec
-1. May a run time fill the soil a little past full? The ticket asks for the nearest quarter hour, but rounding up can put on more than there's room for, which rule 11 forbids. On the example, with room for 34.3 mm, `--rate 10` gives 3 h 24 min, and the nearest quarter hour puts on 35 mm. Today rule 11 wins, and it says 3 h 15 min. Always taking the nearest would overfill by up to 7.5 minutes' water, which is 12.5 mm at the highest rate.
+1. May a run time fill the soil a little past full? The ticket asks for the nearest quarter hour, but rounding up can put on more than there's room for, which rule 11 forbids. On the example, 34 mm at `--rate 10` takes 3 h 24 min, and the nearest quarter hour puts on 35 mm, which there's no room for. Today rule 11 wins, and it says 3 h 15 min. Always taking the nearest would overfill by up to 7.5 minutes' water, which is 12.5 mm at the highest rate.
 
 ## Rules that must always hold
 1. Each rise is credited to at most one logged watering or rain, and a rise that's credited to none is marked.
@@ -74,5 +74,5 @@ Advice
 - The levels file needs all three columns, and others are ignored. A depth may be written as `30cm`. A level has to be from 1 to 100 as it's written, and is then rounded to a hundredth, like a reading.
 - Levels that are given for a probe below the roots are checked, and not used.
 - A thirsty level that the record dropped, for being too near its full level, doesn't come back when a higher full level is given.
-- A run time is the amount shown divided by `--rate`, to the nearest quarter hour, and halfway goes up. It's a quarter hour less if that would put on more than the slices' room, added up and not rounded. Filling them exactly is allowed. If that leaves no time, it's too little to run the water.
+- A run time may be rounded up to fill the slices exactly.
 - `--rate` goes by its value, as `--min-rise` does, so `2.500` is 2.5, and `2.501` is refused.
