@@ -340,3 +340,33 @@ test "drainage that resumes long after it stopped leaves the full level" with sc
       """
   })
 }
+
+const no_levels = """
+  30 cm: full not revealed, thirsty not revealed
+  100 cm: full not revealed, below the roots
+  """
+
+test "a small gain the evening before doesn't take a watering's rise" with scenarios {
+  top: List<(Int, F64)> = [(0, 22.0), (19, 22.0), (20, 22.8), (30, 22.8), (40, 32.0), (200, 24.0)]
+  deep: List<(Int, F64)> = [(0, 30.0), (62, 30.0), (74, 33.0), (200, 32.0)]
+  (interval, delay) = each((20m, "+20 min"), (5m, "+5 min"))
+  (shower, rains, shower_line) = each(
+    ("", "0 rains", ""),
+    (
+      "2026-06-01 19:00,2026-06-01 20:00,rain,0.8\n",
+      "1 rain",
+      "2026-06-01 19:00 rain of 0.8 mm: no rise credited\n",
+    ),
+  )
+  entries = "start,end,kind,mm\n{shower}2026-06-02 06:00,2026-06-02 16:00,watering,40\n"
+  with_tool(() => {
+    expect output_of(samples.through("30cm,100cm", 120, interval, [top, deep]), entries) == """
+      1 watering and {rains} logged. 1 seen to sink below the roots. 0 unexplained rises.
+
+      {no_levels}
+
+      {shower_line}2026-06-02 06:00 watering of 40 mm: 30 cm {delay}, 100 cm +32 h; water lost below the roots
+
+      """
+  })
+}

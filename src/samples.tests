@@ -319,3 +319,25 @@ pub fn drying(start: F64, uses: [F64], hour: Int) -> Text {
 
   moisture.to_fixed(2)
 }
+
+// Clean probes that follow straight lines between these hours and moistures.
+pub fn through(
+  headings: Str,
+  last_hour: Int,
+  interval: Duration,
+  traces: [List<(Int, F64)>],
+) -> Text {
+  var text = "time,{headings}\n"
+  for minute in 0..=last_hour * 60 by interval.seconds() / 60 {
+    cells = traces.map(corners => along(corners, F64(minute) / 60.0).to_fixed(2))
+    text.add("{time_text(june("00:00") + 1m * minute)},{cells.join(",")}\n")
+  }
+
+  text
+}
+
+fn along(corners: [(Int, F64)], hour: F64) -> F64 {
+  next = 1 + (corners[1..].find_where(((end, _)) => hour <= F64(end)) else panic("it ends later"))
+  ((start, from), (end, to)) = (corners[next - 1], corners[next])
+  from + (to - from) * (hour - F64(start)) / F64(end - start)
+}
