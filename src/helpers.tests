@@ -1,4 +1,5 @@
 // Short ways for tests to write their inputs.
+import random
 import ./probes { Depth, Moisture, Points, Probe, Reading }
 import ./rises { Rise }
 import ./sheet
@@ -13,21 +14,31 @@ pub fn percent(value: F64) -> Moisture {
   Points.from_float(value, :half_even) else panic("a test's moisture is finite")
 }
 
-// A probe that's read every 10 minutes, along straight lines between these hours and moistures.
-pub fn probe_through(corners: [(Int, F64)], depth: Depth = 30) -> Probe {
+// A probe that follows straight lines between these hours and moistures.
+pub fn probe_through(corners: [(Int, F64)], depth: Depth = 30, per_hour: Int = 6) -> Probe {
   var readings: List<Reading> = [
     Reading { at: hour(corners[0].0), moisture: percent(corners[0].1) },
   ]
   for index in 1..corners.size {
     ((start, from), (end, to)) = (corners[index - 1], corners[index])
-    steps = (end - start) * 6
+    steps = (end - start) * per_hour
     for step in 1..=steps {
       moisture = percent(from + (to - from) * F64(step) / F64(steps))
-      readings.push(Reading { at: hour(start) + 10m * step, moisture })
+      readings.push(Reading { at: hour(start) + 1h * step / per_hour, moisture })
     }
   }
 
   Probe { depth, readings }
+}
+
+// `noise` is a standard deviation, in points.
+pub fn with_noise(take probe: Probe, noise: F64, seed: Int) -> Probe {
+  var rng = random.new(seed)
+  for edit reading in probe.readings {
+    reading.moisture = percent(F64(reading.moisture) + noise * rng.normal())
+  }
+
+  probe
 }
 
 // Drops the readings that are strictly between two hours.

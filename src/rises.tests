@@ -1,4 +1,5 @@
-import ./helpers { hour, probe_through, with_gap }
+import random
+import ./helpers { hour, probe_through, with_gap, with_noise }
 import ./probes { Moisture }
 
 fn rises_through(corners: [(Int, F64)]) -> List<Rise> { find(probe_through(corners), 1) }
@@ -93,4 +94,69 @@ test "on any trace, rises are in order and don't overlap" (
     expect rise.gain >= threshold
     previous_peak = rise.peak
   }
+}
+
+fn between(edit rng: random.Rng, least: F64, most: F64) -> F64 {
+  least + (most - least) * rng.float()
+}
+
+// A trace, and the hour when its last water came.
+data Story { corners: List<(Int, F64)>, came: Int }
+
+// The trace goes on to climb at a steady pace, by enough for a rise, and then stays there.
+fn then_water(corners: [(Int, F64)], points: F64, per_day: F64) -> Story {
+  (came, level) = corners[corners.size - 1]
+  hours = (points * 24.0 / per_day).ceil().to_int_clamped(1, 1000)
+  top = level + per_day * F64(hours) / 24.0
+  Story { corners: corners + [(came + hours, top), (came + hours + 12, top)], came }
+}
+
+fn Story.rises(self, per_hour: Int, noise: F64 = 0.0, seed: Int = 0) -> List<Rise> {
+  find(with_noise(probe_through(@corners, per_hour: per_hour), noise, seed).without_spikes(), 1)
+}
+
+fn Story.is_dated_by(self, rise: Rise, within: Duration) -> Bool {
+  hour(@came) - within < rise.arrival.at <= hour(@came) + within
+}
+
+// From barely a rise to a flood, and as often slow as steep.
+fn any_pace(edit rng: random.Rng) -> F64 { 1.1 * (40.0).pow(rng.float()) }
+
+test "whatever small gains came first, a climb after 6 flat hours is dated when it came" {
+  per_hour = each(1, 3, 12)
+  for seed in 0..1000 {
+    var rng = random.new(seed), corners: List<(Int, F64)> = [(0, 22.0), (30, 22.0)]
+    var at = 30, level = 22.0
+    count = 1 + rng.below(2)
+    for _ in 0..count {
+      at += 1 + rng.below(4)
+      level += between(edit rng, 0.05, 0.98) / F64(count)
+      corners.push((at, level))
+
+      // Half of the time, some of it drains away.
+      at += 6 + rng.below(2) * rng.below(16)
+      level -= F64(rng.below(2)) * between(edit rng, 0.0, 0.3)
+      corners.push((at, level))
+    }
+
+    story = then_water(corners, between(edit rng, 1.1, 6.0), any_pace(edit rng))
+    found = story.rises(per_hour)
+
+    // Removing glitches flattens a trough, which can cost one more reading.
+    expect found.size == 1 and story.is_dated_by(found[0], 1h + 1h / per_hour)
+  }
+}
+
+test "so it is on a noisy probe, at least 19 times in 20" {
+  (per_hour, rest) = (each(1, 3, 12), each(6, 10, 16))
+  (per_day, noise, within) = each((22.0, 0.08, 1h), (3.6, 0.03, 3h))
+  story = then_water([(0, 22.0), (19, 22.0), (20, 22.8), (20 + rest, 22.8)], 4.0, per_day)
+  trials = List.filled_by(200, seed => story.rises(per_hour, noise, seed))
+  expect trials.count(found => found.any(rise => story.is_dated_by(rise, within))) >= 190
+}
+
+test "a small gain still counts toward a climb that's no rise by itself, or that soon follows" {
+  (rest, gain) = each((10, 0.5), (5, 9.0))
+  corners = [(0, 22.0), (19, 22.0), (20, 22.8), (20 + rest, 22.8), (30 + rest, 22.8 + gain)]
+  expect rises_through(corners).map(rise => rise.before) == [hour(19)]
 }
