@@ -20,6 +20,7 @@
 14. While any slice says "use not measured", the advice never says that there's no need to water.
 15. A run time is always a whole number of quarter hours.
 16. There's never a run time without an amount.
+17. Water that comes after a clear break is a rise of its own, dated when it came.
 
 ## Other rules
 Files
@@ -33,6 +34,10 @@ A probe's least rise
 - It comes from the raw readings of the whole record, also in a close-up. A week is any seven days in a row, and runs on if it has fewer than 48 readings.
 - A jump of more than about five times the flicker around it is water or a glitch, and isn't noise. A one-reading blip of up to 1 point that comes back to the same value is always noise, since that's how a logger that rounds flickers.
 - Apart from such blips, a probe only flickers where it turns up or down at least 5 times in 24 readings.
+
+Rises
+- A climb that's a rise by itself isn't dated from a gain that was too small to be one, and ended 6 flat hours or more before. Where that moves its date, its size is its own too.
+- Hours are flat if the trace stays less than a quarter of the least rise above where they began, so it may fall. In the last 5 it also has to gain less than it did before them, and at under a third of the later climb's pace.
 
 Credit
 - A probe at exactly the root depth isn't below the roots.

@@ -15,6 +15,9 @@ const steep_rise = 6h
 const shortest_pause = 2h
 const longest_pause = 6h
 
+// A rest lasts at least `longest_pause`, but noise can put the next climb's foot an hour early.
+const end_of_rest = 5h
+
 pub data Rise {
   depth: Depth,
   // The water came after `before`, and by the time of `arrival`. A gap can put those hours apart.
@@ -128,20 +131,22 @@ pub fn find(probe: Probe, threshold: Threshold) -> List<Rise> {
     }
 
     if readings[now].moisture - readings[low].moisture >= threshold {
-      foot = low + foot_of_climb(readings[low..now + 1], threshold)
-      peak = now + top_of_climb(readings[now..], readings[foot].at, threshold)
-      climb = readings[low..peak + 1]
-      if last_peak is some(previous) and creeps_on_from(previous, climb, threshold) {
+      whole = Climb(readings, low, now, threshold)
+      climb = whole.after_rest(readings, threshold) else whole
+      peak = climb.peak
+      if last_peak is some(previous)
+          and creeps_on_from(previous, readings[low..peak + 1], threshold) {
         edit rise = found[found.size - 1]
         rise.peak = readings[peak].at
         rise.gain += readings[peak].moisture - previous.moisture
       } else {
         found.push(Rise {
           depth: probe.depth,
-          before: readings[foot].at,
-          arrival: readings[foot + 1],
+          // After a rest, the gain that ends now may be over before the climb is plain to see.
+          before: readings[min(climb.foot, now - 1)].at,
+          arrival: readings[climb.foot + 1],
           peak: readings[peak].at,
-          gain: readings[peak].moisture - readings[low].moisture,
+          gain: readings[peak].moisture - readings[climb.low].moisture,
         })
       }
 
@@ -162,6 +167,84 @@ spec fn is_settled(readings: [Reading], index: Int, now: Int, found: [Rise]) -> 
     readings[now].at - readings[index].at > 24h
       or (found.size > 0 and readings[index].at < found[found.size - 1].peak)
   }
+}
+
+// Positions in a trace. It gains the threshold from `low` to `high`, and turns upward at `foot`.
+data Climb { low: Size, foot: Size, high: Size, peak: Size }
+
+fn Climb.new(readings: [Reading], low: Size, high: Size, threshold: Threshold) -> Climb {
+  claim result.low == low and result.high == high
+  claim low <= result.foot < high <= result.peak < readings.size
+  claim readings[result.peak].moisture >= readings[high].moisture
+
+  foot = low + foot_of_climb(readings[low..high + 1], threshold)
+  peak = high + top_of_climb(readings[high..], readings[foot].at, threshold)
+  Climb { low, foot, high, peak }
+}
+
+// A gain that's too small for a rise can help later water to the threshold. Returns the later
+// water's own climb, if the trace rested between the two, and that climb is a rise by itself.
+fn Climb.after_rest(self, readings: [Reading], threshold: Threshold) -> Climb? {
+  rest = try last_rest(readings, @foot + 1, @high, threshold)
+  later = try first_climb(readings, rest, @high, threshold)
+  if later.foot >= @peak { return none }
+
+  // Noise can make one slow climb seem to rest. At the end of a real rest the trace gains less than
+  // it did before, noise and all, and at under a third of the later climb's pace.
+  turned = readings[later.foot].at
+  first = readings.partition_point(reading => reading.at < turned - end_of_rest)
+  if first <= @foot { return none }
+  at_rest = largest_gain(readings[first..later.foot + 1])
+  lasted = readings[later.high].at - turned
+  is_real = at_rest < largest_gain(readings[@foot..first + 1])
+    and lasted * at_rest.units * 3 < end_of_rest * threshold.units
+  if is_real { later } else { none }
+}
+
+fn largest_gain(readings: [Reading]) -> Points {
+  var lowest = readings[0].moisture, largest: Points = 0
+  for reading in readings {
+    lowest = min(lowest, reading.moisture)
+    largest = max(largest, reading.moisture - lowest)
+  }
+
+  largest
+}
+
+// Returns the last position in first..end from which the trace takes no step up for 6 hours.
+fn last_rest(readings: [Reading], first: Size, end: Size, threshold: Threshold) -> Size? {
+  claim if result is some(start) { first <= start < end }
+
+  for start in reverse first..end {
+    for reading in readings[start..] {
+      if is_step(readings[start], reading, threshold) { break }
+      if reading.at - readings[start].at >= longest_pause { return start }
+    }
+  }
+
+  none
+}
+
+// Returns the first climb that gains the threshold within a day, from a reading in first..end.
+fn first_climb(readings: [Reading], first: Size, end: Size, threshold: Threshold) -> Climb? {
+  var earliest = first
+  for high in end..readings.size {
+    while earliest < end and readings[high].at - readings[earliest].at > slowest_rise {
+      earliest += 1
+    }
+
+    if earliest >= end { break }
+    low = earliest + driest(readings[earliest..end])
+    if readings[high].moisture - readings[low].moisture >= threshold {
+      return Climb(readings, low, high, threshold)
+    }
+  }
+
+  none
+}
+
+fn is_step(from: Reading, to: Reading, threshold: Threshold) -> Bool {
+  (to.moisture - from.moisture) * 4 >= threshold
 }
 
 // Noise and daytime uptake can interrupt the slow tail of a climb. What follows is the same rise if
@@ -215,18 +298,18 @@ fn top_of_climb(readings: [Reading], began: Moment, threshold: Threshold) -> Siz
   var top = 0, last_step = readings[0]
   for index, reading in readings {
     pause = min(max(last_step.at - began, shortest_pause), longest_pause)
-    is_step = (reading.moisture - last_step.moisture) * 4 >= threshold
+    has_stepped = is_step(last_step, reading, threshold)
 
     // A trace that goes into a gap climbing, and comes out higher, wasn't seen to pause.
     previous = readings[max(index - 1, 0)]
-    climbed_unseen = is_step
+    climbed_unseen = has_stepped
       and previous.at - last_step.at <= probes.longest_interval
       and probes.longest_interval < reading.at - previous.at <= slowest_rise
     has_stalled = reading.at - last_step.at > pause and not climbed_unseen
     has_fallen = (readings[top].moisture - reading.moisture) * 2 >= threshold
     if has_stalled or has_fallen { break }
     if reading.moisture > readings[top].moisture { top = index }
-    if is_step { last_step = reading }
+    if has_stepped { last_step = reading }
   }
 
   top
