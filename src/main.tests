@@ -370,3 +370,38 @@ test "a small gain the evening before doesn't take a watering's rise" with scena
       """
   })
 }
+
+const thirty_mm = "start,end,kind,mm\n2026-06-02 06:00,2026-06-02 10:00,watering,30\n"
+const wetted_at_six: List<(Int, F64)> = [(0, 22.0), (30, 22.0), (32, 30.0), (200, 22.0)]
+
+fn expect_loss_and_leak(deep: List<(Int, F64)>, leak: Str) {
+  file = samples.through("30cm,100cm", 120, 20m, [wetted_at_six, deep])
+  expect output_of(file, thirty_mm) == """
+    1 watering and 0 rains logged. 1 seen to sink below the roots. 1 unexplained rise.
+
+    {no_levels}
+
+    2026-06-02 06:00 watering of 30 mm: 30 cm +20 min, 100 cm +10 h; water lost below the roots
+
+    {leak}
+
+    """
+}
+
+test "a slow loss isn't swallowed by the rise a day before it" with scenarios {
+  with_tool(() => {
+    expect_loss_and_leak(
+      [(0, 30.0), (16, 30.0), (18, 31.5), (40, 30.7), (64, 34.3), (200, 32.0)],
+      "2026-06-01 16:20 unexplained rise of 1.5 points at 100 cm",
+    )
+  })
+}
+
+test "nor is a slow leak" with scenarios {
+  with_tool(() => {
+    expect_loss_and_leak(
+      [(0, 30.0), (40, 30.0), (44, 32.0), (66, 31.2), (96, 35.7), (200, 35.7)],
+      "2026-06-03 18:20 unexplained rise of 4.5 points at 100 cm",
+    )
+  })
+}
