@@ -160,3 +160,43 @@ test "a small gain still counts toward a climb that's no rise by itself, or that
   corners = [(0, 22.0), (19, 22.0), (20, 22.8), (20 + rest, 22.8), (30 + rest, 22.8 + gain)]
   expect rises_through(corners).map(rise => rise.before) == [hour(19)]
 }
+
+// A rise that peaks at hour 30, at 30%.
+fn first_rise(edit rng: random.Rng) -> List<(Int, F64)> {
+  before = 30.0 - between(edit rng, 1.5, 6.0)
+  [(0, before), (29 - rng.below(12), before), (30, 30.0)]
+}
+
+test "a climb after 18 hours of falling is a rise of its own, dated when it came" {
+  per_hour = each(1, 3, 12)
+  for seed in 0..1000 {
+    var rng = random.new(seed), corners = first_rise(edit rng)
+    (hours, fall) = (18 + rng.below(2) * rng.below(12), between(edit rng, 0.2, 1.2))
+
+    // It may fall faster at first, as drainage does, or later, as drinking does.
+    corners.push((30 + hours / 2, 30.0 - fall * between(edit rng, 0.3, 0.7)))
+    corners.push((30 + hours, 30.0 - fall))
+    story = then_water(corners, between(edit rng, 1.2, 6.0), any_pace(edit rng))
+    found = story.rises(per_hour)
+    expect found.size == 2 and story.is_dated_by(found[1], 1h + 1h / per_hour)
+  }
+}
+
+test "so it is after 22 hours on a noisy probe, at least 9 times in 10" {
+  (per_hour, noise) = (each(1, 3, 12), each(0.03, 0.08))
+  story = then_water([(0, 30.0), (16, 30.0), (18, 31.5), (40, 30.7)], 3.6, 3.6)
+  trials = List.filled_by(200, seed => story.rises(per_hour, noise, seed))
+  expect trials.count(found => found.size == 2 and story.is_dated_by(found[1], 3h)) >= 180
+}
+
+test "a slow climb that only a day's drinking interrupts is one rise, with a still night or not" {
+  per_hour = each(1, 3, 12)
+  for seed in 0..1000 {
+    var rng = random.new(seed), corners = first_rise(edit rng)
+    (night, day, fall) = (rng.below(10), 8 + rng.below(7), between(edit rng, 0.1, 0.9))
+    dawn = 30 + rng.below(night + 1)
+    corners.extend([(dawn, 30.0), (dawn + day, 30.0 - fall), (30 + night + day, 30.0 - fall)])
+    story = then_water(corners, between(edit rng, 1.2, 6.0), between(edit rng, 1.2, 3.3))
+    expect story.rises(per_hour).size == 1
+  }
+}
