@@ -38,6 +38,8 @@ A probe's least rise
 Rises
 - A climb that's a rise by itself isn't dated from a gain that was too small to be one, and ended 6 flat hours or more before. Where that moves its date, its size is its own too.
 - Hours are flat if the trace stays less than a quarter of the least rise above where they began, so it may fall. In the last 5 it also has to gain less than it did before them, and at under a third of the later climb's pace.
+- A climb that never gains the least rise in 6 hours carries on the last rise, if it starts within a day of that one's peak, and less than a least rise below it. But after 18 hours of falling it's a new rise, however slow.
+- Level hours at either end of a fall count toward the 18, if it takes 15 without them. So a day's drinking and a still night aren't such a fall. A gap in the middle of one counts as falling.
 
 Credit
 - A probe at exactly the root depth isn't below the roots.

@@ -18,6 +18,10 @@ const longest_pause = 6h
 // A rest lasts at least `longest_pause`, but noise can put the next climb's foot an hour early.
 const end_of_rest = 5h
 
+// A fall that lasts this long ends a rise. A day's drinking takes no longer than `longest_day`.
+const long_fall = 18h
+const longest_day = 15h
+
 pub data Rise {
   depth: Depth,
   // The water came after `before`, and by the time of `arrival`. A gap can put those hours apart.
@@ -93,7 +97,7 @@ pub fn find(probe: Probe, threshold: Threshold) -> List<Rise> {
 
   // `low` is the driest reading from `earliest` on. It's only searched for when it gets too old.
   var found = List<Rise>(), earliest = 0, low = 0, now = 0
-  var last_peak: Reading? = none
+  var last_peak: Size? = none
   while now < readings.size {
     invariant 0 <= earliest <= now and 0 <= low <= now <= readings.size
     invariant every rise in found { rise.is_real(probe, threshold) }
@@ -135,10 +139,11 @@ pub fn find(probe: Probe, threshold: Threshold) -> List<Rise> {
       climb = whole.after_rest(readings, threshold) else whole
       peak = climb.peak
       if last_peak is some(previous)
-          and creeps_on_from(previous, readings[low..peak + 1], threshold) {
+          and creeps_on_from(readings[previous], readings[low..peak + 1], threshold)
+          and not has_long_fall(readings[previous..climb.high]) {
         edit rise = found[found.size - 1]
         rise.peak = readings[peak].at
-        rise.gain += readings[peak].moisture - previous.moisture
+        rise.gain += readings[peak].moisture - readings[previous].moisture
       } else {
         found.push(Rise {
           depth: probe.depth,
@@ -150,7 +155,7 @@ pub fn find(probe: Probe, threshold: Threshold) -> List<Rise> {
         })
       }
 
-      last_peak = readings[peak]
+      last_peak = peak
       earliest = peak
       now = peak
     }
@@ -263,6 +268,29 @@ fn creeps_on_from(peak: Reading, climb: [Reading], threshold: Threshold) -> Bool
   }
 
   true
+}
+
+// Returns true if the trace's deepest fall lasts 18 hours. Noise and removing glitches blur its
+// ends, so the readings that are level with them count. But it has to outlast a day's drinking
+// without those, since that may have a still night on either side.
+fn has_long_fall(readings: [Reading]) -> Bool {
+  (top, bottom) = deepest_fall(readings)
+  blur = largest_gain(readings[top..bottom + 1]).div(3, :down)
+  at_top = readings[..bottom + 1].filter(one => one.moisture >= readings[top].moisture - blur)
+  at_bottom = readings[top..].filter(one => one.moisture <= readings[bottom].moisture + blur)
+  at_bottom[at_bottom.size - 1].at - at_top[0].at >= long_fall
+    and at_bottom[0].at - at_top[at_top.size - 1].at >= longest_day
+}
+
+fn deepest_fall(readings: [Reading]) -> (Size, Size) {
+  var wettest = 0, top = 0, bottom = 0
+  for index, reading in readings {
+    if reading.moisture > readings[wettest].moisture { wettest = index }
+    depth = readings[top].moisture - readings[bottom].moisture
+    if readings[wettest].moisture - reading.moisture > depth { (top, bottom) = (wettest, index) }
+  }
+
+  (top, bottom)
 }
 
 fn driest(readings: [Reading]) -> Size {
