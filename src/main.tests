@@ -405,3 +405,34 @@ test "nor is a slow leak" with scenarios {
     )
   })
 }
+
+// The vines drink 1 point a day until they slow to 0.3 at 23%. They're watered on the 12th, while
+// the logger is off for this many hours, and then drink briskly again.
+fn watered_in_an_outage(hours: Int) -> Text {
+  uses = List.filled(6, 1.0) + List.filled(5, 0.3)
+  samples.hourly("30cm", 390, at => {
+    (day, daylight) = (at / 24, F64((at % 24 - 7).clamp(0, 13)) / 13.0)
+    if at <= 264 {
+      (29.0 - uses[..day].sum() - (uses.get(day) else 0.0) * daylight).to_fixed(2)
+    } else if at < 264 + hours {
+      ""
+    } else {
+      (if day < 12 { 29.0 } else { 29.0 - F64(day - 12) - daylight }).to_fixed(2)
+    }
+  })
+}
+
+test "an outage over a watering doesn't erase the thirsty level" with scenarios {
+  (hours, credit) = each((23, "30 cm +19 h"), (25, "no rise credited"))
+  entries = "start,end,kind,mm\n2026-06-12 04:00,2026-06-12 10:00,watering,30\n"
+  with_tool(() => {
+    expect output_of(watered_in_an_outage(hours), entries) == """
+      1 watering and 0 rains logged. No readings below the roots, so losses can't be seen. 0 unexplained rises.
+
+      30 cm: full not revealed, thirsty 23.0%
+
+      2026-06-12 04:00 watering of 30 mm: {credit}
+
+      """
+  })
+}

@@ -31,3 +31,11 @@ soiltrace --advise --rate 10 | grep -qx "That's 3 h 15 min of watering."
 # The vines were thirsty until they were watered on the 22nd.
 soiltrace --advise --to 2026-07-25 > advice.txt
 grep -qx 'Water by 2026-07-28.' advice.txt
+
+# So they were if the logger was off for 25 hours, over that watering.
+awk -F, 'NR == 1 || $1 <= "2026-07-22 00:00" || $1 >= "2026-07-23 01:00"' "$example/readings.csv" > outage.csv
+interrupted() { "$PROGRAM" outage.csv --log "$example/log.csv" --roots 80 "$@"; }
+interrupted --summary > summary.txt
+grep -q '^10 cm: .*, thirsty 20.9%$' summary.txt
+grep -q '^30 cm: .*, thirsty 21.1%$' summary.txt
+interrupted --advise --to 2026-08-05 | grep -qx 'Water by 2026-08-07.'
