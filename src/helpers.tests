@@ -31,6 +31,10 @@ pub fn probe_through(corners: [(Int, F64)], depth: Depth = 30, per_hour: Int = 6
   Probe { depth, readings }
 }
 
+pub fn between(edit rng: random.Rng, least: F64, most: F64) -> F64 {
+  least + (most - least) * rng.float()
+}
+
 // `noise` is a standard deviation, in points.
 pub fn with_noise(take probe: Probe, noise: F64, seed: Int) -> Probe {
   var rng = random.new(seed)

@@ -1,4 +1,5 @@
-import ./helpers { hour, percent, probe_through, with_gap }
+import random
+import ./helpers { between, hour, percent, probe_through, with_gap }
 import ./noise { Noise }
 import ./probes { Probe }
 import ./rises
@@ -130,4 +131,67 @@ test "a slowdown in soil that's nearly full isn't thirst" {
     drying([(2.0, 0.0), (0.0, 0.5), (0.0, 0.5), (0.0, 0.1), (0.0, 0.1), (0.0, 0.1), (0.0, 0.1)])
   expect full_of(probe) is not none
   expect thirsty_of(probe) is none
+}
+
+// The logger is off for some days, and comes back at nightfall to soil that's at `level`.
+fn resumed(probe: Probe, days_off: Int, level: F64, later: Probe) -> Probe {
+  delay = probe.readings[probe.readings.size - 1].at + 24h * days_off - hour(22)
+  moved = later.readings.map(reading => {
+    Reading { at: reading.at + delay, moisture: percent(F64(reading.moisture) - 35.0 + level) }
+  })
+
+  Probe { ..probe, readings: probe.readings + moved[1..] }
+}
+
+// The vines may drink at any pace, but stop before the soil is a point drier than `thirsty`.
+fn uncontradicting(edit rng: random.Rng, level: F64, thirsty: F64) -> Probe {
+  pace = between(edit rng, 0.1, 2.0)
+  days = ((level - thirsty + 0.9) / pace).floor().to_int_clamped(0, 12)
+  drinking(List.filled(days, pace) + List.filled(rng.below(5), 0.0))
+}
+
+test "no outage or slow refill erases a thirsty level, if nothing later contradicts it" {
+  for seed in 0..500 {
+    var rng = random.new(seed)
+    pace = between(edit rng, 0.4, 1.5)
+    slow = List.filled(3 + rng.below(6), pace * between(edit rng, 0.0, 0.5))
+    var probe = drinking(List.filled(3 + rng.below(5), pace) + slow)
+    thirsty = thirsty_of(probe) else panic("uptake plainly slowed")
+    var level = F64(probe.readings[probe.readings.size - 1].moisture)
+    refilled = F64(thirsty) + between(edit rng, 0.6, 8.0)
+    days_off = [0, 1, 2, 3, 10, 180][rng.below(6)]
+    if days_off == 0 {
+      per_day = between(edit rng, 0.15, 0.9)
+      days = ((refilled - level) / per_day).ceil().to_int_clamped(1, 1000)
+      creeping = (-per_day * 7.0 / 24.0, -per_day * 17.0 / 24.0)
+      probe = resumed(probe, 0, level, drying(List.filled(days, creeping)))
+      level += per_day * F64(days)
+    } else if rng.below(4) > 0 {
+      level = refilled
+    }
+
+    probe = resumed(probe, days_off, level, uncontradicting(edit rng, level, F64(thirsty)))
+    found = estimate(spells_of(probe), true).thirsty else panic("seed {seed} lost its level")
+    expect found.evidence[0].moisture == thirsty
+  }
+}
+
+test "brisk drinking from drier soil after an outage does contradict it" {
+  later = drinking([1.0; 9])
+  expect thirsty_of(resumed(drinking(running_dry), each(1, 3, 180), 35.0, later)) is none
+}
+
+test "a slowdown after an outage is a sighting too, even at a lower pace than before it" {
+  (earlier, sightings) = each((running_dry, "[31.00, 30.50]"), (List.filled(4, 1.0), "[30.50]"))
+  later = drinking([0.5, 0.5, 0.5, 0.5, 0.2, 0.2, 0.2])
+  probe = resumed(drinking(earlier), each(1, 3, 180), 32.5, later)
+  found = estimate(spells_of(probe), true).thirsty else panic("uptake plainly slowed")
+  expect "{found.evidence.map(sighting => sighting.moisture)}" == sightings
+}
+
+test "vines that only go on slowing after an outage or a shower aren't sighted again, lower" {
+  later = drinking([0.25, 0.25, 0.25, 0.1, 0.1, 0.1])
+  (days_off, level) = each((3, 29.0), (1, 29.9))
+  found = estimate(spells_of(resumed(drinking(running_dry), days_off, level, later)), true).thirsty
+  expect found?.evidence.size == 1
 }

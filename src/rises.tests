@@ -1,5 +1,5 @@
 import random
-import ./helpers { hour, probe_through, with_gap, with_noise }
+import ./helpers { between, hour, probe_through, with_gap, with_noise }
 import ./probes { Moisture }
 
 fn rises_through(corners: [(Int, F64)]) -> List<Rise> { find(probe_through(corners), 1) }
@@ -94,10 +94,6 @@ test "on any trace, rises are in order and don't overlap" (
     expect rise.gain >= threshold
     previous_peak = rise.peak
   }
-}
-
-fn between(edit rng: random.Rng, least: F64, most: F64) -> F64 {
-  least + (most - least) * rng.float()
 }
 
 // A trace, and the hour when its last water came.

@@ -76,6 +76,21 @@ test "a simulated season's levels are close to the true ones" {
   }
 }
 
+test "a longer outage keeps the thirsty levels that a simulated season had revealed by then" {
+  set_time_limit(120s)
+  length = each(25, 48, 120)
+
+  // Only the top three dry out far enough.
+  stack = field.record(each(0..3), noise: each(0.04, 0.1)).filter(probe => probe.depth <= 50)
+  for start in 24 * 19..24 * 30 by 7 {
+    so_far = survey_of(stack.map(probe => with_gap(probe, start, 24 * 99)))
+    whole = survey_of(stack.map(probe => with_gap(probe, start, start + length)))
+    for index, layer in so_far.layers {
+      if layer.levels.thirsty is not none { expect whole.layers[index].levels.thirsty is not none }
+    }
+  }
+}
+
 // Slower soil drains more evenly, so that it's harder to tell from uptake.
 test "in any soil, whenever it's watered, a thirsty level is where the vines really slowed" {
   set_time_limit(120s)
