@@ -21,6 +21,7 @@
 15. A run time is always a whole number of quarter hours.
 16. There's never a run time without an amount.
 17. Water that comes after a clear break is a rise of its own, dated when it came.
+18. An outage never erases a thirsty level that was revealed before it, unless later readings contradict that level.
 
 ## Other rules
 Files
@@ -59,6 +60,9 @@ Levels
 - Drainage shows only if the first night after a rise, or of the record, falls by 0.35 points, by more than its own unevenness, and by four standard errors more than the nights once it has stopped. It has stopped on the first night that falls by at most 0.15, with no night missing before it. So soil that always finishes draining before dark reveals no full level.
 - A stop counts only if noise couldn't be hiding a fall of 0.35, going by that night alone or by its mean with the spell's later nights. It's only a pause, and the spell reveals no full level, if one of the three nights after the first still one falls by four standard errors more than 0.15.
 - Uptake has slowed after the last day at 80% of a drying spell's best pace, if three measured days in a row are later at 60% or less, before the soil is ever wetter than at the start of that day. That's discounted if the vines ever drank briskly from soil that was a point drier, or if it's less than 2 points below the full level.
+- A spell is also judged as if the record ended at each refill, and wherever more than two days in a row weren't measured. A refill is a gain of half a point from the driest night so far, and clear of the noise, however slowly it came. After a sighting, the next is looked for once the soil is wetter than that.
+- So two things contradict a slowdown: brisk drinking from soil that's a point drier, and brisk drinking that resumes with no rise, refill or such a hole before it.
+- A day's seepage isn't judged from nights beyond an outage, unless that took just one night, and the soil came out of it no wetter.
 - A slowdown counts only if the mean uptake of up to 14 days before it is above that of the days after it, allowing 2.5 standard errors on each. It's 1.5 if the total daily loss held up and then dropped, which tailing drainage doesn't do.
 - A slowdown doesn't count if the nights changed too, by more than two standard errors and by enough to explain over half of the drop in the daily loss. That's seepage starting or stopping.
 - A day that only noise may have put under 80% of the pace comes before the slowdown, so doubt moves the thirsty level lower.

@@ -13,6 +13,12 @@ const slow_days_needed = 3
 // Up to this many days before a slowdown are averaged, to see it through the noise.
 const longest_lead_up = 14
 
+// Soil that gets this much wetter has been refilled, even if that made no rise.
+const least_refill: Points = 0.5
+
+// Measured days that are further apart than this have more than two missing between them.
+const longest_hole = 84h
+
 // Water that seeps in from above can cancel out this many nights' drainage.
 const longest_lull = 3
 
@@ -153,13 +159,53 @@ fn thirsty_level(spells: [Spell]) -> Level? {
     any spell in spells { slows_at(spell.days, level.moisture) }
   }
 
-  evidence = spells.filter_map(spell => {
-    slowdown = try slowdown_in(spell.days)
-    if slowdown.is_contradicted(spells) { none } else { slowdown.reading }
-  })
-
+  evidence = spells.flat_map(spell => sightings_in(spell.days, spells))
   wetness = evidence.map(reading => reading.moisture).sorted()
   Level { moisture: try wetness.get(wetness.size / 2), evidence }
+}
+
+// Water can come without a rise, slowly or in an outage, so a spell may dry out more than once. Its
+// days are judged at each refill and each long hole, as if the record ended there.
+fn sightings_in(days: [Day], spells: [Spell]) -> List<Reading> {
+  claim every sighting in result { slows_at(days, sighting.moisture) }
+
+  var found = List<Reading>(), first = 0, refilled = 0, driest: Moisture = 100
+  for end in 1..=days.size {
+    invariant every sighting in found { slows_at(days, sighting.moisture) }
+
+    driest = min(driest, days[end - 1].end)
+    is_refill = end < days.size and is_refilled(days[end], driest)
+    is_break = is_refill or end == days.size or days[end].noon - days[end - 1].noon > longest_hole
+    if not is_break { continue }
+
+    // The days before the last refill can show the pace, but may have had hotter weather.
+    sighting = sighting_in(days, first, end, spells)
+      else sighting_in(days, max(first, refilled), end, spells)
+    if sighting is some(thirst) {
+      found.push(thirst)
+
+      // Vines that are still thirsty can't slow down afresh.
+      first = end + (days[end..].find_where(day => day.start > thirst.moisture) else return found)
+    }
+
+    if is_refill { (refilled, driest) = (end, 100) }
+  }
+
+  found
+}
+
+// Noise moves a night's mean by about a sixth of a day's error, so it can't pass for a refill.
+fn is_refilled(day: Day, driest: Moisture) -> Bool {
+  gain = max(day.start, day.end) - driest
+  gain >= least_refill and F64(gain) > day.error
+}
+
+fn sighting_in(days: [Day], first: Size, end: Size, spells: [Spell]) -> Reading? {
+  claim if result is some(sighting) { slows_at(days, sighting.moisture) }
+
+  if first >= end { return none }
+  slowdown = try slowdown_in(days[first..end])
+  if slowdown.is_contradicted(spells) { none } else { slowdown.reading }
 }
 
 // The vines drank on one day, the soil then passed this level, and after that they drank at most
@@ -218,7 +264,7 @@ fn slowdown_in(days: [Day]) -> Slowdown? {
   next = after[0]
 
   // With more than two days missing, there's no telling where in between it slowed.
-  if next.noon - brisk.noon > 84h { return none }
+  if next.noon - brisk.noon > longest_hole { return none }
   at = brisk.noon + (next.noon - brisk.noon) / 2
   Slowdown { reading: Reading { at, moisture: (brisk.end + next.start).div(2, :half_even) }, pace }
 }

@@ -212,9 +212,23 @@ fn day_before(nights: [Night], index: Int, log: [Watering]) -> Day? {
 // One night's fall is too noisy to scale up to a day, so this takes the median of as many as three
 // on each side. Having the same number on each side keeps it true to drainage that's tailing off.
 fn usual_fall(nights: [Night], index: Int) -> F64 {
-  reach = min(3, min(index, nights.size - index))
+  var reach = 1
+  while reach < min(3, min(index, nights.size - index))
+      and not follows_outage(nights, index - reach)
+      and not follows_outage(nights, index + reach) {
+    reach += 1
+  }
+
   nearby = nights[index - reach..index + reach].map(night => night.fall).sorted()
   F64(nearby[reach - 1] + nearby[reach]) / 2.0
+}
+
+// Nights on one side of an outage say nothing of the seepage on the other, unless it took only one
+// night, and no water came in it.
+fn follows_outage(nights: [Night], index: Int) -> Bool {
+  (before, after) = (nights[index - 1], nights[index])
+  missing = after.number - before.number - 1
+  missing > 1 or (missing == 1 and after.mean.moisture > before.mean.moisture)
 }
 
 fn is_dark(at: Moment) -> Bool {
