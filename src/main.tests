@@ -436,3 +436,59 @@ test "an outage over a watering doesn't erase the thirsty level" with scenarios 
       """
   })
 }
+
+test "a trace of rain doesn't explain a leak" with scenarios {
+  deep: List<(Int, F64)> = [(0, 30.0), (44, 30.0), (50, 33.0), (200, 32.0)]
+  file = samples.through("30cm,100cm", 130, 1h, [wetted_at_six, deep])
+  with_tool(() => {
+    expect output_of(file, "start,end,kind,mm\n2026-06-02,,rain,0.2\n") == """
+      0 waterings and 1 rain logged. 0 seen to sink below the roots. 2 unexplained rises.
+
+      {no_levels}
+
+      2026-06-02 00:00 rain of 0.2 mm: no rise credited
+
+      2026-06-02 07:00 unexplained rise of 8.0 points at 30 cm
+      2026-06-02 21:00 unexplained rise of 3.0 points at 100 cm
+
+      """
+  })
+}
+
+test "showers that add up to 1 mm within a day explain a rise, and 0.9 mm doesn't" with scenarios {
+  top: List<(Int, F64)> = [(0, 22.0), (30, 22.0), (31, 23.2), (102, 23.2), (103, 24.4), (130, 24.4)]
+  entries = """
+    start,end,kind,mm
+    2026-06-02 06:00,2026-06-02 07:00,rain,0.7
+    2026-06-02 16:00,2026-06-02 17:00,rain,0.2
+    2026-06-03 06:00,2026-06-03 07:00,rain,0.1
+    2026-06-05 06:00,2026-06-05 07:00,rain,0.9
+    """
+  with_tool(() => {
+    expect output_of(samples.through("10cm", 130, 1h, [top]), entries) == """
+      0 waterings and 4 rains logged. No readings below the roots, so losses can't be seen. 1 unexplained rise.
+
+      10 cm: full not revealed, thirsty not revealed
+
+      2026-06-02 06:00 rain of 0.7 mm: 10 cm +60 min
+      2026-06-02 16:00 rain of 0.2 mm: no rise credited
+      2026-06-03 06:00 rain of 0.1 mm: no rise credited
+      2026-06-05 06:00 rain of 0.9 mm: no rise credited
+
+      2026-06-05 07:00 unexplained rise of 1.2 points at 10 cm
+
+      """
+  })
+}
+
+test "a trace of rain is still checked for loss" with scenarios {
+  file = samples.hourly("100cm", 120, _ => "20")
+  with_tool(() => {
+    summary = output_of(file, "start,kind,mm\n2026-06-01,rain,0.2\n2026-06-05,rain,0.2\n")
+    expect summary.ends_with("""
+      2026-06-01 00:00 rain of 0.2 mm: no rise credited
+      2026-06-05 00:00 rain of 0.2 mm: no rise credited; couldn't be checked for loss
+
+      """)
+  })
+}
