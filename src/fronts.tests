@@ -181,3 +181,52 @@ test "a heavy watering that couldn't explain a rise doesn't keep a light one fro
   log = [Watering { ..watering_at(0), amount: 40.0 }, Watering { ..watering_at(30), amount: 2.0 }]
   expect credited(log, [rise_at(10, 1), rise_at(10, 31)]) == "[[10], [10]] []"
 }
+
+type Quarter = Int where 0 <= it <= 12
+type Hundredths = Int where 1 <= it <= 110
+
+// It starts after this many quarters of a day, or a second later.
+data Shower { start: Quarter, is_late: Bool, amount: Hundredths? }
+
+fn Shower.seconds(self) -> Int {
+  @start * 21_600 + if @is_late { 1 } else { 0 }
+}
+
+test "a rise is explained just when its entry and those within 24 hours add up to 1 mm" (
+  own: Hundredths,
+  others: List<Shower>,
+) {
+  // None of the others starts near enough to explain the rise.
+  showers = [Shower { start: 6, is_late: false, amount: own }]
+    + others.filter(shower => not (5 <= shower.start <= 6))
+  log = showers.map(shower => {
+    start = hour(0) + 1s * shower.seconds()
+    Watering { kind: :rain, start, end: start, amount: shower.amount.map(n => F64(n) / 100.0) }
+  })
+
+  near = showers.filter(shower => (shower.seconds() - 36 * 3600).abs() <= 24 * 3600)
+  is_enough =
+    near.any(shower => shower.amount is none) or near.sum(shower => shower.amount else 0) >= 100
+  tracing = follow(log, [rise_at(10, 37)], [])
+  expect (tracing.fronts[0].rises.size, tracing.unexplained.size)
+    == if is_enough { (1, 0) } else { (0, 1) }
+}
+
+test "exactly 1 mm is enough, however it's split, and so is exactly 24 hours" {
+  (short, late) = each((0, 0s), (1, 0s), (0, 1s))
+  for first in 1..98 {
+    for second in 1..99 - first {
+      log = [
+        Watering { ..watering_at(0), amount: F64(first) / 100.0 },
+        Watering { ..watering_at(24), amount: F64(second) / 100.0 },
+        Watering {
+          ..watering_at(48),
+          start: hour(48) + late,
+          amount: F64(100 - first - second - short) / 100.0,
+        },
+      ]
+      expect credited(log, [rise_at(10, 25)], [])
+        == if short == 0 and late == 0s { "[[], [10], []] []" } else { "[[], [], []] [10]" }
+    }
+  }
+}

@@ -124,6 +124,11 @@ pub fn Survey.new(recorded: [Probe], log: [Watering], roots: Depth, min_rise: Mi
     }
   }
 
+  // An entry that adds up to under 1 mm with its neighbors explains no rise, and isn't called lost.
+  claim every front in result.fronts {
+    if front.watering.is_negligible_in(log) { front.rises.is_empty() and front.loss(roots) is none }
+  }
+
   // Water is lost only if a probe below the roots recorded a gain.
   claim every front in result.fronts {
     if front.loss(roots) is some(rise) {

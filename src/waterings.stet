@@ -20,6 +20,26 @@ pub fn Watering.is_dwarfed_by(self, amount: Millimeters) -> Bool {
   own < amount and (10.0 * own <= amount or 10.0 * own - amount <= 1.0e-15 * amount)
 }
 
+// Amounts are added up in trillionths of a millimeter, since in binary 0.7 + 0.2 + 0.1 is under 1.
+const millimeter = 1_000_000_000_000
+
+type Share = Int where 0 <= it <= millimeter
+
+// What an entry puts toward a millimeter. One with no amount may have been any amount.
+fn Watering.share(self) -> Share {
+  if @amount is some(amount) and amount < 1.0 {
+    (amount * F64(millimeter)).round().to_int(0, millimeter) else panic("it's from 0 to 1 mm")
+  } else {
+    millimeter
+  }
+}
+
+// The log's entries that start within 24 hours of this one's start add up to under 1 mm.
+pub spec fn Watering.is_negligible_in(self, log: [Watering]) -> Bool {
+  log.sum(other => if @start - 24h <= other.start <= @start + 24h { other.share() } else { 0 })
+    < 1_000_000_000_000
+}
+
 // Returns the log's entries in order of their starts.
 pub fn parse(text: Str) -> List<Watering> {
   var file = Sheet(text), log = List<Watering>()
