@@ -22,6 +22,7 @@
 16. There's never a run time without an amount.
 17. Water that comes after a clear break is a rise of its own, dated when it came.
 18. An outage never erases a thirsty level that was revealed before it, unless later readings contradict that level.
+19. An entry that adds up to under 1 mm with its neighbors never explains a rise, and is never called lost.
 
 ## Other rules
 Files
@@ -44,6 +45,8 @@ Rises
 
 Credit
 - A probe at exactly the root depth isn't below the roots.
+- An entry's neighbors are those that start within 24 hours of its start, before or after, and exactly 24 hours is within. Exactly 1 mm is enough, and so is any of them having no amount. Amounts are added to 12 decimal places.
+- An entry that adds up to less is still listed, drawn and checked for loss, and counts for the levels. Since it can't explain a rise, it's no rival to an entry that can.
 - One probe has to check an entry by itself, so two that take turns don't. A gap of over 6 hours spoils the check even if only a part of it falls between the entry's start and 72 hours after its end.
 - An unexplained rise below the roots isn't lost water, since it may be groundwater.
 - A rise can span a gap of up to a day, and a gain across a longer one is no rise. Water that came in a gap is dated by the first reading after it.

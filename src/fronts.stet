@@ -12,14 +12,16 @@ const watch = 72h
 
 // A wetting front: one watering, and the rises that are credited to it, shallowest first.
 // `watched_to` is the depth of the deepest probe that was recording all through its watch.
-pub data Front { watering: Watering, rises: List<Rise>, watched_to: Depth? }
+// A negligible watering adds up to under 1 mm with its neighbors.
+pub data Front { watering: Watering, rises: List<Rise>, watched_to: Depth?, is_negligible: Bool }
 
-fn Front.new(watering: Watering, stack: [Probe]) -> Front {
+fn Front.new(watering: Watering, is_negligible: Bool, stack: [Probe]) -> Front {
   claim identical(result.watering, watering) and result.rises.is_empty()
+  claim result.is_negligible == is_negligible
   claim if probes.is_stack(stack) { result.knows_its_watchers(stack) }
 
   deepest = stack.last_where(probe => probe.was_recording(watering.start, watering.end + watch))
-  Front { watering, rises: [], watched_to: deepest?.depth }
+  Front { watering, rises: [], watched_to: deepest?.depth, is_negligible }
 }
 
 pub spec fn is_watched_by(watering: Watering, probe: Probe) -> Bool {
@@ -70,6 +72,12 @@ pub fn follow(log: [Watering], rises: [Rise], stack: [Probe]) -> Tracing {
     every front in result.fronts { front.knows_its_watchers(stack) }
   }
 
+  // An entry that adds up to under 1 mm with its neighbors gets none, and only that makes it unfit.
+  claim every front in result.fronts {
+    front.is_negligible == front.watering.is_negligible_in(log)
+      and if front.is_negligible { front.rises.is_empty() }
+  }
+
   // No watering is credited with a rise that came more than an hour before it.
   claim every front in result.fronts {
     every rise in front.rises { front.watering.start <= rise.arrival.at + 1h }
@@ -90,7 +98,9 @@ pub fn follow(log: [Watering], rises: [Rise], stack: [Probe]) -> Tracing {
     }
   }
 
-  var fronts = log.map(watering => Front(watering, stack)), unexplained = List<Rise>()
+  negligible = waterings.are_negligible(log)
+  var fronts = List.filled_by(log.size, index => Front(log[index], negligible[index], stack))
+  var unexplained = List<Rise>()
   for done, rise in rises {
     invariant every one: Rise {
       credits(fronts, one) + copies(unexplained, one) == copies(rises[..done], one)
@@ -160,15 +170,16 @@ spec fn Front.is_in_time_for(self, rise: Rise) -> Bool {
     and (follows_watering(rise, @watering) or any upper in @rises { follows_rise(rise, upper) })
 }
 
-// This water has no rise at that probe, and the rise came in time to be its next step: from the
-// surface to the top probe, or from one probe to the next.
+// This water isn't negligible, has no rise at that probe, and the rise came in time to be its next
+// step: from the surface to the top probe, or from one probe to the next.
 pub spec fn Front.is_due(self, rise: Rise, stack: [Probe]) -> Bool {
   is_first_step = follows_watering(rise, @watering) and not has_probe_between(stack, 0, rise.depth)
   is_next_step = any upper in @rises {
     follows_rise(rise, upper) and not has_probe_between(stack, upper.depth, rise.depth)
   }
 
-  @watering.start <= rise.arrival.at + 1h
+  not @is_negligible
+    and @watering.start <= rise.arrival.at + 1h
     and (is_first_step or is_next_step)
     and every credited in @rises { credited.depth != rise.depth }
 }
@@ -190,6 +201,7 @@ spec fn has_probe_between(stack: [Probe], upper: Int, lower: Int) -> Bool {
 
 fn likeliest_cause(fronts: [Front], rise: Rise, stack: [Probe]) -> Size? {
   claim if result is some(index) { index < fronts.size and fronts[index].is_in_time_for(rise) }
+  claim if result is some(index) { not fronts[index].is_negligible }
   claim if result is none {
     every front in fronts {
       if are_in_order(front.rises) and are_at_probes(front.rises, stack) {
@@ -210,6 +222,7 @@ fn likeliest_cause(fronts: [Front], rise: Rise, stack: [Probe]) -> Size? {
   var candidates = List<Size>(), largest: Millimeters = 0.0
   for index, front in fronts {
     invariant every at in candidates { at < index and fronts[at].is_in_time_for(rise) }
+    invariant every at in candidates { not fronts[at].is_negligible }
     invariant every at in 0..index {
       if fronts[at].could_explain(rise, stack) {
         candidates.size > 0 and (fronts[at].watering.amount else 0.0) <= largest
@@ -239,10 +252,10 @@ fn Front.rank(self, rise: Rise) -> (Int, Bool, Moment) {
 }
 
 fn Front.could_explain(self, rise: Rise, stack: [Probe]) -> Bool {
-  claim if result { @is_in_time_for(rise) }
+  claim if result { @is_in_time_for(rise) and not @is_negligible }
   claim if are_in_order(@rises) and are_at_probes(@rises, stack) and @is_due(rise, stack) { result }
 
-  if @watering.start > rise.arrival.at + slack { return false }
+  if @is_negligible or @watering.start > rise.arrival.at + slack { return false }
   source = @sighting_above(rise)
   source.could_reach(rise, stack) and not @is_spent(source, rise.depth)
 }

@@ -171,9 +171,11 @@ test "a tenth is exactly a tenth, however the amounts round in binary" {
     log = [
       Watering { ..watering_at(3), amount: F64(10 * count - extra) / places },
       Watering { ..watering_at(4), amount: F64(count) / places },
+      // This comes too late for the rise, but keeps the others from being negligible.
+      watering_at(20),
     ]
     expect credited(log, [rise_at(10, 5)], [])
-      == if extra == 0 { "[[10], []] []" } else { "[[], [10]] []" }
+      == if extra == 0 { "[[10], [], []] []" } else { "[[], [10], []] []" }
   }
 }
 

@@ -114,6 +114,7 @@ pub fn Survey.new(recorded: [Probe], log: [Watering], roots: Depth, min_rise: Mi
     identical(front.watering, log[index]) and front.is_timely()
   }
 
+  claim every front in result.fronts { front.is_negligible == front.watering.is_negligible_in(log) }
   claim every front in result.fronts {
     every rise in result.unexplained { not front.is_due(rise, recorded) }
   }

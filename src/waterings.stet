@@ -40,6 +40,21 @@ pub spec fn Watering.is_negligible_in(self, log: [Watering]) -> Bool {
     < 1_000_000_000_000
 }
 
+// Says of each entry whether it's too little, with its neighbors, to explain a rise.
+pub fn are_negligible(log: [Watering]) -> List<Bool> {
+  claim result.size == log.size
+  claim every index, entry in log { result[index] == entry.is_negligible_in(log) }
+
+  ordered = log.sorted_by(entry => entry.start)
+  log.map(entry => total_near(entry.start, ordered) < millimeter)
+}
+
+fn total_near(start: Moment, ordered: [Watering]) -> Int {
+  first = ordered.partition_point(other => other.start < start - 24h)
+  end = ordered.partition_point(other => other.start <= start + 24h)
+  ordered[first..end].sum(other => other.share())
+}
+
 // Returns the log's entries in order of their starts.
 pub fn parse(text: Str) -> List<Watering> {
   var file = Sheet(text), log = List<Watering>()
