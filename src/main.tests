@@ -492,3 +492,10 @@ test "a trace of rain is still checked for loss" with scenarios {
       """)
   })
 }
+
+test "one extra reading doesn't turn a logger's rounding into thirst" with scenarios {
+  extra = each("", "2026-06-01 02:30,30.10\n", "2026-06-01 02:00,30.50\n")
+  with_tool(() => {
+    expect_levels(samples.steady_in_halves() + extra, "full not revealed, thirsty not revealed")
+  })
+}

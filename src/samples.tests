@@ -297,6 +297,45 @@ pub fn flickering_and_wetted() -> Text {
   under_a_step("21.50", moistures)
 }
 
+// 0.2 points a day, from a logger that rounds to half points.
+pub fn steady_in_halves() -> Text {
+  moistures = """
+    30.00 30.00 30.00 30.00 30.00 30.00 30.00 30.00 30.00 30.00 30.00 30.00 30.00 30.00 30.00 30.00
+    30.00 30.00 30.00 30.00 29.50 30.00 30.00 30.00 30.00 30.00 30.00 29.50 30.00 30.00 30.00 29.50
+    30.00 29.50 29.50 30.00 29.50 29.50 29.50 29.50 29.50 29.50 29.50 29.50 29.50 29.50 29.50 29.50
+    29.50 29.50 29.50 29.50 29.50 29.50 29.50 29.50 29.50 29.50 29.50 29.50 29.50 29.50 29.50 29.50
+    29.50 29.50 29.50 29.50 29.50 29.50 29.50 29.50 29.50 29.50 29.50 29.50 29.50 29.50 29.50 29.50
+    29.50 29.50 29.50 29.50 29.50 29.50 29.00 29.00 29.50 29.00 29.00 29.00 29.50 29.00 29.00 29.00
+    29.00 29.50 29.50 29.00 29.00 29.00 29.00 29.00 29.00 29.00 29.00 29.00 29.00 29.00 29.00 29.00
+    29.00 29.00 29.00 29.00 29.00 29.00 29.00 29.00 29.00 29.00 29.00 29.00 29.00 29.00 29.00 29.00
+    29.00 29.00 29.00 29.00 29.00 29.00 29.00 29.00 29.00 29.00 29.00 29.00 29.00 29.00 29.00 29.00
+    29.00 29.00 28.50 29.00 29.00 29.00 28.50 29.00 28.50 28.50 28.50 28.50 28.50 28.50 28.50 29.00
+    28.50 28.50 28.50 28.50 28.50 28.50 28.50 28.50 28.50 28.50 28.50 28.50 28.50 28.50 28.50 28.50
+    28.50 28.50 28.50 28.50 28.50 28.50 28.50 28.50 28.50 28.50 28.50 28.50 28.50 28.50 28.50 28.50
+    28.50 28.50 28.50 28.50 28.50 28.50 28.50 28.50 28.50 28.50 28.50 28.50 28.50 28.50 28.50 28.50
+    28.50 28.00 28.00 28.50 28.00 28.00 28.50 28.00 28.00 28.00 28.00 28.00 28.00 28.00 28.50 28.00
+    28.00 28.00 28.00 28.00 28.00 28.00 28.00 28.00 28.00 28.00 28.00 28.00 28.00 28.00 28.00 28.00
+    28.00 28.00 28.00 28.00 28.00 28.00 28.00 28.00 28.00 28.00 28.00 28.00 28.00 28.00 28.00 28.00
+    28.00 28.00 28.00 28.00 28.00 28.00 28.00 28.00 28.00 28.00 27.50 28.00 28.00 28.00 28.00 28.00
+    27.50 28.00 27.50 28.00 28.00 27.50 27.50 27.50 27.50 27.50 27.50 27.50 27.50 27.50 27.50 27.50
+    27.50 27.50 27.50 27.50 27.50 27.50 27.50 27.50 27.50 27.50 27.50 27.50 27.50 27.50 27.50 27.50
+    27.50 27.50 27.50 27.50 27.50 27.50 27.50 27.50 27.50 27.50 27.50 27.50 27.50 27.50 27.50 27.50
+    27.50 27.50 27.50 27.50 27.00 27.50 27.50 27.50 27.00 27.00 27.00 27.00 27.00 27.00 27.00 27.00
+    27.00 27.00 27.00 27.00 27.50 27.00 27.50 27.00 27.00 27.00 27.00 27.00 27.00 27.00 27.00 27.00
+    27.00 27.00 27.00 27.00 27.00 27.00 27.00 27.00 27.00 27.00 27.00 27.00 27.00 27.00 27.00 27.00
+    27.00 27.00 27.00 27.00 27.00 27.00 27.00 27.00 27.00 27.00 27.00 27.00 27.00 27.00 26.50 27.00
+    26.50 26.50 27.00 27.00 27.00 26.50 27.00 27.00 27.00 26.50 26.50 27.00 26.50 26.50 26.50 26.50
+    26.50 26.50 26.50 26.50 26.50 26.50 26.50 26.50 26.50 26.50 26.50 26.50 26.50 26.50 26.50 26.50
+    26.50 26.50 26.50 26.50 26.50 26.50 26.50 26.50 26.50 26.50 26.50 26.50 26.50 26.50 26.50 26.50
+    26.50 26.50 26.50 26.50 26.50 26.50 26.50 26.50 26.50 26.50 26.50 26.50 26.50 26.00 26.50 26.00
+    26.50 26.00 26.00 26.50 26.50 26.00 26.00 26.00 26.50 26.50 26.00 26.00 26.00 26.00 26.50 26.00
+    26.00 26.00 26.00 26.00 26.00 26.00 26.00 26.00 26.00 26.00 26.00 26.00 26.00 26.00 26.00 26.00
+    26.00 26.00 26.00 26.00 26.00 26.00 26.00 26.00 26.00 26.00 26.00 26.00 26.00 26.00 26.00 26.00
+    26.00 26.00 26.00 26.00 26.00 26.00 25.50 26.00
+    """
+  file("00:00", 1h, moistures)
+}
+
 // `cells` is given the hours since the start of 1 June.
 pub fn hourly(headings: Str, last_hour: Int, cells: fn(Int) -> Text) -> Text {
   var text = "time,{headings}\n"
