@@ -1,7 +1,7 @@
 // Surveys many noisy records of soil whose truth is known, and counts the levels that come out.
 // Noise can mimic anything once in a while, so these tests are about how often.
 import random
-import ./helpers { hour, percent }
+import ./helpers { between, hour, percent }
 import ./levels { Level, Levels }
 import ./probes { Probe, Reading }
 import ./survey { Survey }
@@ -54,6 +54,39 @@ test "nor do they when the logger rounds away most of its noise" {
   soil = Soil { uptakes: days_of(21, each(0.25, 0.35)), drainage: days_of(21, 0.0) }
   logger = Logger { minutes: each(30, 60), noise: each(0.01, 0.03), step: 0.1 }
   expect count_levels(survey_many(soil, logger)) * 100 < trials
+}
+
+// Each stray is a reading by hand between two of the logger's, or a repeated time that's averaged.
+fn with_strays(take probe: Probe, count: Int, step: F64, seed: Int) -> Probe {
+  var rng = random.new(trials + seed)
+  size = probe.readings.size
+  for nth in reverse 0..count {
+    index = nth * (size / count) + rng.below(size / count)
+    Reading { at, moisture } = probe.readings[index]
+    if rng.below(2) == 0 {
+      by_hand = percent(F64(moisture) + between(edit rng, -0.3, 0.3))
+      probe.readings.insert(index + 1, Reading { at: at + 1m, moisture: by_hand })
+    } else {
+      probe.readings[index].moisture = percent(F64(moisture) + step / 2.0)
+    }
+  }
+
+  probe
+}
+
+fn survey_with_strays(soil: Soil, logger: Logger, count: Int) -> List<Levels> {
+  List.filled_by(trials, seed => {
+    probe = with_strays(record(soil, logger, seed), count, logger.step, seed)
+    Survey([probe], [], 80, 1).layers[0].levels
+  })
+}
+
+test "nor when a few readings are off the logger's steps" {
+  set_time_limit(120s)
+  (step, uptake, noise) = each((0.25, 0.1, 0.02), (0.5, 0.2, 0.05), (1.0, 0.45, 0.05))
+  soil = Soil { uptakes: days_of(21, uptake), drainage: days_of(21, 0.0) }
+  logger = Logger { minutes: each(30, 60), noise, step }
+  expect count_levels(survey_with_strays(soil, logger, each(0, 1, 5, 20))) * 100 < trials
 }
 
 test "nor do they when the soil drains at one pace and never stops" {
@@ -176,6 +209,16 @@ test "a logger that rounds to 0.1 hides no more than noise of 0.03 does" {
   logger = Logger { minutes: each(15, 30, 60), noise: 0.01, step: 0.1 }
   expect percent_thirsty(slowing(0.37, 0.09), logger) >= 90
   expect percent_full(draining(0.5), logger) >= 90
+}
+
+// A stray makes its night more uneven, so a fall that's right at README.md's limit can be hidden.
+test "a few readings off the logger's steps hide no real level" {
+  set_time_limit(120s)
+  (step, slowdown, fall) = each((0.1, slowing(0.37, 0.09), 0.5), (0.5, slowing(1.6, 0.2), 3.0))
+  logger = Logger { minutes: each(15, 60), noise: 0.01, step }
+  thirsty = survey_with_strays(slowdown, logger, 5).count(levels => levels.thirsty is not none)
+  full = survey_with_strays(draining(fall), logger, 5).count(levels => levels.full is not none)
+  expect min(thirsty, full) * 100 >= trials * 90
 }
 
 test "hourly noise of 0.2 hides a quarter of small slowdowns, and most light drainage" {
