@@ -59,6 +59,7 @@ Credit
 Levels
 - Night is 22:00 to 05:00. It's measured if at least 3 hours of it were recorded, with no gap and no logged water.
 - For levels, a probe's noise is measured from its raw readings within a day of each night, leaving out glitches. It's never taken as less than the logger's rounding.
+- The logger rounds to the largest step of up to 1 point that the readings take at least three times, and that 19 in 20 of them keep to. If there's none, it rounds to their finest step.
 - A drying spell's days count from whichever of its first three nights falls fastest, if that's by more than two standard errors. Drainage may still be speeding up until then. If it's also two standard errors faster than the first, it's taken as the first night.
 - Drainage shows only if the first night after a rise, or of the record, falls by 0.35 points, by more than its own unevenness, and by four standard errors more than the nights once it has stopped. It has stopped on the first night that falls by at most 0.15, with no night missing before it. So soil that always finishes draining before dark reveals no full level.
 - A stop counts only if noise couldn't be hiding a fall of 0.35, going by that night alone or by its mean with the spell's later nights. It's only a pause, and the spell reveals no full level, if one of the three nights after the first still one falls by four standard errors more than 0.15.

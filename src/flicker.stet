@@ -1,6 +1,7 @@
 // Sets a probe's least rise from how much its readings flicker. `Noise.around` won't do for that.
 // It judges a drying night, so it can afford to take a record's only step for the logger's
 // rounding.
+import ./noise { coarsest_rounding }
 import ./probes { Points, Probe, Reading }
 import ./rises { MinRise, Threshold }
 
@@ -14,9 +15,6 @@ const batch_size = 24
 
 // A watering or a glitch turns the trace up and down too, but less often than this in a batch.
 const fewest_turns = 5
-
-// In hundredths of a point. No logger is taken to round more coarsely than this.
-const coarsest_rounding = 100
 
 pub fn least_rise(recorded: Probe, min_rise: MinRise) -> Threshold {
   claim result >= min_rise

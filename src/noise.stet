@@ -2,18 +2,48 @@
 // hides much of the noise but little of its effect on a night's fall.
 import ./probes { Probe, Reading }
 
+// Up to one reading in this many may be off the logger's steps.
+const readings_per_stray = 20
+
+// A logger's step shows at least this often. Any rarer one may be water.
+const fewest_steps = 3
+
+// In hundredths of a point. No logger is taken to round more coarsely than this.
+pub const coarsest_rounding = 100
+
 pub type Noise { readings: [Reading], rounding: F64 }
 
 pub fn Noise.new(recorded: Probe) -> Noise {
   readings = recorded.readings[..]
-  var finest: Int? = none
-  for index in 1..readings.size {
-    step = (readings[index].moisture - readings[index - 1].moisture).units.abs()
-    if step > 0 { finest = min(finest else step, step) }
-  }
 
   // A logger that rounds adds this much, even where its readings hardly flicker.
-  Noise { readings, rounding: F64(finest else 0) / 100.0 / (12.0).sqrt() }
+  Noise { readings, rounding: F64(logger_step(readings)) / 100.0 / (12.0).sqrt() }
+}
+
+// Returns what the logger rounds to, in hundredths of a point. The trace's finest step is only the
+// last resort, since a reading that was added by hand or averaged can fall between two values.
+fn logger_step(readings: [Reading]) -> Int {
+  var values = Map<Int, Int>(), steps = Map<Int, Int>()
+  for index, reading in readings {
+    values.increment(reading.moisture.units)
+    step = (reading.moisture - readings[max(index - 1, 0)].moisture).units.abs()
+    if step > 0 { steps.increment(step) }
+  }
+
+  fitting = steps.keys().filter(step => {
+    step <= coarsest_rounding
+      and steps[step] >= fewest_steps
+      and (readings.size - most_in_step(values, step)) * readings_per_stray <= readings.size
+  })
+
+  fitting.max() else steps.keys().min() else 0
+}
+
+// Returns the most readings that are whole steps apart, given how many there are of each value.
+fn most_in_step(values: Map<Int, Int>, step: Int) -> Int {
+  var by_remainder = List.filled(step, 0)
+  for value, count in values { by_remainder[value % step] += count }
+  by_remainder.max() else panic("a step is more than 0")
 }
 
 // Returns a reading's standard deviation in points, going by how sharply the trace bends from one
