@@ -138,6 +138,9 @@ pub fn find(probe: Probe, threshold: Threshold) -> List<Rise> {
       whole = Climb(readings, low, now, threshold)
       climb = whole.after_rest(readings, threshold) else whole
       peak = climb.peak
+      prove climb.is_in(readings, threshold) and low <= climb.low < now <= climb.high
+      prove is_gain(readings[climb.low], readings[climb.high], threshold)
+      prove readings[peak].moisture - readings[low].moisture >= threshold
       if last_peak is some(previous)
           and creeps_on_from(readings[previous], readings[low..peak + 1], threshold)
           and not has_long_fall(readings[previous..climb.high]) {
@@ -177,6 +180,13 @@ spec fn is_settled(readings: [Reading], index: Int, now: Int, found: [Rise]) -> 
 // Positions in a trace. It gains the threshold from `low` to `high`, and turns upward at `foot`.
 data Climb { low: Size, foot: Size, high: Size, peak: Size }
 
+spec fn Climb.is_in(self, readings: [Reading], threshold: Threshold) -> Bool {
+  @low <= @foot < @high <= @peak < readings.size
+    and readings[@high].at - readings[@low].at <= 24h
+    and readings[@high].moisture - readings[@low].moisture >= threshold
+    and readings[@peak].moisture >= readings[@high].moisture
+}
+
 fn Climb.new(readings: [Reading], low: Size, high: Size, threshold: Threshold) -> Climb {
   claim result.low == low and result.high == high
   claim low <= result.foot < high <= result.peak < readings.size
@@ -190,6 +200,11 @@ fn Climb.new(readings: [Reading], low: Size, high: Size, threshold: Threshold) -
 // A gain that's too small for a rise can help later water to the threshold. Returns the later
 // water's own climb, if the trace rested between the two, and that climb is a rise by itself.
 fn Climb.after_rest(self, readings: [Reading], threshold: Threshold) -> Climb? {
+  proved require probes.is_chronological(readings)
+  claim if result is some(later) {
+    later.is_in(readings, threshold) and @foot < later.low < @high <= later.high
+  }
+
   rest = try last_rest(readings, @foot + 1, @high, threshold)
   later = try first_climb(readings, rest, @high, threshold)
   if later.foot >= @peak { return none }
@@ -232,6 +247,11 @@ fn last_rest(readings: [Reading], first: Size, end: Size, threshold: Threshold) 
 
 // Returns the first climb that gains the threshold within a day, from a reading in first..end.
 fn first_climb(readings: [Reading], first: Size, end: Size, threshold: Threshold) -> Climb? {
+  proved require probes.is_chronological(readings)
+  claim if result is some(climb) {
+    climb.is_in(readings, threshold) and first <= climb.low < end <= climb.high
+  }
+
   var earliest = first
   for high in end..readings.size {
     while earliest < end and readings[high].at - readings[earliest].at > slowest_rise {

@@ -36,8 +36,11 @@ fn Watering.share(self) -> Share {
 
 // The log's entries that start within 24 hours of this one's start add up to under 1 mm.
 pub spec fn Watering.is_negligible_in(self, log: [Watering]) -> Bool {
-  log.sum(other => if @start - 24h <= other.start <= @start + 24h { other.share() } else { 0 })
-    < 1_000_000_000_000
+  log.sum(other => other.share_near(@start)) < 1_000_000_000_000
+}
+
+spec fn Watering.share_near(self, start: Moment) -> Int {
+  if start - 24h <= @start <= start + 24h { @share() } else { 0 }
 }
 
 // Says of each entry whether it's too little, with its neighbors, to explain a rise.
@@ -46,12 +49,28 @@ pub fn are_negligible(log: [Watering]) -> List<Bool> {
   claim every index, entry in log { result[index] == entry.is_negligible_in(log) }
 
   ordered = log.sorted_by(entry => entry.start)
+  prove every entry in log {
+    ordered.sum(other => other.share_near(entry.start))
+      == log.sum(other => other.share_near(entry.start))
+  }
+
   log.map(entry => total_near(entry.start, ordered) < millimeter)
 }
 
 fn total_near(start: Moment, ordered: [Watering]) -> Int {
+  proved require every later in 0..ordered.size {
+    every earlier in 0..later { ordered[earlier].start <= ordered[later].start }
+  }
+
+  claim result == ordered.sum(other => other.share_near(start))
+
   first = ordered.partition_point(other => other.start < start - 24h)
   end = ordered.partition_point(other => other.start <= start + 24h)
+  prove identical(ordered, ordered[..first] + ordered[first..end] + ordered[end..])
+  prove ordered[..first].sum(other => other.share_near(start)) == 0
+  prove ordered[end..].sum(other => other.share_near(start)) == 0
+  prove ordered[first..end].sum(other => other.share_near(start))
+    == ordered[first..end].sum(other => other.share())
   ordered[first..end].sum(other => other.share())
 }
 
