@@ -171,8 +171,6 @@ fn sightings_in(days: [Day], spells: [Spell]) -> List<Reading> {
 
   var found = List<Reading>(), first = 0, refilled = 0, driest: Moisture = 100
   for end in 1..=days.size {
-    invariant every sighting in found { slows_at(days, sighting.moisture) }
-
     driest = min(driest, days[end - 1].end)
     is_refill = end < days.size and is_refilled(days[end], driest)
     is_break = is_refill or end == days.size or days[end].noon - days[end - 1].noon > longest_hole

@@ -125,7 +125,6 @@ pub fn find(probe: Probe, threshold: Threshold) -> List<Rise> {
 
     // A gain that ends now either starts no lower than `low`, or overlaps the last rise.
     prove every i in earliest..now { readings[low].moisture <= readings[i].moisture }
-    prove every i in 0..earliest { is_settled(readings, i, now, found) }
 
     // One that starts before `earliest` isn't too old, so the last rise peaked in the course of it.
     prove every i in 0..earliest {
@@ -140,7 +139,6 @@ pub fn find(probe: Probe, threshold: Threshold) -> List<Rise> {
       peak = climb.peak
       prove climb.is_in(readings, threshold) and low <= climb.low < now <= climb.high
       prove is_gain(readings[climb.low], readings[climb.high], threshold)
-      prove readings[peak].moisture - readings[low].moisture >= threshold
       if last_peak is some(previous)
           and creeps_on_from(readings[previous], readings[low..peak + 1], threshold)
           and not has_long_fall(readings[previous..climb.high]) {

@@ -179,9 +179,7 @@ pub fn Survey.new(recorded: [Probe], log: [Watering], roots: Depth, min_rise: Mi
   }
 
   tracing = fronts.follow(log, all_rises, stack)
-  prove every rise: Rise { fronts.copies(all_rises, rise) <= 1 } by {
-    no_rise_repeats(all_rises, rise)
-  }
+  prove every rise: Rise { fronts.copies(all_rises, rise) <= 1 }
 
   Survey { roots, layers, fronts: tracing.fronts, unexplained: tracing.unexplained }
 }

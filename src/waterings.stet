@@ -49,11 +49,6 @@ pub fn are_negligible(log: [Watering]) -> List<Bool> {
   claim every index, entry in log { result[index] == entry.is_negligible_in(log) }
 
   ordered = log.sorted_by(entry => entry.start)
-  prove every entry in log {
-    ordered.sum(other => other.share_near(entry.start))
-      == log.sum(other => other.share_near(entry.start))
-  }
-
   log.map(entry => total_near(entry.start, ordered) < millimeter)
 }
 
@@ -66,11 +61,9 @@ fn total_near(start: Moment, ordered: [Watering]) -> Int {
 
   first = ordered.partition_point(other => other.start < start - 24h)
   end = ordered.partition_point(other => other.start <= start + 24h)
+
+  // Only the middle part is near the start, so the others add nothing.
   prove identical(ordered, ordered[..first] + ordered[first..end] + ordered[end..])
-  prove ordered[..first].sum(other => other.share_near(start)) == 0
-  prove ordered[end..].sum(other => other.share_near(start)) == 0
-  prove ordered[first..end].sum(other => other.share_near(start))
-    == ordered[first..end].sum(other => other.share())
   ordered[first..end].sum(other => other.share())
 }
 

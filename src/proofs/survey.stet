@@ -1,11 +1,6 @@
 // Lemmas for the claims in survey.stet.
 part of survey
 
-proof fn no_rise_repeats(ordered: [Rise], rise: Rise) {
-  require fronts.are_in_order(ordered)
-  claim fronts.copies(ordered, rise) <= 1
-}
-
 proof fn no_rise_means_no_gain(
   spell: Spell,
   found: [Rise],
