@@ -1,7 +1,7 @@
 # Notes
 
 ## Open questions about the spec
-1. May a run time fill the soil a little past full? The ticket asks for the nearest quarter hour, but rounding up can put on more than there's room for, which rule 11 forbids. On the example, 34 mm at `--rate 10` takes 3 h 24 min, and the nearest quarter hour puts on 35 mm, which there's no room for. Today rule 11 wins, and it says 3 h 15 min. Always taking the nearest would overfill by up to 7.5 minutes' water, which is 12.5 mm at the highest rate.
+None.
 
 ## Rules that must always hold
 1. Each rise is credited to at most one logged watering or rain, and a rise that's credited to none is marked.
@@ -39,6 +39,7 @@ A probe's least rise
 
 Rises
 - A climb that's a rise by itself isn't dated from a gain that was too small to be one, and ended 6 flat hours or more before. Where that moves its date, its size is its own too.
+- If noise lifts those flat hours to the least rise, and the climb still joins them, it's dated from its own foot, but the limits on its delay go by when they got there.
 - Hours are flat if the trace stays less than a quarter of the least rise above where they began, so it may fall. In the last 5 it also has to gain less than it did before them, and at under a third of the later climb's pace.
 - A climb that never gains the least rise in 6 hours carries on the last rise, if it starts within a day of that one's peak, and less than a least rise below it. But after 18 hours of falling it's a new rise, however slow.
 - Level hours at either end of a fall count toward the 18, if it takes 15 without them. So a day's drinking and a still night aren't such a fall. A gap in the middle of one counts as falling.

@@ -154,3 +154,7 @@ These follow the written rules, or are among README.md's limits, but could hurt.
 21. **One noisy week hides an earlier loss.** Noise of 0.6 at 100 cm from 11 to 17 July makes the example's watering of 2 July checked and not lost, though the probe was quiet then, and gained 2.8 points. Only the probe's line warns of it.
 22. **A brief dropout is called lost water.** A deep probe reads 5% for 40 minutes on the day after a watering, and then goes back to the same 30% as before.
 23. **Ditto marks in a column of notes drop entries.** A lone `"` in two rows of the log is read as one quoted cell, so the second row is lost with no message. An inch mark, as in `2" pipe`, or two extra columns with one name, gets the log refused, though NOTES.md says that extra columns are ignored.
+
+## Since these reviews
+
+Bugs 1 to 4 and case 11 are fixed. The owner has settled the other cases as the program works today.
