@@ -5,24 +5,19 @@ None.
 
 ## Rules that must always hold
 1. Each rise is credited to at most one logged watering or rain, and a rise that's credited to none is marked.
-2. A watering isn't credited with a rise that came before it, give or take an hour for the log's clock.
-3. Water is called lost only when a probe below the roots responded to it.
-4. A level that the record never reveals is left undrawn, and noise alone reveals nothing.
-5. A level that stands well clear of the noise is still drawn.
-6. The thirsty level is always below the full level, in the advice too.
-7. The traces are stacked in depth order, however the file's columns are arranged.
-8. Steady noise of up to 1 point makes a rise in at most 1 in 100 three-week records, but for the two kinds of logger that README.md names: one that's read over 90 minutes apart, and one that rounds to half or whole points. A sudden, lasting gain of twice a probe's least rise is still found.
-9. A rise is never credited to an entry if one with ten times its amount could explain it.
-10. Every logged entry that's shown is called lost, or was checked, or the output says that its loss couldn't be checked or seen.
+2. An entry isn't credited with a rise that came before it, give or take an hour for the log's clock, or with one that an entry of ten times its amount could explain.
+3. An entry that adds up to under 1 mm with its neighbors never explains a rise, and is never called lost.
+4. Water is called lost only when a probe below the roots responded to it. Every other entry that's shown was checked, or the output says that its loss couldn't be checked or seen.
+5. Water that comes after a clear break is a rise of its own, dated when it came. That's exact only on a quiet probe, since noise blurs a break.
+6. Steady noise of up to 1 point makes a rise in at most 1 in 100 three-week records, unless the logger is read over 90 minutes apart, or rounds to half or whole points. A sudden, lasting gain of twice a probe's least rise is always found.
+7. A level is drawn if it stands well clear of the noise, and left undrawn if the record never reveals it. Noise alone reveals nothing.
+8. An outage never erases a thirsty level that was revealed before it, unless later readings contradict that level.
+9. The thirsty level is always below the full level, in the advice too.
+10. The traces are stacked in depth order, however the file's columns are arranged.
 11. Following the advice, by its amount or by its run time, never fills the counted slices past full, taken together.
-12. Advice never rests on a stale moisture, or on a level that was neither revealed nor given.
-13. No due date rests on a span with an end at or below that slice's thirsty level.
-14. While any slice says "use not measured", the advice never says that there's no need to water.
-15. A run time is always a whole number of quarter hours.
-16. There's never a run time without an amount.
-17. Water that comes after a clear break is a rise of its own, dated when it came.
-18. An outage never erases a thirsty level that was revealed before it, unless later readings contradict that level.
-19. An entry that adds up to under 1 mm with its neighbors never explains a rise, and is never called lost.
+12. Advice never rests on a stale moisture, on a level that was neither revealed nor given, or on a span with an end at or below that slice's thirsty level.
+13. While any slice says "use not measured", the advice never says that there's no need to water.
+14. A run time is always a whole number of quarter hours, and never comes without an amount.
 
 ## Other rules
 Files
@@ -47,14 +42,13 @@ Rises
 Credit
 - A probe at exactly the root depth isn't below the roots.
 - An entry's neighbors are those that start within 24 hours of its start, before or after, and exactly 24 hours is within. Exactly 1 mm is enough, and so is any of them having no amount. Amounts are added to 12 decimal places.
-- An entry that adds up to less is still listed, drawn and checked for loss, and counts for the levels. Since it can't explain a rise, it's no rival to an entry that can.
 - One probe has to check an entry by itself, so two that take turns don't. A gap of over 6 hours spoils the check even if only a part of it falls between the entry's start and 72 hours after its end.
 - An unexplained rise below the roots isn't lost water, since it may be groundwater.
 - A rise can span a gap of up to a day, and a gain across a longer one is no rise. Water that came in a gap is dated by the first reading after it.
 - Waterings that make one unbroken climb are one rise, so only one of them is credited. A climb is unbroken if the trace goes into a gap climbing, and comes out higher.
 - Water may take 4 hours plus 20 minutes a centimeter from the end of a watering, or 4 hours plus an hour a centimeter from its peak at the probe above. It never takes more than 72 hours for one step.
 - Water may pass probes that weren't recording, which means that they had a gap of over 6 hours, or no reading before or after it passed. It may pass one working probe that didn't rise, if it takes at most 12 hours. Such a link is dotted.
-- If several waterings could explain a rise, any whose amount is a tenth of another's or less is passed over. An entry with no amount is compared with none. Of the rest, the one that was seen nearest above wins, then one that had already got there, and then the latest.
+- If several waterings could explain a rise, any whose amount is a tenth of another's or less is passed over. An entry with no amount is compared with none, and nor is one that adds up to under 1 mm. Of the rest, the one that was seen nearest above wins, then one that had already got there, and then the latest.
 - A watering explains a second rise at the same probe only if its water was still arriving above when the first one peaked.
 
 Levels
@@ -66,23 +60,21 @@ Levels
 - A stop counts only if noise couldn't be hiding a fall of 0.35, going by that night alone or by its mean with the spell's later nights. It's only a pause, and the spell reveals no full level, if one of the three nights after the first still one falls by four standard errors more than 0.15.
 - Uptake has slowed after the last day at 80% of a drying spell's best pace, if three measured days in a row are later at 60% or less, before the soil is ever wetter than at the start of that day. That's discounted if the vines ever drank briskly from soil that was a point drier, or if it's less than 2 points below the full level.
 - A spell is also judged as if the record ended at each refill, and wherever more than two days in a row weren't measured. A refill is a gain of half a point from the driest night so far, and clear of the noise, however slowly it came. After a sighting, the next is looked for once the soil is wetter than that.
-- So two things contradict a slowdown: brisk drinking from soil that's a point drier, and brisk drinking that resumes with no rise, refill or such a hole before it.
 - A day's seepage isn't judged from nights beyond an outage, unless that took just one night, and the soil came out of it no wetter.
 - A slowdown counts only if the mean uptake of up to 14 days before it is above that of the days after it, allowing 2.5 standard errors on each. It's 1.5 if the total daily loss held up and then dropped, which tailing drainage doesn't do.
 - A slowdown doesn't count if the nights changed too, by more than two standard errors and by enough to explain over half of the drop in the daily loss. That's seepage starting or stopping.
 - A day that only noise may have put under 80% of the pace comes before the slowdown, so doubt moves the thirsty level lower.
 - Of several sightings, the full level is the upper quartile, and the thirsty level is the median.
-- A probe below the roots has no thirsty level. The range is shaded only where both levels are known.
 
 The chart
-- All lanes have the same scale.
-- `--from` and `--to` choose what's shown and counted. Levels, credit and whether an entry was checked always come from the whole record. A watering that was on its way down in those days is counted whole, with a loss that came before or after them.
+- All lanes have the same scale. A lane's range is shaded only where both of its levels are known.
+- `--from` and `--to` choose what's shown and counted, and are refused if they leave none of the record. Levels, credit and whether an entry was checked always come from the whole record. A watering that was on its way down in those days is counted whole, with a loss that came before or after them.
 - An entry with only a date is shown at 00:00, and its delays count from then.
 - If no probe below the roots has readings in the days shown, the headline says that losses can't be seen, and no entry is marked as unchecked.
 
 Advice
-- A reading from any probe can set now, even one below the roots. `--from` changes nothing, but dates that leave none of the record are still refused.
-- An entry with no amount counts. One that advice ignores still counts for the levels, and a rise that it caused still spoils a span.
+- A reading from any probe can set now, even one below the roots. `--from` doesn't change the advice.
+- An entry with no amount isn't ignored, as one under 2 mm is.
 - Rounding down takes a negative room away from 0, so -1.51 mm is shown as -1.6.
 - A span's ends are compared with the thirsty level to a hundredth, as the due date is, though the level is shown to a tenth.
 - The median of an even number of falls is halfway between the middle two, unrounded.
@@ -90,5 +82,4 @@ Advice
 - The levels file needs all three columns, and others are ignored. A depth may be written as `30cm`. A level has to be from 1 to 100 as it's written, and is then rounded to a hundredth, like a reading.
 - Levels that are given for a probe below the roots are checked, and not used.
 - A thirsty level that the record dropped, for being too near its full level, doesn't come back when a higher full level is given.
-- A run time may be rounded up to fill the slices exactly.
 - `--rate` goes by its value, as `--min-rise` does, so `2.500` is 2.5, and `2.501` is refused.
