@@ -2,9 +2,8 @@
 // analysis: it's a column of buckets, each 10 cm deep, so a millimeter of water is one point.
 import math { pi }
 import random
-import ./helpers { hour, percent }
+import ./helpers { file_of, hour, percent }
 import ./probes { Depth, Probe, Reading }
-import ./sheet { time_text }
 import ./waterings { Kind, Watering }
 
 pub const roots: Depth = 80
@@ -87,20 +86,17 @@ fn advance(edit buckets: List<F64>, inflow: F64, demand: F64, permeability: F64)
   }
 }
 
-fn readings_file(stack: [Probe]) -> Text {
-  var file = "time,{stack.map(probe => "{probe.depth}cm").join(",")}\n"
-  for row, reading in stack[0].readings {
-    cells = stack.map(probe => probe.readings[row].moisture.text())
-    file.add("{time_text(reading.at)},{cells.join(",")}\n")
-  }
-
-  file
-}
-
 const example_readings: [u8] = embed "../example/readings.csv"
 const example_log: [u8] = embed "../example/log.csv"
 
-test "the files in example/ are this vineyard's" {
-  expect example_readings.utf8_lossy() == readings_file(record(0))
-  expect waterings.parse(example_log.utf8_lossy()) == log()
+test "the files in example/ are this vineyard's, a month later" {
+  month = 24h * 30
+  var stack = record(0)
+  for edit probe in stack {
+    for edit reading in probe.readings { reading.at += month }
+  }
+
+  expect example_readings.utf8_lossy() == file_of(stack)
+  expect waterings.parse(example_log.utf8_lossy())
+    == log().map(entry => Watering { ..entry, start: entry.start + month, end: entry.end + month })
 }

@@ -2,12 +2,12 @@
 import random
 import ./probes { Depth, Moisture, Points, Probe, Reading }
 import ./rises { Rise }
-import ./sheet
+import ./sheet { time_text }
 import ./waterings { Watering }
 
-// Counts from midnight at the start of 1 July 2026.
+// Counts from midnight at the start of 1 June 2026, as the owner's files do.
 pub fn hour(count: Int) -> Moment {
-  (sheet.parse_time("2026-07-01 00:00") else panic("that's a time")) + 1h * count
+  (sheet.parse_time("2026-06-01 00:00") else panic("that's a time")) + 1h * count
 }
 
 pub fn percent(value: F64) -> Moisture {
@@ -48,6 +48,22 @@ pub fn with_noise(take probe: Probe, noise: F64, seed: Int) -> Probe {
 // Drops the readings that are strictly between two hours.
 pub fn with_gap(probe: Probe, from: Int, to: Int) -> Probe {
   Probe { ..probe, readings: probe.readings.filter(one => not (hour(from) < one.at < hour(to))) }
+}
+
+// Drops the readings that come after an hour.
+pub fn up_to(probe: Probe, last_hour: Int) -> Probe {
+  Probe { ..probe, readings: probe.readings.filter(one => one.at <= hour(last_hour)) }
+}
+
+// A readings file for probes that were all read at the same times.
+pub fn file_of(stack: [Probe]) -> Text {
+  var file = "time,{stack.map(probe => "{probe.depth}cm").join(",")}\n"
+  for row, reading in stack[0].readings {
+    cells = stack.map(probe => probe.readings[row].moisture.text())
+    file.add("{time_text(reading.at)},{cells.join(",")}\n")
+  }
+
+  file
 }
 
 // A watering that runs for an hour.

@@ -1,6 +1,6 @@
 // These tests run the real main on a simulated machine.
 import server/scenarios { CommandResult, check_all_or_nothing, read_file, run_command, write_file }
-import ./helpers { hour }
+import ./helpers { file_of, hour, probe_through, up_to }
 import ./samples { stepped }
 
 const readings = """
@@ -139,7 +139,7 @@ test "levels that stand clear of the noise are found" with scenarios {
   })
 }
 
-// A rise arrives at each midnight from 2 to 4 July.
+// A rise arrives at each midnight from 2 to 4 June.
 fn staircase() -> Text {
   var file = "time,20\n"
   for count in 0..120 {
@@ -151,22 +151,22 @@ fn staircase() -> Text {
 
 test "a close-up has its own days' rises and waterings, and no others" with scenarios {
   (day, logged, unexplained, line) = each(
-    (2, "1 watering and 0 rains", "0 unexplained rises", "07-01 23:00 watering: 20 cm +60 min"),
+    (2, "1 watering and 0 rains", "0 unexplained rises", "06-01 23:00 watering: 20 cm +60 min"),
     (
       3,
       "0 waterings and 0 rains",
       "1 unexplained rise",
-      "07-03 00:00 unexplained rise of 5.0 points at 20 cm",
+      "06-03 00:00 unexplained rise of 5.0 points at 20 cm",
     ),
-    (5, "0 waterings and 1 rain", "0 unexplained rises", "07-05 00:00 rain: no rise credited"),
+    (5, "0 waterings and 1 rain", "0 unexplained rises", "06-05 00:00 rain: no rise credited"),
   )
   with_tool(() => {
     write_file("readings.csv", staircase())
     write_file(
       "log.csv",
-      "start,kind\n2026-07-01 23:00,watering\n2026-07-04 00:00,rain\n2026-07-05 00:00,rain\n",
+      "start,kind\n2026-06-01 23:00,watering\n2026-06-04 00:00,rain\n2026-06-05 00:00,rain\n",
     )
-    dates = "--from 2026-07-0{day} --to 2026-07-0{day}"
+    dates = "--from 2026-06-0{day} --to 2026-06-0{day}"
     expect run_command("readings.csv --log log.csv --roots 60 --summary {dates}").stdout == """
       {logged} logged. No readings below the roots, so losses can't be seen. {unexplained}.
 
@@ -346,10 +346,16 @@ const no_levels = """
   100 cm: full not revealed, below the roots
   """
 
+// Clean probes at 30 and 100 cm, which follow these corners until `last_hour`.
+fn top_and_deep(top: [(Int, F64)], deep: [(Int, F64)], last_hour: Int, per_hour: Int) -> Text {
+  stack = [probe_through(top, 30, per_hour), probe_through(deep, 100, per_hour)]
+  file_of(stack.map(probe => up_to(probe, last_hour)))
+}
+
 test "a small gain the evening before doesn't take a watering's rise" with scenarios {
   top: List<(Int, F64)> = [(0, 22.0), (19, 22.0), (20, 22.8), (30, 22.8), (40, 32.0), (200, 24.0)]
   deep: List<(Int, F64)> = [(0, 30.0), (62, 30.0), (74, 33.0), (200, 32.0)]
-  (interval, delay) = each((20m, "+20 min"), (5m, "+5 min"))
+  (per_hour, delay) = each((3, "+20 min"), (12, "+5 min"))
   (shower, rains, shower_line) = each(
     ("", "0 rains", ""),
     (
@@ -360,7 +366,7 @@ test "a small gain the evening before doesn't take a watering's rise" with scena
   )
   entries = "start,end,kind,mm\n{shower}2026-06-02 06:00,2026-06-02 16:00,watering,40\n"
   with_tool(() => {
-    expect output_of(samples.through("30cm,100cm", 120, interval, [top, deep]), entries) == """
+    expect output_of(top_and_deep(top, deep, 120, per_hour), entries) == """
       1 watering and {rains} logged. 1 seen to sink below the roots. 0 unexplained rises.
 
       {no_levels}
@@ -375,7 +381,7 @@ const thirty_mm = "start,end,kind,mm\n2026-06-02 06:00,2026-06-02 10:00,watering
 const wetted_at_six: List<(Int, F64)> = [(0, 22.0), (30, 22.0), (32, 30.0), (200, 22.0)]
 
 fn expect_loss_and_leak(deep: List<(Int, F64)>, leak: Str) {
-  file = samples.through("30cm,100cm", 120, 20m, [wetted_at_six, deep])
+  file = top_and_deep(wetted_at_six, deep, 120, per_hour: 3)
   expect output_of(file, thirty_mm) == """
     1 watering and 0 rains logged. 1 seen to sink below the roots. 1 unexplained rise.
 
@@ -439,7 +445,7 @@ test "an outage over a watering doesn't erase the thirsty level" with scenarios 
 
 test "a trace of rain doesn't explain a leak" with scenarios {
   deep: List<(Int, F64)> = [(0, 30.0), (44, 30.0), (50, 33.0), (200, 32.0)]
-  file = samples.through("30cm,100cm", 130, 1h, [wetted_at_six, deep])
+  file = top_and_deep(wetted_at_six, deep, 130, per_hour: 1)
   with_tool(() => {
     expect output_of(file, "start,end,kind,mm\n2026-06-02,,rain,0.2\n") == """
       0 waterings and 1 rain logged. 0 seen to sink below the roots. 2 unexplained rises.
@@ -465,7 +471,7 @@ test "showers that add up to 1 mm within a day explain a rise, and 0.9 mm doesn'
     2026-06-05 06:00,2026-06-05 07:00,rain,0.9
     """
   with_tool(() => {
-    expect output_of(samples.through("10cm", 130, 1h, [top]), entries) == """
+    expect output_of(file_of([probe_through(top, 10, per_hour: 1)]), entries) == """
       0 waterings and 4 rains logged. No readings below the roots, so losses can't be seen. 1 unexplained rise.
 
       10 cm: full not revealed, thirsty not revealed

@@ -1,16 +1,11 @@
 // Readings files that the owner sent in. In the steady ones, nothing drains and uptake never slows.
+import ./helpers { hour }
 import ./sheet { time_text }
 
-// Returns that time on 1 June 2026.
-fn june(clock: Str) -> Moment {
-  sheet.parse_time("2026-06-01 {clock}") else panic("that's a time")
-}
-
-fn file(start: Str, interval: Duration, moistures: Str) -> Text {
-  first = june(start)
+fn file(first_hour: Int, interval: Duration, moistures: Str) -> Text {
   var text = "time,50cm\n"
   for index, moisture in moistures.words().list() {
-    text.add("{time_text(first + interval * index)},{moisture}\n")
+    text.add("{time_text(hour(first_hour) + interval * index)},{moisture}\n")
   }
 
   text
@@ -35,7 +30,7 @@ pub fn steady_hourly() -> Text {
     26.50 26.40 26.40 26.40 26.30 26.50 26.40 26.30 26.30 26.50 26.30 26.40 26.30 26.30 26.40 26.40
     26.30 26.20 26.10 26.20 26.20 26.30 26.20 26.10 26.30 26.10 26.10 25.90 26.00 26.20 26.10 25.90
     """
-  file("00:00", 1h, moistures)
+  file(0, 1h, moistures)
 }
 
 // 0.25 points a day, with noise of 0.03.
@@ -63,7 +58,7 @@ pub fn steady_faint() -> Text {
     26.80 26.80 26.75 26.71 26.81 26.71 26.78 26.81 26.73 26.69 26.78 26.73 26.73 26.78 26.72 26.72
     26.71 26.64 26.68 26.66 26.64 26.61 26.63 26.58 26.56 26.53 26.54 26.50 26.42 26.50 26.53 26.51
     """
-  file("00:00", 1h, moistures)
+  file(0, 1h, moistures)
 }
 
 // 0.8 points a day, with noise of 0.2.
@@ -100,7 +95,7 @@ pub fn steady_fast() -> Text {
     22.64 22.82 22.69 22.73 22.73 22.75 22.74 22.34 22.35 22.50 22.15 22.55 22.41 22.50 22.31 22.10
     22.09 22.17 22.27 22.37 22.08 22.14 21.75 22.13 21.61 21.87 22.17 21.94 22.06 21.99 21.72 22.17
     """
-  file("00:00", 30m, moistures)
+  file(0, 30m, moistures)
 }
 
 // 0.4 points a day, with noise of 0.2.
@@ -122,7 +117,7 @@ pub fn steady_short() -> Text {
     28.30 28.20 28.40 28.10 28.40 28.10 28.30 27.90 28.00 28.40 28.30 27.60 28.50 28.00 28.30 28.30
     28.10 28.00 27.70 28.20 28.40 27.80 28.30 28.20 28.20 27.80 28.00 28.10 28.30 27.80 27.90 27.80
     """
-  file("00:00", 30m, moistures)
+  file(0, 30m, moistures)
 }
 
 // It drains to 30%, and uptake slows from 1 point a day to 0.4 at 24%, with no noise.
@@ -148,7 +143,7 @@ pub fn clean() -> Text {
     22.80 22.77 22.74 22.71 22.69 22.66 22.63 22.60 22.57 22.54 22.51 22.49 22.46 22.43 22.40 22.40
     22.40 22.40 22.40 22.40 22.40 22.40 22.40 22.40
     """
-  file("22:00", 1h, moistures)
+  file(22, 1h, moistures)
 }
 
 // Uptake slows from 0.3 points a day to 0.1 at 27%, with no noise.
@@ -180,7 +175,7 @@ pub fn faint_and_quiet() -> Text {
     26.50 26.49 26.49 26.48 26.47 26.46 26.46 26.45 26.44 26.44 26.43 26.42 26.41 26.41 26.40 26.40
     26.40 26.40 26.40 26.40 26.40 26.40 26.40 26.40
     """
-  file("22:00", 1h, moistures)
+  file(22, 1h, moistures)
 }
 
 // Uptake slows from 1 point a day to 0.2 at 23%, with noise of 0.1.
@@ -207,7 +202,7 @@ pub fn plain_and_noisy() -> Text {
     22.20 22.00 21.90 22.00 22.00 22.00 21.80 21.90 22.10 22.10 21.90 22.00 21.90 21.70 21.90 21.80
     22.00 21.90 21.90 21.70 21.80 21.60 21.80 21.90 21.70 21.90 21.90 21.80 21.90 21.80 21.80 21.60
     """
-  file("22:00", 1h, moistures)
+  file(22, 1h, moistures)
 }
 
 // Has a row for each of the moistures at 100 cm. The probe at 30 cm steps up at 09:00 on 2 June.
@@ -215,7 +210,7 @@ fn under_a_step(after: Str, moistures: Str) -> Text {
   var text = "time,30cm,100cm\n"
   for index, moisture in moistures.words().list() {
     upper = if index < 33 * 4 { "20.00" } else { after }
-    text.add("{time_text(june("00:00") + 15m * index)},{upper},{moisture}\n")
+    text.add("{time_text(hour(0) + 15m * index)},{upper},{moisture}\n")
   }
 
   text
@@ -333,50 +328,26 @@ pub fn steady_in_halves() -> Text {
     26.00 26.00 26.00 26.00 26.00 26.00 26.00 26.00 26.00 26.00 26.00 26.00 26.00 26.00 26.00 26.00
     26.00 26.00 26.00 26.00 26.00 26.00 25.50 26.00
     """
-  file("00:00", 1h, moistures)
+  file(0, 1h, moistures)
 }
 
 // `cells` is given the hours since the start of 1 June.
 pub fn hourly(headings: Str, last_hour: Int, cells: fn(Int) -> Text) -> Text {
   var text = "time,{headings}\n"
-  for hour in 0..=last_hour {
-    text.add("{time_text(june("00:00") + 1h * hour)},{cells(hour)}\n")
-  }
+  for at in 0..=last_hour { text.add("{time_text(hour(at))},{cells(at)}\n") }
 
   text
 }
 
 // A clean probe that starts at 20%, and gains 5 points at each of these hours.
-pub fn stepped(hour: Int, steps: [Int]) -> Int { 20 + 5 * steps.count(step => step <= hour) }
+pub fn stepped(at: Int, steps: [Int]) -> Int { 20 + 5 * steps.count(step => step <= at) }
 
 // A clean probe at this hour, if it loses each day's points evenly from 08:00 to 18:00.
-pub fn drying(start: F64, uses: [F64], hour: Int) -> Text {
+pub fn drying(start: F64, uses: [F64], at: Int) -> Text {
   var moisture = start
   for day, points in uses {
-    moisture -= points * F64((hour - 24 * day - 8).clamp(0, 10)) / 10.0
+    moisture -= points * F64((at - 24 * day - 8).clamp(0, 10)) / 10.0
   }
 
   moisture.to_fixed(2)
-}
-
-// Clean probes that follow straight lines between these hours and moistures.
-pub fn through(
-  headings: Str,
-  last_hour: Int,
-  interval: Duration,
-  traces: [List<(Int, F64)>],
-) -> Text {
-  var text = "time,{headings}\n"
-  for minute in 0..=last_hour * 60 by interval.seconds() / 60 {
-    cells = traces.map(corners => along(corners, F64(minute) / 60.0).to_fixed(2))
-    text.add("{time_text(june("00:00") + 1m * minute)},{cells.join(",")}\n")
-  }
-
-  text
-}
-
-fn along(corners: [(Int, F64)], hour: F64) -> F64 {
-  next = 1 + (corners[1..].find_where(((end, _)) => hour <= F64(end)) else panic("it ends later"))
-  ((start, from), (end, to)) = (corners[next - 1], corners[next])
-  from + (to - from) * (hour - F64(start)) / F64(end - start)
 }

@@ -5,9 +5,9 @@ fn labels(days: Int) -> List<Text> {
 }
 
 test "the ticks are hours, days or months, to suit the period" {
-  expect labels(1)[..2].join(", ") == "1 Jul, 03:00"
-  expect labels(40)[..2].join(", ") == "1 Jul, 5 Jul"
-  expect labels(365)[..2].join(", ") == "Jul 2026, Aug 2026"
+  expect labels(1)[..2].join(", ") == "1 Jun, 03:00"
+  expect labels(40)[..2].join(", ") == "1 Jun, 5 Jun"
+  expect labels(365)[..2].join(", ") == "Jun 2026, Jul 2026"
 }
 
 test "there are never too few or too many" (days: u16) {
