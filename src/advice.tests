@@ -1,9 +1,9 @@
 // Most of these tests run the real main with --advise, on a simulated machine.
 import server/scenarios { CommandResult, run_command, write_file }
 import ./field
-import ./helpers
+import ./helpers { after_drinking, hourly_file }
 import ./main as command
-import ./samples { drying, hourly }
+import ./samples
 
 // `levels` and `log` are the rows of levels.csv and log.csv.
 fn outcome_of(readings: Str, options: Str, levels: Str = "", log: Str = "") -> CommandResult {
@@ -26,7 +26,7 @@ fn advice_on(readings: Str, options: Str, levels: Str = "", log: Str = "") -> Te
 }
 
 test "with no levels, there's no telling" with scenarios {
-  expect advice_on(hourly("10cm,30cm", 6, _ => "24,25"), "--roots 40") == """
+  expect advice_on(hourly_file("10cm,30cm", 6, _ => "24,25"), "--roots 40") == """
     As of 2026-06-01 06:00.
 
     10 cm: 24.0%; full not revealed; thirsty not revealed
@@ -71,7 +71,7 @@ test "a deep probe sets now, and a moisture is stale after 6 hours" with scenari
 }
 
 test "probes below the roots get no line, even if that leaves none" with scenarios {
-  expect advice_on(hourly("41cm", 6, _ => "24"), "--roots 40") == """
+  expect advice_on(hourly_file("41cm", 6, _ => "24"), "--roots 40") == """
     As of 2026-06-01 06:00.
 
     Can't tell when to water.
@@ -89,12 +89,12 @@ test "options that advice can't go by are refused" with scenarios {
     "--advise --levels missing.csv",
     "--advise --levels levels.csv -o ./levels.csv",
   )
-  outcome = outcome_of(hourly("10cm", 6, _ => "24"), "--roots 40 {options}")
+  outcome = outcome_of(hourly_file("10cm", 6, _ => "24"), "--roots 40 {options}")
   expect outcome.exit_code == 2 and outcome.stdout == ""
 }
 
 test "levels that are given too close together are refused, with their line" with scenarios {
-  readings = hourly("10cm,30cm", 1, _ => "24,25")
+  readings = hourly_file("10cm,30cm", 1, _ => "24,25")
   message = "line 3: the thirsty level must be at least 2 points below the full level"
   expect outcome_of(readings, "--roots 40 --advise --levels levels.csv", "10,30,28\n30,30,28.1\n")
     == CommandResult { exit_code: 1, stderr: "soiltrace: levels.csv: {message}\n" }
@@ -103,8 +103,13 @@ test "levels that are given too close together are refused, with their line" wit
 // Each probe drains to 30% on the first night, and its uptake slows at 24%.
 fn four_revealing_probes() -> Text {
   uses = [0.0, 0.0, 1.0, 1.0, 1.0, 1.0, 1.0, 1.0, 0.4, 0.4, 0.4, 0.4]
-  hourly("10cm,30cm,50cm,70cm", 294, hour => {
-    moisture = if hour < 22 { "" } else { drying(31.0 - F64(min(hour - 22, 6)) / 6.0, uses, hour) }
+  hourly_file("10cm,30cm,50cm,70cm", 294, hour => {
+    moisture = if hour < 22 {
+      ""
+    } else {
+      after_drinking(31.0 - F64(min(hour - 22, 6)) / 6.0, uses, hour)
+    }
+
     List.filled(4, moisture).join(",")
   })
 }
@@ -127,10 +132,10 @@ test "given levels replace revealed ones, and push out those that are too close"
 // An unlogged rise on 2 June and a watering on the 4th leave the spans of the 6th, 7th and 8th.
 test "use leaves out spans with water, but not drizzle or what came after --to" with scenarios {
   uses = [0.9, 0.9, 0.3, 0.9, 0.9, 0.4, 0.5, 0.9]
-  readings = hourly("30cm,100cm", 209, hour => {
+  readings = hourly_file("30cm,100cm", 209, hour => {
     gains =
       [(28, 3.0), (76, 5.0), (196, 8.0)].sum(((at, gain)) => if hour < at { 0.0 } else { gain })
-    "{drying(22.7 + gains, uses, hour)},31"
+    "{after_drinking(22.7 + gains, uses, hour)},31"
   })
 
   log = """
@@ -151,12 +156,12 @@ test "use leaves out spans with water, but not drizzle or what came after --to" 
 
 // It dries by `uses` each day, and gains `gain` points at 03:00 on the last of those days.
 fn dried_and_watered(start: F64, uses: [F64], gain: F64, hour: Int) -> Text {
-  drying(if hour < 24 * (uses.size - 1) + 3 { start } else { start + gain }, uses, hour)
+  after_drinking(if hour < 24 * (uses.size - 1) + 3 { start } else { start + gain }, uses, hour)
 }
 
 test "just after thirsty vines are watered, use is from before they were thirsty" with scenarios {
   uses = List.filled(6, 1.0) + List.filled(8, 0.2) + [1.0]
-  readings = hourly("10cm", 366, hour => dried_and_watered(28.1, uses, 8.0, hour))
+  readings = hourly_file("10cm", 366, hour => dried_and_watered(28.1, uses, 8.0, hour))
   log = "2026-06-15 02:00,2026-06-15 04:00,watering,16\n"
   expect advice_on(readings, "--roots 20", "10,30,22\n", log) == """
     As of 2026-06-16 06:00.
@@ -171,7 +176,7 @@ test "just after thirsty vines are watered, use is from before they were thirsty
 
 test "a revealed thirsty level skips spans too" with scenarios {
   uses = [0.0, 0.0] + List.filled(6, 1.0) + List.filled(6, 0.4) + [1.0]
-  readings = hourly("10cm", 366, hour => {
+  readings = hourly_file("10cm", 366, hour => {
     start = 31.0 - F64(min(hour - 22, 6)) / 6.0
     if hour < 22 { "" } else { dried_and_watered(start, uses, 6.9, hour) }
   })
@@ -191,7 +196,7 @@ test "a revealed thirsty level skips spans too" with scenarios {
 // Both probes are at exactly 22% at the end of 8 June.
 test "a span that ends at its own slice's thirsty level is skipped" with scenarios {
   uses = [1.5, 1.5, 1.5, 1.5, 0.5, 0.6, 0.4, 0.2, 0.1, 0.1, 0.8]
-  readings = hourly("10cm,30cm", 270, hour => {
+  readings = hourly_file("10cm,30cm", 270, hour => {
     List.filled(2, dried_and_watered(29.7, uses, 5.0, hour)).join(",")
   })
 
@@ -210,7 +215,7 @@ test "a span that ends at its own slice's thirsty level is skipped" with scenari
 
 test "after a showery week, use is from the latest seven spans that are left" with scenarios {
   uses = List.filled(5, 0.2) + [0.3, 0.4, 0.5, 0.6, 0.7, 0.8, 0.9] + List.filled(6, 0.1)
-  readings = hourly("10cm", 438, hour => drying(34.5, uses, hour))
+  readings = hourly_file("10cm", 438, hour => after_drinking(34.5, uses, hour))
   log = """
     2026-06-13 12:00,2026-06-13 13:00,rain,3
     2026-06-15 12:00,2026-06-15 13:00,rain,3
@@ -230,7 +235,7 @@ test "after a showery week, use is from the latest seven spans that are left" wi
 // The 28th span back falls from 24.1% to 23.1%, and the 27th on to 22.1%.
 test "use looks back 28 spans, and no further" with scenarios {
   uses = List.filled(3, 1.0) + List.filled(25, 0.1) + [1.0]
-  readings = hourly("10cm,30cm", 702, hour => {
+  readings = hourly_file("10cm,30cm", 702, hour => {
     List.filled(2, dried_and_watered(25.1, uses, 8.0, hour)).join(",")
   })
 
@@ -249,7 +254,7 @@ test "use looks back 28 spans, and no further" with scenarios {
 
 test "soil that was thirsty until it was watered has no measured use" with scenarios {
   uses = List.filled(6, 0.2) + [1.0]
-  readings = hourly("10cm", 174, hour => dried_and_watered(21.2, uses, 8.0, hour))
+  readings = hourly_file("10cm", 174, hour => dried_and_watered(21.2, uses, 8.0, hour))
   log = "2026-06-07 02:00,2026-06-07 04:00,watering,16\n"
   expect advice_on(readings, "--roots 20", "10,30,22\n", log) == """
     As of 2026-06-08 06:00.
@@ -263,9 +268,9 @@ test "soil that was thirsty until it was watered has no measured use" with scena
 }
 
 test "watering is due once half of the root zone is" with scenarios {
-  readings = hourly("10cm,30cm,50cm,100cm", 198, hour => {
+  readings = hourly_file("10cm,30cm,50cm,100cm", 198, hour => {
     cells = [(32.0, 1.0), (29.0, 0.5), (29.6, 0.2), (31.0, 0.0)].map(((start, use)) => {
-      drying(start, List.filled(8, use), hour)
+      after_drinking(start, List.filled(8, use), hour)
     })
 
     cells.join(",")
@@ -285,9 +290,9 @@ test "watering is due once half of the root zone is" with scenarios {
 }
 
 test "a glitch or a dead probe isn't counted, and doesn't move its neighbors" with scenarios {
-  readings = hourly("60cm,10cm,25cm,40cm", 102, hour => {
+  readings = hourly_file("60cm,10cm,25cm,40cm", 102, hour => {
     glitching = if hour == 102 { "5" } else { "24.5" }
-    six_hours_old = if hour > 96 { "" } else { drying(29.5, List.filled(4, 0.5), hour) }
+    six_hours_old = if hour > 96 { "" } else { after_drinking(29.5, List.filled(4, 0.5), hour) }
     "31.5,{glitching},{six_hours_old},{if hour > 95 { "" } else { "20" }}"
   })
 
@@ -306,8 +311,8 @@ test "a glitch or a dead probe isn't counted, and doesn't move its neighbors" wi
 }
 
 test "wet soil needs no water, 12 hours after a rain" with scenarios {
-  readings = hourly("10cm,30cm", 102, hour => {
-    if hour < 7 { "," } else { "{drying(30.9, [0.4, 0.4, 0.6], hour)},31" }
+  readings = hourly_file("10cm,30cm", 102, hour => {
+    if hour < 7 { "," } else { "{after_drinking(30.9, [0.4, 0.4, 0.6], hour)},31" }
   })
 
   log = "2026-06-04 17:00,2026-06-04 18:00,rain,2\n"
@@ -324,8 +329,8 @@ test "wet soil needs no water, 12 hours after a rain" with scenarios {
 }
 
 test "advice waits for logged water to settle" with scenarios {
-  readings = hourly("10cm,30cm", 54, hour => {
-    "{if hour < 41 { drying(24.5, [0.5], hour) } else { "29" }},21"
+  readings = hourly_file("10cm,30cm", 54, hour => {
+    "{if hour < 41 { after_drinking(24.5, [0.5], hour) } else { "29" }},21"
   })
 
   log = "2026-06-02 16:00,2026-06-02 19:00,watering,10\n"
@@ -354,7 +359,8 @@ test "it waits for any entry that's heeded, even after now" with scenarios {
     ("2026-06-04 00:00,,watering,20", "--to 2026-06-04", true),
     ("9999-12-31,,watering,20", "", true),
   )
-  advice = advice_on(hourly("10cm", 54, _ => "21"), "--roots 40 {options}", "10,30,22\n", entry)
+  advice =
+    advice_on(hourly_file("10cm", 54, _ => "21"), "--roots 40 {options}", "10,30,22\n", entry)
   expect advice.lines()[4..].join("\n")
     == if waits {
       "Wait for logged water to settle."
@@ -364,13 +370,13 @@ test "it waits for any entry that's heeded, even after now" with scenarios {
 }
 
 fn two_drying_probes() -> Text {
-  hourly("10cm,30cm", 78, hour => {
-    "{drying(29.0, List.filled(3, 1.0), hour)},{drying(27.5, List.filled(3, 0.5), hour)}"
+  hourly_file("10cm,30cm", 78, hour => {
+    "{after_drinking(29.0, List.filled(3, 1.0), hour)},{after_drinking(27.5, List.filled(3, 0.5), hour)}"
   })
 }
 
 fn one_drying_probe(start: F64, use: F64) -> Text {
-  hourly("10cm", 78, hour => drying(start, List.filled(3, use), hour))
+  hourly_file("10cm", 78, hour => after_drinking(start, List.filled(3, use), hour))
 }
 
 // At 100 mm an hour, the nearest quarter hour would put on 25 mm, which there's no room for.

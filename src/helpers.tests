@@ -31,6 +31,12 @@ pub fn probe_through(corners: [(Int, F64)], depth: Depth = 30, per_hour: Int = 6
   Probe { depth, readings }
 }
 
+// A probe that's read every hour. `moisture` is given the hour.
+pub fn hourly_probe(hours: Size, moisture: fn(Int) -> F64) -> Probe {
+  readings = List.filled_by(hours, at => Reading { at: hour(at), moisture: percent(moisture(at)) })
+  Probe { depth: 30, readings }
+}
+
 pub fn between(edit rng: random.Rng, least: F64, most: F64) -> F64 {
   least + (most - least) * rng.float()
 }
@@ -64,6 +70,27 @@ pub fn file_of(stack: [Probe]) -> Text {
   }
 
   file
+}
+
+// A readings file with a row for every hour. `cells` is given the hour.
+pub fn hourly_file(headings: Str, last_hour: Int, cells: fn(Int) -> Text) -> Text {
+  var file = "time,{headings}\n"
+  for at in 0..=last_hour { file.add("{time_text(hour(at))},{cells(at)}\n") }
+  file
+}
+
+// The cell at this hour, for a probe that starts at 20% and gains 5 points at each of `steps`.
+pub fn stepped(at: Int, steps: [Int]) -> Int { 20 + 5 * steps.count(step => step <= at) }
+
+// The cell at this hour, if the vines drink each day's points evenly in `daylight`.
+pub fn after_drinking(start: F64, uses: [F64], at: Int, daylight: (Int, Int) = (8, 18)) -> Text {
+  (dawn, dusk) = daylight
+  var moisture = start
+  for day, points in uses {
+    moisture -= points * F64((at - 24 * day).clamp(dawn, dusk) - dawn) / F64(dusk - dawn)
+  }
+
+  moisture.to_fixed(2)
 }
 
 // A watering that runs for an hour.

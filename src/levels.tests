@@ -5,7 +5,7 @@ import ./probes { Probe }
 import ./rises
 
 // A probe that starts at 35% at nightfall, and falls by these amounts each night and the day after.
-fn drying(falls: [(F64, F64)]) -> Probe {
+fn falling_by(falls: [(F64, F64)]) -> Probe {
   var level = 35.0, corners: List<(Int, F64)> = [(22, level)]
   for day, (by_night, by_day) in falls {
     corners.push((24 * day + 29, level - by_night))
@@ -24,48 +24,50 @@ fn full_of(probe: Probe) -> Moisture? { estimate(spells_of(probe), true).full?.m
 fn thirsty_of(probe: Probe) -> Moisture? { estimate(spells_of(probe), true).thirsty?.moisture }
 
 test "the full level is where overnight drainage stops" {
-  expect full_of(drying([(2.0, 2.0), (0.3, 0.6), (0.0, 0.6), (0.0, 0.6)])) == 30.4
+  expect full_of(falling_by([(2.0, 2.0), (0.3, 0.6), (0.0, 0.6), (0.0, 0.6)])) == 30.4
 }
 
 test "drainage shows even if it only gets going on the second night" {
-  expect full_of(drying([(0.2, 1.4), (0.6, 0.8), (0.0, 0.0), (0.0, 0.0)])) == 32
+  expect full_of(falling_by([(0.2, 1.4), (0.6, 0.8), (0.0, 0.0), (0.0, 0.0)])) == 32
 }
 
 test "a stop is put in the day before the still night, or on that night if nothing was drunk" {
   (by_day, hours, moisture) = each((0.6, 37, 32.3), (-0.2, 49, 32.0))
-  level = full_level(spells_of(drying([(2.0, 1.0), (0.0, by_day), (0.0, 0.0)])))
+  level = full_level(spells_of(falling_by([(2.0, 1.0), (0.0, by_day), (0.0, 0.0)])))
   expect level?.evidence == [Reading { at: hour(hours) + 25m, moisture: percent(moisture) }]
 }
 
 test "soil that never drains, or never stops, has no full level" {
-  expect full_of(drying([(0.0, 1.0); 6])) is none
-  expect full_of(drying([(0.5, 1.0); 6])) is none
+  expect full_of(falling_by([(0.0, 1.0); 6])) is none
+  expect full_of(falling_by([(0.5, 1.0); 6])) is none
 }
 
 test "a pause in drainage isn't a stop" {
-  expect full_of(drying([(0.76, 0.0), (0.06, 1.07), (0.54, 1.18), (0.41, 0.83)])) is none
+  expect full_of(falling_by([(0.76, 0.0), (0.06, 1.07), (0.54, 1.18), (0.41, 0.83)])) is none
 }
 
 test "a stop is only a pause if drainage resumes within three nights of the first still one" {
   still_nights = each(1..9)
   falls = [(1.0, 0.0)] + List.filled(still_nights, (0.0, 0.0)) + [(0.5, 0.0), (0.0, 0.0)]
-  expect (full_of(drying(falls)) is none) == (still_nights <= 3)
+  expect (full_of(falling_by(falls)) is none) == (still_nights <= 3)
 }
 
 test "a stop that's hidden in a gap gives no full level" {
-  probe = drying([(2.0, 2.0), (0.0, 1.0), (0.0, 1.0), (0.0, 1.0)])
+  probe = falling_by([(2.0, 2.0), (0.0, 1.0), (0.0, 1.0), (0.0, 1.0)])
   expect full_of(with_gap(probe, 40, 80)) is none
 }
 
 test "a light watering that settles lower doesn't drag the full level down" {
-  probe = drying([(2.0, 0.0), (0.0, 9.0), (0.0, -3.0), (1.0, 0.0), (0.0, 1.0)])
+  probe = falling_by([(2.0, 0.0), (0.0, 9.0), (0.0, -3.0), (1.0, 0.0), (0.0, 1.0)])
   level = full_level(spells_of(probe)) else panic("it drained twice")
   expect level.evidence.map(stop => stop.moisture) == [33.02, 26]
   expect level.moisture == 33.02
 }
 
 // A probe that's still by night, and falls by these amounts by day.
-fn drinking(uptakes: [F64]) -> Probe { drying(uptakes.map(uptake => (0.0, uptake)) + [(0.0, 0.0)]) }
+fn drinking(uptakes: [F64]) -> Probe {
+  falling_by(uptakes.map(uptake => (0.0, uptake)) + [(0.0, 0.0)])
+}
 
 const running_dry: List<F64> = [1.0, 1.0, 1.0, 1.0, 0.7, 0.5, 0.35, 0.25]
 
@@ -96,22 +98,22 @@ test "dull days aren't taken for thirst" {
 
 test "drainage that tails off isn't taken for thirst" {
   nightly = [1.0, 0.6, 0.34, 0.3, 0.25, 0.15, 0.1, 0.05, 0.02, 0.01]
-  expect thirsty_of(drying(nightly.map(fall => (fall, fall * 17.0 / 7.0)))) is none
+  expect thirsty_of(falling_by(nightly.map(fall => (fall, fall * 17.0 / 7.0)))) is none
 }
 
 test "nor is drainage that's faster on its second night than on its first" {
   draining: List<(F64, F64)> = [(0.1, 1.24), (0.3, 0.71), (0.08, 0.26)]
-  expect thirsty_of(drying(draining + List.filled(6, (0.0, 0.25)))) is none
+  expect thirsty_of(falling_by(draining + List.filled(6, (0.0, 0.25)))) is none
 }
 
 test "water that starts to seep in isn't taken for thirst" {
   // The vines drink 0.4 every day, and then 0.48 a day seeps in, which is too slow for a rise.
-  expect thirsty_of(drying(List.filled(8, (0.0, 0.4)) + List.filled(5, (-0.14, 0.06)))) is none
+  expect thirsty_of(falling_by(List.filled(8, (0.0, 0.4)) + List.filled(5, (-0.14, 0.06)))) is none
 }
 
 test "thirst is still found on a probe that creeps up every night" {
   falls = running_dry.map(uptake => (-0.1, uptake + 0.1)) + [(-0.1, 0.0)]
-  expect thirsty_of(drying(falls)) == 31.05
+  expect thirsty_of(falling_by(falls)) == 31.05
 }
 
 test "a slowdown that's hidden in a gap gives no thirsty level" {
@@ -128,7 +130,7 @@ test "dull days aren't taken for thirst after rain that fell in a long gap" {
 
 test "a slowdown in soil that's nearly full isn't thirst" {
   probe =
-    drying([(2.0, 0.0), (0.0, 0.5), (0.0, 0.5), (0.0, 0.1), (0.0, 0.1), (0.0, 0.1), (0.0, 0.1)])
+    falling_by([(2.0, 0.0), (0.0, 0.5), (0.0, 0.5), (0.0, 0.1), (0.0, 0.1), (0.0, 0.1), (0.0, 0.1)])
   expect full_of(probe) is not none
   expect thirsty_of(probe) is none
 }
@@ -164,7 +166,7 @@ test "no outage or slow refill erases a thirsty level, if nothing later contradi
       per_day = between(edit rng, 0.15, 0.9)
       days = ((refilled - level) / per_day).ceil().to_int_clamped(1, 1000)
       creeping = (-per_day * 7.0 / 24.0, -per_day * 17.0 / 24.0)
-      probe = resumed(probe, 0, level, drying(List.filled(days, creeping)))
+      probe = resumed(probe, 0, level, falling_by(List.filled(days, creeping)))
       level += per_day * F64(days)
     } else if rng.below(4) > 0 {
       level = refilled

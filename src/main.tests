@@ -1,7 +1,7 @@
 // These tests run the real main on a simulated machine.
 import server/scenarios { CommandResult, check_all_or_nothing, read_file, run_command, write_file }
-import ./helpers { file_of, hour, probe_through, up_to }
-import ./samples { stepped }
+import ./helpers { after_drinking, file_of, hour, hourly_file, probe_through, stepped, up_to }
+import ./samples
 
 const readings = """
   time,90cm,20cm
@@ -140,14 +140,7 @@ test "levels that stand clear of the noise are found" with scenarios {
 }
 
 // A rise arrives at each midnight from 2 to 4 June.
-fn staircase() -> Text {
-  var file = "time,20\n"
-  for count in 0..120 {
-    file.add("{sheet.time_text(hour(count))},{20 + 5 * min(count / 24, 3)}\n")
-  }
-
-  file
-}
+fn staircase() -> Text { hourly_file("20", 119, at => "{stepped(at, [24, 48, 72])}") }
 
 test "a close-up has its own days' rises and waterings, and no others" with scenarios {
   (day, logged, unexplained, line) = each(
@@ -217,7 +210,7 @@ test "a noisy probe still shows a real loss, and a quiet one keeps --min-rise" w
 }
 
 test "drizzle during a watering doesn't take its rises or its loss" with scenarios {
-  file = samples.hourly("30cm,100cm", 120, at => "{stepped(at, [33])},{stepped(at, [46])}")
+  file = hourly_file("30cm,100cm", 120, at => "{stepped(at, [33])},{stepped(at, [46])}")
   with_tool(() => {
     expect output_of(file, one_watering + "2026-06-02 06:50,2026-06-02 07:00,rain,0.2\n") == """
       1 watering and 1 rain logged. 1 seen to sink below the roots. 0 unexplained rises.
@@ -233,7 +226,7 @@ test "drizzle during a watering doesn't take its rises or its loss" with scenari
 }
 
 test "a tenth is passed over, but not a little more, nor an entry with no amount" with scenarios {
-  file = samples.hourly("30cm", 144, at => "{stepped(at, [33, 81, 129])}")
+  file = hourly_file("30cm", 144, at => "{stepped(at, [33, 81, 129])}")
   entries = """
     start,end,kind,mm
     2026-06-02 06:00,2026-06-02 10:00,watering,20
@@ -262,7 +255,7 @@ test "a tenth is passed over, but not a little more, nor an entry with no amount
 
 test "a watering that a dead probe couldn't see isn't reported as safe" with scenarios {
   file =
-    samples.hourly("30cm,100cm", 120, at => "{stepped(at, [33])},{if at < 6 { "20" } else { "" }}")
+    hourly_file("30cm,100cm", 120, at => "{stepped(at, [33])},{if at < 6 { "20" } else { "" }}")
   with_tool(() => {
     expect output_of(file, one_watering) == """
       1 watering and 0 rains logged. 0 seen to sink below the roots, and 1 couldn't be checked. 0 unexplained rises.
@@ -279,7 +272,7 @@ test "a watering that a dead probe couldn't see isn't reported as safe" with sce
 // The deep probe has a gap of 6 hours after the first watering, and of 7 after the next two. The
 // record ends just 72 hours after the last.
 test "a gap of over 6 hours leaves a watering unchecked, unless it's called lost" with scenarios {
-  file = samples.hourly("30cm,100cm", 394, at => {
+  file = hourly_file("30cm,100cm", 394, at => {
     is_out = 60 < at < 66 or 156 < at < 163 or 252 < at < 259
     "{stepped(at, [33, 129, 225, 321])},{if is_out { "" } else { "{stepped(at, [238])}" }}"
   })
@@ -415,16 +408,11 @@ test "nor is a slow leak" with scenarios {
 // The vines drink 1 point a day until they slow to 0.3 at 23%. They're watered on the 12th, while
 // the logger is off for this many hours, and then drink briskly again.
 fn watered_in_an_outage(hours: Int) -> Text {
-  uses = List.filled(6, 1.0) + List.filled(5, 0.3)
-  samples.hourly("30cm", 390, at => {
-    (day, daylight) = (at / 24, F64((at % 24 - 7).clamp(0, 13)) / 13.0)
-    if at <= 264 {
-      (29.0 - uses[..day].sum() - (uses.get(day) else 0.0) * daylight).to_fixed(2)
-    } else if at < 264 + hours {
-      ""
-    } else {
-      (if day < 12 { 29.0 } else { 29.0 - F64(day - 12) - daylight }).to_fixed(2)
-    }
+  earlier = List.filled(6, 1.0) + List.filled(5, 0.3)
+  later = List.filled(12, 0.0) + List.filled(5, 1.0)
+  hourly_file("30cm", 390, at => {
+    if 264 < at < 264 + hours { return "" }
+    after_drinking(29.0, if at <= 264 { earlier } else { later }, at, daylight: (7, 20))
   })
 }
 
@@ -488,7 +476,7 @@ test "showers that add up to 1 mm within a day explain a rise, and 0.9 mm doesn'
 }
 
 test "a trace of rain is still checked for loss" with scenarios {
-  file = samples.hourly("100cm", 120, _ => "20")
+  file = hourly_file("100cm", 120, _ => "20")
   with_tool(() => {
     summary = output_of(file, "start,kind,mm\n2026-06-01,rain,0.2\n2026-06-05,rain,0.2\n")
     expect summary.ends_with("""

@@ -330,24 +330,3 @@ pub fn steady_in_halves() -> Text {
     """
   file(0, 1h, moistures)
 }
-
-// `cells` is given the hours since the start of 1 June.
-pub fn hourly(headings: Str, last_hour: Int, cells: fn(Int) -> Text) -> Text {
-  var text = "time,{headings}\n"
-  for at in 0..=last_hour { text.add("{time_text(hour(at))},{cells(at)}\n") }
-
-  text
-}
-
-// A clean probe that starts at 20%, and gains 5 points at each of these hours.
-pub fn stepped(at: Int, steps: [Int]) -> Int { 20 + 5 * steps.count(step => step <= at) }
-
-// A clean probe at this hour, if it loses each day's points evenly from 08:00 to 18:00.
-pub fn drying(start: F64, uses: [F64], at: Int) -> Text {
-  var moisture = start
-  for day, points in uses {
-    moisture -= points * F64((at - 24 * day - 8).clamp(0, 10)) / 10.0
-  }
-
-  moisture.to_fixed(2)
-}

@@ -61,42 +61,46 @@ test "the deepest, driest root zone has a run time at the lowest rate" {
 }
 
 // It's thirsty at 22%.
-fn drying(moisture: Moisture?, daily_use: DailyUse?, thickness: Thickness = 100) -> SoilSlice {
+fn slice_using(moisture: Moisture?, daily_use: DailyUse?, thickness: Thickness = 100) -> SoilSlice {
   levels = Targets { full: none, thirsty: Target { moisture: 22, is_given: true } }
   SoilSlice { depth: 10, thickness, moisture, levels, daily_use }
 }
 
 test "a slice that's thirsty is due now, whatever its use" {
-  expect drying(each(22, 21), each(none, -1, 0, 1)).due() == :in_days(0)
+  expect slice_using(each(22, 21), each(none, -1, 0, 1)).due() == :in_days(0)
 }
 
 test "the days until a slice is due are rounded down, and go up to 14" {
-  expect drying(22.99, 1).due() == :in_days(0)
-  expect drying(22.3, 0.1).due() == :in_days(3)
-  expect drying(36.99, 1).due() == :in_days(14)
-  expect drying(37, 1).due() == :not_soon
+  expect slice_using(22.99, 1).due() == :in_days(0)
+  expect slice_using(22.3, 0.1).due() == :in_days(3)
+  expect slice_using(36.99, 1).due() == :in_days(14)
+  expect slice_using(37, 1).due() == :not_soon
 }
 
 test "a slice isn't due without a use above 0, a moisture and a thirsty level" {
-  expect drying(22.01, each(0, -1)).due() == :not_soon
-  expect drying(22.01, none).due() == :unknown
-  expect drying(none, 1).due() is none
+  expect slice_using(22.01, each(0, -1)).due() == :not_soon
+  expect slice_using(22.01, none).due() == :unknown
+  expect slice_using(none, 1).due() is none
   expect slice_at(20).due() is none
 }
 
 test "watering is due on the first day that half of the thickness is" {
-  expect next_watering([drying(30, 1), drying(24, 1)]) == :in_days(2)
-  expect next_watering([drying(30, 1, thickness: 105), drying(24, 1)]) == :in_days(8)
-  expect next_watering([drying(36, 1), drying(30, none)]) == :in_days(14)
+  expect next_watering([slice_using(30, 1), slice_using(24, 1)]) == :in_days(2)
+  expect next_watering([slice_using(30, 1, thickness: 105), slice_using(24, 1)]) == :in_days(8)
+  expect next_watering([slice_using(36, 1), slice_using(30, none)]) == :in_days(14)
 }
 
 test "slices that aren't counted, or have no thirsty level, don't hold it back" {
-  expect next_watering([drying(24, 1), drying(none, 1, thickness: 500), slice_at(30), slice_at(30)])
-    == :in_days(2)
+  expect next_watering([
+    slice_using(24, 1),
+    slice_using(none, 1, thickness: 500),
+    slice_at(30),
+    slice_at(30),
+  ]) == :in_days(2)
 }
 
 test "if half is never due, there's no need only if every use is measured" {
-  expect next_watering([drying(22, 1), drying(40, 1), drying(30, 0)]) == :not_soon
-  expect next_watering([drying(22, 1), drying(40, 1), drying(30, none)]) == :unknown
+  expect next_watering([slice_using(22, 1), slice_using(40, 1), slice_using(30, 0)]) == :not_soon
+  expect next_watering([slice_using(22, 1), slice_using(40, 1), slice_using(30, none)]) == :unknown
   expect next_watering([slice_at(20)]) == :unknown
 }
