@@ -1,29 +1,9 @@
 // Most of these tests run the real main with --advise, on a simulated machine.
-import server/scenarios { CommandResult, run_command, write_file }
+import server/scenarios
+import ./command { advice_on, levels_headings, outcome_of, refusal }
 import ./field
 import ./helpers { after_drinking, hourly_file }
-import ./main as command
 import ./samples
-
-// `levels` and `log` are the rows of levels.csv and log.csv.
-fn outcome_of(readings: Str, options: Str, levels: Str = "", log: Str = "") -> CommandResult {
-  var outcome = CommandResult {}
-  scenarios.run(command.main, autostart: false, () => {
-    write_file("readings.csv", readings)
-    write_file("levels.csv", "depth,full,thirsty\n{levels}")
-    write_file("log.csv", "start,end,kind,mm\n{log}")
-    outcome = run_command("readings.csv --log log.csv {options}")
-  })
-
-  outcome
-}
-
-fn advice_on(readings: Str, options: Str, levels: Str = "", log: Str = "") -> Text {
-  file = if levels.is_empty() { "" } else { " --levels levels.csv" }
-  outcome = outcome_of(readings, "--advise {options}{file}", levels, log)
-  expect outcome.exit_code == 0 and outcome.stderr == ""
-  outcome.stdout
-}
 
 test "with no levels, there's no telling" with scenarios {
   expect advice_on(hourly_file("10cm,30cm", 6, _ => "24,25"), "--roots 40") == """
@@ -89,15 +69,19 @@ test "options that advice can't go by are refused" with scenarios {
     "--advise --levels missing.csv",
     "--advise --levels levels.csv -o ./levels.csv",
   )
-  outcome = outcome_of(hourly_file("10cm", 6, _ => "24"), "--roots 40 {options}")
+  outcome = outcome_of(hourly_file("10cm", 6, _ => "24"), "--log log.csv --roots 40 {options}")
   expect outcome.exit_code == 2 and outcome.stdout == ""
 }
 
 test "levels that are given too close together are refused, with their line" with scenarios {
   readings = hourly_file("10cm,30cm", 1, _ => "24,25")
   message = "line 3: the thirsty level must be at least 2 points below the full level"
-  expect outcome_of(readings, "--roots 40 --advise --levels levels.csv", "10,30,28\n30,30,28.1\n")
-    == CommandResult { exit_code: 1, stderr: "soiltrace: levels.csv: {message}\n" }
+  levels = "{levels_headings}10,30,28\n30,30,28.1\n"
+  expect outcome_of(
+    readings,
+    "--log log.csv --roots 40 --advise --levels levels.csv",
+    levels: levels,
+  ) == refusal(1, "levels.csv: {message}")
 }
 
 // Each probe drains to 30% on the first night, and its uptake slows at 24%.
@@ -464,7 +448,7 @@ test "a rate that's wrong, or comes without --advise, is refused by name" with s
     "--advise --rate fast",
     "--advise --rate",
   )
-  outcome = outcome_of(two_drying_probes(), "--roots 40 {options}")
+  outcome = outcome_of(two_drying_probes(), "--log log.csv --roots 40 {options}")
   expect outcome.exit_code == 2 and outcome.stdout == "" and outcome.stderr.contains("--rate")
 }
 

@@ -1,5 +1,6 @@
 // These tests run the real main on a simulated machine.
 import server/scenarios { CommandResult, check_all_or_nothing, read_file, run_command, write_file }
+import ./command { outcome_of, output_of, refusal, summary_of, with_files }
 import ./helpers { after_drinking, file_of, hour, hourly_file, probe_through, stepped, up_to }
 import ./samples
 
@@ -15,49 +16,32 @@ const readings = """
 
 const log = "start,end,kind,mm\n2026-07-01 06:15,2026-07-01 07:00,watering,20\n"
 
-fn with_tool(scene: fn()) {
-  scenarios.run(
-    main,
-    autostart: false,
-    files: [("readings.csv", readings), ("log.csv", log)],
-    scene,
-  )
-}
-
-fn refusal(exit_code: u8, message: Str) -> CommandResult {
-  CommandResult { exit_code, stderr: "soiltrace: {message}\n" }
-}
-
 test "the summary follows a watering below the roots" with scenarios {
-  with_tool(() => {
-    expect run_command("readings.csv --log log.csv --roots 60 --summary").stdout == """
-      1 watering and 0 rains logged. 1 seen to sink below the roots. 0 unexplained rises.
+  expect output_of(readings, "--log log.csv --roots 60 --summary", log) == """
+    1 watering and 0 rains logged. 1 seen to sink below the roots. 0 unexplained rises.
 
-      20 cm: full not revealed, thirsty not revealed
-      90 cm: full not revealed, below the roots
+    20 cm: full not revealed, thirsty not revealed
+    90 cm: full not revealed, below the roots
 
-      2026-07-01 06:15 watering of 20 mm: 20 cm +45 min, 90 cm +3 h; water lost below the roots
+    2026-07-01 06:15 watering of 20 mm: 20 cm +45 min, 90 cm +3 h; water lost below the roots
 
-      """
-  })
+    """
 }
 
 test "with no log, every rise is unexplained" with scenarios {
-  with_tool(() => {
-    expect run_command("readings.csv --roots 100 --min-rise 2.5 --summary").stdout == """
-      0 waterings and 0 rains logged. No readings below the roots, so losses can't be seen. 1 unexplained rise.
+  expect output_of(readings, "--roots 100 --min-rise 2.5 --summary") == """
+    0 waterings and 0 rains logged. No readings below the roots, so losses can't be seen. 1 unexplained rise.
 
-      20 cm: full not revealed, thirsty not revealed
-      90 cm: full not revealed, thirsty not revealed
+    20 cm: full not revealed, thirsty not revealed
+    90 cm: full not revealed, thirsty not revealed
 
-      2026-07-01 07:00 unexplained rise of 8.0 points at 20 cm
+    2026-07-01 07:00 unexplained rise of 8.0 points at 20 cm
 
-      """
-  })
+    """
 }
 
 test "options that are missing or out of range are refused" with scenarios {
-  with_tool(() => {
+  with_files(readings, log, scene: () => {
     for options in ["", "--roots 0", "--roots 60 --min-rise 0"] {
       expect run_command("readings.csv {options}").exit_code == 2
     }
@@ -65,7 +49,7 @@ test "options that are missing or out of range are refused" with scenarios {
 }
 
 test "a file that's missing or wrong is named" with scenarios {
-  with_tool(() => {
+  with_files(readings, log, scene: () => {
     expect run_command("x --roots 60") == refusal(2, "\"x\": no such file or folder")
     write_file("x", "time,10\nnoon,20\n")
     expect run_command("x --roots 60")
@@ -74,7 +58,7 @@ test "a file that's missing or wrong is named" with scenarios {
 }
 
 test "the chart is printed, or saved" with scenarios {
-  with_tool(() => {
+  with_files(readings, log, scene: () => {
     printed = run_command("readings.csv --log log.csv --roots 60").stdout
     expect printed.starts_with("<svg ")
     expect run_command("readings.csv --log log.csv --roots 60 -o chart.svg") == CommandResult {}
@@ -83,11 +67,15 @@ test "the chart is printed, or saved" with scenarios {
 }
 
 test "a chart is saved whole or not at all" with scenarios {
-  with_tool(() => check_all_or_nothing("readings.csv --roots 60 -o chart.svg"))
+  with_files(
+    readings,
+    log,
+    scene: () => check_all_or_nothing("readings.csv --roots 60 -o chart.svg"),
+  )
 }
 
 test "an input is never overwritten" with scenarios {
-  with_tool(() => {
+  with_files(readings, log, scene: () => {
     for input in ["readings.csv", "./log.csv"] {
       expect run_command("readings.csv --log log.csv --roots 60 -o {input}")
         == refusal(2, "--out is one of the inputs")
@@ -96,7 +84,7 @@ test "an input is never overwritten" with scenarios {
 }
 
 test "dates that leave nothing to show are refused" with scenarios {
-  with_tool(() => {
+  with_files(readings, log, scene: () => {
     for dates in ["--from 2026-07-02", "--to 2026-06-30", "--from 2026-07-01 --to 2026-06-01"] {
       expect run_command("readings.csv --roots 60 {dates}")
         == refusal(2, "--from and --to leave none of the record to show")
@@ -108,10 +96,9 @@ test "dates that leave nothing to show are refused" with scenarios {
 }
 
 fn expect_levels(file: Str, levels: Str) {
-  write_file("readings.csv", file)
   headline = "0 waterings and 0 rains logged. No readings below the roots, so losses can't be seen."
-  expect run_command("readings.csv --roots 80 --summary")
-    == CommandResult { stdout: "{headline} 0 unexplained rises.\n\n50 cm: {levels}\n" }
+  expect output_of(file, "--roots 80 --summary")
+    == "{headline} 0 unexplained rises.\n\n50 cm: {levels}\n"
 }
 
 const noisy = "; noisy, so rises under 1.5 points are ignored"
@@ -122,21 +109,17 @@ test "probe noise isn't read as a thirsty level" with scenarios {
     (samples.steady_faint(), ""),
     (samples.steady_fast(), noisy),
   )
-  with_tool(() => expect_levels(file, "full not revealed, thirsty not revealed{warning}"))
+  expect_levels(file, "full not revealed, thirsty not revealed{warning}")
 }
 
 test "probe noise isn't read as a full level" with scenarios {
-  with_tool(() => {
-    expect_levels(samples.steady_short(), "full not revealed, thirsty not revealed{noisy}")
-  })
+  expect_levels(samples.steady_short(), "full not revealed, thirsty not revealed{noisy}")
 }
 
 test "levels that stand clear of the noise are found" with scenarios {
-  with_tool(() => {
-    expect_levels(samples.clean(), "full 30.0%, thirsty 24.0%")
-    expect_levels(samples.faint_and_quiet(), "full not revealed, thirsty 27.0%")
-    expect_levels(samples.plain_and_noisy(), "full not revealed, thirsty 23.0%")
-  })
+  expect_levels(samples.clean(), "full 30.0%, thirsty 24.0%")
+  expect_levels(samples.faint_and_quiet(), "full not revealed, thirsty 27.0%")
+  expect_levels(samples.plain_and_noisy(), "full not revealed, thirsty 23.0%")
 }
 
 // A rise arrives at each midnight from 2 to 4 June.
@@ -153,76 +136,56 @@ test "a close-up has its own days' rises and waterings, and no others" with scen
     ),
     (5, "0 waterings and 1 rain", "0 unexplained rises", "06-05 00:00 rain: no rise credited"),
   )
-  with_tool(() => {
-    write_file("readings.csv", staircase())
-    write_file(
-      "log.csv",
-      "start,kind\n2026-06-01 23:00,watering\n2026-06-04 00:00,rain\n2026-06-05 00:00,rain\n",
-    )
-    dates = "--from 2026-06-0{day} --to 2026-06-0{day}"
-    expect run_command("readings.csv --log log.csv --roots 60 --summary {dates}").stdout == """
-      {logged} logged. No readings below the roots, so losses can't be seen. {unexplained}.
+  entries = "start,kind\n2026-06-01 23:00,watering\n2026-06-04 00:00,rain\n2026-06-05 00:00,rain\n"
+  dates = "--from 2026-06-0{day} --to 2026-06-0{day}"
+  expect output_of(staircase(), "--log log.csv --roots 60 --summary {dates}", entries) == """
+    {logged} logged. No readings below the roots, so losses can't be seen. {unexplained}.
 
-      20 cm: full not revealed, thirsty not revealed
+    20 cm: full not revealed, thirsty not revealed
 
-      2026-{line}
+    2026-{line}
 
-      """
-  })
+    """
 }
 
 const one_watering = "start,end,kind,mm\n2026-06-02 06:00,2026-06-02 10:00,watering,20\n"
 
-fn output_of(file: Str, entries: Str, options: Str = "--summary") -> Text {
-  write_file("readings.csv", file)
-  write_file("log.csv", entries)
-  outcome = run_command("readings.csv --log log.csv --roots 80 {options}")
-  expect outcome.exit_code == 0 and outcome.stderr == ""
-  outcome.stdout
-}
-
 test "a deep probe's flicker isn't lost water" with scenarios {
-  with_tool(() => {
-    expect output_of(samples.flickering(), one_watering) == """
-      1 watering and 0 rains logged. 0 seen to sink below the roots. 0 unexplained rises.
+  expect summary_of(samples.flickering(), one_watering) == """
+    1 watering and 0 rains logged. 0 seen to sink below the roots. 0 unexplained rises.
 
-      30 cm: full not revealed, thirsty not revealed
-      100 cm: full not revealed, below the roots; noisy, so rises under 2.0 points are ignored
+    30 cm: full not revealed, thirsty not revealed
+    100 cm: full not revealed, below the roots; noisy, so rises under 2.0 points are ignored
 
-      2026-06-02 06:00 watering of 20 mm: 30 cm +3 h
+    2026-06-02 06:00 watering of 20 mm: 30 cm +3 h
 
-      """
-  })
+    """
 }
 
 test "a noisy probe still shows a real loss, and a quiet one keeps --min-rise" with scenarios {
-  with_tool(() => {
-    expect output_of(samples.flickering_and_wetted(), one_watering) == """
-      1 watering and 0 rains logged. 1 seen to sink below the roots. 0 unexplained rises.
+  expect summary_of(samples.flickering_and_wetted(), one_watering) == """
+    1 watering and 0 rains logged. 1 seen to sink below the roots. 0 unexplained rises.
 
-      30 cm: full not revealed, thirsty not revealed
-      100 cm: full not revealed, below the roots; noisy, so rises under 2.0 points are ignored
+    30 cm: full not revealed, thirsty not revealed
+    100 cm: full not revealed, below the roots; noisy, so rises under 2.0 points are ignored
 
-      2026-06-02 06:00 watering of 20 mm: 30 cm +3 h, 100 cm +16 h; water lost below the roots
+    2026-06-02 06:00 watering of 20 mm: 30 cm +3 h, 100 cm +16 h; water lost below the roots
 
-      """
-  })
+    """
 }
 
 test "drizzle during a watering doesn't take its rises or its loss" with scenarios {
   file = hourly_file("30cm,100cm", 120, at => "{stepped(at, [33])},{stepped(at, [46])}")
-  with_tool(() => {
-    expect output_of(file, one_watering + "2026-06-02 06:50,2026-06-02 07:00,rain,0.2\n") == """
-      1 watering and 1 rain logged. 1 seen to sink below the roots. 0 unexplained rises.
+  expect summary_of(file, one_watering + "2026-06-02 06:50,2026-06-02 07:00,rain,0.2\n") == """
+    1 watering and 1 rain logged. 1 seen to sink below the roots. 0 unexplained rises.
 
-      30 cm: full not revealed, thirsty not revealed
-      100 cm: full not revealed, below the roots
+    30 cm: full not revealed, thirsty not revealed
+    100 cm: full not revealed, below the roots
 
-      2026-06-02 06:00 watering of 20 mm: 30 cm +3 h, 100 cm +16 h; water lost below the roots
-      2026-06-02 06:50 rain of 0.2 mm: no rise credited
+    2026-06-02 06:00 watering of 20 mm: 30 cm +3 h, 100 cm +16 h; water lost below the roots
+    2026-06-02 06:50 rain of 0.2 mm: no rise credited
 
-      """
-  })
+    """
 }
 
 test "a tenth is passed over, but not a little more, nor an entry with no amount" with scenarios {
@@ -236,37 +199,33 @@ test "a tenth is passed over, but not a little more, nor an entry with no amount
     2026-06-06 06:00,2026-06-06 10:00,watering,20
     2026-06-06 07:00,2026-06-06 08:00,rain,
     """
-  with_tool(() => {
-    expect output_of(file, entries) == """
-      3 waterings and 3 rains logged. No readings below the roots, so losses can't be seen. 0 unexplained rises.
+  expect summary_of(file, entries) == """
+    3 waterings and 3 rains logged. No readings below the roots, so losses can't be seen. 0 unexplained rises.
 
-      30 cm: full not revealed, thirsty not revealed
+    30 cm: full not revealed, thirsty not revealed
 
-      2026-06-02 06:00 watering of 20 mm: 30 cm +3 h
-      2026-06-02 07:00 rain of 2 mm: no rise credited
-      2026-06-04 06:00 watering of 20 mm: no rise credited
-      2026-06-04 07:00 rain of 2.1 mm: 30 cm +2 h
-      2026-06-06 06:00 watering of 20 mm: no rise credited
-      2026-06-06 07:00 rain: 30 cm +2 h
+    2026-06-02 06:00 watering of 20 mm: 30 cm +3 h
+    2026-06-02 07:00 rain of 2 mm: no rise credited
+    2026-06-04 06:00 watering of 20 mm: no rise credited
+    2026-06-04 07:00 rain of 2.1 mm: 30 cm +2 h
+    2026-06-06 06:00 watering of 20 mm: no rise credited
+    2026-06-06 07:00 rain: 30 cm +2 h
 
-      """
-  })
+    """
 }
 
 test "a watering that a dead probe couldn't see isn't reported as safe" with scenarios {
   file =
     hourly_file("30cm,100cm", 120, at => "{stepped(at, [33])},{if at < 6 { "20" } else { "" }}")
-  with_tool(() => {
-    expect output_of(file, one_watering) == """
-      1 watering and 0 rains logged. 0 seen to sink below the roots, and 1 couldn't be checked. 0 unexplained rises.
+  expect summary_of(file, one_watering) == """
+    1 watering and 0 rains logged. 0 seen to sink below the roots, and 1 couldn't be checked. 0 unexplained rises.
 
-      30 cm: full not revealed, thirsty not revealed
-      100 cm: full not revealed, below the roots
+    30 cm: full not revealed, thirsty not revealed
+    100 cm: full not revealed, below the roots
 
-      2026-06-02 06:00 watering of 20 mm: 30 cm +3 h; couldn't be checked for loss
+    2026-06-02 06:00 watering of 20 mm: 30 cm +3 h; couldn't be checked for loss
 
-      """
-  })
+    """
 }
 
 // The deep probe has a gap of 6 hours after the first watering, and of 7 after the next two. The
@@ -284,20 +243,18 @@ test "a gap of over 6 hours leaves a watering unchecked, unless it's called lost
     2026-06-10 06:00,2026-06-10 10:00,watering,20
     2026-06-14 06:00,2026-06-14 10:00,watering,20
     """
-  with_tool(() => {
-    expect output_of(file, entries) == """
-      4 waterings and 0 rains logged. 1 seen to sink below the roots, and 1 couldn't be checked. 0 unexplained rises.
+  expect summary_of(file, entries) == """
+    4 waterings and 0 rains logged. 1 seen to sink below the roots, and 1 couldn't be checked. 0 unexplained rises.
 
-      30 cm: full not revealed, thirsty not revealed
-      100 cm: full not revealed, below the roots
+    30 cm: full not revealed, thirsty not revealed
+    100 cm: full not revealed, below the roots
 
-      2026-06-02 06:00 watering of 20 mm: 30 cm +3 h
-      2026-06-06 06:00 watering of 20 mm: 30 cm +3 h; couldn't be checked for loss
-      2026-06-10 06:00 watering of 20 mm: 30 cm +3 h, 100 cm +16 h; water lost below the roots
-      2026-06-14 06:00 watering of 20 mm: 30 cm +3 h
+    2026-06-02 06:00 watering of 20 mm: 30 cm +3 h
+    2026-06-06 06:00 watering of 20 mm: 30 cm +3 h; couldn't be checked for loss
+    2026-06-10 06:00 watering of 20 mm: 30 cm +3 h, 100 cm +16 h; water lost below the roots
+    2026-06-14 06:00 watering of 20 mm: 30 cm +3 h
 
-      """
-  })
+    """
 }
 
 test "a file of fractions is refused" with scenarios {
@@ -309,11 +266,7 @@ test "a file of fractions is refused" with scenarios {
     2026-06-01 03:00,0.35,0.99
     """
   message = "the moistures are all under 1, so they look like fractions, and must be percentages"
-  with_tool(() => {
-    write_file("readings.csv", file)
-    expect run_command("readings.csv --roots 80 --summary")
-      == refusal(1, "readings.csv: line 5: {message}")
-  })
+  expect outcome_of(file, "--roots 80 --summary") == refusal(1, "readings.csv: line 5: {message}")
 }
 
 // The soil drains for a night, is still for six, and then drains again.
@@ -324,14 +277,12 @@ test "drainage that resumes long after it stopped leaves the full level" with sc
     file.add("{sheet.time_text(hour(22 + count))},{moisture.to_fixed(2)}\n")
   }
 
-  with_tool(() => {
-    expect output_of(file, "start,kind\n") == """
-      0 waterings and 0 rains logged. No readings below the roots, so losses can't be seen. 0 unexplained rises.
+  expect summary_of(file, "start,kind\n") == """
+    0 waterings and 0 rains logged. No readings below the roots, so losses can't be seen. 0 unexplained rises.
 
-      30 cm: full 30.0%, thirsty not revealed
+    30 cm: full 30.0%, thirsty not revealed
 
-      """
-  })
+    """
 }
 
 const no_levels = """
@@ -358,16 +309,14 @@ test "a small gain the evening before doesn't take a watering's rise" with scena
     ),
   )
   entries = "start,end,kind,mm\n{shower}2026-06-02 06:00,2026-06-02 16:00,watering,40\n"
-  with_tool(() => {
-    expect output_of(top_and_deep(top, deep, 120, per_hour), entries) == """
-      1 watering and {rains} logged. 1 seen to sink below the roots. 0 unexplained rises.
+  expect summary_of(top_and_deep(top, deep, 120, per_hour), entries) == """
+    1 watering and {rains} logged. 1 seen to sink below the roots. 0 unexplained rises.
 
-      {no_levels}
+    {no_levels}
 
-      {shower_line}2026-06-02 06:00 watering of 40 mm: 30 cm {delay}, 100 cm +32 h; water lost below the roots
+    {shower_line}2026-06-02 06:00 watering of 40 mm: 30 cm {delay}, 100 cm +32 h; water lost below the roots
 
-      """
-  })
+    """
 }
 
 const thirty_mm = "start,end,kind,mm\n2026-06-02 06:00,2026-06-02 10:00,watering,30\n"
@@ -375,7 +324,7 @@ const wetted_at_six: List<(Int, F64)> = [(0, 22.0), (30, 22.0), (32, 30.0), (200
 
 fn expect_loss_and_leak(deep: List<(Int, F64)>, leak: Str) {
   file = top_and_deep(wetted_at_six, deep, 120, per_hour: 3)
-  expect output_of(file, thirty_mm) == """
+  expect summary_of(file, thirty_mm) == """
     1 watering and 0 rains logged. 1 seen to sink below the roots. 1 unexplained rise.
 
     {no_levels}
@@ -388,21 +337,17 @@ fn expect_loss_and_leak(deep: List<(Int, F64)>, leak: Str) {
 }
 
 test "a slow loss isn't swallowed by the rise a day before it" with scenarios {
-  with_tool(() => {
-    expect_loss_and_leak(
-      [(0, 30.0), (16, 30.0), (18, 31.5), (40, 30.7), (64, 34.3), (200, 32.0)],
-      "2026-06-01 16:20 unexplained rise of 1.5 points at 100 cm",
-    )
-  })
+  expect_loss_and_leak(
+    [(0, 30.0), (16, 30.0), (18, 31.5), (40, 30.7), (64, 34.3), (200, 32.0)],
+    "2026-06-01 16:20 unexplained rise of 1.5 points at 100 cm",
+  )
 }
 
 test "nor is a slow leak" with scenarios {
-  with_tool(() => {
-    expect_loss_and_leak(
-      [(0, 30.0), (40, 30.0), (44, 32.0), (66, 31.2), (96, 35.7), (200, 35.7)],
-      "2026-06-03 18:20 unexplained rise of 4.5 points at 100 cm",
-    )
-  })
+  expect_loss_and_leak(
+    [(0, 30.0), (40, 30.0), (44, 32.0), (66, 31.2), (96, 35.7), (200, 35.7)],
+    "2026-06-03 18:20 unexplained rise of 4.5 points at 100 cm",
+  )
 }
 
 // The vines drink 1 point a day until they slow to 0.3 at 23%. They're watered on the 12th, while
@@ -419,34 +364,30 @@ fn watered_in_an_outage(hours: Int) -> Text {
 test "an outage over a watering doesn't erase the thirsty level" with scenarios {
   (hours, credit) = each((23, "30 cm +19 h"), (25, "no rise credited"))
   entries = "start,end,kind,mm\n2026-06-12 04:00,2026-06-12 10:00,watering,30\n"
-  with_tool(() => {
-    expect output_of(watered_in_an_outage(hours), entries) == """
-      1 watering and 0 rains logged. No readings below the roots, so losses can't be seen. 0 unexplained rises.
+  expect summary_of(watered_in_an_outage(hours), entries) == """
+    1 watering and 0 rains logged. No readings below the roots, so losses can't be seen. 0 unexplained rises.
 
-      30 cm: full not revealed, thirsty 23.0%
+    30 cm: full not revealed, thirsty 23.0%
 
-      2026-06-12 04:00 watering of 30 mm: {credit}
+    2026-06-12 04:00 watering of 30 mm: {credit}
 
-      """
-  })
+    """
 }
 
 test "a trace of rain doesn't explain a leak" with scenarios {
   deep: List<(Int, F64)> = [(0, 30.0), (44, 30.0), (50, 33.0), (200, 32.0)]
   file = top_and_deep(wetted_at_six, deep, 130, per_hour: 1)
-  with_tool(() => {
-    expect output_of(file, "start,end,kind,mm\n2026-06-02,,rain,0.2\n") == """
-      0 waterings and 1 rain logged. 0 seen to sink below the roots. 2 unexplained rises.
+  expect summary_of(file, "start,end,kind,mm\n2026-06-02,,rain,0.2\n") == """
+    0 waterings and 1 rain logged. 0 seen to sink below the roots. 2 unexplained rises.
 
-      {no_levels}
+    {no_levels}
 
-      2026-06-02 00:00 rain of 0.2 mm: no rise credited
+    2026-06-02 00:00 rain of 0.2 mm: no rise credited
 
-      2026-06-02 07:00 unexplained rise of 8.0 points at 30 cm
-      2026-06-02 21:00 unexplained rise of 3.0 points at 100 cm
+    2026-06-02 07:00 unexplained rise of 8.0 points at 30 cm
+    2026-06-02 21:00 unexplained rise of 3.0 points at 100 cm
 
-      """
-  })
+    """
 }
 
 test "showers that add up to 1 mm within a day explain a rise, and 0.9 mm doesn't" with scenarios {
@@ -458,38 +399,32 @@ test "showers that add up to 1 mm within a day explain a rise, and 0.9 mm doesn'
     2026-06-03 06:00,2026-06-03 07:00,rain,0.1
     2026-06-05 06:00,2026-06-05 07:00,rain,0.9
     """
-  with_tool(() => {
-    expect output_of(file_of([probe_through(top, 10, per_hour: 1)]), entries) == """
-      0 waterings and 4 rains logged. No readings below the roots, so losses can't be seen. 1 unexplained rise.
+  expect summary_of(file_of([probe_through(top, 10, per_hour: 1)]), entries) == """
+    0 waterings and 4 rains logged. No readings below the roots, so losses can't be seen. 1 unexplained rise.
 
-      10 cm: full not revealed, thirsty not revealed
+    10 cm: full not revealed, thirsty not revealed
 
-      2026-06-02 06:00 rain of 0.7 mm: 10 cm +60 min
-      2026-06-02 16:00 rain of 0.2 mm: no rise credited
-      2026-06-03 06:00 rain of 0.1 mm: no rise credited
-      2026-06-05 06:00 rain of 0.9 mm: no rise credited
+    2026-06-02 06:00 rain of 0.7 mm: 10 cm +60 min
+    2026-06-02 16:00 rain of 0.2 mm: no rise credited
+    2026-06-03 06:00 rain of 0.1 mm: no rise credited
+    2026-06-05 06:00 rain of 0.9 mm: no rise credited
 
-      2026-06-05 07:00 unexplained rise of 1.2 points at 10 cm
+    2026-06-05 07:00 unexplained rise of 1.2 points at 10 cm
 
-      """
-  })
+    """
 }
 
 test "a trace of rain is still checked for loss" with scenarios {
   file = hourly_file("100cm", 120, _ => "20")
-  with_tool(() => {
-    summary = output_of(file, "start,kind,mm\n2026-06-01,rain,0.2\n2026-06-05,rain,0.2\n")
-    expect summary.ends_with("""
-      2026-06-01 00:00 rain of 0.2 mm: no rise credited
-      2026-06-05 00:00 rain of 0.2 mm: no rise credited; couldn't be checked for loss
+  summary = summary_of(file, "start,kind,mm\n2026-06-01,rain,0.2\n2026-06-05,rain,0.2\n")
+  expect summary.ends_with("""
+    2026-06-01 00:00 rain of 0.2 mm: no rise credited
+    2026-06-05 00:00 rain of 0.2 mm: no rise credited; couldn't be checked for loss
 
-      """)
-  })
+    """)
 }
 
 test "one extra reading doesn't turn a logger's rounding into thirst" with scenarios {
   extra = each("", "2026-06-01 02:30,30.10\n", "2026-06-01 02:00,30.50\n")
-  with_tool(() => {
-    expect_levels(samples.steady_in_halves() + extra, "full not revealed, thirsty not revealed")
-  })
+  expect_levels(samples.steady_in_halves() + extra, "full not revealed, thirsty not revealed")
 }
