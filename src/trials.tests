@@ -11,7 +11,8 @@ import ./survey { Survey }
 data Soil { uptakes: List<F64>, drainage: List<F64> }
 
 // `noise` is a standard deviation, and `step` is what the logger rounds to. Both are in points.
-data Logger { minutes: Int, noise: F64, step: F64 = 0.01 }
+// `strays` is how many of the record's readings are off its steps.
+data Logger { minutes: Int, noise: F64, step: F64 = 0.01, strays: Int = 0 }
 
 fn record(soil: Soil, logger: Logger, seed: Int) -> Probe {
   var rng = random.new(seed), readings = List<Reading>(), at_dusk = 40.0
@@ -27,7 +28,25 @@ fn record(soil: Soil, logger: Logger, seed: Int) -> Probe {
     at_dusk -= hourly_drainage * 24.0 + uptake
   }
 
-  Probe { depth: 50, readings }
+  with_strays(Probe { depth: 50, readings }, logger.strays, logger.step, seed)
+}
+
+// Each stray is a reading by hand between two of the logger's, or a repeated time that's averaged.
+fn with_strays(take probe: Probe, count: Int, step: F64, seed: Int) -> Probe {
+  var rng = random.new(trials + seed)
+  size = probe.readings.size
+  for nth in reverse 0..count {
+    index = nth * (size / count) + rng.below(size / count)
+    Reading { at, moisture } = probe.readings[index]
+    if rng.below(2) == 0 {
+      by_hand = percent(F64(moisture) + between(edit rng, -0.3, 0.3))
+      probe.readings.insert(index + 1, Reading { at: at + 1m, moisture: by_hand })
+    } else {
+      probe.readings[index].moisture = percent(F64(moisture) + step / 2.0)
+    }
+  }
+
+  probe
 }
 
 const trials = 200
@@ -56,37 +75,12 @@ test "nor do they when the logger rounds away most of its noise" {
   expect count_levels(survey_many(soil, logger)) * 100 < trials
 }
 
-// Each stray is a reading by hand between two of the logger's, or a repeated time that's averaged.
-fn with_strays(take probe: Probe, count: Int, step: F64, seed: Int) -> Probe {
-  var rng = random.new(trials + seed)
-  size = probe.readings.size
-  for nth in reverse 0..count {
-    index = nth * (size / count) + rng.below(size / count)
-    Reading { at, moisture } = probe.readings[index]
-    if rng.below(2) == 0 {
-      by_hand = percent(F64(moisture) + between(edit rng, -0.3, 0.3))
-      probe.readings.insert(index + 1, Reading { at: at + 1m, moisture: by_hand })
-    } else {
-      probe.readings[index].moisture = percent(F64(moisture) + step / 2.0)
-    }
-  }
-
-  probe
-}
-
-fn survey_with_strays(soil: Soil, logger: Logger, count: Int) -> List<Levels> {
-  List.filled_by(trials, seed => {
-    probe = with_strays(record(soil, logger, seed), count, logger.step, seed)
-    Survey([probe], [], 80, 1).layers[0].levels
-  })
-}
-
 test "nor when a few readings are off the logger's steps" {
   set_time_limit(120s)
   (step, uptake, noise) = each((0.25, 0.1, 0.02), (0.5, 0.2, 0.05), (1.0, 0.45, 0.05))
   soil = Soil { uptakes: days_of(21, uptake), drainage: days_of(21, 0.0) }
-  logger = Logger { minutes: each(30, 60), noise, step }
-  expect count_levels(survey_with_strays(soil, logger, each(0, 1, 5, 20))) * 100 < trials
+  logger = Logger { minutes: each(30, 60), noise, step, strays: each(0, 1, 5, 20) }
+  expect count_levels(survey_many(soil, logger)) * 100 < trials
 }
 
 test "nor do they when the soil drains at one pace and never stops" {
@@ -215,10 +209,9 @@ test "a logger that rounds to 0.1 hides no more than noise of 0.03 does" {
 test "a few readings off the logger's steps hide no real level" {
   set_time_limit(120s)
   (step, slowdown, fall) = each((0.1, slowing(0.37, 0.09), 0.5), (0.5, slowing(1.6, 0.2), 3.0))
-  logger = Logger { minutes: each(15, 60), noise: 0.01, step }
-  thirsty = survey_with_strays(slowdown, logger, 5).count(levels => levels.thirsty is not none)
-  full = survey_with_strays(draining(fall), logger, 5).count(levels => levels.full is not none)
-  expect min(thirsty, full) * 100 >= trials * 90
+  logger = Logger { minutes: each(15, 60), noise: 0.01, step, strays: 5 }
+  expect percent_thirsty(slowdown, logger) >= 90
+  expect percent_full(draining(fall), logger) >= 90
 }
 
 test "hourly noise of 0.2 hides a quarter of small slowdowns, and most light drainage" {
@@ -228,18 +221,6 @@ test "hourly noise of 0.2 hides a quarter of small slowdowns, and most light dra
 }
 
 // Still soil is the worst case, and it's what a probe below the roots mostly sees.
-test "noise of a fifth of --min-rise makes a rise in at most 1 in 100 records" {
-  set_time_limit(120s)
-  soil = Soil { uptakes: days_of(21, 0.0), drainage: days_of(21, 0.0) }
-  threshold = each(0.5, 1.0, 2.0)
-  logger = Logger { minutes: each(15, 30, 60), noise: threshold / 5.0 }
-  counts = List.filled_by(trials, seed => {
-    Survey([record(soil, logger, seed)], [], 40, percent(threshold)).unexplained.size
-  })
-
-  expect counts.count(count => count > 0) * 100 <= trials
-}
-
 fn still_for(days: Size) -> Soil {
   Soil { uptakes: days_of(days, 0.0), drainage: days_of(days, 0.0) }
 }
@@ -251,6 +232,13 @@ fn count_with_rises(probe: fn(Int) -> Probe, min_rise: F64 = 1.0) -> Int {
     seed => Survey([probe(seed)], [], 40, percent(min_rise)).unexplained.size,
   )
   counts.count(count => count > 0)
+}
+
+test "noise of a fifth of --min-rise makes a rise in at most 1 in 100 records" {
+  set_time_limit(120s)
+  min_rise = each(0.5, 1.0, 2.0)
+  logger = Logger { minutes: each(15, 30, 60), noise: min_rise / 5.0 }
+  expect count_with_rises(seed => record(still_for(21), logger, seed), min_rise) * 100 <= trials
 }
 
 test "steady noise of up to 1 point makes a rise in at most 1 in 100 records" {
