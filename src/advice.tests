@@ -330,7 +330,7 @@ test "advice waits for logged water to settle" with scenarios {
 }
 
 // Now is 06:00 on 3 June.
-test "it waits for any entry that's heeded, even after now" with scenarios {
+test "advice waits for any entry that's heeded, even after now" with scenarios {
   (entry, options, waits) = each(
     ("2026-06-02 18:00:00,,rain,2", "", false),
     ("2026-06-02 18:00:01,,rain,2", "", true),

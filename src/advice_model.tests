@@ -254,7 +254,7 @@ test "the advice agrees with a plain model, on records that call for each of its
   for answer in answers { expect written.count(text => text.contains(answer)) >= 20 }
 }
 
-test "it agrees on longer records too, of vines that are left to get thirsty" {
+test "the advice agrees with a plain model, on longer records of vines that get thirsty" {
   set_time_limit(120s)
   written = List.filled_by(300, seed => checked_advice(seed, is_stressed: true))
   for answer in ["use not measured", "Water by", "Can't tell when"] {

@@ -217,7 +217,7 @@ test "however a record is cut in two, each mark is in one of the close-ups" (leg
   expect_shared_marks(Survey(stack, log_along(legs), field.roots, 1), cut)
 }
 
-test "so it is when the simulated season is cut on any day" {
+test "on whichever day the simulated season is cut, each mark is in one of the close-ups" {
   expect_shared_marks(Survey(field.record(0), field.log(), field.roots, 1), each(1..40))
 }
 
@@ -314,7 +314,7 @@ test "whenever the deep probes recorded, each entry is lost, or checked, or said
   expect_honest_output(deep, starts.map(start => Int(start)), first_day, days)
 }
 
-test "so it is at each edge of the 72 hours, and in a close-up that leaves the outage out" {
+test "unchecked entries are warned of at each edge of the 72 hours, and in any close-up" {
   service = Service { first: 10, span: 100, outage: 90, length: each(1, 6, 7), rises_at: 0 }
   (first_day, days) = each((0, 10), (0, 1), (3, 1))
   expect_honest_output([service], List.filled_by(110, start => start), first_day, days)

@@ -39,7 +39,7 @@ test "noise is measured through drying, daily steps and daily glitches" {
   expect is_close(measured, noise)
 }
 
-test "so it is on a logger that only now and then flips to its next whole point" {
+test "noise is measured on a logger that only now and then flips to its next whole point" {
   chance = each(0.05, 0.1, 0.3, 0.5)
   measured = mean_noise(seed => {
     var rng = random.new(seed)
@@ -77,14 +77,14 @@ test "clean steps aren't noise, however many there are, and however short the re
   expect in_noisiest_week(hourly_probe(hours, at => 35.0 + step * F64(at / apart)).readings) == 0.0
 }
 
-test "nor is a step up and back, or a lone glitch" {
+test "a step up and back isn't noise, and nor is a lone glitch" {
   probe = hourly_probe(each(5, 48), at => if at == 2 { 30.0 } else { 20.0 })
   expect in_noisiest_week(probe.readings) == 0.0
   wetted = probe_through([(0, 20.0), (5, 20.0), (6, 30.0), (8, 30.0), (9, 20.0), (48, 20.0)])
   expect in_noisiest_week(wetted.readings) == 0.0
 }
 
-test "nor are waterings that drain away, even every 6 hours" {
+test "waterings that drain away aren't noise, even every 6 hours" {
   (apart, gain) = (each(6, 12, 24), each(2.0, 4.0))
   expect least_rise(hourly_probe(504, at => 20.0 + gain * (0.75).powi(at % apart)), 1) == 1
 }

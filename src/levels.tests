@@ -101,7 +101,7 @@ test "drainage that tails off isn't taken for thirst" {
   expect thirsty_of(falling_by(nightly.map(fall => (fall, fall * 17.0 / 7.0)))) is none
 }
 
-test "nor is drainage that's faster on its second night than on its first" {
+test "drainage that's faster on its second night than on its first isn't taken for thirst" {
   draining: List<(F64, F64)> = [(0.1, 1.24), (0.3, 0.71), (0.08, 0.26)]
   expect thirsty_of(falling_by(draining + List.filled(6, (0.0, 0.25)))) is none
 }
@@ -178,7 +178,7 @@ test "no outage or slow refill erases a thirsty level, if nothing later contradi
   }
 }
 
-test "brisk drinking from drier soil after an outage does contradict it" {
+test "brisk drinking from drier soil after an outage contradicts a thirsty level" {
   later = drinking([1.0; 9])
   expect thirsty_of(resumed(drinking(running_dry), each(1, 3, 180), 35.0, later)) is none
 }

@@ -343,7 +343,7 @@ test "a slow loss isn't swallowed by the rise a day before it" with scenarios {
   )
 }
 
-test "nor is a slow leak" with scenarios {
+test "a slow leak isn't swallowed by the rise a day before it" with scenarios {
   expect_loss_and_leak(
     [(0, 30.0), (40, 30.0), (44, 32.0), (66, 31.2), (96, 35.7), (200, 35.7)],
     "2026-06-03 18:20 unexplained rise of 4.5 points at 100 cm",

@@ -143,7 +143,7 @@ test "whatever small gains came first, a climb after 6 flat hours is dated when 
   }
 }
 
-test "so it is on a noisy probe, at least 19 times in 20" {
+test "on a noisy probe, a climb after a small gain and a rest is dated right 19 times in 20" {
   (per_hour, rest) = (each(1, 3, 12), each(6, 10, 16))
   (per_day, noise, within) = each((22.0, 0.08, 1h), (3.6, 0.03, 3h))
   story = then_water([(0, 22.0), (19, 22.0), (20, 22.8), (20 + rest, 22.8)], 4.0, per_day)
@@ -178,7 +178,7 @@ test "a climb after 18 hours of falling is a rise of its own, dated when it came
   }
 }
 
-test "so it is after 22 hours on a noisy probe, at least 9 times in 10" {
+test "on a noisy probe, a climb after 22 hours of falling is a rise of its own 9 times in 10" {
   (per_hour, noise) = (each(1, 3, 12), each(0.03, 0.08))
   story = then_water([(0, 30.0), (16, 30.0), (18, 31.5), (40, 30.7)], 3.6, 3.6)
   trials = List.filled_by(200, seed => story.rises(per_hour, noise, seed))

@@ -10,6 +10,6 @@ test "the ticks are hours, days or months, to suit the period" {
   expect labels(365)[..2].join(", ") == "Jun 2026, Jul 2026"
 }
 
-test "there are never too few or too many" (days: u16) {
+test "there are never too few ticks, or too many" (days: u16) {
   expect 6 <= labels(Int(days) + 1).size <= 16
 }

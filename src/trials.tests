@@ -68,14 +68,14 @@ test "fewer than 1 in 100 records of steady uptake get a level" {
   expect count_levels(survey_many(soil, logger)) * 100 < trials
 }
 
-test "nor do they when the logger rounds away most of its noise" {
+test "fewer than 1 in 100 steady records get a level if the logger rounds away most noise" {
   set_time_limit(120s)
   soil = Soil { uptakes: days_of(21, each(0.25, 0.35)), drainage: days_of(21, 0.0) }
   logger = Logger { minutes: each(30, 60), noise: each(0.01, 0.03), step: 0.1 }
   expect count_levels(survey_many(soil, logger)) * 100 < trials
 }
 
-test "nor when a few readings are off the logger's steps" {
+test "fewer than 1 in 100 steady records get a level if a few readings are off the logger's steps" {
   set_time_limit(120s)
   (step, uptake, noise) = each((0.25, 0.1, 0.02), (0.5, 0.2, 0.05), (1.0, 0.45, 0.05))
   soil = Soil { uptakes: days_of(21, uptake), drainage: days_of(21, 0.0) }
@@ -83,7 +83,7 @@ test "nor when a few readings are off the logger's steps" {
   expect count_levels(survey_many(soil, logger)) * 100 < trials
 }
 
-test "nor do they when the soil drains at one pace and never stops" {
+test "fewer than 1 in 100 records get a level if the soil drains at one pace and never stops" {
   set_time_limit(120s)
   soil = Soil { uptakes: days_of(14, 0.5), drainage: days_of(14, each(0.1, 0.3, 0.5)) }
   logger = Logger { minutes: each(30, 60), noise: each(0.1, 0.2) }
@@ -168,7 +168,7 @@ test "drainage that's clear of the noise is found" {
   expect found.count(levels => is_near(levels.full, drained_to, 1.0)) * 100 >= trials * 90
 }
 
-test "so it is if it takes a night or two to get going, and its speeding up is as clear" {
+test "drainage that takes a night or two to get going is found, if it clearly speeds up" {
   set_time_limit(120s)
   at_first = each(0.0, 0.1, 0.3, 0.6)
   drainage = days_of(each(1, 2), at_first) + [1.0] + days_of(6, 0.0)
@@ -247,14 +247,14 @@ test "steady noise of up to 1 point makes a rise in at most 1 in 100 records" {
   expect count_with_rises(seed => record(still_for(21), logger, seed)) * 100 <= trials
 }
 
-test "nor does it make more when the logger rounds" {
+test "steady noise on a logger that rounds makes a rise in at most 1 in 100 records" {
   set_time_limit(120s)
   (noise, step) = each((0.2, 0.25), (0.3, 0.1), (0.3, 0.5), (0.6, 0.1), (0.6, 0.5), (0.6, 1.0))
   logger = Logger { minutes: each(15, 60), noise, step }
   expect count_with_rises(seed => record(still_for(21), logger, seed)) * 100 <= trials
 }
 
-test "nor when a probe is noisy for just one week, whichever that is" {
+test "one noisy week, whichever it is, makes a rise in at most 1 in 100 records" {
   set_time_limit(120s)
   first = 24 * each(0, 3, 10, 14)
   count = count_with_rises(seed => {

@@ -20,9 +20,9 @@ test "use is the median fall of the last seven spans" {
   expect use_of(losing([-0.5, 0.0, -0.2])) == -0.2
 }
 
-test "one span is too few" { expect use_of(losing([1.0])) is none }
+test "one span is too few to measure use" { expect use_of(losing([1.0])) is none }
 
-test "an end takes the latest value in the 90 minutes up to it" {
+test "a span's end takes the latest value in the 90 minutes up to it" {
   trace = with_gap(losing([2.4, 2.4, 0.0]), 22, 25)
   expect measure(trace, hour(71) + 30m, 1, [], []) == 1.3
   expect measure(trace, hour(71) + 30m + 1s, 1, [], []) is none
@@ -46,7 +46,7 @@ test "an entry spoils a span that it's in, or up to 24 hours before, ends includ
   expect use_of(five_days(), [Watering { ..early, end: late.end }]) is none
 }
 
-test "so does a rise" {
+test "a rise spoils a span that it arrives in, or up to 24 hours before, ends included" {
   (arrival, expected) = each((-25, 4.0), (-24, 4.5), (60, 2.0), (120, 3.0), (121, 4.0))
   expect use_of(five_days(), rises: [rise_at(30, arrival)]).map(use => F64(use)) == expected
 }
