@@ -3,6 +3,7 @@ import server/scenarios { CommandResult, check_all_or_nothing, read_file, run_co
 import ./command { outcome_of, output_of, refusal, summary_of, with_files }
 import ./helpers { after_drinking, file_of, hour, hourly_file, probe_through, stepped, up_to }
 import ./samples
+import ./sheet { time_text }
 
 const readings = """
   time,90cm,20cm
@@ -427,4 +428,156 @@ test "a trace of rain is still checked for loss" with scenarios {
 test "one extra reading doesn't turn a logger's rounding into thirst" with scenarios {
   extra = each("", "2026-06-01 02:30,30.10\n", "2026-06-01 02:00,30.50\n")
   expect_levels(samples.steady_in_halves() + extra, "full not revealed, thirsty not revealed")
+}
+
+// The rows come latest first. The deep probe has a glitch and two missed readings, and the last
+// eleven times have two rows each.
+fn untidy_readings() -> Text {
+  var file = "100 cm, Time ,30\n"
+  for at in reverse 0..=110 {
+    deep = match at {
+      50 => "45"
+      60 => "0"
+      61 => "NA"
+      else => "30"
+    }
+
+    tops: List<Int> = if at >= 100 { [32, 30] } else if at >= 31 { [28] } else { [22] }
+    for top in tops { file.add("{deep},{time_text(hour(at))},{top}\n") }
+  }
+
+  file
+}
+
+test "files may be out of order, with glitches, repeated times and notes" with scenarios {
+  entries = """
+    note,kind,start,end,mm
+    dry,rain,2026-06-05,,0
+    block A,Watering,2026-06-02 06:00,2026-06-02 10:00,12.5
+    """
+  expect summary_of(untidy_readings(), entries) == """
+    1 watering and 0 rains logged. 0 seen to sink below the roots. 1 unexplained rise.
+
+    {no_levels}
+
+    2026-06-02 06:00 watering of 12.5 mm: 30 cm +60 min
+
+    2026-06-05 04:00 unexplained rise of 3.0 points at 30 cm
+
+    """
+}
+
+test "a close-up counts the whole of a watering that was on its way down" with scenarios {
+  top = [(0, 22.0), (8, 22.0), (9, 24.0), (30, 24.0), (31, 30.0), (130, 30.0)]
+  deep = [(0, 30.0), (53, 30.0), (54, 33.0), (130, 33.0)]
+  entries = """
+    start,end,kind,mm
+    2026-06-02 06:00,2026-06-02 10:00,watering,40
+    2026-06-05 06:00,2026-06-05 07:00,rain,4
+    """
+  file = top_and_deep(top, deep, 130, per_hour: 1)
+  expect summary_of(file, entries, "--from 2026-06-03 --to 2026-06-04") == """
+    1 watering and 0 rains logged. 1 seen to sink below the roots. 0 unexplained rises.
+
+    {no_levels}
+
+    2026-06-02 06:00 watering of 40 mm: 30 cm +60 min, 100 cm +24 h; water lost below the roots
+
+    """
+}
+
+test "a rise may be an hour early, or just --min-rise, and at the root depth is no loss"
+    with scenarios {
+  file = hourly_file("30cm,80cm,100cm", 210, at => {
+    top = if at < 29 { 22 } else if at < 128 { 26 } else { 30 }
+    middle = if at < 36 { 25 } else if at < 135 { 27 } else { 29 }
+    "{top},{middle},{if at < 44 { "30" } else { "30.5" }}"
+  })
+
+  entries = """
+    start,end,kind,mm
+    2026-06-02 06:00,2026-06-02 10:00,watering,40
+    2026-06-06 06:00,2026-06-06 10:00,watering,30
+    """
+  expect summary_of(file, entries, "--min-rise 0.5") == """
+    2 waterings and 0 rains logged. 1 seen to sink below the roots. 0 unexplained rises.
+
+    30 cm: full not revealed, thirsty not revealed
+    80 cm: full not revealed, thirsty not revealed
+    100 cm: full not revealed, below the roots
+
+    2026-06-02 06:00 watering of 40 mm: 30 cm -60 min, 80 cm +6 h, 100 cm +14 h; water lost below the roots
+    2026-06-06 06:00 watering of 30 mm: 30 cm +2 h, 80 cm +9 h
+
+    """
+}
+
+test "water may pass a working probe in 12 hours, and not in 13" with scenarios {
+  file = hourly_file("10cm,30cm,60cm", 150, at => {
+    top = if at < 31 { 22 } else if at < 127 { 26 } else { 30 }
+    deep = if at < 44 { 26 } else if at < 141 { 28 } else { 30 }
+    "{top},24,{deep}"
+  })
+
+  entries = """
+    start,end,kind,mm
+    2026-06-02 06:00,2026-06-02 07:00,watering,20
+    2026-06-06 06:00,2026-06-06 07:00,watering,20
+    """
+  expect summary_of(file, entries) == """
+    2 waterings and 0 rains logged. No readings below the roots, so losses can't be seen. 1 unexplained rise.
+
+    10 cm: full not revealed, thirsty not revealed
+    30 cm: full not revealed, thirsty not revealed
+    60 cm: full not revealed, thirsty not revealed
+
+    2026-06-02 06:00 watering of 20 mm: 10 cm +60 min, 60 cm +14 h
+    2026-06-06 06:00 watering of 20 mm: 10 cm +60 min
+
+    2026-06-06 21:00 unexplained rise of 2.0 points at 60 cm
+
+    """
+}
+
+test "a slow climb that a day's drinking interrupts is listed as one rise" with scenarios {
+  corners = [(0, 22.0), (20, 22.0), (30, 25.0), (44, 24.5), (68, 27.0), (120, 27.0)]
+  expect output_of(file_of([probe_through(corners, per_hour: 1)]), "--roots 80 --summary") == """
+    0 waterings and 0 rains logged. No readings below the roots, so losses can't be seen. 1 unexplained rise.
+
+    30 cm: full not revealed, thirsty not revealed
+
+    2026-06-01 21:00 unexplained rise of 5.0 points at 30 cm
+
+    """
+}
+
+// The vines slow at 23%. The soil then gains 0.7 points a day for ten days, and they drink again.
+test "a slow refill doesn't erase the thirsty level" with scenarios {
+  uses = List.filled(6, 1.0) + List.filled(5, 0.3) + List.filled(10, 0.0) + List.filled(4, 1.0)
+  file = hourly_file("30cm", 600, at => {
+    refill = 0.7 * F64((at - 264).clamp(0, 240)) / 24.0
+    after_drinking(29.0 + refill, uses, at, daylight: (7, 20))
+  })
+
+  expect output_of(file, "--roots 80 --summary") == """
+    0 waterings and 0 rains logged. No readings below the roots, so losses can't be seen. 0 unexplained rises.
+
+    30 cm: full not revealed, thirsty 23.0%
+
+    """
+}
+
+test "a time with a zone is refused, with its line" with scenarios {
+  file = "time,30cm\n2026-06-01T05:00,22\n2026-06-01T06:00:00Z,22\n"
+  message = "'2026-06-01T06:00:00Z' isn't a local time such as 2026-07-01 06:30"
+  expect outcome_of(file, "--roots 80 --summary") == refusal(1, "readings.csv: line 3: {message}")
+}
+
+test "the summary doesn't overwrite the log" with scenarios {
+  entries = "start,end,kind,mm\n2026-06-01 01:00,2026-06-01 02:00,rain,4\n"
+  with_files(hourly_file("30cm", 3, _ => "22.00"), entries, scene: () => {
+    expect run_command("readings.csv --log log.csv --roots 80 --summary -o ./log.csv")
+      == refusal(2, "--out is one of the inputs")
+    expect read_file("log.csv") == entries
+  })
 }
