@@ -94,117 +94,130 @@ pub fn find(probe: Probe, threshold: Threshold) -> List<Rise> {
   claim are_apart(result)
 
   readings = probe.readings[..]
-
-  // `low` is the driest reading from `earliest` on. It's only searched for when it gets too old.
-  var found = List<Rise>(), earliest = 0, low = 0, now = 0
-  var last_peak: Size? = none
-  while now < readings.size {
-    invariant 0 <= earliest <= now and 0 <= low <= now <= readings.size
+  var found = List<Rise>(), last_peak: Size = 0
+  while first_gain(readings, last_peak, readings.size, threshold) is some(gain) {
     invariant every rise in found { rise.is_real(probe, threshold) }
-    invariant every rise in found { earliest < now and rise.peak <= readings[earliest].at }
-
-    // Unless it's too old, `low` is the driest reading that could start a rise.
-    invariant if low >= earliest {
-      every i in earliest..now { low < now and readings[low].moisture <= readings[i].moisture }
+    invariant every rise in found {
+      last_peak < readings.size and rise.peak <= readings[last_peak].at
     }
 
-    invariant every i in 0..earliest { is_settled(readings, i, now, found) }
-
-    // No gain that has ended so far was missed.
-    invariant every j in 0..now {
-      every i in 0..j {
-        if is_gain(readings[i], readings[j], threshold) {
-          any rise in found { rise.overlaps(readings[i].at, readings[j].at) }
+    // No gain that started before the last peak was missed.
+    invariant last_peak <= readings.size and every low in 0..last_peak {
+      every high in 0..readings.size {
+        if is_gain(readings[low], readings[high], threshold) {
+          any rise in found { rise.overlaps(readings[low].at, readings[high].at) }
         }
       }
     }
 
-    while readings[now].at - readings[earliest].at > slowest_rise { earliest += 1 }
-    if low < earliest { low = earliest + driest(readings[earliest..now + 1]) }
-    if readings[now].moisture <= readings[low].moisture { low = now }
-
-    // A gain that ends now either starts no lower than `low`, or overlaps the last rise.
-    prove every i in earliest..now { readings[low].moisture <= readings[i].moisture }
-
-    // One that starts before `earliest` isn't too old, so the last rise peaked in the course of it.
-    prove every i in 0..earliest {
-      if is_gain(readings[i], readings[now], threshold) {
-        found.size > 0 and found[found.size - 1].overlaps(readings[i].at, readings[now].at)
-      }
+    whole = Climb(readings, gain, threshold)
+    climb = whole.after_rest(readings, threshold) else whole
+    peak = readings[climb.peak]
+    if not found.is_empty()
+        and creeps_on_from(readings[last_peak], readings[gain.low..climb.peak + 1], threshold)
+        and not has_long_fall(readings[last_peak..climb.gain.high]) {
+      edit rise = found[found.size - 1]
+      rise.peak = peak.at
+      rise.gain += peak.moisture - readings[last_peak].moisture
+    } else {
+      found.push(Rise {
+        depth: probe.depth,
+        // After a rest, the first gain may be over before the climb is plain to see.
+        before: readings[min(climb.foot, gain.high - 1)].at,
+        arrival: readings[climb.foot + 1],
+        peak: peak.at,
+        gain: peak.moisture - readings[climb.gain.low].moisture,
+      })
     }
 
-    if readings[now].moisture - readings[low].moisture >= threshold {
-      whole = Climb(readings, low, now, threshold)
-      climb = whole.after_rest(readings, threshold) else whole
-      peak = climb.peak
-      prove climb.is_in(readings, threshold) and low <= climb.low < now <= climb.high
-      prove is_gain(readings[climb.low], readings[climb.high], threshold)
-      if last_peak is some(previous)
-          and creeps_on_from(readings[previous], readings[low..peak + 1], threshold)
-          and not has_long_fall(readings[previous..climb.high]) {
-        edit rise = found[found.size - 1]
-        rise.peak = readings[peak].at
-        rise.gain += readings[peak].moisture - readings[previous].moisture
-      } else {
-        found.push(Rise {
-          depth: probe.depth,
-          // After a rest, the gain that ends now may be over before the climb is plain to see.
-          before: readings[min(climb.foot, now - 1)].at,
-          arrival: readings[climb.foot + 1],
-          peak: readings[peak].at,
-          gain: readings[peak].moisture - readings[climb.low].moisture,
-        })
-      }
-
-      last_peak = peak
-      earliest = peak
-      now = peak
-    }
-
-    now += 1
+    last_peak = climb.peak
   }
 
   found
 }
 
-// A reading can't start a new rise if it's over a day old, or if a rise has peaked since.
-spec fn is_settled(readings: [Reading], index: Int, now: Int, found: [Rise]) -> Bool {
-  if 0 <= index <= now < readings.size {
-    readings[now].at - readings[index].at > 24h
-      or (found.size > 0 and readings[index].at < found[found.size - 1].peak)
+// Two positions in a trace. It gains the threshold from one to the other, within a day.
+data Gain { low: Size, high: Size }
+
+spec fn Gain.is_in(self, readings: [Reading], threshold: Threshold) -> Bool {
+  @low < @high < readings.size and is_gain(readings[@low], readings[@high], threshold)
+}
+
+// No gain that starts in first..end is over before the position `until`.
+spec fn gains_nothing(
+  readings: [Reading],
+  first: Int,
+  end: Int,
+  until: Int,
+  threshold: Threshold,
+) -> Bool {
+  every high in 0..min(until, readings.size) {
+    every low in max(first, 0)..min(end, high) {
+      not is_gain(readings[low], readings[high], threshold)
+    }
   }
 }
 
-// Positions in a trace. It gains the threshold from `low` to `high`, and turns upward at `foot`.
-data Climb { low: Size, foot: Size, high: Size, peak: Size }
+// Of the gains that start in first..end, returns the one that's over first.
+fn first_gain(readings: [Reading], first: Size, end: Size, threshold: Threshold) -> Gain? {
+  proved require probes.is_chronological(readings)
+  claim if result is some(gain) { gain.is_in(readings, threshold) and first <= gain.low < end }
+  claim gains_nothing(readings, first, end, result?.high else readings.size, threshold)
 
-spec fn Climb.is_in(self, readings: [Reading], threshold: Threshold) -> Bool {
-  @low <= @foot < @high <= @peak < readings.size
-    and readings[@high].at - readings[@low].at <= 24h
-    and readings[@high].moisture - readings[@low].moisture >= threshold
-    and readings[@peak].moisture >= readings[@high].moisture
+  // `low` is the driest reading from `earliest` on. It's only searched for when it gets too old.
+  var earliest = first, low = first
+  for high in first..readings.size {
+    invariant first <= earliest <= low <= high
+    invariant every index in first..earliest { readings[high - 1].at - readings[index].at > 24h }
+    invariant every index in earliest..min(high, end) {
+      low < end and readings[low].moisture <= readings[index].moisture
+    }
+
+    invariant gains_nothing(readings, first, end, high, threshold)
+
+    while readings[high].at - readings[earliest].at > slowest_rise { earliest += 1 }
+    if earliest >= end { break }
+    if low < earliest {
+      low = earliest + driest(readings[earliest..min(high + 1, end)])
+    }
+
+    if high < end and readings[high].moisture <= readings[low].moisture { low = high }
+    if readings[high].moisture - readings[low].moisture >= threshold { return Gain { low, high } }
+  }
+
+  none
 }
 
-fn Climb.new(readings: [Reading], low: Size, high: Size, threshold: Threshold) -> Climb {
-  claim result.low == low and result.high == high
-  claim low <= result.foot < high <= result.peak < readings.size
-  claim readings[result.peak].moisture >= readings[high].moisture
+// A gain, with the positions where the trace turned upward for it, and where it was then highest.
+data Climb { gain: Gain, foot: Size, peak: Size }
 
-  foot = low + foot_of_climb(readings[low..high + 1], threshold)
-  peak = high + top_of_climb(readings[high..], readings[foot].at, threshold)
-  Climb { low, foot, high, peak }
+spec fn Climb.is_in(self, readings: [Reading], threshold: Threshold) -> Bool {
+  @gain.is_in(readings, threshold)
+    and @gain.low <= @foot < @gain.high <= @peak < readings.size
+    and readings[@peak].moisture >= readings[@gain.high].moisture
+}
+
+fn Climb.new(readings: [Reading], gain: Gain, threshold: Threshold) -> Climb {
+  claim result.gain == gain
+  claim gain.low <= result.foot < gain.high <= result.peak < readings.size
+  claim readings[result.peak].moisture >= readings[gain.high].moisture
+
+  foot = gain.low + foot_of_climb(readings[gain.low..gain.high + 1], threshold)
+  peak = gain.high + top_of_climb(readings[gain.high..], readings[foot].at, threshold)
+  Climb { gain, foot, peak }
 }
 
 // A gain that's too small for a rise can help later water to the threshold. Returns the later
 // water's own climb, if the trace rested between the two, and that climb is a rise by itself.
 fn Climb.after_rest(self, readings: [Reading], threshold: Threshold) -> Climb? {
   proved require probes.is_chronological(readings)
+  proved require gains_nothing(readings, @foot, readings.size, @gain.high, threshold)
   claim if result is some(later) {
-    later.is_in(readings, threshold) and @foot < later.low < @high <= later.high
+    later.is_in(readings, threshold) and @foot < later.gain.low < @gain.high <= later.gain.high
   }
 
-  rest = try last_rest(readings, @foot + 1, @high, threshold)
-  later = try first_climb(readings, rest, @high, threshold)
+  rest = try last_rest(readings, @foot + 1, @gain.high, threshold)
+  later = Climb(readings, try first_gain(readings, rest, @gain.high, threshold), threshold)
   if later.foot >= @peak { return none }
 
   // Noise can make one slow climb seem to rest. At the end of a real rest the trace gains less than
@@ -213,7 +226,7 @@ fn Climb.after_rest(self, readings: [Reading], threshold: Threshold) -> Climb? {
   first = readings.partition_point(reading => reading.at < turned - end_of_rest)
   if first <= @foot { return none }
   at_rest = largest_gain(readings[first..later.foot + 1])
-  lasted = readings[later.high].at - turned
+  lasted = readings[later.gain.high].at - turned
   is_real = at_rest < largest_gain(readings[@foot..first + 1])
     and lasted * at_rest.units * 3 < end_of_rest * threshold.units
   if is_real { later } else { none }
@@ -237,29 +250,6 @@ fn last_rest(readings: [Reading], first: Size, end: Size, threshold: Threshold) 
     for reading in readings[start..] {
       if is_step(readings[start], reading, threshold) { break }
       if reading.at - readings[start].at >= longest_pause { return start }
-    }
-  }
-
-  none
-}
-
-// Returns the first climb that gains the threshold within a day, from a reading in first..end.
-fn first_climb(readings: [Reading], first: Size, end: Size, threshold: Threshold) -> Climb? {
-  proved require probes.is_chronological(readings)
-  claim if result is some(climb) {
-    climb.is_in(readings, threshold) and first <= climb.low < end <= climb.high
-  }
-
-  var earliest = first
-  for high in end..readings.size {
-    while earliest < end and readings[high].at - readings[earliest].at > slowest_rise {
-      earliest += 1
-    }
-
-    if earliest >= end { break }
-    low = earliest + driest(readings[earliest..end])
-    if readings[high].moisture - readings[low].moisture >= threshold {
-      return Climb(readings, low, high, threshold)
     }
   }
 
