@@ -1,26 +1,11 @@
 // Finds the times when water arrived at a probe.
+part climbs
+
 import ./probes { Depth, Points, Probe, Reading }
 
 // The least gain that counts as a rise. A noisy probe's is above the `MinRise` that the user chose.
 pub type Threshold = Points where 0 < it
 pub type MinRise = Points where 0 < it <= 100
-
-// A gain that takes longer than this to reach the threshold is drift.
-const slowest_rise = 24h
-
-// A gain that reaches the threshold this quickly is fresh water.
-const steep_rise = 6h
-
-// A climb may pause for as long as it has lasted, within these limits, and still be one rise.
-const shortest_pause = 2h
-const longest_pause = 6h
-
-// A rest lasts at least `longest_pause`, but noise can put the next climb's foot an hour early.
-const end_of_rest = 5h
-
-// A fall that lasts this long ends a rise. A day's drinking takes no longer than `longest_day`.
-const long_fall = 18h
-const longest_day = 15h
 
 pub data Rise {
   depth: Depth,
@@ -94,15 +79,17 @@ pub fn find(probe: Probe, threshold: Threshold) -> List<Rise> {
   claim are_apart(result)
 
   readings = probe.readings[..]
-  var found = List<Rise>(), last_peak: Size = 0
-  while first_gain(readings, last_peak, readings.size, threshold) is some(gain) {
+  var found = List<Rise>()
+  var last_peak: Size? = none
+  while next_climb(readings, last_peak, threshold) is some(next) {
     invariant every rise in found { rise.is_real(probe, threshold) }
-    invariant every rise in found {
-      last_peak < readings.size and rise.peak <= readings[last_peak].at
+    invariant found.is_empty() == (last_peak is none)
+    invariant if last_peak is some(peak) {
+      peak < readings.size and every rise in found { rise.peak <= readings[peak].at }
     }
 
     // No gain that started before the last peak was missed.
-    invariant last_peak <= readings.size and every low in 0..last_peak {
+    invariant every low in 0..(last_peak else 0) {
       every high in 0..readings.size {
         if is_gain(readings[low], readings[high], threshold) {
           any rise in found { rise.overlaps(readings[low].at, readings[high].at) }
@@ -110,20 +97,16 @@ pub fn find(probe: Probe, threshold: Threshold) -> List<Rise> {
       }
     }
 
-    whole = Climb(readings, gain, threshold)
-    climb = whole.after_rest(readings, threshold) else whole
+    climb = next.climb
     peak = readings[climb.peak]
-    if not found.is_empty()
-        and creeps_on_from(readings[last_peak], readings[gain.low..climb.peak + 1], threshold)
-        and not has_long_fall(readings[last_peak..climb.gain.high]) {
+    if next.joins_last_rise and last_peak is some(previous) {
       edit rise = found[found.size - 1]
       rise.peak = peak.at
-      rise.gain += peak.moisture - readings[last_peak].moisture
+      rise.gain += peak.moisture - readings[previous].moisture
     } else {
       found.push(Rise {
         depth: probe.depth,
-        // After a rest, the first gain may be over before the climb is plain to see.
-        before: readings[min(climb.foot, gain.high - 1)].at,
+        before: readings[next.before].at,
         arrival: readings[climb.foot + 1],
         peak: peak.at,
         gain: peak.moisture - readings[climb.gain.low].moisture,
@@ -134,219 +117,4 @@ pub fn find(probe: Probe, threshold: Threshold) -> List<Rise> {
   }
 
   found
-}
-
-// Two positions in a trace. It gains the threshold from one to the other, within a day.
-data Gain { low: Size, high: Size }
-
-spec fn Gain.is_in(self, readings: [Reading], threshold: Threshold) -> Bool {
-  @low < @high < readings.size and is_gain(readings[@low], readings[@high], threshold)
-}
-
-// No gain that starts in first..end is over before the position `until`.
-spec fn gains_nothing(
-  readings: [Reading],
-  first: Int,
-  end: Int,
-  until: Int,
-  threshold: Threshold,
-) -> Bool {
-  every high in 0..min(until, readings.size) {
-    every low in max(first, 0)..min(end, high) {
-      not is_gain(readings[low], readings[high], threshold)
-    }
-  }
-}
-
-// Of the gains that start in first..end, returns the one that's over first.
-fn first_gain(readings: [Reading], first: Size, end: Size, threshold: Threshold) -> Gain? {
-  proved require probes.is_chronological(readings)
-  claim if result is some(gain) { gain.is_in(readings, threshold) and first <= gain.low < end }
-  claim gains_nothing(readings, first, end, result?.high else readings.size, threshold)
-
-  // `low` is the driest reading from `earliest` on. It's only searched for when it gets too old.
-  var earliest = first, low = first
-  for high in first..readings.size {
-    invariant first <= earliest <= low <= high
-    invariant every index in first..earliest { readings[high - 1].at - readings[index].at > 24h }
-    invariant every index in earliest..min(high, end) {
-      low < end and readings[low].moisture <= readings[index].moisture
-    }
-
-    invariant gains_nothing(readings, first, end, high, threshold)
-
-    while readings[high].at - readings[earliest].at > slowest_rise { earliest += 1 }
-    if earliest >= end { break }
-    if low < earliest {
-      low = earliest + driest(readings[earliest..min(high + 1, end)])
-    }
-
-    if high < end and readings[high].moisture <= readings[low].moisture { low = high }
-    if readings[high].moisture - readings[low].moisture >= threshold { return Gain { low, high } }
-  }
-
-  none
-}
-
-// A gain, with the positions where the trace turned upward for it, and where it was then highest.
-data Climb { gain: Gain, foot: Size, peak: Size }
-
-spec fn Climb.is_in(self, readings: [Reading], threshold: Threshold) -> Bool {
-  @gain.is_in(readings, threshold)
-    and @gain.low <= @foot < @gain.high <= @peak < readings.size
-    and readings[@peak].moisture >= readings[@gain.high].moisture
-}
-
-fn Climb.new(readings: [Reading], gain: Gain, threshold: Threshold) -> Climb {
-  claim result.gain == gain
-  claim gain.low <= result.foot < gain.high <= result.peak < readings.size
-  claim readings[result.peak].moisture >= readings[gain.high].moisture
-
-  foot = gain.low + foot_of_climb(readings[gain.low..gain.high + 1], threshold)
-  peak = gain.high + top_of_climb(readings[gain.high..], readings[foot].at, threshold)
-  Climb { gain, foot, peak }
-}
-
-// A gain that's too small for a rise can help later water to the threshold. Returns the later
-// water's own climb, if the trace rested between the two, and that climb is a rise by itself.
-fn Climb.after_rest(self, readings: [Reading], threshold: Threshold) -> Climb? {
-  proved require probes.is_chronological(readings)
-  proved require gains_nothing(readings, @foot, readings.size, @gain.high, threshold)
-  claim if result is some(later) {
-    later.is_in(readings, threshold) and @foot < later.gain.low < @gain.high <= later.gain.high
-  }
-
-  rest = try last_rest(readings, @foot + 1, @gain.high, threshold)
-  later = Climb(readings, try first_gain(readings, rest, @gain.high, threshold), threshold)
-  if later.foot >= @peak { return none }
-
-  // Noise can make one slow climb seem to rest. At the end of a real rest the trace gains less than
-  // it did before, noise and all, and at under a third of the later climb's pace.
-  turned = readings[later.foot].at
-  first = readings.partition_point(reading => reading.at < turned - end_of_rest)
-  if first <= @foot { return none }
-  at_rest = largest_gain(readings[first..later.foot + 1])
-  lasted = readings[later.gain.high].at - turned
-  is_real = at_rest < largest_gain(readings[@foot..first + 1])
-    and lasted * at_rest.units * 3 < end_of_rest * threshold.units
-  if is_real { later } else { none }
-}
-
-fn largest_gain(readings: [Reading]) -> Points {
-  var lowest = readings[0].moisture, largest: Points = 0
-  for reading in readings {
-    lowest = min(lowest, reading.moisture)
-    largest = max(largest, reading.moisture - lowest)
-  }
-
-  largest
-}
-
-// Returns the last position in first..end from which the trace takes no step up for 6 hours.
-fn last_rest(readings: [Reading], first: Size, end: Size, threshold: Threshold) -> Size? {
-  claim if result is some(start) { first <= start < end }
-
-  for start in reverse first..end {
-    for reading in readings[start..] {
-      if is_step(readings[start], reading, threshold) { break }
-      if reading.at - readings[start].at >= longest_pause { return start }
-    }
-  }
-
-  none
-}
-
-fn is_step(from: Reading, to: Reading, threshold: Threshold) -> Bool {
-  (to.moisture - from.moisture) * 4 >= threshold
-}
-
-// Noise and daytime uptake can interrupt the slow tail of a climb. What follows is the same rise if
-// it picks up soon, near where the last one left off, and is never steep.
-fn creeps_on_from(peak: Reading, climb: [Reading], threshold: Threshold) -> Bool {
-  claim if result {
-    climb.size > 0 and peak.moisture - climb[0].moisture < threshold
-  }
-
-  if climb[0].at - peak.at > slowest_rise { return false }
-  if peak.moisture - climb[0].moisture >= threshold { return false }
-  var earlier = 0
-  for index, reading in climb {
-    while earlier < index - 1 and reading.at - climb[earlier].at > steep_rise { earlier += 1 }
-    if reading.moisture - climb[earlier].moisture >= threshold { return false }
-  }
-
-  true
-}
-
-// Returns true if the trace's deepest fall lasts 18 hours. Noise and removing glitches blur its
-// ends, so the readings that are level with them count. But it has to outlast a day's drinking
-// without those, since that may have a still night on either side.
-fn has_long_fall(readings: [Reading]) -> Bool {
-  (top, bottom) = deepest_fall(readings)
-  blur = largest_gain(readings[top..bottom + 1]).div(3, :down)
-  at_top = readings[..bottom + 1].filter(one => one.moisture >= readings[top].moisture - blur)
-  at_bottom = readings[top..].filter(one => one.moisture <= readings[bottom].moisture + blur)
-  at_bottom[at_bottom.size - 1].at - at_top[0].at >= long_fall
-    and at_bottom[0].at - at_top[at_top.size - 1].at >= longest_day
-}
-
-fn deepest_fall(readings: [Reading]) -> (Size, Size) {
-  var wettest = 0, top = 0, bottom = 0
-  for index, reading in readings {
-    if reading.moisture > readings[wettest].moisture { wettest = index }
-    depth = readings[top].moisture - readings[bottom].moisture
-    if readings[wettest].moisture - reading.moisture > depth { (top, bottom) = (wettest, index) }
-  }
-
-  (top, bottom)
-}
-
-fn driest(readings: [Reading]) -> Size {
-  claim result < readings.size
-    and every other in readings { readings[result].moisture <= other.moisture }
-
-  readings.find_min_by(reading => reading.moisture) else panic("there's at least one reading")
-}
-
-// Returns where the trace turned upward, given readings that end as they reach the threshold. The
-// driest of them won't do, since noise can put that hours too early. So this looks for where the
-// trace began to climb at a quarter of its final speed.
-fn foot_of_climb(readings: [Reading], threshold: Threshold) -> Size {
-  claim result < readings.size - 1
-
-  last = readings[readings.size - 1]
-  halfway = readings.find_last_where(reading => (last.moisture - reading.moisture) * 2 >= threshold)
-    else panic("the first reading is a whole threshold below the last")
-
-  // Water that came in a gap is taken to have come quickly, or its foot would be lost in the noise.
-  unrecorded = max(readings[halfway + 1].at - readings[halfway].at - probes.longest_interval, 0s)
-  speed = F64(last.moisture - readings[halfway].moisture)
-    / (last.at - readings[halfway].at - unrecorded).float_seconds()
-  readings[..halfway + 1].find_min_by(reading => {
-    F64(reading.moisture) + speed / 4.0 * (last.at - reading.at).float_seconds()
-  }) else panic("there's at least one reading")
-}
-
-// Follows a climb until the trace falls back or stalls, and returns where it was highest.
-fn top_of_climb(readings: [Reading], began: Moment, threshold: Threshold) -> Size {
-  claim result < readings.size and readings[result].moisture >= readings[0].moisture
-
-  var top = 0, last_step = readings[0]
-  for index, reading in readings {
-    pause = min(max(last_step.at - began, shortest_pause), longest_pause)
-    has_stepped = is_step(last_step, reading, threshold)
-
-    // A trace that goes into a gap climbing, and comes out higher, wasn't seen to pause.
-    previous = readings[max(index - 1, 0)]
-    climbed_unseen = has_stepped
-      and previous.at - last_step.at <= probes.longest_interval
-      and probes.longest_interval < reading.at - previous.at <= slowest_rise
-    has_stalled = reading.at - last_step.at > pause and not climbed_unseen
-    has_fallen = (readings[top].moisture - reading.moisture) * 2 >= threshold
-    if has_stalled or has_fallen { break }
-    if reading.moisture > readings[top].moisture { top = index }
-    if has_stepped { last_step = reading }
-  }
-
-  top
 }
