@@ -33,7 +33,7 @@ test "drainage shows even if it only gets going on the second night" {
 
 test "a stop is put in the day before the still night, or on that night if nothing was drunk" {
   (by_day, hours, moisture) = each((0.6, 37, 32.3), (-0.2, 49, 32.0))
-  level = full_level(spells_of(falling_by([(2.0, 1.0), (0.0, by_day), (0.0, 0.0)])))
+  level = full_level.find(spells_of(falling_by([(2.0, 1.0), (0.0, by_day), (0.0, 0.0)])))
   expect level?.evidence == [Reading { at: hour(hours) + 25m, moisture: percent(moisture) }]
 }
 
@@ -59,7 +59,7 @@ test "a stop that's hidden in a gap gives no full level" {
 
 test "a light watering that settles lower doesn't drag the full level down" {
   probe = falling_by([(2.0, 0.0), (0.0, 9.0), (0.0, -3.0), (1.0, 0.0), (0.0, 1.0)])
-  level = full_level(spells_of(probe)) else panic("it drained twice")
+  level = full_level.find(spells_of(probe)) else panic("it drained twice")
   expect level.evidence.map(stop => stop.moisture) == [33.02, 26]
   expect level.moisture == 33.02
 }

@@ -3,12 +3,14 @@ part proofs/survey
 
 import ./flicker
 import ./fronts { Front }
+import ./full_level
 import ./levels { Levels }
 import ./noise { Noise }
 import ./periods { Period }
 import ./probes { Depth, Probe, Reading }
 import ./rises { MinRise, Rise, Threshold }
 import ./spells { Spell }
+import ./thirsty_level
 import ./waterings { Watering }
 
 // A probe is noisy if its least rise had to be set above the user's.
@@ -20,13 +22,13 @@ pub data Survey { roots: Depth, layers: List<Layer>, fronts: List<Front>, unexpl
 spec fn Layer.reveals_its_levels(self, log: [Watering]) -> Bool {
   (if @levels.full is some(level) {
     any spell: Spell {
-      levels.drains_to(spell.nights, level.moisture)
+      full_level.drains_to(spell.nights, level.moisture)
         and is_drying_spell(spell, @probe, log, @least_rise)
     }
   })
     and if @levels.thirsty is some(level) {
       any spell: Spell {
-        levels.slows_at(spell.days, level.moisture)
+        thirsty_level.slows_at(spell.days, level.moisture)
           and is_drying_spell(spell, @probe, log, @least_rise)
       }
     }
