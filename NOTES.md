@@ -59,12 +59,12 @@ Levels
 - Drainage shows only if the first night after a rise, or of the record, falls by 0.35 points, by more than its own unevenness, and by four standard errors more than the nights once it has stopped. It has stopped on the first night that falls by at most 0.15, with no night missing before it. So soil that always finishes draining before dark reveals no full level.
 - A stop counts only if noise couldn't be hiding a fall of 0.35, going by that night alone or by its mean with the spell's later nights. It's only a pause, and the spell reveals no full level, if one of the three nights after the first still one falls by four standard errors more than 0.15.
 - Uptake has slowed after the last day at 80% of a drying spell's best pace, if three measured days in a row are later at 60% or less, before the soil is ever wetter than at the start of that day. That's discounted if the vines ever drank briskly from soil that was a point drier, or if it's less than 2 points below the full level.
-- A spell is also judged as if the record ended at each refill, and wherever more than two days in a row weren't measured. A refill is a gain of half a point from the driest night so far, and clear of the noise, however slowly it came. After a sighting, the next is looked for once the soil is wetter than that.
+- A spell is also judged as if the record ended at each refill, and wherever more than two days in a row weren't measured. A refill is a gain of half a point from the driest night so far, and clear of the noise, however slowly it came. After a slowdown, the next is looked for once the soil is wetter than that.
 - A day's seepage isn't judged from nights beyond an outage, unless that took just one night, and the soil came out of it no wetter.
 - A slowdown counts only if the mean uptake of up to 14 days before it is above that of the days after it, allowing 2.5 standard errors on each. It's 1.5 if the total daily loss held up and then dropped, which tailing drainage doesn't do.
 - A slowdown doesn't count if the nights changed too, by more than two standard errors and by enough to explain over half of the drop in the daily loss. That's seepage starting or stopping.
 - A day that only noise may have put under 80% of the pace comes before the slowdown, so doubt moves the thirsty level lower.
-- Of several sightings, the full level is the upper quartile, and the thirsty level is the median.
+- The full level is the upper quartile of a probe's stops, and the thirsty level is the median of its slowdowns.
 
 The chart
 - All lanes have the same scale. A lane's range is shaded only where both of its levels are known.

@@ -183,15 +183,15 @@ test "brisk drinking from drier soil after an outage contradicts a thirsty level
   expect thirsty_of(resumed(drinking(running_dry), each(1, 3, 180), 35.0, later)) is none
 }
 
-test "a slowdown after an outage is a sighting too, even at a lower pace than before it" {
-  (earlier, sightings) = each((running_dry, "[31.00, 30.50]"), (List.filled(4, 1.0), "[30.50]"))
+test "a slowdown after an outage counts too, even at a lower pace than before it" {
+  (earlier, slowdowns) = each((running_dry, "[31.00, 30.50]"), (List.filled(4, 1.0), "[30.50]"))
   later = drinking([0.5, 0.5, 0.5, 0.5, 0.2, 0.2, 0.2])
   probe = resumed(drinking(earlier), each(1, 3, 180), 32.5, later)
   found = estimate(spells_of(probe), true).thirsty else panic("uptake plainly slowed")
-  expect "{found.evidence.map(sighting => sighting.moisture)}" == sightings
+  expect "{found.evidence.map(slowed => slowed.moisture)}" == slowdowns
 }
 
-test "vines that only go on slowing after an outage or a shower aren't sighted again, lower" {
+test "vines that only go on slowing after an outage or a shower give no second, lower slowdown" {
   later = drinking([0.25, 0.25, 0.25, 0.1, 0.1, 0.1])
   (days_off, level) = each((3, 29.0), (1, 29.9))
   found = estimate(spells_of(resumed(drinking(running_dry), days_off, level, later)), true).thirsty

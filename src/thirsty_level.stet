@@ -26,36 +26,53 @@ pub fn find(spells: [Spell]) -> Level? {
     any spell in spells { slows_at(spell.days, level.moisture) }
   }
 
-  evidence = spells.flat_map(spell => sightings_in(spell.days, spells))
+  evidence = spells.flat_map(spell => slowdowns_in(spell.days, spells))
   wetness = evidence.map(reading => reading.moisture).sorted()
   Level { moisture: try wetness.get(wetness.size / 2), evidence }
 }
 
 // Water can come without a rise, slowly or in an outage, so a spell may dry out more than once. Its
-// days are judged at each refill and each long hole, as if the record ended there.
-fn sightings_in(days: [Day], spells: [Spell]) -> List<Reading> {
-  claim every sighting in result { slows_at(days, sighting.moisture) }
+// days are judged at each break, as if the record ended there.
+fn slowdowns_in(days: [Day], spells: [Spell]) -> List<Reading> {
+  claim every slowed in result { slows_at(days, slowed.moisture) }
 
-  var found = List<Reading>(), first = 0, refilled = 0, driest: Moisture = 100
-  for end in 1..=days.size {
-    driest = min(driest, days[end - 1].end)
-    is_refill = end < days.size and is_refilled(days[end], driest)
-    is_break = is_refill or end == days.size or days[end].noon - days[end - 1].noon > longest_hole
-    if not is_break { continue }
-
+  // The days before `first` are used up.
+  var found = List<Reading>(), first = 0
+  for cut in breaks_in(days) {
     // The days before the last refill can show the pace, but may have had hotter weather.
-    sighting = sighting_in(days, first, end, spells)
-      else sighting_in(days, max(first, refilled), end, spells)
-    if sighting is some(thirst) {
-      found.push(thirst)
+    slowed = trusted_slowdown(days, first, cut.end, spells)
+      else trusted_slowdown(days, max(first, cut.last_refill), cut.end, spells)
+      else continue
+    found.push(slowed)
 
-      // Vines that are still thirsty can't slow down afresh.
-      first = end + (days[end..].find_where(day => day.start > thirst.moisture) else return found)
-    }
-
-    if is_refill { (refilled, driest) = (end, 100) }
+    // Vines that are still thirsty can't slow down afresh.
+    still_thirsty = days[cut.end..].find_where(day => day.start > slowed.moisture) else break
+    first = cut.end + still_thirsty
   }
 
+  found
+}
+
+// Positions in a spell's days. The break comes just before `end`. `last_refill` is the day of the
+// refill before that, or else the first day.
+data Break { last_refill: Size, end: Size }
+
+// There's a break at each refill and each long hole, and after the last day.
+fn breaks_in(days: [Day]) -> List<Break> {
+  var driest = (days.first() else return []).end
+  var found = List<Break>(), last_refill = 0
+  for index in 1..days.size {
+    day = days[index]
+    is_refill = is_refilled(day, driest)
+    if is_refill or day.noon - days[index - 1].noon > longest_hole {
+      found.push(Break { last_refill, end: index })
+    }
+
+    if is_refill { last_refill = index }
+    driest = if is_refill { day.end } else { min(driest, day.end) }
+  }
+
+  found.push(Break { last_refill, end: days.size })
   found
 }
 
@@ -65,8 +82,9 @@ fn is_refilled(day: Day, driest: Moisture) -> Bool {
   gain >= least_refill and F64(gain) > day.error
 }
 
-fn sighting_in(days: [Day], first: Size, end: Size, spells: [Spell]) -> Reading? {
-  claim if result is some(sighting) { slows_at(days, sighting.moisture) }
+// Returns where uptake slowed in days[first..end], unless the rest of the record contradicts that.
+fn trusted_slowdown(days: [Day], first: Size, end: Size, spells: [Spell]) -> Reading? {
+  claim if result is some(slowed) { slows_at(days, slowed.moisture) }
 
   if first >= end { return none }
   slowdown = try slowdown_in(days[first..end])
