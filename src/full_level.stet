@@ -1,11 +1,15 @@
 // Reads the full level from where overnight drainage stops.
 import ./levels { Level }
 import ./probes { Moisture, Reading }
-import ./spells { Night, Spell }
+import ./spells { Night, Spell, least_draining_fall, most_still_fall }
 import ./stats { mean }
 
 // Water that seeps in from above can cancel out this many nights' drainage.
 const longest_lull = 3
+
+// How many standard errors to allow on one night's fall, and on the mean fall of a spell's nights.
+const night_errors = 4.0
+const mean_errors = 2.0
 
 pub fn find(spells: [Spell]) -> Level? {
   claim if result is some(level) {
@@ -78,7 +82,7 @@ fn drainage_stop(nights: [Night]) -> Reading? {
 fn has_resumed(night: Night) -> Bool {
   claim if result { night.fall > 0.15 }
 
-  night.fall > 0.15 and F64(night.fall - 0.15) > 4.0 * night.error
+  night.fall > most_still_fall and F64(night.fall - most_still_fall) > night_errors * night.error
 }
 
 // Noise can make a still night seem to drain, or a draining one seem still. `rest` is the night
@@ -93,12 +97,13 @@ fn is_clear_stop(first: Night, rest: [Night]) -> Bool {
     result
   }
 
-  at_most = F64(rest[0].fall) + 4.0 * rest[0].error
+  at_most = F64(rest[0].fall) + night_errors * rest[0].error
   mean_fall = mean(rest, night => F64(night.fall))
   mean_error = mean(rest, night => night.error) / F64(rest.size).sqrt()
+  draining = F64(least_draining_fall)
 
   // With `min` here, the claim would need a proof that the means are never NaN.
-  has_stopped = at_most < 0.35 or mean_fall + 2.0 * mean_error < 0.35
+  has_stopped = at_most < draining or mean_fall + mean_errors * mean_error < draining
   seepage = max(if mean_fall < at_most { mean_fall } else { at_most }, 0.0)
-  has_stopped and F64(first.fall) - seepage > 4.0 * first.error
+  has_stopped and F64(first.fall) - seepage > night_errors * first.error
 }

@@ -13,6 +13,19 @@ pub const daybreak = 5
 pub const night_length = 7h
 const shortest_night = 3h
 
+// A night drains if it falls by the first of these, and is still if it falls by at most the second.
+pub const least_draining_fall: Points = 0.35
+pub const most_still_fall: Points = 0.15
+
+// A probe may creep up by less than this in a still night, as water evens out around the roots.
+const creep_limit: Points = 0.35
+
+// In standard errors, how far a night's fall has to be above another's, or above 0, to be faster.
+const errors_to_be_faster = 2.0
+
+// In standard errors, the fall that a night's own unevenness could explain.
+const errors_of_doubt = 6.0
+
 pub data Night {
   // Consecutive nights have consecutive numbers.
   number: Int,
@@ -25,13 +38,11 @@ pub data Night {
   error: F64,
 }
 
-pub fn Night.is_draining(self) -> Bool { @fall >= 0.35 and @fall > @doubt }
-
-// A probe may creep up a little in the dark, as water evens out around the roots.
-pub fn Night.is_still(self) -> Bool { -0.35 < @fall <= 0.15 }
+pub fn Night.is_draining(self) -> Bool { @fall >= least_draining_fall and @fall > @doubt }
+pub fn Night.is_still(self) -> Bool { -creep_limit < @fall <= most_still_fall }
 
 fn Night.is_clearly_faster_than(self, other: Night) -> Bool {
-  F64(@fall - other.fall) > 2.0 * @error.hypot(other.error)
+  F64(@fall - other.fall) > errors_to_be_faster * @error.hypot(other.error)
 }
 
 // A day's moistures are those of the nights on either side of it. `error` is the uptake's
@@ -179,7 +190,7 @@ fn fastest_drainage(nights: [Night]) -> Size {
   claim result <= nights.size
 
   index = nights.first_items(3).find_max_by(night => night.fall) else return 0
-  if F64(nights[index].fall) > 2.0 * nights[index].error { index } else { 0 }
+  if F64(nights[index].fall) > errors_to_be_faster * nights[index].error { index } else { 0 }
 }
 
 // Returns none if uptake can't be told apart from other comings and goings of water.
@@ -276,7 +287,7 @@ fn fit_line(readings: [Reading]) -> Line {
   spread = offsets.sum(((x, _)) => x * x)
   slope = offsets.sum(((x, y)) => x * y) / spread
   variance = offsets.sum(((x, y)) => (y - slope * x).powi(2)) / F64(readings.size - 2)
-  Line { fall: points(-slope), doubt: points(6.0 * (variance / spread).sqrt()), spread }
+  Line { fall: points(-slope), doubt: points(errors_of_doubt * (variance / spread).sqrt()), spread }
 }
 
 fn points(value: F64) -> Points {

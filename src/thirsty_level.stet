@@ -18,6 +18,17 @@ const least_refill: Points = 0.5
 // Measured days that are further apart than this have more than two missing between them.
 const longest_hole = 84h
 
+// How many standard errors to allow on a day's uptake, when it may have been brisk.
+const brisk_errors = 2.0
+
+// How many to allow on the mean uptake on each side of a slowdown, without a knee and with one.
+const slowdown_errors = 2.5
+const slowdown_errors_with_knee = 1.5
+
+// How many it takes to see a knee in the daily loss, and a change in the nights' fall.
+const knee_errors = 3.0
+const night_change_errors = 2.0
+
 // Where uptake slowed, and its pace before that.
 data Slowdown { reading: Reading, pace: Points }
 
@@ -126,7 +137,7 @@ fn may_be_brisk(day: Day, best: Day) -> Bool {
   claim if is_brisk(day, best.uptake) { result }
 
   is_brisk(day, best.uptake)
-    or uptake_bounds([day], 2.0).most > 0.85 * uptake_bounds([best], 2.0).most
+    or uptake_bounds([day], brisk_errors).most > 0.85 * uptake_bounds([best], brisk_errors).most
 }
 
 // Finds the end of the last brisk day, if a run of slow days came after it.
@@ -159,7 +170,7 @@ fn is_clear_slowdown(before: [Day], after: [Day]) -> Bool {
     // One night is too little to go by.
     if nights_slowed_too(before.last_items(max(count, 2)), after) { continue }
     lead_up = before.last_items(count)
-    errors = if has_knee(lead_up, after) { 1.5 } else { 2.5 }
+    errors = if has_knee(lead_up, after) { slowdown_errors_with_knee } else { slowdown_errors }
     if uptake_bounds(lead_up, errors).least > uptake_bounds(after, errors).most { return true }
   }
 
@@ -172,7 +183,7 @@ fn nights_slowed_too(lead_up: [Day], after: [Day]) -> Bool {
   (earlier, later) = (mean_fall_of(lead_up), mean_fall_of(after))
   change = earlier.points - later.points
   over_a_day = change * (24h).float_seconds() / spells.night_length.float_seconds()
-  change > 2.0 * earlier.error.hypot(later.error)
+  change > night_change_errors * earlier.error.hypot(later.error)
     and over_a_day > (mean_loss(lead_up) - mean_loss(after)) / 2.0
 }
 
@@ -196,7 +207,7 @@ fn has_knee(lead_up: [Day], after: [Day]) -> Bool {
 
   // A day's loss has about a fifth of its uptake's error. Weather alone makes small knees too.
   error = mean(lead_up, day => day.error) / 5.0 * (6.0 / F64(half)).sqrt()
-  knee > max(3.0 * error, 0.2 * late)
+  knee > max(knee_errors * error, 0.2 * late)
 }
 
 // Returns the day with the highest uptake that a day within two of it matches or beats, so that one
