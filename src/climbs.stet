@@ -151,7 +151,7 @@ fn foot_of_climb(readings: [Reading], threshold: Threshold) -> Size {
     else panic("the first reading is a whole threshold below the last")
 
   // Water that came in a gap is taken to have come quickly, or its foot would be lost in the noise.
-  unrecorded = max(readings[halfway + 1].at - readings[halfway].at - probes.longest_interval, 0s)
+  unrecorded = max(readings[halfway + 1].at - readings[halfway].at - gaps.longest_interval, 0s)
   speed = F64(last.moisture - readings[halfway].moisture)
     / (last.at - readings[halfway].at - unrecorded).float_seconds()
   readings[..halfway + 1].find_min_by(reading => {
@@ -171,8 +171,8 @@ fn top_of_climb(readings: [Reading], began: Moment, threshold: Threshold) -> Siz
     // A trace that goes into a gap climbing, and comes out higher, wasn't seen to pause.
     previous = readings[max(index - 1, 0)]
     climbed_unseen = has_stepped
-      and previous.at - last_step.at <= probes.longest_interval
-      and probes.longest_interval < reading.at - previous.at <= slowest_rise
+      and previous.at - last_step.at <= gaps.longest_interval
+      and gaps.longest_interval < reading.at - previous.at <= slowest_rise
     has_stalled = reading.at - last_step.at > pause and not climbed_unseen
     has_fallen = (readings[top].moisture - reading.moisture) * 2 >= threshold
     if has_stalled or has_fallen { break }

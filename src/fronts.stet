@@ -1,5 +1,6 @@
 // Follows each watering down from one probe to the next, by crediting it with the rises that it
 // explains.
+import ./gaps
 import ./probes { Depth, Probe }
 import ./rises { Rise }
 import ./waterings { Millimeters, Watering }
@@ -20,12 +21,13 @@ fn Front.new(watering: Watering, is_negligible: Bool, stack: [Probe]) -> Front {
   claim result.is_negligible == is_negligible
   claim if probes.is_stack(stack) { result.knows_its_watchers(stack) }
 
-  deepest = stack.last_where(probe => probe.was_recording(watering.start, watering.end + watch))
+  deepest =
+    stack.last_where(probe => gaps.was_recording(probe, watering.start, watering.end + watch))
   Front { watering, rises: [], watched_to: deepest?.depth, is_negligible }
 }
 
 pub spec fn is_watched_by(watering: Watering, probe: Probe) -> Bool {
-  probe.covers(watering.start, watering.end + 72h)
+  gaps.covers(probe, watering.start, watering.end + 72h)
 }
 
 pub spec fn Front.knows_its_watchers(self, stack: [Probe]) -> Bool {
@@ -284,7 +286,7 @@ fn Sighting.could_reach(self, rise: Rise, stack: [Probe]) -> Bool {
 
   // Water can slip past one working probe down a crack, but then it travels quickly.
   silent_probes = stack.count(probe => {
-    @depth < probe.depth < rise.depth and probe.was_recording(@from, rise.arrival.at)
+    @depth < probe.depth < rise.depth and gaps.was_recording(probe, @from, rise.arrival.at)
   })
 
   silent_probes == 0 or (silent_probes == 1 and delay <= 12h)

@@ -1,5 +1,6 @@
 // Draws one probe's lane.
 import markup
+import ./gaps
 import ./layout { Lane, left, right, x_of }
 import ./levels { Level, Levels }
 import ./periods { Period }
@@ -40,7 +41,7 @@ fn shading(known: Levels, readings: [Reading], lane: Lane, period: Period) -> Ht
     parts.push(svg.rectangle("range", Point(left, lane.y(full.moisture)), Point(right, floor)))
   }
 
-  for stretch in probes.stretches(readings) {
+  for stretch in gaps.stretches(readings) {
     for run in outline(stretch, lane, period).chunks_by(point => point.y > floor) {
       if run[0].y <= floor { continue }
       var corners = copy run
@@ -113,7 +114,7 @@ fn moisture_axis(lane: Lane) -> Html {
 
 // The line breaks at each gap in the record.
 fn curve(readings: [Reading], lane: Lane, period: Period) -> Html {
-  Html.join(probes.stretches(readings)
+  Html.join(gaps.stretches(readings)
     .map(stretch => { svg.polyline("trace", outline(stretch, lane, period)) }))
 }
 

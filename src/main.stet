@@ -8,6 +8,7 @@ import ./advice_text
 import ./chart
 import ./periods { Period }
 import ./probes
+import ./readings_file
 import ./rises
 import ./sheet { Mistake }
 import ./slices
@@ -69,7 +70,7 @@ fn run(options: Options) {
     fail Failure { exit_code: 2, message: "--out is one of the inputs" }
   }
 
-  stack = load(options.readings, text => probes.parse(text))
+  stack = load(options.readings, text => readings_file.parse(text))
   log = if options.log is some(file) { load(file, text => waterings.parse(text)) } else { [] }
   given = if options.levels is some(file) {
     load(file, text => targets.parse(text, stack))

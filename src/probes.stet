@@ -1,8 +1,7 @@
-// The probes' readings, and the file that they come from: a time column, and a column for each
-// depth.
+// The probes and their readings.
 part proofs/probes
 
-import ./sheet { Sheet }
+import ./gaps { stretches }
 
 // Percentage points of water by volume.
 pub type Points = Decimal(2)
@@ -42,95 +41,6 @@ pub spec fn is_stack(probes: [Probe]) -> Bool {
   }
 }
 
-pub fn parse(text: Str) -> List<Probe> {
-  claim if succeeds { is_stack(result) }
-
-  var file = Sheet(text)
-  file.require_column("time")
-  headings = file.headings().filter(heading => heading != "time")
-  var probes = empty_probes(file, headings), scale = Scale.unknown
-  while file.next_row() {
-    at = file.time_in("time")
-    for column, heading in headings {
-      if scale != :percentages { scale = scale_of(file.cell(heading)) else scale }
-      if moisture_in(file, heading) is some(moisture) {
-        probes[column].readings.push(Reading { at, moisture })
-      }
-    }
-  }
-
-  if scale == :fractions {
-    fail file.mistake(
-      "the moistures are all under 1, so they look like fractions, and must be percentages"
-    )
-  }
-
-  if probes.all(probe => probe.readings.is_empty()) { fail file.mistake("there are no readings") }
-  for edit probe in probes { probe.readings = in_time_order(probe.readings) }
-  probes.sort_by(probe => probe.depth)
-  probes
-}
-
-type Scale = unknown | fractions | percentages
-
-// This goes by the number as it's written, since 0.996 is rounded to 1 when it's read.
-fn scale_of(cell: Str) -> Scale? {
-  number = try cell.to_float()
-  if number >= 1.0 { :percentages } else if number > 0.0 { :fractions } else { none }
-}
-
-spec fn have_distinct_depths(probes: [Probe]) -> Bool {
-  every j in 0..probes.size {
-    every i in 0..j { probes[i].depth != probes[j].depth }
-  }
-}
-
-fn empty_probes(file: Sheet, headings: [Text]) -> List<Probe> {
-  claim if succeeds { have_distinct_depths(result) }
-
-  var probes = List<Probe>()
-  for heading in headings {
-    depth = parse_depth(heading)
-      else fail file.mistake("the heading '{heading}' isn't a depth such as 30 or 30cm")
-    if probes.any(probe => probe.depth == depth) {
-      fail file.mistake("two columns are at {depth} cm")
-    }
-
-    probes.push(Probe { depth, readings: [] })
-  }
-
-  probes
-}
-
-pub fn parse_depth(heading: Str) -> Depth? {
-  Depth.of(try heading.trim_suffix("cm").trim().to_int())
-}
-
-// Returns none where the logger missed a reading.
-fn moisture_in(file: Sheet, heading: Str) -> Moisture? {
-  cell = file.cell(heading)
-  if cell.lower_ascii() is "" | "na" | "nan" { return none }
-  moisture =
-    parse_moisture(cell) else fail file.mistake("'{cell}' isn't a moisture from 0 to 100 percent")
-
-  // Only an unplugged probe reads 0, and plugging it back in mustn't look like water.
-  if moisture == 0 { none } else { moisture }
-}
-
-pub fn parse_moisture(cell: Str) -> Moisture? {
-  Moisture.of(try Points.from_float(try cell.to_float(), :half_even))
-}
-
-// Readings with the same time are averaged. They come from downloads that overlap, and from the
-// hour that's repeated when the clocks go back.
-fn in_time_order(readings: [Reading]) -> List<Reading> {
-  claim is_chronological(result)
-
-  ordered = readings.sorted_by(reading => reading.at)
-  proof runs_are_chronological(ordered)
-  ordered.chunks_by(reading => reading.at).map(same_time => average(same_time))
-}
-
 // It's rounded to the nearest hundredth.
 pub spec fn is_mean(moisture: Moisture, readings: [Reading]) -> Bool {
   excess = moisture.units * readings.size - readings.sum(reading => reading.moisture.units)
@@ -150,33 +60,6 @@ pub fn average(readings: [Reading]) -> Reading {
   offset = readings.sum(reading => (reading.at - first).ms()) / readings.size
   total = Points.units(readings.sum(reading => reading.moisture.units))
   Reading { at: first + Duration.from_ms(offset), moisture: total.div(readings.size, :half_even) }
-}
-
-// Readings that are further apart than this have a gap in the record between them.
-pub const longest_interval = 90m
-
-pub spec fn has_no_gap(readings: [Reading]) -> Bool {
-  every index in 1..readings.size { readings[index].at - readings[index - 1].at <= 90m }
-}
-
-// Splits the readings at each gap.
-pub fn stretches(readings: [Reading]) -> List<[Reading]> {
-  claim identical(result.flat_map(stretch => stretch), readings)
-  claim every stretch in result { has_no_gap(stretch) }
-
-  var found = List<[Reading]>(), first = 0
-  for end in 1..=readings.size {
-    invariant 0 <= first < end and identical(found.flat_map(stretch => stretch), readings[..first])
-    invariant every stretch in found { has_no_gap(stretch) }
-    invariant end > readings.size or has_no_gap(readings[first..end])
-
-    if end == readings.size or readings[end].at - readings[end - 1].at > longest_interval {
-      found.push(readings[first..end])
-      first = end
-    }
-  }
-
-  found
 }
 
 // Replaces each reading with the median of those around it. That removes a brief glitch, and leaves
@@ -301,33 +184,4 @@ pub fn Probe.latest_reading(self, until: Moment, longest_age: Duration) -> Readi
 
   latest = try @readings.last_where(reading => reading.at <= until)
   if until - latest.at <= longest_age { latest } else { none }
-}
-
-// Water that arrives in a gap this short is still there at the end of it.
-const brief_gap = 6h
-
-// There's a reading at or beyond each of the times, and no gap of over 6 hours reaches between
-// them.
-pub spec fn Probe.covers(self, from: Moment, until: Moment) -> Bool {
-  from < until
-    and (any reading in @readings { reading.at <= from })
-    and (any reading in @readings { reading.at >= until })
-    and every index in 1..@readings.size {
-      (before, after) = (@readings[index - 1].at, @readings[index].at)
-      if before < until and from < after { after - before <= 6h }
-    }
-}
-
-// Returns true if the probe would have seen water that came between the two times.
-pub fn Probe.was_recording(self, from: Moment, until: Moment) -> Bool {
-  claim if is_chronological(@readings) and from < until { result == @covers(from, until) }
-
-  next = @readings.partition_point(reading => reading.at <= from)
-  if next == 0 { return false }
-  for index in next..@readings.size {
-    if @readings[index].at - @readings[index - 1].at > brief_gap { return false }
-    if @readings[index].at >= until { return true }
-  }
-
-  false
 }

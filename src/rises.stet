@@ -1,6 +1,7 @@
 // Finds the times when water arrived at a probe.
 part climbs
 
+import ./gaps
 import ./probes { Depth, Points, Probe, Reading }
 
 // The least gain that counts as a rise. A noisy probe's is above the `MinRise` that the user chose.

@@ -2,6 +2,7 @@
 // night is drainage, and any faster fall by day is uptake.
 part proofs/spells
 
+import ./gaps
 import ./noise { Noise }
 import ./probes { Moisture, Points, Probe, Reading }
 import ./rises { Rise, are_apart }
@@ -98,7 +99,7 @@ spec fn Night.is_measured_from(self, readings: [Reading], log: [Watering]) -> Bo
   first = readings.first() else return false
   last = readings[readings.size - 1]
   last.at - first.at >= 3h
-    and probes.has_no_gap(readings)
+    and gaps.has_no_gap(readings)
     and is_unwatered(log, first.at, last.at)
     and @last == last.moisture
     and first.at <= @mean.at <= last.at
@@ -166,7 +167,7 @@ fn measure(readings: [Reading], noise: Noise, log: [Watering]) -> Spell {
     proof filter_is_chronological(dark, reading => night_number(reading.at) == number)
     prove identical(night, readings_of_night(readings, number))
     (from, until) = (night[0].at, night[night.size - 1].at)
-    is_recorded = until - from >= shortest_night and probes.stretches(night).size == 1
+    is_recorded = until - from >= shortest_night and gaps.stretches(night).size == 1
     if is_recorded and not was_watered(log, from, until) {
       nights.push(measure_night(night, noise))
     }

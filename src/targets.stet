@@ -1,6 +1,7 @@
 // The levels that advice goes by: the manager's own where they're given, or else the record's.
 import ./levels { Level, Levels }
 import ./probes { Depth, Moisture, Probe }
+import ./readings_file
 import ./sheet { Sheet }
 
 // A row of the levels file.
@@ -54,7 +55,7 @@ pub fn parse(text: Str, stack: [Probe]) -> List<Given> {
   var file = Sheet(text), rows = List<Given>()
   for heading in ["depth", "full", "thirsty"] { file.require_column(heading) }
   while file.next_row() {
-    depth = probes.parse_depth(file.cell("depth").lower_ascii())
+    depth = readings_file.parse_depth(file.cell("depth").lower_ascii())
       else fail file.mistake("'{file.cell("depth")}' isn't a depth such as 30 or 30cm")
     if not stack.any(probe => probe.depth == depth) {
       fail file.mistake("there's no probe at {depth} cm")
@@ -77,7 +78,7 @@ fn level_in(file: Sheet, heading: Str) -> Moisture? {
   cell = file.cell(heading)
   if cell.is_empty() { return none }
   if cell.to_float() is some(number) and 1.0 <= number <= 100.0 {
-    return probes.parse_moisture(cell) else panic("a number from 1 to 100 is a moisture")
+    return readings_file.parse_moisture(cell) else panic("a number from 1 to 100 is a moisture")
   }
 
   fail file.mistake("'{cell}' isn't a level from 1 to 100 percent")

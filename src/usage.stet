@@ -1,4 +1,5 @@
 // Measures how fast the soil at a probe has been drying.
+import ./gaps
 import ./probes { Moisture, Points, Probe }
 import ./rises { Rise }
 import ./waterings { Watering }
@@ -69,8 +70,8 @@ fn is_disturbed(start: Moment, end: Moment, log: [Watering], rises: [Rise]) -> B
 
 // Thirsty vines drink slowly, which says nothing about how fast they will once they're watered.
 fn fall(trace: Probe, end: Moment, thirsty: Moisture) -> Points? {
-  first = try trace.latest_reading(end - 24h, probes.longest_interval)
-  last = try trace.latest_reading(end, probes.longest_interval)
+  first = try trace.latest_reading(end - 24h, gaps.longest_interval)
+  last = try trace.latest_reading(end, gaps.longest_interval)
   if min(first.moisture, last.moisture) <= thirsty { none } else { first.moisture - last.moisture }
 }
 
