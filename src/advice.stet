@@ -1,9 +1,10 @@
 // Works out from a survey when to water next, and how much.
 import time { Date }
-import ./probes { Moisture, Probe }
+import ./probes { Moisture }
 import ./slices { SoilSlice }
 import ./survey { Survey }
 import ./targets { Given }
+import ./traces { Trace }
 import ./usage
 import ./waterings { Watering }
 
@@ -26,15 +27,15 @@ spec fn is_by(at: Moment, last_day: Date?) -> Bool {
 spec fn is_now(now: Moment, survey: Survey, last_day: Date?) -> Bool {
   is_by(now, last_day)
     and (any layer in survey.layers {
-      any reading in layer.probe.readings { reading.at == now }
+      any reading in layer.trace.readings { reading.at == now }
     })
     and every layer in survey.layers {
-      every reading in layer.probe.readings { reading.at <= now or not is_by(reading.at, last_day) }
+      every reading in layer.trace.readings { reading.at <= now or not is_by(reading.at, last_day) }
     }
 }
 
 // It's the trace's latest, and there's one just when that's at most 6 hours old.
-spec fn is_current(moisture: Moisture?, trace: Probe, now: Moment) -> Bool {
+spec fn is_current(moisture: Moisture?, trace: Trace, now: Moment) -> Bool {
   if moisture is some(known) {
     any reading in trace.readings {
       reading.moisture == known and trace.is_latest(reading, now) and now - reading.at <= 6h
@@ -54,20 +55,20 @@ spec fn is_settling(survey: Survey, now: Moment, last_day: Date?) -> Bool {
 
 // Takes a survey of the whole record. Returns none if it has no reading by the end of `last_day`.
 pub fn Advice.of(survey: Survey, given: [Given], last_day: Date?) -> Advice? {
-  proved require every layer in survey.layers { probes.is_chronological(layer.probe.readings) }
+  proved require every layer in survey.layers { probes.is_chronological(layer.trace.readings) }
 
   claim (result is not none) == any layer in survey.layers {
-    any reading in layer.probe.readings { is_by(reading.at, last_day) }
+    any reading in layer.trace.readings { is_by(reading.at, last_day) }
   }
 
   claim if result is some(advice) { is_now(advice.now, survey, last_day) }
 
   // Each probe in the root zone has a slice, which ends where the next one starts.
-  spec zone = survey.layers.filter(layer => layer.probe.depth <= survey.roots)
-  spec zone_depths = zone.map(layer => layer.probe.depth)
+  spec zone = survey.layers.filter(layer => layer.trace.depth <= survey.roots)
+  spec zone_depths = zone.map(layer => layer.trace.depth)
   claim if result is some(advice) {
     advice.slices.size == zone.size and every index, slice in advice.slices {
-      slice.depth == zone[index].probe.depth
+      slice.depth == zone[index].trace.depth
         and slice.thickness
           == slices.boundary(zone_depths, index + 1, survey.roots)
             - slices.boundary(zone_depths, index, survey.roots)
@@ -77,7 +78,7 @@ pub fn Advice.of(survey: Survey, given: [Given], last_day: Date?) -> Advice? {
   // No moisture is stale, no level is made up, and thirsty is below full.
   claim if result is some(advice) {
     every index, slice in advice.slices {
-      is_current(slice.moisture, zone[index].probe, advice.now)
+      is_current(slice.moisture, zone[index].trace, advice.now)
         and slice.levels.come_from(
           zone[index].levels,
           given.first_where(row => row.depth == slice.depth),
@@ -90,8 +91,8 @@ pub fn Advice.of(survey: Survey, given: [Given], last_day: Date?) -> Advice? {
   claim if result is some(advice) {
     every index, slice in advice.slices {
       if slice.daily_use is some(use) and slice.levels.thirsty is some(thirsty) {
-        zone[index].probe.latest_reading(advice.now, 6h) is some(latest)
-          and usage.is_seen_above(use, thirsty.moisture, zone[index].probe, latest.at)
+        zone[index].trace.latest_reading(advice.now, 6h) is some(latest)
+          and usage.is_seen_above(use, thirsty.moisture, zone[index].trace, latest.at)
       }
     }
   }
@@ -102,12 +103,12 @@ pub fn Advice.of(survey: Survey, given: [Given], last_day: Date?) -> Advice? {
 
   now = try latest_time(survey, last_day)
   log = survey.fronts.map(front => front.watering).filter(entry => is_heeded(entry, last_day))
-  rooted = survey.layers.filter(layer => not probes.is_below_roots(layer.probe.depth, survey.roots))
-  depths = rooted.map(layer => layer.probe.depth)
+  rooted = survey.layers.filter(layer => not probes.is_below_roots(layer.trace.depth, survey.roots))
+  depths = rooted.map(layer => layer.trace.depth)
   root_zone = List.filled_by(rooted.size, index => {
     layer = rooted[index]
-    depth = layer.probe.depth
-    latest = layer.probe.latest_reading(now, longest_age)
+    depth = layer.trace.depth
+    latest = layer.trace.latest_reading(now, longest_age)
     levels = targets.choose(layer.levels, given.first_where(row => row.depth == depth))
     SoilSlice {
       depth,
@@ -115,7 +116,7 @@ pub fn Advice.of(survey: Survey, given: [Given], last_day: Date?) -> Advice? {
       moisture: latest?.moisture,
       levels,
       daily_use: if latest is some(reading) and levels.thirsty is some(thirsty) {
-        usage.measure(layer.probe, reading.at, thirsty.moisture, log, survey.rises_at(depth))
+        usage.measure(layer.trace, reading.at, thirsty.moisture, log, survey.rises_at(depth))
       } else {
         none
       },
@@ -131,7 +132,7 @@ pub fn Advice.of(survey: Survey, given: [Given], last_day: Date?) -> Advice? {
 
 fn latest_time(survey: Survey, last_day: Date?) -> Moment? {
   times = survey.layers.filter_map(layer => {
-    layer.probe.readings.last_where(reading => not is_after(reading.at, last_day))?.at
+    layer.trace.readings.last_where(reading => not is_after(reading.at, last_day))?.at
   })
 
   times.max()

@@ -475,7 +475,7 @@ test "the simulated vineyard isn't left thirsty for more than a day before the a
   log = [field.log()[0], field.water(:watering, watered, 3, 8, amount)]
   survey = Survey(field.record(watered, inflows: log), log, field.roots, 1)
   given = survey.layers.map(layer => {
-    depth = layer.probe.depth
+    depth = layer.trace.depth
     Given { depth, full: none, thirsty: helpers.percent(field.true_thirsty(depth)) }
   })
 
@@ -491,9 +491,9 @@ test "the simulated vineyard isn't left thirsty for more than a day before the a
     for ahead in 0..days - 1 {
       thirsty = survey.layers.count(layer => {
         reading =
-          layer.probe.latest_reading(advice.now + 24h * ahead, 0s) else panic("it has no gaps")
-        layer.probe.depth <= field.roots
-          and F64(reading.moisture) <= field.true_thirsty(layer.probe.depth)
+          layer.trace.latest_reading(advice.now + 24h * ahead, 0s) else panic("it has no gaps")
+        layer.trace.depth <= field.roots
+          and F64(reading.moisture) <= field.true_thirsty(layer.trace.depth)
       })
 
       expect 2 * thirsty < advice.slices.size

@@ -94,7 +94,7 @@ fn Case.entries(self) -> List<Watering> {
 }
 
 fn latest(layer: Layer, from: Moment, to: Moment) -> Reading? {
-  layer.probe.readings.filter(one => from <= one.at <= to).max_by(one => one.at)
+  layer.trace.readings.filter(one => from <= one.at <= to).max_by(one => one.at)
 }
 
 // Each half centimeter of the root zone belongs to its nearest probe.
@@ -111,7 +111,7 @@ fn half_centimeters(depth: Depth, depths: [Depth], roots: Depth) -> Int {
 fn Case.two_days_use(self, layer: Layer, last: Moment, thirsty: Moisture) -> Int? {
   var falls = List<Int>(), rises = copy @survey.unexplained
   for front in @survey.fronts { rises.extend(front.rises) }
-  rises.retain(rise => rise.depth == layer.probe.depth)
+  rises.retain(rise => rise.depth == layer.trace.depth)
   for span in 1..=28 {
     if (span == 8 and falls.size >= 2) or falls.size == 7 { break }
     (start, end) = (last - 24h * span, last - 24h * (span - 1))
@@ -150,7 +150,7 @@ data Tally {
 
 fn Case.line(self, layer: Layer, thickness: Int, now: Moment, edit tally: Tally) -> Text {
   reading = latest(layer, now - 6h, now) else return "no recent reading"
-  row = @given.first_where(one => one.depth == layer.probe.depth)
+  row = @given.first_where(one => one.depth == layer.trace.depth)
   var full = row?.full else layer.levels.full?.moisture
   var thirsty = row?.thirsty else layer.levels.thirsty?.moisture
   if (thirsty else 0) > (full else 100) - 2 {
@@ -194,13 +194,13 @@ fn run_time_words(amount: Int, room: Int, rate: Rate) -> Text {
 }
 
 fn Case.expected(self) -> Text {
-  times = @survey.layers.flat_map(layer => layer.probe.readings.map(reading => reading.at))
+  times = @survey.layers.flat_map(layer => layer.trace.readings.map(reading => reading.at))
   now = times.filter(at => @is_in_time(at)).max() else panic("the first day has readings")
-  rooted = @survey.layers.filter(layer => layer.probe.depth <= @survey.roots)
+  rooted = @survey.layers.filter(layer => layer.trace.depth <= @survey.roots)
   var text = "As of {time_text(now)}.\n\n", tally = Tally {}
   for layer in rooted {
-    depth = layer.probe.depth
-    thickness = half_centimeters(depth, rooted.map(other => other.probe.depth), @survey.roots)
+    depth = layer.trace.depth
+    thickness = half_centimeters(depth, rooted.map(other => other.trace.depth), @survey.roots)
     text.add("{depth} cm: {@line(layer, thickness, now, edit tally)}\n")
   }
 

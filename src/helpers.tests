@@ -3,6 +3,7 @@ import random
 import ./probes { Depth, Moisture, Points, Probe, Reading }
 import ./rises { Rise }
 import ./sheet { time_text }
+import ./traces { Trace }
 import ./waterings { Watering }
 
 // Counts from midnight at the start of 1 June 2026, as the owner's files do.
@@ -36,6 +37,9 @@ pub fn hourly_probe(hours: Size, moisture: fn(Int) -> F64) -> Probe {
   readings = List.filled_by(hours, at => Reading { at: hour(at), moisture: percent(moisture(at)) })
   Probe { depth: 30, readings }
 }
+
+// Takes the readings for a trace just as they are, without looking for glitches.
+pub fn as_trace(probe: Probe) -> Trace { Trace { depth: probe.depth, readings: probe.readings } }
 
 pub fn between(edit rng: random.Rng, least: F64, most: F64) -> F64 {
   least + (most - least) * rng.float()

@@ -11,7 +11,7 @@ import ./survey { Layer }
 import ./svg { Point }
 
 pub fn draw(layer: Layer, lane: Lane, period: Period, roots: Depth) -> Html {
-  readings = layer.probe.readings[..]
+  readings = layer.trace.readings[..]
   Html.join([
     shading(layer.levels, readings, lane, period),
     svg.line("rule", Point(left, lane.bottom), Point(right, lane.bottom)),

@@ -37,7 +37,7 @@ pub fn Layout.new(layers: [Layer], period: Period) -> Layout {
   var lanes = List<Lane>(), bottom = surface
   for index, (low, high) in ranges {
     height = max((high - low) * scale + 2.0 * lane_padding, least_lane_height).round()
-    depth = layers[index].probe.depth
+    depth = layers[index].trace.depth
     lanes.push(Lane {
       depth,
       top: bottom,
@@ -53,7 +53,7 @@ pub fn Layout.new(layers: [Layer], period: Period) -> Layout {
 }
 
 fn moisture_range(layer: Layer) -> (F64, F64) {
-  var shown = layer.probe.readings.map(reading => reading.moisture)
+  var shown = layer.trace.readings.map(reading => reading.moisture)
   if layer.levels.full is some(level) { shown.push(level.moisture) }
   if layer.levels.thirsty is some(level) { shown.push(level.moisture) }
   (some(low), some(high)) = (shown.min(), shown.max()) else return (0.0, 0.0)

@@ -1,5 +1,5 @@
 import random
-import ./helpers { between, hour, percent, probe_through, with_gap }
+import ./helpers { as_trace, between, hour, percent, probe_through, with_gap }
 import ./noise { Noise }
 import ./probes { Probe }
 import ./rises
@@ -17,7 +17,8 @@ fn falling_by(falls: [(F64, F64)]) -> Probe {
 }
 
 fn spells_of(probe: Probe) -> List<Spell> {
-  spells.between(rises.find(probe, 1), probe, Noise(probe), [])
+  trace = as_trace(probe)
+  spells.between(rises.find(trace, 1), trace, Noise(probe), [])
 }
 
 fn full_of(probe: Probe) -> Moisture? { estimate(spells_of(probe), true).full?.moisture }

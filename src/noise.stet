@@ -1,4 +1,4 @@
-// Measures a probe's noise. That takes the readings as they were recorded, since removing spikes
+// Measures a probe's noise. That takes the readings as they were recorded, since removing glitches
 // hides much of the noise but little of its effect on a night's fall.
 import ./probes { Probe, Reading }
 

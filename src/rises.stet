@@ -3,6 +3,7 @@ part climbs
 
 import ./gaps
 import ./probes { Depth, Points, Probe, Reading }
+import ./traces { Trace }
 
 // The least gain that counts as a rise. A noisy probe's is above the `MinRise` that the user chose.
 pub type Threshold = Points where 0 < it
@@ -22,14 +23,14 @@ pub spec fn is_gain(low: Reading, high: Reading, threshold: Threshold) -> Bool {
   low.at < high.at and high.at - low.at <= 24h and high.moisture - low.moisture >= threshold
 }
 
-// The rise's arrival is one of this probe's readings, and comes in the course of a gain.
-pub spec fn Rise.is_real(self, probe: Probe, threshold: Threshold) -> Bool {
-  @depth == probe.depth
+// The rise's arrival is one of this trace's readings, and comes in the course of a gain.
+pub spec fn Rise.is_real(self, trace: Trace, threshold: Threshold) -> Bool {
+  @depth == trace.depth
     and @gain >= threshold
     and @before < @arrival.at <= @peak
-    and probe.readings.has(@arrival)
-    and any low in probe.readings {
-      any high in probe.readings {
+    and trace.readings.has(@arrival)
+    and any low in trace.readings {
+      any high in trace.readings {
         is_gain(low, high, threshold) and low.at <= @before and @arrival.at <= high.at <= @peak
       }
     }
@@ -43,7 +44,7 @@ pub spec fn Rise.was_recorded_by(self, probe: Probe, threshold: Threshold) -> Bo
       low.at <= @before
         and @arrival.at <= high.at
         and high.at - low.at <= 24h
-        and probes.gains_near(probe.readings, first, last, threshold)
+        and traces.gains_near(probe.readings, first, last, threshold)
     }
   }
 }
@@ -52,12 +53,12 @@ pub spec fn Rise.overlaps(self, from: Moment, until: Moment) -> Bool {
   @before < until and from < @peak
 }
 
-// Each gain overlaps one of the probe's rises. Several gains may share one.
-pub spec fn miss_no_gain(rises: [Rise], probe: Probe, threshold: Threshold) -> Bool {
-  every low in probe.readings {
-    every high in probe.readings {
+// Each gain overlaps one of the trace's rises. Several gains may share one.
+pub spec fn miss_no_gain(rises: [Rise], trace: Trace, threshold: Threshold) -> Bool {
+  every low in trace.readings {
+    every high in trace.readings {
       if is_gain(low, high, threshold) {
-        any rise in rises { rise.depth == probe.depth and rise.overlaps(low.at, high.at) }
+        any rise in rises { rise.depth == trace.depth and rise.overlaps(low.at, high.at) }
       }
     }
   }
@@ -69,21 +70,21 @@ pub spec fn are_apart(rises: [Rise]) -> Bool {
   }
 }
 
-pub fn find(probe: Probe, threshold: Threshold) -> List<Rise> {
-  proved require probes.is_chronological(probe.readings)
+pub fn find(trace: Trace, threshold: Threshold) -> List<Rise> {
+  proved require probes.is_chronological(trace.readings)
 
   // No rise is made up, and none is missed.
-  claim every rise in result { rise.is_real(probe, threshold) }
-  claim miss_no_gain(result, probe, threshold)
+  claim every rise in result { rise.is_real(trace, threshold) }
+  claim miss_no_gain(result, trace, threshold)
 
   // The rises are in time order and don't overlap, so no climb is counted twice.
   claim are_apart(result)
 
-  readings = probe.readings[..]
+  readings = trace.readings[..]
   var found = List<Rise>()
   var last_peak: Size? = none
   while next_climb(readings, last_peak, threshold) is some(next) {
-    invariant every rise in found { rise.is_real(probe, threshold) }
+    invariant every rise in found { rise.is_real(trace, threshold) }
     invariant found.is_empty() == (last_peak is none)
     invariant if last_peak is some(peak) {
       peak < readings.size and every rise in found { rise.peak <= readings[peak].at }
@@ -106,7 +107,7 @@ pub fn find(probe: Probe, threshold: Threshold) -> List<Rise> {
       rise.gain += peak.moisture - readings[previous].moisture
     } else {
       found.push(Rise {
-        depth: probe.depth,
+        depth: trace.depth,
         before: readings[next.before].at,
         arrival: readings[climb.foot + 1],
         peak: peak.at,

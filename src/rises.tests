@@ -1,8 +1,9 @@
 import random
-import ./helpers { between, hour, probe_through, with_gap, with_noise }
+import ./helpers { as_trace, between, hour, probe_through, with_gap, with_noise }
 import ./probes { Moisture }
 
-fn rises_through(corners: [(Int, F64)]) -> List<Rise> { find(probe_through(corners), 1) }
+fn rises_in(probe: Probe) -> List<Rise> { find(as_trace(probe), 1) }
+fn rises_through(corners: [(Int, F64)]) -> List<Rise> { rises_in(probe_through(corners)) }
 
 test "a rise runs from the foot of the climb to its top" {
   expect rises_through([(0, 21.0), (6, 20.0), (7, 26.0), (20, 23.0)]) == [
@@ -55,26 +56,26 @@ test "a wobble beforehand doesn't make the arrival early" {
 
 test "a rise is found across a gap of hours, but not one of days" {
   probe = probe_through([(0, 20.0), (30, 20.0), (31, 26.0), (70, 26.0)])
-  found = find(with_gap(probe, 28, 34), 1)
+  found = rises_in(with_gap(probe, 28, 34))
   expect found.map(rise => (rise.before, rise.arrival.at)) == [(hour(28), hour(34))]
-  expect find(with_gap(probe, 10, 60), 1).is_empty()
+  expect rises_in(with_gap(probe, 10, 60)).is_empty()
 }
 
 test "a gap in the middle of a climb doesn't cut it in two" {
   probe = probe_through([(0, 20.0), (9, 20.0), (17, 28.0), (60, 28.0)])
-  found = find(with_gap(probe, 11, 14), 1)
+  found = rises_in(with_gap(probe, 11, 14))
   expect found.map(rise => (rise.before, rise.peak, rise.gain)) == [(hour(9), hour(17), 8)]
 }
 
 test "a climb that had stopped before a gap, or hadn't resumed by its end, is over" {
   probe = probe_through([(0, 20.0), (6, 28.0), (20, 28.0), (21, 32.0), (60, 32.0)])
   (from, to) = each((8, 24), (6, 19))
-  expect find(with_gap(probe, from, to), 1).size == 2
+  expect rises_in(with_gap(probe, from, to)).size == 2
 }
 
 test "water that came in a gap isn't dated by a wobble before it" {
   probe = probe_through([(0, 20.0), (6, 20.0), (12, 20.2), (16, 20.2), (17, 22.0), (60, 22.0)])
-  found = find(with_gap(probe, 12, 30), 1)
+  found = rises_in(with_gap(probe, 12, 30))
   expect found.map(rise => (rise.before, rise.arrival.at)) == [(hour(12), hour(30))]
 }
 
@@ -82,14 +83,14 @@ test "on any trace, rises are in order and don't overlap" (
   steps: List<(u8, Moisture)>,
   threshold: Threshold,
 ) {
-  var probe = Probe { depth: 30, readings: [] }, at = hour(0)
+  var trace = Trace { depth: 30, readings: [] }, at = hour(0)
   for (minutes, moisture) in steps {
     at += 1m * (1 + Int(minutes))
-    probe.readings.push(Reading { at, moisture })
+    trace.readings.push(Reading { at, moisture })
   }
 
   var previous_peak = hour(0)
-  for rise in find(probe, threshold) {
+  for rise in find(trace, threshold) {
     expect previous_peak <= rise.before < rise.arrival.at <= rise.peak
     expect rise.gain >= threshold
     previous_peak = rise.peak
@@ -108,7 +109,7 @@ fn then_water(corners: [(Int, F64)], points: F64, per_day: F64) -> Story {
 }
 
 fn Story.rises(self, per_hour: Int, noise: F64 = 0.0, seed: Int = 0) -> List<Rise> {
-  find(with_noise(probe_through(@corners, per_hour: per_hour), noise, seed).without_spikes(), 1)
+  find(Trace.of(with_noise(probe_through(@corners, per_hour: per_hour), noise, seed)), 1)
 }
 
 fn Story.is_dated_by(self, rise: Rise, within: Duration) -> Bool {

@@ -4,8 +4,9 @@ part proofs/spells
 
 import ./gaps
 import ./noise { Noise }
-import ./probes { Moisture, Points, Probe, Reading }
+import ./probes { Moisture, Points, Reading }
 import ./rises { Rise, are_apart }
+import ./traces { Trace }
 import ./waterings { Watering }
 
 // From 22:00 to 05:00.
@@ -121,25 +122,25 @@ spec fn is_unwatered(log: [Watering], from: Moment, until: Moment) -> Bool {
   every watering in log { watering.end < from or until < watering.start }
 }
 
-pub fn between(rises: [Rise], probe: Probe, noise: Noise, log: [Watering]) -> List<Spell> {
-  proved require probes.is_chronological(probe.readings)
+pub fn between(rises: [Rise], trace: Trace, noise: Noise, log: [Watering]) -> List<Spell> {
+  proved require probes.is_chronological(trace.readings)
   proved require are_apart(rises), every rise in rises { rise.before < rise.peak }
-  claim every spell in result { spell.lies_between(rises, probe.readings, log) }
+  claim every spell in result { spell.lies_between(rises, trace.readings, log) }
 
-  var found = List<Spell>(), rest = probe.readings[..]
+  var found = List<Spell>(), rest = trace.readings[..]
   for done, rise in rises {
-    // `rest` is always the end of the probe's readings.
-    invariant rest.size <= probe.readings.size
-      and identical(rest, probe.readings[probe.readings.size - rest.size..])
+    // `rest` is always the end of the trace's readings.
+    invariant rest.size <= trace.readings.size
+      and identical(rest, trace.readings[trace.readings.size - rest.size..])
     invariant every earlier in rises[..done] {
       every reading in rest { earlier.peak <= reading.at }
     }
 
-    invariant every spell in found { spell.lies_between(rises, probe.readings, log) }
+    invariant every spell in found { spell.lies_between(rises, trace.readings, log) }
 
-    spec first = probe.readings.size - rest.size
+    spec first = trace.readings.size - rest.size
     drying = rest[..rest.partition_point(reading => reading.at <= rise.before)]
-    prove identical(drying, probe.readings[first..first + drying.size])
+    prove identical(drying, trace.readings[first..first + drying.size])
       and has_no_rise(drying, rises)
     found.push(measure(drying, noise, log))
     rest = rest[rest.partition_point(reading => reading.at < rise.peak)..]

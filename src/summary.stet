@@ -37,14 +37,14 @@ pub fn headline(survey: Survey) -> Text {
 }
 
 fn layer_line(layer: Layer, roots: Depth) -> Text {
-  thirsty = if probes.is_below_roots(layer.probe.depth, roots) {
+  thirsty = if probes.is_below_roots(layer.trace.depth, roots) {
     "below the roots"
   } else {
     level_text("thirsty", layer.levels.thirsty)
   }
 
   warning = noise_warning(layer).map(words => "; {words}") else ""
-  "{layer.probe.depth} cm: {level_text("full", layer.levels.full)}, {thirsty}{warning}"
+  "{layer.trace.depth} cm: {level_text("full", layer.levels.full)}, {thirsty}{warning}"
 }
 
 pub fn noise_warning(layer: Layer) -> Text? {

@@ -11,10 +11,11 @@ import ./probes { Depth, Probe, Reading }
 import ./rises { MinRise, Rise, Threshold }
 import ./spells { Spell }
 import ./thirsty_level
+import ./traces { Trace }
 import ./waterings { Watering }
 
 // A probe is noisy if its least rise had to be set above the user's.
-pub data Layer { probe: Probe, levels: Levels, least_rise: Threshold, is_noisy: Bool }
+pub data Layer { trace: Trace, levels: Levels, least_rise: Threshold, is_noisy: Bool }
 
 pub data Survey { roots: Depth, layers: List<Layer>, fronts: List<Front>, unexplained: List<Rise> }
 
@@ -23,13 +24,13 @@ spec fn Layer.reveals_its_levels(self, log: [Watering]) -> Bool {
   (if @levels.full is some(level) {
     any spell: Spell {
       full_level.drains_to(spell.nights, level.moisture)
-        and is_drying_spell(spell, @probe, log, @least_rise)
+        and is_drying_spell(spell, @trace, log, @least_rise)
     }
   })
     and if @levels.thirsty is some(level) {
       any spell: Spell {
         thirsty_level.slows_at(spell.days, level.moisture)
-          and is_drying_spell(spell, @probe, log, @least_rise)
+          and is_drying_spell(spell, @trace, log, @least_rise)
       }
     }
 }
@@ -37,23 +38,23 @@ spec fn Layer.reveals_its_levels(self, log: [Watering]) -> Bool {
 // Whatever the rules make of a trace, no level is drawn where the soil has never been, and soil
 // that never dried is never called thirsty.
 spec fn Layer.keeps_to_its_trace(self) -> Bool {
-  (if @levels.full is some(level) { probes.spans(@probe.readings, level.moisture) })
+  (if @levels.full is some(level) { probes.spans(@trace.readings, level.moisture) })
     and if @levels.thirsty is some(level) {
-      probes.spans(@probe.readings, level.moisture) and probes.falls_by(@probe.readings, 0.2)
+      probes.spans(@trace.readings, level.moisture) and probes.falls_by(@trace.readings, 0.2)
     }
 }
 
 // A thirsty level is within the root zone, and at least 2 points below any full level.
 spec fn Layer.has_plausible_thirst(self, roots: Depth) -> Bool {
   thirsty = @levels.thirsty else return true
-  @probe.depth <= roots and if @levels.full is some(full) { full.moisture - thirsty.moisture >= 2 }
+  @trace.depth <= roots and if @levels.full is some(full) { full.moisture - thirsty.moisture >= 2 }
 }
 
-// The spell was measured from a run of the probe's readings that has no gain in it.
-spec fn is_drying_spell(spell: Spell, probe: Probe, log: [Watering], threshold: Threshold) -> Bool {
-  any end in 0..=probe.readings.size {
+// The spell was measured from a run of the trace's readings that has no gain in it.
+spec fn is_drying_spell(spell: Spell, trace: Trace, log: [Watering], threshold: Threshold) -> Bool {
+  any end in 0..=trace.readings.size {
     any first in 0..=end {
-      run = probe.readings[first..end]
+      run = trace.readings[first..end]
       spell.is_measured_from(run, log) and has_no_gain(run, threshold)
     }
   }
@@ -75,7 +76,7 @@ pub fn Survey.new(recorded: [Probe], log: [Watering], roots: Depth, min_rise: Mi
 
   // Each probe has a layer, in the same order, and its trace is made of its own readings.
   claim result.roots == roots and result.layers.size == recorded.size
-  claim every index, layer in result.layers { layer.probe.is_smoothed_from(recorded[index]) }
+  claim every index, layer in result.layers { layer.trace.is_smoothed_from(recorded[index]) }
 
   // Each probe's least rise comes from its own readings. It's the user's, unless it's marked noisy.
   claim every index, layer in result.layers {
@@ -97,12 +98,12 @@ pub fn Survey.new(recorded: [Probe], log: [Watering], roots: Depth, min_rise: Mi
   }
 
   claim every layer in result.layers {
-    every low in layer.probe.readings {
-      every high in layer.probe.readings {
+    every low in layer.trace.readings {
+      every high in layer.trace.readings {
         if rises.is_gain(low, high, layer.least_rise) {
           any rise: Rise {
             result.mentions(rise) > 0
-              and rise.depth == layer.probe.depth
+              and rise.depth == layer.trace.depth
               and rise.overlaps(low.at, high.at)
           }
         }
@@ -155,32 +156,32 @@ pub fn Survey.new(recorded: [Probe], log: [Watering], roots: Depth, min_rise: Mi
     revealed_levels_keep_to_the_trace(layer, log)
   }
 
-  stack = recorded.map(probe => probe.without_spikes())
   var layers = List<Layer>(), all_rises = List<Rise>()
-  for index, probe in stack {
-    invariant fronts.are_in_order(all_rises) and fronts.are_at_probes(all_rises, stack[..index])
-    invariant layers.size == index and every at, layer in layers { layer.probe == stack[at] }
+  for index, probe in recorded {
+    invariant fronts.are_in_order(all_rises) and fronts.are_at_probes(all_rises, recorded[..index])
+    invariant layers.size == index
+      and every at, layer in layers { layer.trace.is_smoothed_from(recorded[at]) }
     invariant every rise in all_rises {
       any at, layer in layers { rise.was_recorded_by(recorded[at], layer.least_rise) }
     }
 
-    invariant every layer in layers { rises.miss_no_gain(all_rises, layer.probe, layer.least_rise) }
+    invariant every layer in layers { rises.miss_no_gain(all_rises, layer.trace, layer.least_rise) }
 
-    least_rise = flicker.least_rise(recorded[index], min_rise)
-    found = rises.find(probe, least_rise)
+    trace = Trace.of(probe)
+    least_rise = flicker.least_rise(probe, min_rise)
+    found = rises.find(trace, least_rise)
     has_roots = not probes.is_below_roots(probe.depth, roots)
-    drying = spells.between(found, probe, Noise(recorded[index]), log)
-    prove every spell in drying { is_drying_spell(spell, probe, log, least_rise) } by {
-      no_rise_means_no_gain(spell, found, probe, log, least_rise)
+    drying = spells.between(found, trace, Noise(probe), log)
+    prove every spell in drying { is_drying_spell(spell, trace, log, least_rise) } by {
+      no_rise_means_no_gain(spell, found, trace, log, least_rise)
     }
 
     is_noisy = least_rise > min_rise
-    layers.push(Layer { probe, levels: levels.estimate(drying, has_roots), least_rise, is_noisy })
-    prove probe.is_smoothed_from(recorded[index])
+    layers.push(Layer { trace, levels: levels.estimate(drying, has_roots), least_rise, is_noisy })
     all_rises.extend(found)
   }
 
-  tracing = fronts.follow(log, all_rises, stack)
+  tracing = fronts.follow(log, all_rises, recorded)
   prove every rise: Rise { fronts.copies(all_rises, rise) <= 1 }
 
   Survey { roots, layers, fronts: tracing.fronts, unexplained: tracing.unexplained }
@@ -215,13 +216,13 @@ pub fn Survey.narrow_to(edit self, period: Period) {
     @layers[index].levels == whole.levels
       and @layers[index].least_rise == whole.least_rise
       and @layers[index].is_noisy == whole.is_noisy
-      and @layers[index].probe.depth == whole.probe.depth
-      and @layers[index].probe.readings
-        == whole.probe.readings.filter(reading => period.from <= reading.at < period.until)
+      and @layers[index].trace.depth == whole.trace.depth
+      and @layers[index].trace.readings
+        == whole.trace.readings.filter(reading => period.from <= reading.at < period.until)
   }
 
   for edit layer in @layers {
-    layer.probe.readings.retain(reading => period.has(reading.at))
+    layer.trace.readings.retain(reading => period.has(reading.at))
   }
 
   @unexplained.retain(rise => period.has(rise.arrival.at))
@@ -240,7 +241,7 @@ pub fn Survey.rises_at(self, depth: Depth) -> List<Rise> {
 // Without a working probe below the roots, finding no losses says nothing.
 pub fn Survey.can_see_losses(self) -> Bool {
   @layers.any(layer => {
-    probes.is_below_roots(layer.probe.depth, @roots) and not layer.probe.readings.is_empty()
+    probes.is_below_roots(layer.trace.depth, @roots) and not layer.trace.readings.is_empty()
   })
 }
 

@@ -64,7 +64,7 @@ test "an outage of under a day leaves no more unexplained, whenever it comes in 
 
 test "a simulated season's levels are close to the true ones" {
   for layer in survey_of(field.record(each(0..10), noise: each(0.0, 0.04, 0.1))).layers {
-    depth = layer.probe.depth
+    depth = layer.trace.depth
     full = layer.levels.full else panic("every depth drained")
     expect (F64(full.moisture) - field.true_full(depth)).abs() <= 0.75
 
@@ -101,7 +101,7 @@ test "in any soil, whenever it's watered, a thirsty level is where the vines rea
   expect layers[0].levels.thirsty is not none
   for layer in layers {
     if layer.levels.thirsty is some(thirsty) {
-      expect (F64(thirsty.moisture) - field.true_thirsty(layer.probe.depth)).abs() <= 2.0
+      expect (F64(thirsty.moisture) - field.true_thirsty(layer.trace.depth)).abs() <= 2.0
     }
   }
 }

@@ -1,7 +1,8 @@
 // Measures how fast the soil at a probe has been drying.
 import ./gaps
-import ./probes { Moisture, Points, Probe }
+import ./probes { Moisture, Points }
 import ./rises { Rise }
+import ./traces { Trace }
 import ./waterings { Watering }
 
 // Points a day. The third place holds a median that falls between two hundredths.
@@ -19,7 +20,7 @@ const drainage_time = 24h
 
 // Of the last 28 spans with both ends above the level, one fell no faster than this, and one no
 // slower.
-pub spec fn is_seen_above(use: DailyUse, level: Moisture, trace: Probe, latest: Moment) -> Bool {
+pub spec fn is_seen_above(use: DailyUse, level: Moisture, trace: Trace, latest: Moment) -> Bool {
   (any back in 0..28 {
     fall_above(level, trace, latest - 24h * back) is some(low) and 10 * low.units <= use.units
   })
@@ -28,7 +29,7 @@ pub spec fn is_seen_above(use: DailyUse, level: Moisture, trace: Probe, latest: 
     }
 }
 
-spec fn fall_above(level: Moisture, trace: Probe, end: Moment) -> Points? {
+spec fn fall_above(level: Moisture, trace: Trace, end: Moment) -> Points? {
   first = try trace.latest_reading(end - 24h, 90m)
   last = try trace.latest_reading(end, 90m)
   if first.moisture <= level or last.moisture <= level { return none }
@@ -38,7 +39,7 @@ spec fn fall_above(level: Moisture, trace: Probe, end: Moment) -> Points? {
 // Returns the median fall of the latest 24-hour spans before `latest` that were neither disturbed
 // nor thirsty, if there are enough.
 pub fn measure(
-  trace: Probe,
+  trace: Trace,
   latest: Moment,
   thirsty: Moisture,
   log: [Watering],
@@ -69,7 +70,7 @@ fn is_disturbed(start: Moment, end: Moment, log: [Watering], rises: [Rise]) -> B
 }
 
 // Thirsty vines drink slowly, which says nothing about how fast they will once they're watered.
-fn fall(trace: Probe, end: Moment, thirsty: Moisture) -> Points? {
+fn fall(trace: Trace, end: Moment, thirsty: Moisture) -> Points? {
   first = try trace.latest_reading(end - 24h, gaps.longest_interval)
   last = try trace.latest_reading(end, gaps.longest_interval)
   if min(first.moisture, last.moisture) <= thirsty { none } else { first.moisture - last.moisture }

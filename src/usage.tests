@@ -1,4 +1,5 @@
-import ./helpers { hour, probe_through, rise_at, watering_at, with_gap }
+import ./helpers { as_trace, hour, probe_through, rise_at, watering_at, with_gap }
+import ./probes { Probe }
 
 // It loses each day's points in turn, from hour 0.
 fn losing(falls: [F64]) -> Probe {
@@ -6,12 +7,12 @@ fn losing(falls: [F64]) -> Probe {
 }
 
 fn use_of(
-  trace: Probe,
+  probe: Probe,
   log: [Watering] = [],
   rises: [Rise] = [],
   thirsty: Moisture = 1,
 ) -> DailyUse? {
-  measure(trace, trace.readings[trace.readings.size - 1].at, thirsty, log, rises)
+  measure(as_trace(probe), probe.readings[probe.readings.size - 1].at, thirsty, log, rises)
 }
 
 test "use is the median fall of the last seven spans" {
@@ -23,7 +24,7 @@ test "use is the median fall of the last seven spans" {
 test "one span is too few to measure use" { expect use_of(losing([1.0])) is none }
 
 test "a span's end takes the latest value in the 90 minutes up to it" {
-  trace = with_gap(losing([2.4, 2.4, 0.0]), 22, 25)
+  trace = as_trace(with_gap(losing([2.4, 2.4, 0.0]), 22, 25))
   expect measure(trace, hour(71) + 30m, 1, [], []) == 1.3
   expect measure(trace, hour(71) + 30m + 1s, 1, [], []) is none
 }
@@ -60,7 +61,7 @@ test "a span is skipped if either end is at or below the thirsty level" {
 
 // The soil falls by 2 points on each of the first eight days, and then by 1 on each of seven.
 test "older spans only count if fewer than two of the last seven are left" {
-  trace = losing(List.filled(8, 2.0) + List.filled(7, 1.0))
-  expect use_of(trace, thirsty: 71.99) == 1
-  expect use_of(trace, thirsty: 72) == 2
+  probe = losing(List.filled(8, 2.0) + List.filled(7, 1.0))
+  expect use_of(probe, thirsty: 71.99) == 1
+  expect use_of(probe, thirsty: 72) == 2
 }

@@ -4,13 +4,13 @@ part of survey
 proof fn no_rise_means_no_gain(
   spell: Spell,
   found: [Rise],
-  probe: Probe,
+  trace: Trace,
   log: [Watering],
   threshold: Threshold,
 ) {
-  require spell.lies_between(found, probe.readings, log),
-    rises.miss_no_gain(found, probe, threshold)
-  claim is_drying_spell(spell, probe, log, threshold)
+  require spell.lies_between(found, trace.readings, log),
+    rises.miss_no_gain(found, trace, threshold)
+  claim is_drying_spell(spell, trace, log, threshold)
 }
 
 proof fn revealed_levels_keep_to_the_trace(layer: Layer, log: [Watering]) {
@@ -18,18 +18,18 @@ proof fn revealed_levels_keep_to_the_trace(layer: Layer, log: [Watering]) {
   claim layer.keeps_to_its_trace()
 
   prove every spell: Spell {
-    if is_drying_spell(spell, layer.probe, log, layer.least_rise) {
-      spell.keeps_to(layer.probe.readings)
+    if is_drying_spell(spell, layer.trace, log, layer.least_rise) {
+      spell.keeps_to(layer.trace.readings)
     }
   } by {
-    prove every end in 0..=layer.probe.readings.size {
+    prove every end in 0..=layer.trace.readings.size {
       every first in 0..=end {
-        if spell.is_measured_from(layer.probe.readings[first..end], log) {
-          spell.keeps_to(layer.probe.readings)
+        if spell.is_measured_from(layer.trace.readings[first..end], log) {
+          spell.keeps_to(layer.trace.readings)
         }
       }
     } by {
-      spells.spell_keeps_to_its_readings(spell, layer.probe.readings[first..end], log)
+      spells.spell_keeps_to_its_readings(spell, layer.trace.readings[first..end], log)
     }
   }
 }

@@ -1,11 +1,11 @@
 import random
-import ./helpers { hour, percent, probe_through }
+import ./helpers { as_trace, hour, percent, probe_through }
 
-test "a spike or a dropout is removed, even at either end" {
+test "a glitch is removed, high or low, even at either end" {
   flat = probe_through([(0, 20.0), (1, 20.0)])
   var glitched = copy flat
   glitched.readings[each(0..7)].moisture = if each(true, false) { 60 } else { 0 }
-  expect glitched.without_spikes() == flat
+  expect Trace.of(glitched) == as_trace(flat)
 }
 
 test "a glitch may last 20 minutes, and no longer" {
@@ -13,7 +13,7 @@ test "a glitch may last 20 minutes, and no longer" {
   var glitched = copy flat
   count = each(2, 3)
   for index in 0..count { glitched.readings[5 + index].moisture = 0 }
-  expect glitched.without_spikes() == if count == 2 { flat } else { glitched }
+  expect Trace.of(glitched) == as_trace(if count == 2 { flat } else { glitched })
 }
 
 // Leaves only hourly readings before the given hour.
@@ -26,17 +26,17 @@ test "a glitch is removed from frequent readings that follow many hourly ones" {
   flat = hourly_until(probe_through([(0, 20.0), (200, 20.0)]), 190)
   var glitched = copy flat
   for index in 220..222 { glitched.readings[index].moisture = 40 }
-  expect glitched.without_spikes() == flat
+  expect Trace.of(glitched) == as_trace(flat)
 }
 
 test "a two-hour peak is kept in hourly readings that many frequent ones follow" {
   corners = [(0, 20.0), (5, 20.0), (6, 26.0), (7, 26.0), (8, 20.0), (200, 20.0)]
   probe = hourly_until(probe_through(corners), 20)
-  expect probe.without_spikes() == probe
+  expect Trace.of(probe) == as_trace(probe)
 }
 
 fn trace_of(readings: [Reading]) -> List<Reading> {
-  Probe { depth: 30, readings }.without_spikes().readings
+  Trace.of(Probe { depth: 30, readings }).readings
 }
 
 test "whatever the logger did at other times, a part of the record gets the same trace" {
@@ -58,5 +58,5 @@ test "whatever the logger did at other times, a part of the record gets the same
 
 test "a real climb is left as it was" {
   probe = probe_through([(0, 20.0), (1, 20.0), (2, 30.0), (3, 30.0)])
-  expect probe.without_spikes() == probe
+  expect Trace.of(probe) == as_trace(probe)
 }
