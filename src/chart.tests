@@ -1,7 +1,7 @@
 import ./field
-import ./flicker
 import ./helpers { hour, probe_through, watering_at, with_gap }
 import ./probes { Depth, Probe, Reading }
+import ./rise_noise
 import ./rises
 import ./traces { Trace }
 import ./waterings { Watering }
@@ -177,7 +177,7 @@ test "on any record, each rise is drawn once, as an arrival or as unexplained" (
   stack = [probe_along(legs, 30, leg => leg.upper), probe_along(legs, 90, leg => leg.lower)]
   picture = chart_of(stack, log_along(legs))
   expect shapes(picture, "watering arrival").size + shapes(picture, "unexplained flag").size
-    == stack.sum(probe => rises.find(Trace.of(probe), flicker.least_rise(probe, 1)).size)
+    == stack.sum(probe => rises.find(Trace.of(probe), rise_noise.least_rise(probe, 1)).size)
   expect not picture.contains("NaN")
 }
 

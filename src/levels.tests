@@ -1,6 +1,6 @@
 import random
 import ./helpers { as_trace, between, hour, percent, probe_through, with_gap }
-import ./noise { Noise }
+import ./level_noise { LevelNoise }
 import ./probes { Probe }
 import ./rises
 
@@ -18,7 +18,7 @@ fn falling_by(falls: [(F64, F64)]) -> Probe {
 
 fn spells_of(probe: Probe) -> List<Spell> {
   trace = as_trace(probe)
-  spells.between(rises.find(trace, 1), trace, Noise(probe), [])
+  spells.between(rises.find(trace, 1), trace, LevelNoise(probe), [])
 }
 
 fn full_of(probe: Probe) -> Moisture? { estimate(spells_of(probe), true).full?.moisture }

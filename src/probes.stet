@@ -10,6 +10,9 @@ pub type Depth = u16 where it >= 1
 
 pub fn is_below_roots(depth: Depth, roots: Depth) -> Bool { depth > roots }
 
+// In hundredths of a point. No logger is taken to round more coarsely than this.
+pub const coarsest_rounding = 100
+
 pub data Reading { at: Moment, moisture: Moisture }
 
 // The readings are as they were recorded, glitches and all. `Trace` has them without. They're in

@@ -3,7 +3,7 @@
 part proofs/spells
 
 import ./gaps
-import ./noise { Noise }
+import ./level_noise { LevelNoise }
 import ./probes { Moisture, Points, Reading }
 import ./rises { Rise, are_apart }
 import ./traces { Trace }
@@ -122,7 +122,7 @@ spec fn is_unwatered(log: [Watering], from: Moment, until: Moment) -> Bool {
   every watering in log { watering.end < from or until < watering.start }
 }
 
-pub fn between(rises: [Rise], trace: Trace, noise: Noise, log: [Watering]) -> List<Spell> {
+pub fn between(rises: [Rise], trace: Trace, noise: LevelNoise, log: [Watering]) -> List<Spell> {
   proved require probes.is_chronological(trace.readings)
   proved require are_apart(rises), every rise in rises { rise.before < rise.peak }
   claim every spell in result { spell.lies_between(rises, trace.readings, log) }
@@ -150,7 +150,7 @@ pub fn between(rises: [Rise], trace: Trace, noise: Noise, log: [Watering]) -> Li
   found
 }
 
-fn measure(readings: [Reading], noise: Noise, log: [Watering]) -> Spell {
+fn measure(readings: [Reading], noise: LevelNoise, log: [Watering]) -> Spell {
   proved require probes.is_chronological(readings)
   claim result.is_measured_from(readings, log)
 
@@ -256,7 +256,7 @@ fn was_watered(log: [Watering], from: Moment, until: Moment) -> Bool {
   log.any(watering => watering.start <= until and from <= watering.end)
 }
 
-fn measure_night(readings: [Reading], noise: Noise) -> Night {
+fn measure_night(readings: [Reading], noise: LevelNoise) -> Night {
   proved require probes.is_chronological(readings)
   claim readings[0].at <= result.mean.at <= readings[readings.size - 1].at
   claim result.number == night_number(readings[0].at)

@@ -3,7 +3,7 @@ import ./probes { Probe }
 
 fn falls(probe: Probe, log: [Watering] = []) -> Text {
   trace = as_trace(probe)
-  found = between(rises.find(trace, 1), trace, Noise(probe), log)
+  found = between(rises.find(trace, 1), trace, LevelNoise(probe), log)
   "{found.map(spell => spell.nights.map(night => night.fall))}"
 }
 
@@ -25,7 +25,7 @@ test "a night with a gap or a watering in it isn't measured" {
 
 test "a day with a watering in it isn't measured, even if no rise came of it" {
   probe = probe_through([(20, 30.0), (80, 29.0)])
-  days = between([], as_trace(probe), Noise(probe), [watering_at(36)])[0].days
+  days = between([], as_trace(probe), LevelNoise(probe), [watering_at(36)])[0].days
   expect days.size == 1 and days[0].noon > hour(48)
 }
 
@@ -37,7 +37,7 @@ test "uptake leaves out steady seepage, and one odd night doesn't skew the days 
   }
 
   probe = probe_through(corners)
-  days = between([], as_trace(probe), Noise(probe), [])[0].days
+  days = between([], as_trace(probe), LevelNoise(probe), [])[0].days
   expect days.map(day => day.uptake) == List.filled(6, Points.units(52))
 }
 

@@ -1,13 +1,13 @@
 // Everything that the record shows, ready to be drawn or listed.
 part proofs/survey
 
-import ./flicker
 import ./fronts { Front }
 import ./full_level
+import ./level_noise { LevelNoise }
 import ./levels { Levels }
-import ./noise { Noise }
 import ./periods { Period }
 import ./probes { Depth, Probe, Reading }
+import ./rise_noise
 import ./rises { MinRise, Rise, Threshold }
 import ./spells { Spell }
 import ./thirsty_level
@@ -80,7 +80,7 @@ pub fn Survey.new(recorded: [Probe], log: [Watering], roots: Depth, min_rise: Mi
 
   // Each probe's least rise comes from its own readings. It's the user's, unless it's marked noisy.
   claim every index, layer in result.layers {
-    layer.least_rise == flicker.least_rise(recorded[index], min_rise)
+    layer.least_rise == rise_noise.least_rise(recorded[index], min_rise)
   }
 
   claim every layer in result.layers {
@@ -168,10 +168,10 @@ pub fn Survey.new(recorded: [Probe], log: [Watering], roots: Depth, min_rise: Mi
     invariant every layer in layers { rises.miss_no_gain(all_rises, layer.trace, layer.least_rise) }
 
     trace = Trace.of(probe)
-    least_rise = flicker.least_rise(probe, min_rise)
+    least_rise = rise_noise.least_rise(probe, min_rise)
     found = rises.find(trace, least_rise)
     has_roots = not probes.is_below_roots(probe.depth, roots)
-    drying = spells.between(found, trace, Noise(probe), log)
+    drying = spells.between(found, trace, LevelNoise(probe), log)
     prove every spell in drying { is_drying_spell(spell, trace, log, least_rise) } by {
       no_rise_means_no_gain(spell, found, trace, log, least_rise)
     }

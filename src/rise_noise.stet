@@ -1,8 +1,11 @@
-// Sets a probe's least rise from how much its readings flicker. `Noise.around` won't do for that.
-// It judges a drying night, so it can afford to take a record's only step for the logger's
-// rounding.
-import ./noise { coarsest_rounding }
-import ./probes { Points, Probe, Reading }
+// Measures the noise that a rise has to stand clear of, and sets a probe's least rise from it.
+//
+// level_noise.stet has to give a different answer. A level is judged by the noise around its own
+// nights, and rounding can fake one even where the readings stand still. A least rise holds for the
+// whole record, so it goes by the noisiest week. It only counts flicker that really happened, since
+// a probe that moves in clean steps makes no false rise, and mustn't have its real ones ignored.
+import ./bends { Bend }
+import ./probes { Points, Probe, Reading, coarsest_rounding }
 import ./rises { MinRise, Threshold }
 
 const week = 168h
@@ -13,13 +16,13 @@ const fewest_readings = 48
 // Flicker is told from water by comparing this many readings in a row.
 const batch_size = 24
 
-// A watering or a glitch turns the trace up and down too, but less often than this in a batch.
+// A watering or a glitch turns the readings up and down too, but less often than this in a batch.
 const fewest_turns = 5
 
-pub fn least_rise(recorded: Probe, min_rise: MinRise) -> Threshold {
+pub fn least_rise(probe: Probe, min_rise: MinRise) -> Threshold {
   claim result >= min_rise
 
-  least_rise_above(in_noisiest_week(recorded.readings), min_rise)
+  least_rise_above(in_noisiest_week(probe.readings), min_rise)
 }
 
 fn least_rise_above(noise: F64, min_rise: MinRise) -> Threshold {
@@ -52,33 +55,19 @@ fn in_noisiest_week(readings: [Reading]) -> F64 {
   (worst / 6.0).sqrt() / 100.0
 }
 
-// How the trace moves into a reading and out of it, in hundredths of a point.
-data Corner { into: Int, out: Int }
-
-// Steady drying or wetting has no bend.
-fn Corner.bend(self) -> Int { (@out - @into).abs() }
-fn Corner.jump(self) -> Int { max(@into.abs(), @out.abs()) }
-fn Corner.is_turn(self) -> Bool { @into * @out < 0 }
-
 // Returns the square of the flicker's bend at each reading but the first and the last. A jump that
 // stands out from the flicker around it is water or a glitch, and counts as a usual bend.
 fn squared_bends(readings: [Reading]) -> List<Int> {
-  corners = List.filled_by(readings.size - 2, index => {
-    Corner {
-      into: (readings[index + 1].moisture - readings[index].moisture).units,
-      out: (readings[index + 2].moisture - readings[index + 1].moisture).units,
-    }
-  })
-
-  batches = corners.chunks(batch_size).map(batch => flicker_in(batch))
+  all = List.filled_by(readings.size - 2, index => Bend.at(readings, index + 1))
+  batches = all.chunks(batch_size).map(batch => flicker_in(batch))
   var squares = List<Int>()
   for index, own in batches {
     // Noise can start or stop in the middle of a batch, so its neighbors have a say too.
     nearby = batches[max(index - 1, 0)..].first_items(if index == 0 { 2 } else { 3 })
     limit = nearby.map(batch => batch.largest_jump).max() else panic("that includes its own")
-    for corner in corners[index * batch_size..].first_items(batch_size) {
-      bend = if corner.jump() <= limit { corner.bend() } else { own.usual_bend }
-      squares.push(bend * bend)
+    for bend in all[index * batch_size..].first_items(batch_size) {
+      size = if bend.jump() <= limit { bend.size() } else { own.usual_bend }
+      squares.push(size * size)
     }
   }
 
@@ -88,14 +77,14 @@ fn squared_bends(readings: [Reading]) -> List<Int> {
 // The bend that a batch's flicker usually makes, and the largest jump that it could.
 data Flicker { usual_bend: Int, largest_jump: Int }
 
-fn flicker_in(batch: [Corner]) -> Flicker {
-  bends = batch.map(corner => corner.bend()).sorted()
-  flickers = batch.count(corner => corner.is_turn()) >= fewest_turns
-  median = if flickers { bends[(bends.size - 1) / 2] } else { 0 }
+fn flicker_in(batch: [Bend]) -> Flicker {
+  sizes = batch.map(bend => bend.size()).sorted()
+  flickers = batch.count(bend => bend.is_turn()) >= fewest_turns
+  median = if flickers { sizes[(sizes.size - 1) / 2] } else { 0 }
 
   // A logger that rounds can stand still for hours, between one-reading blips to its next value.
-  blips = batch.filter(corner => corner.out == -corner.into and corner.jump() <= coarsest_rounding)
-  blip = blips.map(corner => corner.jump()).max() else 0
+  blips = batch.filter(bend => bend.out == -bend.into and bend.jump() <= coarsest_rounding)
+  blip = blips.map(bend => bend.jump()).max() else 0
 
   // In normal noise, the median bend is 1.65 deviations, and two thirds of the root mean square.
   Flicker { usual_bend: median * 3 / 2, largest_jump: max(3 * median, blip) }

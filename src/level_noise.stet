@@ -1,6 +1,10 @@
-// Measures a probe's noise. That takes the readings as they were recorded, since removing glitches
-// hides much of the noise but little of its effect on a night's fall.
-import ./probes { Probe, Reading }
+// Measures the noise that a level has to stand clear of. That's the noise around one night, and
+// never less than the logger's rounding. rise_noise.stet says why rises need another measure.
+//
+// It takes the readings as they were recorded, since removing glitches hides much of the noise but
+// little of its effect on a night's fall.
+import ./bends { Bend }
+import ./probes { Probe, Reading, coarsest_rounding }
 
 // Up to one reading in this many may be off the logger's steps.
 const readings_per_stray = 20
@@ -8,19 +12,16 @@ const readings_per_stray = 20
 // A logger's step shows at least this often. Any rarer one may be water.
 const fewest_steps = 3
 
-// In hundredths of a point. No logger is taken to round more coarsely than this.
-pub const coarsest_rounding = 100
+pub type LevelNoise { readings: [Reading], rounding: F64 }
 
-pub type Noise { readings: [Reading], rounding: F64 }
-
-pub fn Noise.new(recorded: Probe) -> Noise {
-  readings = recorded.readings[..]
+pub fn LevelNoise.new(probe: Probe) -> LevelNoise {
+  readings = probe.readings[..]
 
   // A logger that rounds adds this much, even where its readings hardly flicker.
-  Noise { readings, rounding: F64(logger_step(readings)) / 100.0 / (12.0).sqrt() }
+  LevelNoise { readings, rounding: F64(logger_step(readings)) / 100.0 / (12.0).sqrt() }
 }
 
-// Returns what the logger rounds to, in hundredths of a point. The trace's finest step is only the
+// Returns what the logger rounds to, in hundredths of a point. The finest step is only the
 // last resort, since a reading that was added by hand or averaged can fall between two values.
 fn logger_step(readings: [Reading]) -> Int {
   var values = Map<Int, Int>(), steps = Map<Int, Int>()
@@ -46,18 +47,15 @@ fn most_in_step(values: Map<Int, Int>, step: Int) -> Int {
   by_remainder.max() else panic("a step is more than 0")
 }
 
-// Returns a reading's standard deviation in points, going by how sharply the trace bends from one
-// reading to the next. There have to be three readings within a day of `at`.
-pub fn Noise.around(self, at: Moment) -> F64 {
+// Returns a reading's standard deviation in points, going by how sharply the readings bend from one
+// to the next. There have to be three readings within a day of `at`.
+pub fn LevelNoise.around(self, at: Moment) -> F64 {
   first = @readings.partition_point(reading => reading.at < at - 24h)
   end = @readings.partition_point(reading => reading.at <= at + 24h)
-  var bends = List.filled_by(end - first - 2, index => {
-    three = @readings[first + index..]
-    (three[0].moisture - three[1].moisture * 2 + three[2].moisture).units.abs()
-  })
+  var sizes = List.filled_by(end - first - 2, index => Bend.at(@readings, first + index + 1).size())
 
   // The sharpest fifth may be glitches or water. In normal noise, the rest average 1.37 deviations.
-  bends.sort_by_int(bend => bend)
-  gentle = bends[..bends.size - bends.size / 5]
+  sizes.sort_by_int(size => size)
+  gentle = sizes[..sizes.size - sizes.size / 5]
   max(F64(gentle.sum()) / F64(gentle.size) / 100.0 / 1.37, @rounding)
 }
