@@ -2,7 +2,7 @@
 // rest of this file follows its order.
 part of rises
 
-// A gain that takes longer than this to reach the threshold is drift.
+// A gain that takes longer than this to reach the least rise is drift.
 const slowest_rise = 24h
 
 // A climb may pause for as long as it has lasted, within these limits, and still be one climb.
@@ -15,7 +15,7 @@ const shortest_rest = 6h
 // Only this much of a rest is judged, since noise can put the next climb's foot an hour early.
 const judged_rest = 5h
 
-// A gain that reaches the threshold this quickly is fresh water.
+// A gain that reaches the least rise this quickly is fresh water.
 const steep_rise = 6h
 
 // A fall that lasts this long ends a rise. A day's drinking takes no longer than `longest_day`.
@@ -26,29 +26,29 @@ const longest_day = 15h
 data NextClimb { climb: Climb, before: Size, joins_last_rise: Bool }
 
 // Returns the first climb since the last rise peaked, or since the trace began.
-fn next_climb(readings: [Reading], last_peak: Size?, threshold: Threshold) -> NextClimb? {
+fn next_climb(readings: [Reading], last_peak: Size?, least_rise: LeastRise) -> NextClimb? {
   proved require probes.is_chronological(readings)
   spec since = last_peak else 0
   claim if result is some(next) {
-    next.climb.is_in(readings, threshold)
+    next.climb.is_in(readings, least_rise)
       and since <= next.climb.gain.low <= next.before <= next.climb.foot
-      and gains_nothing(readings, since, readings.size, next.before + 1, threshold)
+      and gains_nothing(readings, since, readings.size, next.before + 1, least_rise)
       and if next.joins_last_rise {
         last_peak is not none and readings[since].moisture < readings[next.climb.peak].moisture
       }
   } else {
-    gains_nothing(readings, since, readings.size, readings.size, threshold)
+    gains_nothing(readings, since, readings.size, readings.size, least_rise)
   }
 
-  // 1. Nothing counts until the trace has gained the threshold within a day.
-  gain = try first_gain(readings, last_peak else 0, readings.size, threshold)
+  // 1. Nothing counts until the trace has gained the least rise within a day.
+  gain = try first_gain(readings, last_peak else 0, readings.size, least_rise)
 
   // 2. The climb runs from where the trace turned upward, until it falls back or stalls.
-  whole = Climb(readings, gain, threshold)
+  whole = Climb(readings, gain, least_rise)
 
   // 3. If the trace rested on the way, the water after the rest may be a climb by itself. What came
   // before was too little for a rise, and is left out.
-  climb = whole.after_rest(readings, threshold) else whole
+  climb = whole.after_rest(readings, least_rise) else whole
 
   // 4. The water came after the climb's foot. But after a rest, noise can complete the first gain
   // before that foot. No gain may be left without a rise, so this one then starts within the gain.
@@ -56,17 +56,17 @@ fn next_climb(readings: [Reading], last_peak: Size?, threshold: Threshold) -> Ne
 
   // 5. The climb is a new rise, unless it only creeps on from the last, with no long fall between.
   joins_last_rise = last_peak is some(peak)
-    and creeps_on_from(readings[peak], readings[gain.low..climb.peak + 1], threshold)
+    and creeps_on_from(readings[peak], readings[gain.low..climb.peak + 1], least_rise)
     and not has_long_fall(readings[peak..climb.gain.high])
 
   NextClimb { climb, before, joins_last_rise }
 }
 
-// Two positions in a trace. It gains the threshold from one to the other, within a day.
+// Two positions in a trace. It gains the least rise from one to the other, within a day.
 data Gain { low: Size, high: Size }
 
-spec fn Gain.is_in(self, readings: [Reading], threshold: Threshold) -> Bool {
-  @low < @high < readings.size and is_gain(readings[@low], readings[@high], threshold)
+spec fn Gain.is_in(self, readings: [Reading], least_rise: LeastRise) -> Bool {
+  @low < @high < readings.size and is_gain(readings[@low], readings[@high], least_rise)
 }
 
 // No gain that starts in first..end is over before the position `until`.
@@ -75,20 +75,20 @@ spec fn gains_nothing(
   first: Int,
   end: Int,
   until: Int,
-  threshold: Threshold,
+  least_rise: LeastRise,
 ) -> Bool {
   every high in 0..min(until, readings.size) {
     every low in max(first, 0)..min(end, high) {
-      not is_gain(readings[low], readings[high], threshold)
+      not is_gain(readings[low], readings[high], least_rise)
     }
   }
 }
 
 // Of the gains that start in first..end, returns the one that's over first.
-fn first_gain(readings: [Reading], first: Size, end: Size, threshold: Threshold) -> Gain? {
+fn first_gain(readings: [Reading], first: Size, end: Size, least_rise: LeastRise) -> Gain? {
   proved require probes.is_chronological(readings)
-  claim if result is some(gain) { gain.is_in(readings, threshold) and first <= gain.low < end }
-  claim gains_nothing(readings, first, end, result?.high else readings.size, threshold)
+  claim if result is some(gain) { gain.is_in(readings, least_rise) and first <= gain.low < end }
+  claim gains_nothing(readings, first, end, result?.high else readings.size, least_rise)
 
   // `low` is the driest reading from `earliest` on. It's only searched for when it gets too old.
   var earliest = first, low = first
@@ -99,7 +99,7 @@ fn first_gain(readings: [Reading], first: Size, end: Size, threshold: Threshold)
       low < end and readings[low].moisture <= readings[index].moisture
     }
 
-    invariant gains_nothing(readings, first, end, high, threshold)
+    invariant gains_nothing(readings, first, end, high, least_rise)
 
     while readings[high].at - readings[earliest].at > slowest_rise { earliest += 1 }
     if earliest >= end { break }
@@ -108,7 +108,7 @@ fn first_gain(readings: [Reading], first: Size, end: Size, threshold: Threshold)
     }
 
     if high < end and readings[high].moisture <= readings[low].moisture { low = high }
-    if readings[high].moisture - readings[low].moisture >= threshold { return Gain { low, high } }
+    if readings[high].moisture - readings[low].moisture >= least_rise { return Gain { low, high } }
   }
 
   none
@@ -124,31 +124,32 @@ fn driest(readings: [Reading]) -> Size {
 // A gain, with the positions where the trace turned upward for it, and where it was then highest.
 data Climb { gain: Gain, foot: Size, peak: Size }
 
-spec fn Climb.is_in(self, readings: [Reading], threshold: Threshold) -> Bool {
-  @gain.is_in(readings, threshold)
+spec fn Climb.is_in(self, readings: [Reading], least_rise: LeastRise) -> Bool {
+  @gain.is_in(readings, least_rise)
     and @gain.low <= @foot < @gain.high <= @peak < readings.size
     and readings[@peak].moisture >= readings[@gain.high].moisture
 }
 
-fn Climb.new(readings: [Reading], gain: Gain, threshold: Threshold) -> Climb {
+fn Climb.new(readings: [Reading], gain: Gain, least_rise: LeastRise) -> Climb {
   claim result.gain == gain
   claim gain.low <= result.foot < gain.high <= result.peak < readings.size
   claim readings[result.peak].moisture >= readings[gain.high].moisture
 
-  foot = gain.low + foot_of_climb(readings[gain.low..gain.high + 1], threshold)
-  peak = gain.high + top_of_climb(readings[gain.high..], readings[foot].at, threshold)
+  foot = gain.low + foot_of_climb(readings[gain.low..gain.high + 1], least_rise)
+  peak = gain.high + top_of_climb(readings[gain.high..], readings[foot].at, least_rise)
   Climb { gain, foot, peak }
 }
 
-// Returns where the trace turned upward, given readings that end as they reach the threshold. The
+// Returns where the trace turned upward, given readings that end as they reach the least rise. The
 // driest of them won't do, since noise can put that hours too early. So this looks for where the
 // trace began to climb at a quarter of its final speed.
-fn foot_of_climb(readings: [Reading], threshold: Threshold) -> Size {
+fn foot_of_climb(readings: [Reading], least_rise: LeastRise) -> Size {
   claim result < readings.size - 1
 
   last = readings[readings.size - 1]
-  halfway = readings.find_last_where(reading => (last.moisture - reading.moisture) * 2 >= threshold)
-    else panic("the first reading is a whole threshold below the last")
+  halfway = readings.find_last_where(
+    reading => (last.moisture - reading.moisture) * 2 >= least_rise
+  ) else panic("the first reading is a whole least rise below the last")
 
   // Water that came in a gap is taken to have come quickly, or its foot would be lost in the noise.
   unrecorded = max(readings[halfway + 1].at - readings[halfway].at - gaps.longest_interval, 0s)
@@ -160,13 +161,13 @@ fn foot_of_climb(readings: [Reading], threshold: Threshold) -> Size {
 }
 
 // Follows a climb until the trace falls back or stalls, and returns where it was highest.
-fn top_of_climb(readings: [Reading], began: Moment, threshold: Threshold) -> Size {
+fn top_of_climb(readings: [Reading], began: Moment, least_rise: LeastRise) -> Size {
   claim result < readings.size and readings[result].moisture >= readings[0].moisture
 
   var top = 0, last_step = readings[0]
   for index, reading in readings {
     pause = min(max(last_step.at - began, shortest_pause), longest_pause)
-    has_stepped = is_step(last_step, reading, threshold)
+    has_stepped = is_step(last_step, reading, least_rise)
 
     // A trace that goes into a gap climbing, and comes out higher, wasn't seen to pause.
     previous = readings[max(index - 1, 0)]
@@ -174,7 +175,7 @@ fn top_of_climb(readings: [Reading], began: Moment, threshold: Threshold) -> Siz
       and previous.at - last_step.at <= gaps.longest_interval
       and gaps.longest_interval < reading.at - previous.at <= slowest_rise
     has_stalled = reading.at - last_step.at > pause and not climbed_unseen
-    has_fallen = (readings[top].moisture - reading.moisture) * 2 >= threshold
+    has_fallen = (readings[top].moisture - reading.moisture) * 2 >= least_rise
     if has_stalled or has_fallen { break }
     if reading.moisture > readings[top].moisture { top = index }
     if has_stepped { last_step = reading }
@@ -183,21 +184,21 @@ fn top_of_climb(readings: [Reading], began: Moment, threshold: Threshold) -> Siz
   top
 }
 
-fn is_step(from: Reading, to: Reading, threshold: Threshold) -> Bool {
-  (to.moisture - from.moisture) * 4 >= threshold
+fn is_step(from: Reading, to: Reading, least_rise: LeastRise) -> Bool {
+  (to.moisture - from.moisture) * 4 >= least_rise
 }
 
-// A gain that's too small for a rise can help later water to the threshold. Returns the later
+// A gain that's too small for a rise can help later water to the least rise. Returns the later
 // water's own climb, if the trace rested between the two, and that climb is a rise by itself.
-fn Climb.after_rest(self, readings: [Reading], threshold: Threshold) -> Climb? {
+fn Climb.after_rest(self, readings: [Reading], least_rise: LeastRise) -> Climb? {
   proved require probes.is_chronological(readings)
-  proved require gains_nothing(readings, @foot, readings.size, @gain.high, threshold)
+  proved require gains_nothing(readings, @foot, readings.size, @gain.high, least_rise)
   claim if result is some(later) {
-    later.is_in(readings, threshold) and @foot < later.gain.low < @gain.high <= later.gain.high
+    later.is_in(readings, least_rise) and @foot < later.gain.low < @gain.high <= later.gain.high
   }
 
-  rest = try last_rest(readings, @foot + 1, @gain.high, threshold)
-  later = Climb(readings, try first_gain(readings, rest, @gain.high, threshold), threshold)
+  rest = try last_rest(readings, @foot + 1, @gain.high, least_rise)
+  later = Climb(readings, try first_gain(readings, rest, @gain.high, least_rise), least_rise)
   if later.foot >= @peak { return none }
 
   // Noise can make one slow climb seem to rest. At the end of a real rest the trace gains less than
@@ -208,17 +209,17 @@ fn Climb.after_rest(self, readings: [Reading], threshold: Threshold) -> Climb? {
   at_rest = largest_gain(readings[first..later.foot + 1])
   lasted = readings[later.gain.high].at - turned
   is_real = at_rest < largest_gain(readings[@foot..first + 1])
-    and lasted * at_rest.units * 3 < judged_rest * threshold.units
+    and lasted * at_rest.units * 3 < judged_rest * least_rise.units
   if is_real { later } else { none }
 }
 
 // Returns the last position in first..end from which the trace takes no step up for 6 hours.
-fn last_rest(readings: [Reading], first: Size, end: Size, threshold: Threshold) -> Size? {
+fn last_rest(readings: [Reading], first: Size, end: Size, least_rise: LeastRise) -> Size? {
   claim if result is some(start) { first <= start < end }
 
   for start in reverse first..end {
     for reading in readings[start..] {
-      if is_step(readings[start], reading, threshold) { break }
+      if is_step(readings[start], reading, least_rise) { break }
       if reading.at - readings[start].at >= shortest_rest { return start }
     }
   }
@@ -238,17 +239,17 @@ fn largest_gain(readings: [Reading]) -> Points {
 
 // Noise and daytime uptake can interrupt the slow tail of a climb. What follows is the same rise if
 // it picks up soon, near where the last one left off, and is never steep.
-fn creeps_on_from(peak: Reading, climb: [Reading], threshold: Threshold) -> Bool {
+fn creeps_on_from(peak: Reading, climb: [Reading], least_rise: LeastRise) -> Bool {
   claim if result {
-    climb.size > 0 and peak.moisture - climb[0].moisture < threshold
+    climb.size > 0 and peak.moisture - climb[0].moisture < least_rise
   }
 
   if climb[0].at - peak.at > slowest_rise { return false }
-  if peak.moisture - climb[0].moisture >= threshold { return false }
+  if peak.moisture - climb[0].moisture >= least_rise { return false }
   var earlier = 0
   for index, reading in climb {
     while earlier < index - 1 and reading.at - climb[earlier].at > steep_rise { earlier += 1 }
-    if reading.moisture - climb[earlier].moisture >= threshold { return false }
+    if reading.moisture - climb[earlier].moisture >= least_rise { return false }
   }
 
   true

@@ -6,7 +6,7 @@
 // a probe that moves in clean steps makes no false rise, and mustn't have its real ones ignored.
 import ./bends { Bend }
 import ./probes { Points, Probe, Reading, coarsest_rounding }
-import ./rises { MinRise, Threshold }
+import ./rises { LeastRise, MinRise }
 
 const week = 168h
 
@@ -19,13 +19,13 @@ const batch_size = 24
 // A watering or a glitch turns the readings up and down too, but less often than this in a batch.
 const fewest_turns = 5
 
-pub fn least_rise(probe: Probe, min_rise: MinRise) -> Threshold {
+pub fn least_rise(probe: Probe, min_rise: MinRise) -> LeastRise {
   claim result >= min_rise
 
   least_rise_above(in_noisiest_week(probe.readings), min_rise)
 }
 
-fn least_rise_above(noise: F64, min_rise: MinRise) -> Threshold {
+fn least_rise_above(noise: F64, min_rise: MinRise) -> LeastRise {
   claim result == min_rise or (result > min_rise and result.units % 50 == 0)
 
   clear = Points.from_float(5.0 * noise, :ceiling) else panic("readings are finite")

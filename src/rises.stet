@@ -6,7 +6,7 @@ import ./probes { Depth, Points, Probe, Reading }
 import ./traces { Trace }
 
 // The least gain that counts as a rise. A noisy probe's is above the `MinRise` that the user chose.
-pub type Threshold = Points where 0 < it
+pub type LeastRise = Points where 0 < it
 pub type MinRise = Points where 0 < it <= 100
 
 pub data Rise {
@@ -18,33 +18,33 @@ pub data Rise {
   gain: Points,
 }
 
-// The soil got wetter by the threshold or more, within a day.
-pub spec fn is_gain(low: Reading, high: Reading, threshold: Threshold) -> Bool {
-  low.at < high.at and high.at - low.at <= 24h and high.moisture - low.moisture >= threshold
+// The soil got wetter by the least rise or more, within a day.
+pub spec fn is_gain(low: Reading, high: Reading, least_rise: LeastRise) -> Bool {
+  low.at < high.at and high.at - low.at <= 24h and high.moisture - low.moisture >= least_rise
 }
 
 // The rise's arrival is one of this trace's readings, and comes in the course of a gain.
-pub spec fn Rise.is_real(self, trace: Trace, threshold: Threshold) -> Bool {
+pub spec fn Rise.is_real(self, trace: Trace, least_rise: LeastRise) -> Bool {
   @depth == trace.depth
-    and @gain >= threshold
+    and @gain >= least_rise
     and @before < @arrival.at <= @peak
     and trace.readings.has(@arrival)
     and any low in trace.readings {
       any high in trace.readings {
-        is_gain(low, high, threshold) and low.at <= @before and @arrival.at <= high.at <= @peak
+        is_gain(low, high, least_rise) and low.at <= @before and @arrival.at <= high.at <= @peak
       }
     }
 }
 
-// The probe's own readings, glitches and all, gained the threshold. That was within a day that
+// The probe's own readings, glitches and all, gained the least rise. That was within a day that
 // takes in the rise's arrival, give or take the 8 readings that removing glitches can look at.
-pub spec fn Rise.was_recorded_by(self, probe: Probe, threshold: Threshold) -> Bool {
+pub spec fn Rise.was_recorded_by(self, probe: Probe, least_rise: LeastRise) -> Bool {
   @depth == probe.depth and any last, high in probe.readings {
     any first, low in probe.readings {
       low.at <= @before
         and @arrival.at <= high.at
         and high.at - low.at <= 24h
-        and traces.gains_near(probe.readings, first, last, threshold)
+        and traces.gains_near(probe.readings, first, last, least_rise)
     }
   }
 }
@@ -54,10 +54,10 @@ pub spec fn Rise.overlaps(self, from: Moment, until: Moment) -> Bool {
 }
 
 // Each gain overlaps one of the trace's rises. Several gains may share one.
-pub spec fn miss_no_gain(rises: [Rise], trace: Trace, threshold: Threshold) -> Bool {
+pub spec fn miss_no_gain(rises: [Rise], trace: Trace, least_rise: LeastRise) -> Bool {
   every low in trace.readings {
     every high in trace.readings {
-      if is_gain(low, high, threshold) {
+      if is_gain(low, high, least_rise) {
         any rise in rises { rise.depth == trace.depth and rise.overlaps(low.at, high.at) }
       }
     }
@@ -70,12 +70,12 @@ pub spec fn are_apart(rises: [Rise]) -> Bool {
   }
 }
 
-pub fn find(trace: Trace, threshold: Threshold) -> List<Rise> {
+pub fn find(trace: Trace, least_rise: LeastRise) -> List<Rise> {
   proved require probes.is_chronological(trace.readings)
 
   // No rise is made up, and none is missed.
-  claim every rise in result { rise.is_real(trace, threshold) }
-  claim miss_no_gain(result, trace, threshold)
+  claim every rise in result { rise.is_real(trace, least_rise) }
+  claim miss_no_gain(result, trace, least_rise)
 
   // The rises are in time order and don't overlap, so no climb is counted twice.
   claim are_apart(result)
@@ -83,8 +83,8 @@ pub fn find(trace: Trace, threshold: Threshold) -> List<Rise> {
   readings = trace.readings[..]
   var found = List<Rise>()
   var last_peak: Size? = none
-  while next_climb(readings, last_peak, threshold) is some(next) {
-    invariant every rise in found { rise.is_real(trace, threshold) }
+  while next_climb(readings, last_peak, least_rise) is some(next) {
+    invariant every rise in found { rise.is_real(trace, least_rise) }
     invariant found.is_empty() == (last_peak is none)
     invariant if last_peak is some(peak) {
       peak < readings.size and every rise in found { rise.peak <= readings[peak].at }
@@ -93,7 +93,7 @@ pub fn find(trace: Trace, threshold: Threshold) -> List<Rise> {
     // No gain that started before the last peak was missed.
     invariant every low in 0..(last_peak else 0) {
       every high in 0..readings.size {
-        if is_gain(readings[low], readings[high], threshold) {
+        if is_gain(readings[low], readings[high], least_rise) {
           any rise in found { rise.overlaps(readings[low].at, readings[high].at) }
         }
       }

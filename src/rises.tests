@@ -17,7 +17,7 @@ test "a rise runs from the foot of the climb to its top" {
   ]
 }
 
-test "a gain has to reach the threshold, and within a day" {
+test "a gain has to reach the least rise, and within a day" {
   expect rises_through([(0, 20.0), (1, 21.0), (9, 21.0)]).size == 1
   expect rises_through([(0, 20.0), (1, 20.99), (9, 20.99)]).is_empty()
   expect rises_through([(0, 20.0), (240, 25.0)]).is_empty()
@@ -81,7 +81,7 @@ test "water that came in a gap isn't dated by a wobble before it" {
 
 test "on any trace, rises are in order and don't overlap" (
   steps: List<(u8, Moisture)>,
-  threshold: Threshold,
+  least_rise: LeastRise,
 ) {
   var trace = Trace { depth: 30, readings: [] }, at = hour(0)
   for (minutes, moisture) in steps {
@@ -90,9 +90,9 @@ test "on any trace, rises are in order and don't overlap" (
   }
 
   var previous_peak = hour(0)
-  for rise in find(trace, threshold) {
+  for rise in find(trace, least_rise) {
     expect previous_peak <= rise.before < rise.arrival.at <= rise.peak
-    expect rise.gain >= threshold
+    expect rise.gain >= least_rise
     previous_peak = rise.peak
   }
 }

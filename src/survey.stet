@@ -8,14 +8,14 @@ import ./levels { Levels }
 import ./periods { Period }
 import ./probes { Depth, Probe, Reading }
 import ./rise_noise
-import ./rises { MinRise, Rise, Threshold }
+import ./rises { LeastRise, MinRise, Rise }
 import ./spells { Spell }
 import ./thirsty_level
 import ./traces { Trace }
 import ./waterings { Watering }
 
 // A probe is noisy if its least rise had to be set above the user's.
-pub data Layer { trace: Trace, levels: Levels, least_rise: Threshold, is_noisy: Bool }
+pub data Layer { trace: Trace, levels: Levels, least_rise: LeastRise, is_noisy: Bool }
 
 pub data Survey { roots: Depth, layers: List<Layer>, fronts: List<Front>, unexplained: List<Rise> }
 
@@ -51,18 +51,23 @@ spec fn Layer.has_plausible_thirst(self, roots: Depth) -> Bool {
 }
 
 // The spell was measured from a run of the trace's readings that has no gain in it.
-spec fn is_drying_spell(spell: Spell, trace: Trace, log: [Watering], threshold: Threshold) -> Bool {
+spec fn is_drying_spell(
+  spell: Spell,
+  trace: Trace,
+  log: [Watering],
+  least_rise: LeastRise,
+) -> Bool {
   any end in 0..=trace.readings.size {
     any first in 0..=end {
       run = trace.readings[first..end]
-      spell.is_measured_from(run, log) and has_no_gain(run, threshold)
+      spell.is_measured_from(run, log) and has_no_gain(run, least_rise)
     }
   }
 }
 
-spec fn has_no_gain(readings: [Reading], threshold: Threshold) -> Bool {
+spec fn has_no_gain(readings: [Reading], least_rise: LeastRise) -> Bool {
   every low in readings {
-    every high in readings { not rises.is_gain(low, high, threshold) }
+    every high in readings { not rises.is_gain(low, high, least_rise) }
   }
 }
 

@@ -6,11 +6,11 @@ proof fn no_rise_means_no_gain(
   found: [Rise],
   trace: Trace,
   log: [Watering],
-  threshold: Threshold,
+  least_rise: LeastRise,
 ) {
   require spell.lies_between(found, trace.readings, log),
-    rises.miss_no_gain(found, trace, threshold)
-  claim is_drying_spell(spell, trace, log, threshold)
+    rises.miss_no_gain(found, trace, least_rise)
+  claim is_drying_spell(spell, trace, log, least_rise)
 }
 
 proof fn revealed_levels_keep_to_the_trace(layer: Layer, log: [Watering]) {
