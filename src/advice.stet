@@ -11,9 +11,6 @@ import ./waterings { Watering }
 // A moisture that's older than this is stale.
 const longest_age = 6h
 
-// An entry with fewer millimeters than this is ignored.
-const least_amount = 2.0
-
 // Until this long after an entry ends, the probes may not show all of its water.
 const settling_time = 12h
 
@@ -139,8 +136,7 @@ fn latest_time(survey: Survey, last_day: Date?) -> Moment? {
 }
 
 fn is_heeded(entry: Watering, last_day: Date?) -> Bool {
-  is_slight = entry.amount is some(amount) and amount < least_amount
-  not is_slight and not is_after(entry.start, last_day)
+  not entry.is_slight() and not is_after(entry.start, last_day)
 }
 
 fn is_after(at: Moment, last_day: Date?) -> Bool {

@@ -74,18 +74,14 @@ pub fn follow(log: [Watering], rises: [Rise], stack: [Probe]) -> Tracing {
     every front in result.fronts { front.knows_its_watchers(stack) }
   }
 
-  // An entry that adds up to under 1 mm with its neighbors gets none, and only that makes it unfit.
+  // An entry that adds up to under 1 mm with its neighbors gets no credit. No other is marked as
+  // negligible, since the mark would excuse it from the rises that it's due.
   claim every front in result.fronts {
     front.is_negligible == front.watering.is_negligible_in(log)
       and if front.is_negligible { front.rises.is_empty() }
   }
 
-  // No watering is credited with a rise that came more than an hour before it.
-  claim every front in result.fronts {
-    every rise in front.rises { front.watering.start <= rise.arrival.at + 1h }
-  }
-
-  // Nor with one that came too long after it.
+  // No watering is credited with a rise that came more than an hour before it, or too long after.
   claim every front in result.fronts { front.is_timely() }
 
   // A rise isn't left unexplained if a watering was due at its probe.
@@ -162,7 +158,8 @@ spec fn follows_rise(rise: Rise, upper: Rise) -> Bool {
     and rise.before - upper.peak <= min(4h + 1h * (Int(rise.depth) - upper.depth), 72h)
 }
 
-// Each rise came soon enough after the watering, or after one of its rises higher up.
+// Each rise came at most an hour before the watering, and soon enough after it, or after one of its
+// rises higher up.
 pub spec fn Front.is_timely(self) -> Bool {
   every rise in @rises { @is_in_time_for(rise) }
 }

@@ -122,7 +122,6 @@ pub fn Survey.new(recorded: [Probe], log: [Watering], roots: Depth, min_rise: Mi
     identical(front.watering, log[index]) and front.is_timely()
   }
 
-  claim every front in result.fronts { front.is_negligible == front.watering.is_negligible_in(log) }
   claim every front in result.fronts {
     every rise in result.unexplained { not front.is_due(rise, recorded) }
   }
@@ -134,6 +133,8 @@ pub fn Survey.new(recorded: [Probe], log: [Watering], roots: Depth, min_rise: Mi
   }
 
   // An entry that adds up to under 1 mm with its neighbors explains no rise, and isn't called lost.
+  // No other is marked as negligible, and so excused from the credit that it's due.
+  claim every front in result.fronts { front.is_negligible == front.watering.is_negligible_in(log) }
   claim every front in result.fronts {
     if front.watering.is_negligible_in(log) { front.rises.is_empty() and front.loss(roots) is none }
   }

@@ -8,11 +8,20 @@ pub type Millimeters = F64 where 0 <= it < F64.infinity()
 pub data Watering { kind: Kind, start: Moment, end: Moment, amount: Millimeters? = none }
   where start <= end
 
+// A small entry can be set aside in three ways, each for one purpose:
+// - It's negligible if it adds up to under 1 mm with its neighbors. It then explains no rise.
+// - It's dwarfed by an entry with ten times its amount, and gets no rise that both could explain.
+// - It's slight if it's under 2 mm by itself. Advice then ignores it, but it may explain a rise.
+// An entry with no amount is none of these.
+
+const least_for_advice = 2.0
+
+pub fn Watering.is_slight(self) -> Bool { @amount is some(amount) and amount < least_for_advice }
+
 pub spec fn Watering.has_ten_times(self, other: Watering) -> Bool {
   @amount is some(more) and other.amount is some(less) and more > less and more >= 10.0 * less
 }
 
-// Returns true for a tenth of the amount or less. An entry with no amount is compared with none.
 pub fn Watering.is_dwarfed_by(self, amount: Millimeters) -> Bool {
   own = @amount else return false
 
