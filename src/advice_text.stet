@@ -17,8 +17,8 @@ pub fn text(advice: Advice, rate: Rate?) -> Text {
 fn slice_line(slice: SoilSlice, now: Moment) -> Text {
   moisture = slice.moisture else return "{slice.depth} cm: no recent reading"
   room = slice.room().map(amount => ", room for {room_text(amount)} mm") else ""
-  full = level_text("full", slice.levels.full)
-  thirsty = level_text("thirsty", slice.levels.thirsty)
+  full = target_text("full", slice.levels.full)
+  thirsty = target_text("thirsty", slice.levels.thirsty)
   due = slice.due().map(when => ", {due_text(when, now)}") else ""
   "{slice.depth} cm: {tenths(moisture)}%; {full}{room}; {thirsty}{due}"
 }
@@ -33,9 +33,9 @@ fn due_text(due: Due, now: Moment) -> Text {
 
 fn date_after(now: Moment, days: Int) -> time.Date { time.date(now + 24h * days) }
 
-fn level_text(name: Str, level: Target?) -> Text {
-  known = level else return "{name} not revealed"
-  "{name} {tenths(known.moisture)}%{if known.is_given { " (given)" } else { "" }}"
+fn target_text(name: Str, target: Target?) -> Text {
+  source = if target is some(known) and known.is_given { " (given)" } else { "" }
+  "{summary.level_text(name, target?.moisture)}{source}"
 }
 
 type Tenths = Decimal(1)

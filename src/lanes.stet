@@ -81,7 +81,7 @@ fn unrevealed(bound: Bound, y: F64) -> Html {
 
 fn level_line(bound: Bound, level: Level, lane: Lane, period: Period) -> Html {
   end = Point(right, lane.y(level.moisture))
-  label = summary.level_text(bound.name, level)
+  label = summary.level_text(bound.name, level.moisture)
   var parts: List<Html> = [
     svg.line("{bound.name} level", Point(left, end.y), end),
     svg.text("{bound.name} label", end.moved(8.0, bound.label_offset), label),

@@ -1,7 +1,6 @@
 // A survey in words.
 import ./fronts { Front }
-import ./levels { Level }
-import ./probes { Depth, Points }
+import ./probes { Depth, Moisture, Points }
 import ./rises { Rise }
 import ./sheet { time_text }
 import ./survey { Layer, Survey }
@@ -37,14 +36,15 @@ pub fn headline(survey: Survey) -> Text {
 }
 
 fn layer_line(layer: Layer, roots: Depth) -> Text {
+  full = level_text("full", layer.levels.full?.moisture)
   thirsty = if probes.is_below_roots(layer.trace.depth, roots) {
     "below the roots"
   } else {
-    level_text("thirsty", layer.levels.thirsty)
+    level_text("thirsty", layer.levels.thirsty?.moisture)
   }
 
   warning = noise_warning(layer).map(words => "; {words}") else ""
-  "{layer.trace.depth} cm: {level_text("full", layer.levels.full)}, {thirsty}{warning}"
+  "{layer.trace.depth} cm: {full}, {thirsty}{warning}"
 }
 
 pub fn noise_warning(layer: Layer) -> Text? {
@@ -52,8 +52,8 @@ pub fn noise_warning(layer: Layer) -> Text? {
   "noisy, so rises under {tenths(layer.least_rise)} points are ignored"
 }
 
-pub fn level_text(name: Str, level: Level?) -> Text {
-  if level is some(known) { "{name} {tenths(known.moisture)}%" } else { "{name} not revealed" }
+pub fn level_text(name: Str, level: Moisture?) -> Text {
+  if level is some(moisture) { "{name} {tenths(moisture)}%" } else { "{name} not revealed" }
 }
 
 pub fn front_line(front: Front, survey: Survey) -> Text {
