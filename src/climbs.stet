@@ -99,6 +99,7 @@ fn first_gain(readings: [Reading], first: Size, end: Size, least_rise: LeastRise
       low < end and readings[low].moisture <= readings[index].moisture
     }
 
+    // No gain has ended so far.
     invariant gains_nothing(readings, first, end, high, least_rise)
 
     while readings[high].at - readings[earliest].at > slowest_rise { earliest += 1 }
